@@ -1,0 +1,136 @@
+// A night's work, from dusk to morning. The planner may propose anything, but the only way to get a
+// Night is `approve`, which rehearses the proposal and refuses it unless it keeps every rule here.
+import ./clock { move_minutes }
+import ./continent { City }
+import ./tracks
+import ./train { Train }
+import ./yard { Car, Shunt, Yard }
+
+// `train` is the one that the move is made for, whose engine does any work at the front.
+pub data Move { city: City, starts: Int, train: Int, shunt: Shunt }
+
+// A car's stay in one train, from one of the train's calls to a later one.
+pub data Ride { train: Int, joins: Int, leaves: Int }
+
+// Between one ride and the next there's a handover.
+pub data Booking { car: Car, rides: List<Ride>, ends_in: City }
+
+// `yards` has the cars' places at dusk, and then after each move.
+pub type Night {
+  pub readonly trains: List<Train>,
+  pub readonly bookings: List<Booking>,
+  pub readonly moves: List<Move>,
+  pub readonly yards: List<Yard>,
+}
+  // Nothing changes but by a move.
+  claim @yards.size == @moves.size + 1
+  claim every k, move in @moves { yard.differ_by(@yards[k], @yards[k + 1], move.shunt) }
+  // No train is ever longer than any platform that it calls at.
+  claim every stage in @yards { fits_platforms(@trains, stage) }
+  // Each move has its full time, with both of its tracks at hand, and a city makes one at a time.
+  claim every move in @moves { has_time(@trains, move) }
+  claim take_turns(@moves)
+  // Those moves are all that the bookings need.
+  claim every booking in @bookings { is_kept(booking, @trains, @moves, @yards) }
+
+spec fn fits_platforms(trains: [Train], stage: Yard) -> Bool {
+  stage.tracks.size == tracks.siding_count + trains.size and every k, train in trains {
+    every call in train.calls {
+      stage.tracks[tracks.siding_count + k].cars.size <= call.city.platform
+    }
+  }
+}
+
+fn has_time(trains: [Train], move: Move) -> Bool {
+  if not (clock.dusk <= move.starts <= clock.morning - move_minutes) { return false }
+  ends = move.starts + move_minutes
+  tracks.is_within_reach(trains, move.shunt.from, move.city, move.starts, ends)
+    and tracks.is_within_reach(trains, move.shunt.to, move.city, move.starts, ends)
+}
+
+fn take_turns(moves: [Move]) -> Bool {
+  every k, later in moves {
+    every j in 0..k {
+      moves[j].starts <= later.starts
+        and (moves[j].city != later.city or moves[j].starts + move_minutes <= later.starts)
+    }
+  }
+}
+
+// The car is in each of its trains at each departure, and in the right city in the morning.
+fn is_kept(booking: Booking, trains: [Train], moves: [Move], yards: [Yard]) -> Bool {
+  last = yards.last() else return false
+  track = last.track_of(booking.car) else return false
+  tracks.is_within_reach(trains, track, booking.ends_in, clock.morning, clock.morning)
+    and booking.rides.all(ride => is_made(booking.car, ride, trains, moves, yards))
+}
+
+fn is_made(car: Car, ride: Ride, trains: [Train], moves: [Move], yards: [Yard]) -> Bool {
+  train = trains.get(ride.train) else return false
+  0 <= ride.joins < ride.leaves < train.calls.size and every k in ride.joins..ride.leaves {
+    yards.get(finished_by(moves, train.calls[k].departs)) is some(stage)
+      and stage.tracks.get(tracks.of_train(ride.train)) is some(track)
+      and track.cars.has(car)
+  }
+}
+
+fn finished_by(moves: [Move], minute: Int) -> Int {
+  claim 0 <= result <= moves.size
+  claim if take_turns(moves) {
+    every k, move in moves { (k < result) == (move.starts + move_minutes <= minute) }
+  }
+
+  moves.find_where(move => move.starts + move_minutes > minute) else moves.size
+}
+
+pub fn approve(trains: [Train], at_dusk: Yard, moves: [Move], bookings: [Booking]) -> Night? {
+  claim if result is some(night) {
+    night.trains == trains
+      and night.moves == moves
+      and night.bookings == bookings
+      and night.yards[0] == at_dusk
+  }
+
+  if not is_laid_out_for(trains, at_dusk) { return none }
+  if not moves.all(move => has_time(trains, move)) or not take_turns(moves) { return none }
+  yards = try rehearse(at_dusk, moves)
+  if not bookings.all(booking => is_kept(booking, trains, moves, yards)) { return none }
+  Night { trains, bookings, moves, yards }
+}
+
+fn is_laid_out_for(trains: [Train], stage: Yard) -> Bool {
+  stage.tracks.size == tracks.siding_count + trains.size
+    and every k, train in trains { stage.tracks[tracks.of_train(k)].room == train.room }
+}
+
+fn rehearse(at_dusk: Yard, moves: [Move]) -> List<Yard>? {
+  claim if result is some(yards) {
+    yards.size == moves.size + 1
+      and yards[0] == at_dusk
+      and (every k, move in moves { yard.differ_by(yards[k], yards[k + 1], move.shunt) })
+      and every stage in yards { has_same_tracks(stage, at_dusk) }
+  }
+
+  var yards: List<Yard> = [at_dusk]
+  for done, move in moves {
+    var next = yards[done]
+    if not next.shunt(move.shunt) { return none }
+    yards.push(next)
+  }
+
+  yards
+}
+
+spec fn has_same_tracks(a: Yard, b: Yard) -> Bool {
+  a.tracks.size == b.tracks.size and every k, track in a.tracks { track.room == b.tracks[k].room }
+}
+
+// How many of the moves are over at this minute.
+pub fn Night.moves_done(self, minute: Int) -> Int { finished_by(@moves, minute) }
+
+// The cars' places at this minute. Cars that are being moved still count where they came from.
+pub fn Night.yard_at(self, minute: Int) -> read Yard { @yards[@moves_done(minute)] }
+
+pub fn Night.cars_of(self, train: Int, minute: Int) -> [Car] {
+  @yard_at(minute).tracks[tracks.of_train(train)].cars
+}

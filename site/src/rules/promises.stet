@@ -1,0 +1,90 @@
+// What must never happen to a passenger. Nothing checks these as the program runs: they're proved
+// to follow from the rules of a Night.
+import ./clock { move_minutes }
+import ./night { Booking, Move, Night, Ride }
+import ./tracks
+import ./train { Train }
+
+spec fn is_running(train: Train, call: Int, minute: Int) -> Bool {
+  0 <= call < train.calls.size - 1
+    and train.calls[call].departs <= minute <= train.calls[call + 1].arrives
+}
+
+spec fn touches(move: Move, track: Int) -> Bool {
+  move.shunt.from == track or move.shunt.to == track
+}
+
+// No car is coupled, uncoupled or reordered while its train is running between two cities.
+pub proof fn nothing_changes_on_the_way(night: Night, train: Int, call: Int, minute: Int) {
+  require 0 <= train < night.trains.size and is_running(night.trains[train], call, minute)
+  claim night.cars_of(train, minute)
+    == night.cars_of(train, night.trains[train].calls[call].departs)
+
+  first = night.moves_done(night.trains[train].calls[call].departs)
+  last = night.moves_done(minute)
+  track = tracks.siding_count + train
+  prove first <= last by {
+    prove if last < first { night.moves[last].starts + move_minutes <= minute }
+  }
+
+  prove every k in first..last { not touches(night.moves[k], track) } by {
+    is_left_alone(night, train, call, night.moves[k].starts + move_minutes, k)
+  }
+
+  stays_the_same(night, track, first, last)
+}
+
+proof fn is_left_alone(night: Night, train: Int, call: Int, ends: Int, k: Int) {
+  require 0 <= train < night.trains.size and 0 <= k < night.moves.size
+  require ends == night.moves[k].starts + move_minutes
+  require is_running(night.trains[train], call, ends)
+    and ends > night.trains[train].calls[call].departs
+  claim not touches(night.moves[k], tracks.siding_count + train)
+}
+
+proof fn stays_the_same(night: Night, track: Int, first: Int, last: Int) {
+  require 0 <= first <= last <= night.moves.size
+  require 0 <= track < tracks.siding_count + night.trains.size
+  require every k in first..last { not touches(night.moves[k], track) }
+  decreases last - first
+  claim night.yards[last].tracks[track].cars == night.yards[first].tracks[track].cars
+
+  if first < last { stays_the_same(night, track, first, last - 1) }
+}
+
+// A train never leaves without a car that's booked on it, and it brings that car to the next city.
+pub proof fn nobody_is_left_behind(
+  night: Night,
+  booking: Booking,
+  ride: Ride,
+  call: Int,
+  minute: Int,
+) {
+  require night.bookings.has(booking)
+    and booking.rides.has(ride)
+    and ride.joins <= call < ride.leaves
+  require 0 <= ride.train < night.trains.size and is_running(night.trains[ride.train], call, minute)
+  claim night.cars_of(ride.train, minute).has(booking.car)
+
+  nothing_changes_on_the_way(night, ride.train, call, minute)
+}
+
+// Two engines never work on one track at once.
+pub proof fn no_track_is_shared(night: Night, first: Int, second: Int, track: Int) {
+  require 0 <= first < second < night.moves.size
+  require touches(night.moves[first], track) and touches(night.moves[second], track)
+  claim night.moves[first].starts + move_minutes <= night.moves[second].starts
+
+  (a, b) = (night.moves[first], night.moves[second])
+  prove tracks.is_within_reach(night.trains, track, a.city, a.starts, a.starts + move_minutes)
+  prove tracks.is_within_reach(night.trains, track, b.city, b.starts, b.starts + move_minutes)
+  prove a.starts <= b.starts
+  if a.city != b.city { is_in_one_city(night.trains, track, a, b) }
+}
+
+proof fn is_in_one_city(trains: [Train], track: Int, a: Move, b: Move) {
+  require tracks.is_within_reach(trains, track, a.city, a.starts, a.starts + move_minutes)
+  require tracks.is_within_reach(trains, track, b.city, b.starts, b.starts + move_minutes)
+  require a.starts <= b.starts and a.city != b.city
+  claim a.starts + move_minutes <= b.starts
+}
