@@ -1,0 +1,125 @@
+// Chooses the order of a train's cars. The seated car never leaves, so the coaches make two stacks,
+// one ahead of it and one behind. A coach that has to leave from deep in a stack costs two more
+// moves than one at the end: those outside it have to be set aside, and then brought back.
+import ../rules/clock
+import ../rules/train { Train }
+import ../rules/yard { Car, End }
+
+// How many of the best orders are kept as each coach is added.
+const orders_kept = 16
+
+// A coach's stay in one train. `leaves` is none if it isn't uncoupled at all. `feeder` and `onward`
+// are the trains that it comes from and goes on by.
+pub data Rider { car: Car, joins: Int, leaves: Int?, feeder: Int? = none, onward: Int? = none }
+
+pub fn Rider.arrives_at(self, call: Int) -> Bool { @joins < call <= (@leaves else call) }
+
+pub fn Rider.departs_from(self, call: Int) -> Bool { @joins <= call < (@leaves else call + 1) }
+
+// Coaches that come off together can share a move if they're bound for the same train.
+pub fn Rider.parts_with(self, other: Rider, call: Int) -> Bool {
+  if @leaves == call {
+    other.leaves == call and other.onward == @onward
+  } else {
+    other.leaves != call
+  }
+}
+
+// Each stack is listed outward from the seated car, with every coach that's ever in it.
+pub data Formation { front: List<Rider> = [], rear: List<Rider> = [] }
+
+pub fn Formation.stack(self, end: End) -> [Rider] {
+  if end == :front { @front } else { @rear }
+}
+
+fn Formation.adding(self, rider: Rider, end: End) -> Formation {
+  match end {
+    :front => Formation { front: @front + [rider], rear: @rear }
+    :rear => Formation { front: @front, rear: @rear + [rider] }
+  }
+}
+
+// The coaches that have to come off a stack at this call, from the innermost.
+pub fn uncoupled_at(stack: [Rider], call: Int) -> List<Rider> {
+  aboard = stack.filter(rider => rider.arrives_at(call))
+  aboard[(aboard.find_where(rider => rider.leaves == call) else aboard.size)..]
+}
+
+// The moves that a stack needs at a call, if nothing in the sidings is in the way.
+fn moves_at(stack: [Rider], call: Int) -> Int {
+  off = uncoupled_at(stack, call)
+  joining = stack.filter(rider => rider.joins == call)
+  setting_down = count_cuts(off, (a, b) => a.parts_with(b, call))
+  bringing_back = count_cuts(off, (a, b) => (a.leaves == call) == (b.leaves == call)) / 2
+  picking_up = count_cuts(joining, (a, b) => a.feeder is not none and a.feeder == b.feeder)
+  setting_down + bringing_back + picking_up
+}
+
+fn count_cuts(riders: [Rider], stay_coupled: fn(Rider, Rider) -> Bool) -> Int {
+  var cuts = 0
+  for k, rider in riders {
+    if k == 0 or not stay_coupled(riders[k - 1], rider) { cuts += 1 }
+  }
+
+  cuts
+}
+
+// The moves after departure that wouldn't fit in their stops, and then all of those moves.
+fn Formation.cost(self, train: Train) -> (Int, Int) {
+  var too_many = 0, total = 0
+  for k in 1..train.calls.size {
+    moves = moves_at(@front, k) + moves_at(@rear, k)
+    too_many += max(
+      moves - (train.calls[k].departs - train.calls[k].arrives) / clock.move_minutes,
+      0,
+    )
+    total += moves
+  }
+
+  (too_many, total)
+}
+
+// Finds an order that needs little shunting. `pinned` is an order for departure that someone chose
+// by hand, from front to rear. Those cars keep it, and any others go outside them.
+pub fn arrange(train: Train, riders: [Rider], pinned: [Car] = []) -> Formation {
+  by_hand = pin(train, riders, pinned)
+  var others = riders.filter(rider => not by_hand.front.has(rider) and not by_hand.rear.has(rider))
+
+  // Of those that join together, the one that stays longest belongs innermost.
+  others.sort_by(
+    rider => (rider.joins, -(rider.leaves else train.calls.size), rider.onward else -1)
+  )
+  var best: List<Formation> = [by_hand]
+  for rider in others {
+    var scored = List<((Int, Int), Formation)>()
+    for formation in best {
+      for end in [End.rear, End.front] {
+        longer = formation.adding(rider, end)
+        scored.push((longer.cost(train), longer))
+      }
+    }
+
+    scored.sort_by(entry => entry.0)
+    scored.truncate(orders_kept)
+    best = scored.map(entry => entry.1)
+  }
+
+  best[0]
+}
+
+fn pin(train: Train, riders: [Rider], pinned: [Car]) -> Formation {
+  seated = pinned.find(train.number) else return Formation {}
+  Formation {
+    front: starting(riders, pinned[..seated].reversed()),
+    rear: starting(riders, pinned[seated + 1..]),
+  }
+}
+
+fn starting(riders: [Rider], cars: [Car]) -> List<Rider> {
+  cars.filter_map(car => riders.first_where(rider => rider.car == car and rider.joins == 0))
+}
+
+// What a careless railway does: it hangs each coach on the rear, in the order of booking.
+pub fn as_booked(riders: [Rider]) -> Formation {
+  Formation { rear: riders.sorted_by(rider => rider.joins) }
+}
