@@ -1,0 +1,145 @@
+// Works out every move of a night, and when it's made. Each coach goes by way of a siding: the
+// train that brings it sets it down, and the one that takes it on picks it up.
+import ../rules/clock { move_minutes }
+import ../rules/continent { City }
+import ../rules/night { Move }
+import ../rules/tracks
+import ../rules/train { Train }
+import ../rules/yard { Car, End, Shunt, Yard }
+import ./formation { Formation, Rider }
+
+// Why the work can't be done.
+pub type Snag = no_time(City) | train_full(Int) | sidings_full(City)
+
+type Work = set_down | pick_up
+
+// What has to be done at one end of a train, at one of its calls. It can't begin before `ready`.
+data Job { train: Int, call: Int, end: End, work: Work, city: City, ready: Int, deadline: Int }
+
+// `free_at` says when each city's shunters will have finished what they've been given so far.
+type Shift { yard: Yard, moves: List<Move> = [], free_at: List<Int> }
+
+pub fn work_out(trains: [Train], formations: [Formation], at_dusk: Yard) -> List<Move> {
+  var shift = Shift { yard: at_dusk, free_at: List.filled(City.all.size, clock.dusk) }
+  for job in list_jobs(trains, formations) {
+    stack = formations[job.train].stack(job.end)
+    match job.work {
+      :set_down => shift.set_down(job, stack)
+      :pick_up => shift.pick_up(job, stack)
+    }
+  }
+
+  shift.moves.sorted_by(move => move.starts)
+}
+
+// Each city takes its jobs in the order that they become possible.
+fn list_jobs(trains: [Train], formations: [Formation]) -> List<Job> {
+  var jobs = List<Job>()
+  for train, formation in formations {
+    for k, call in trains[train].calls {
+      for end in End.all {
+        job = Job {
+          train,
+          call: k,
+          end,
+          work: :set_down,
+          city: call.city,
+          ready: call.arrives,
+          deadline: call.departs,
+        }
+
+        joining = formation.stack(end).filter(rider => rider.joins == k)
+        jobs.push(job)
+        jobs.push(Job { ..job, work: :pick_up, ready: ready_to_pick_up(trains, job, joining) })
+      }
+    }
+  }
+
+  jobs.sorted_by(job => (job.ready, Int(job.work)))
+}
+
+// Picking up waits for the last of the feeders. At its first city a train has stood since dusk, and
+// is made up in good time before it leaves.
+fn ready_to_pick_up(trains: [Train], job: Job, joining: [Rider]) -> Int {
+  var ready = job.ready
+  if job.call == 0 {
+    ready = max(ready, job.deadline - (2 * joining.size + 4) * move_minutes)
+  }
+
+  for rider in joining {
+    feeder = trains[rider.feeder else continue]
+    if feeder.call_at(job.city) is some(call) { ready = max(ready, feeder.calls[call].arrives) }
+  }
+
+  ready
+}
+
+// Strips the stack down to the innermost coach that leaves here. Any that were only in the way wait
+// in a siding too, and are picked up again with the rest.
+fn Shift.set_down(edit self, job: Job, stack: [Rider]) {
+  var going = formation.uncoupled_at(stack, job.call)
+  while going.last() is some(outermost) {
+    siding = @emptiest_siding(job.city)
+    together = going.size
+      - 1
+      - (going.find_last_where(rider => not rider.parts_with(outermost, job.call)) else -1)
+    count = min(together, @yard.space_on(siding))
+    if count == 0 { fail Snag.sidings_full(job.city) }
+    @make(job, tracks.of_train(job.train), siding, count)
+    going.truncate(going.size - count)
+  }
+}
+
+// Builds the stack up from the inside, with each coach that should leave in it and isn't there.
+fn Shift.pick_up(edit self, job: Job, stack: [Rider]) {
+  train = tracks.of_train(job.train)
+  var wanted = stack
+    .filter(rider => rider.departs_from(job.call) and not @yard.tracks[train].cars.has(rider.car))
+    .map(rider => rider.car)
+  if wanted.size > @yard.space_on(train) { fail Snag.train_full(job.train) }
+  while not wanted.is_empty() {
+    count = @fetch(job, wanted)
+    wanted.remove_range(0, count)
+  }
+}
+
+// Brings the first wanted coach from its siding, with as many of the next as already stand in order
+// beside it, and returns how many that was.
+fn Shift.fetch(edit self, job: Job, wanted: [Car]) -> Int {
+  siding = tracks.sidings_in(job.city).first_where(k => @yard.tracks[k].cars.has(wanted[0]))
+    else fail Snag.no_time(job.city)
+  outward = @cars_toward(job.end, siding)
+  cut = outward[(outward.find(wanted[0]) else panic("it was found there"))..].list()
+  var count = 1
+  while count < min(cut.size, wanted.size) and cut[count] == wanted[count] { count += 1 }
+
+  if count < cut.size {
+    spare = @emptiest_siding(job.city, except: siding)
+    if @yard.space_on(spare) < cut.size - count { fail Snag.sidings_full(job.city) }
+    @make(job, siding, spare, cut.size - count)
+  }
+
+  @make(job, siding, tracks.of_train(job.train), count)
+  count
+}
+
+fn Shift.cars_toward(self, end: End, track: Int) -> List<Car> {
+  if end == :rear { @yard.tracks[track].cars } else { @yard.tracks[track].cars.reversed() }
+}
+
+fn Shift.emptiest_siding(self, city: City, except: Int? = none) -> Int {
+  emptiest(@yard, tracks.sidings_in(city).filter(siding => siding != except))
+}
+
+pub fn emptiest(stage: Yard, sidings: [Int]) -> Int {
+  sidings.max_by(siding => (stage.space_on(siding), -siding)) else panic("a city has sidings")
+}
+
+fn Shift.make(edit self, job: Job, from: Int, to: Int, count: Int) {
+  starts = max(job.ready, @free_at[Int(job.city)])
+  if starts + move_minutes > job.deadline { fail Snag.no_time(job.city) }
+  shunt = Shunt { from, to, end: job.end, count }
+  if not @yard.shunt(shunt) { panic("there was found to be room") }
+  @moves.push(Move { city: job.city, starts, train: job.train, shunt })
+  @free_at[Int(job.city)] = starts + move_minutes
+}
