@@ -1,0 +1,82 @@
+// What people have asked for: their trains and their through coaches. The planner does the rest.
+import ../rules/clock
+import ../rules/continent { City }
+import ../rules/train { Train }
+import ../rules/yard { Car }
+
+pub const most_trains = 12
+pub const most_coaches = 40
+
+// This leaves half of a city's sidings free for shunting.
+pub const most_coaches_from_a_city = 8
+
+pub const usual_stop = 4 * clock.move_minutes
+
+pub data Coach { number: Car, from: City, to: City }
+
+// `order` is the order of the cars at departure if someone has chosen it, and is otherwise empty.
+// `livery` chooses the train's name and color.
+pub data Service { train: Train, livery: Int, stop_minutes: Int, order: List<Car> = [] }
+
+pub type Refusal =
+  | too_many_trains
+  | too_many_coaches
+  | crowded(City)
+  | going_nowhere
+  | not_by_morning
+
+// Coaches are booked in the order that they were asked for.
+pub type Railway {
+  pub readonly services: List<Service> = [],
+  pub readonly coaches: List<Coach> = [],
+  pub arranges_cars: Bool = true,
+  next_number: Car = 1,
+}
+
+pub fn Railway.new() -> Railway { Railway {} }
+
+pub fn Railway.trains(self) -> List<Train> { @services.map(service => service.train) }
+
+pub fn Railway.add_train(
+  edit self,
+  route: [City],
+  leaves: Int,
+  stop_minutes: Int = usual_stop,
+) -> ignorable Car {
+  if route.size < 2 { fail Refusal.going_nowhere }
+  livery = List
+      .filled_by(most_trains, k => k)
+      .first_where(k => not @services.any(service => service.livery == k))
+    else fail Refusal.too_many_trains
+  train = Train(@next_number, route, leaves, stop_minutes) else fail Refusal.not_by_morning
+  @services.push(Service { train, livery, stop_minutes })
+  @next_number += 1
+  @next_number - 1
+}
+
+pub fn Railway.retime(edit self, train: Int, leaves: Int, stop_minutes: Int) {
+  edit service = @services[train]
+  service.train = Train(service.train.number, service.train.route(), leaves, stop_minutes)
+    else fail Refusal.not_by_morning
+  service.stop_minutes = stop_minutes
+}
+
+pub fn Railway.set_order(edit self, train: Int, order: [Car]) { @services[train].order = order }
+
+pub fn Railway.add_coach(edit self, from: City, to: City) -> ignorable Car {
+  if from == to { fail Refusal.going_nowhere }
+  if @coaches.size >= most_coaches { fail Refusal.too_many_coaches }
+  if @coaches.count(coach => coach.from == from) >= most_coaches_from_a_city {
+    fail Refusal.crowded(from)
+  }
+
+  @coaches.push(Coach { number: @next_number, from, to })
+  @next_number += 1
+  @next_number - 1
+}
+
+// Takes away the train or the coach that has this number.
+pub fn Railway.withdraw(edit self, number: Car) {
+  @services.retain(service => service.train.number != number)
+  @coaches.retain(coach => coach.number != number)
+}
