@@ -1,0 +1,127 @@
+// Books the coaches one at a time. Each is tried with all the shunting of the whole night, so it's
+// only booked if there's time for its own moves and it spoils nobody else's.
+import ../rules/night { Booking, Move, Night, Ride }
+import ../rules/tracks
+import ../rules/train { Train }
+import ../rules/yard { Yard }
+import ./chains { Chain }
+import ./formation { Formation, Rider }
+import ./journey { Journey }
+import ./railway { Coach, Railway }
+import ./shunting { Snag }
+
+const chains_tried = 4
+
+// There's a journey for each of the railway's coaches, in the same order.
+pub data Plan { railway: Railway, night: Night, journeys: List<Journey> }
+
+// The bookings so far, and moves that serve them all.
+type Draft {
+  railway: read Railway,
+  trains: List<Train>,
+  at_dusk: Yard,
+  bookings: List<Booking> = [],
+  formations: List<Formation>,
+  moves: List<Move> = [],
+}
+
+pub fn plan(railway: Railway) -> Plan {
+  trains = railway.trains()
+  formations = List.filled(trains.size, Formation {})
+  var draft = Draft { railway, trains, at_dusk: stable_stock(railway, trains), formations }
+  var journeys = List<Journey>()
+  for coach in railway.coaches { journeys.push(draft.book_through(coach)) }
+
+  // A coach that can only go part of the way mustn't take the place of one that can go all of it.
+  for edit journey in journeys {
+    if journey.fate is :turned_away(_) {
+      journey = draft.book_part_way(journey.coach) else continue
+    }
+  }
+
+  bookings = journeys.map(journey => journey.booking)
+  approved = night.approve(trains, draft.at_dusk, draft.moves, bookings)
+    else panic("the planner's night breaks a rule")
+  Plan { railway, night: approved, journeys }
+}
+
+// At dusk each train has only its seated car, and each coach is in a siding of its home city.
+fn stable_stock(railway: Railway, trains: [Train]) -> Yard {
+  var stage = tracks.empty_yard(trains)
+  for k, train in trains {
+    if not stage.stable(train.number, tracks.of_train(k)) { panic("a train has room for one car") }
+  }
+
+  for coach in railway.coaches {
+    siding = shunting.emptiest(stage, tracks.sidings_in(coach.from))
+    if not stage.stable(coach.number, siding) { panic("a railway limits the coaches from a city") }
+  }
+
+  stage
+}
+
+fn Draft.chains_for(self, coach: Coach) -> List<Chain> {
+  var found = chains.find(@trains, coach.from, coach.to)
+  found.truncate(chains_tried)
+  found
+}
+
+fn Draft.book_through(edit self, coach: Coach) -> Journey {
+  var first_snag: Snag? = none
+  for chain in @chains_for(coach) {
+    journey = Journey.setting_out(@trains, coach, chain, chain, :sleeps_through)
+    snag = @try_to_book(journey.booking) else return journey
+    if first_snag is none { first_snag = snag }
+  }
+
+  Journey.at_home(coach, if first_snag is some(snag) { :turned_away(snag) } else { :no_connection })
+}
+
+// Takes the passengers as far as it can before waking them. Their empty coach stays in its train to
+// the end of the line if there's room, since that needs no shunting, and is otherwise set down.
+fn Draft.book_part_way(edit self, coach: Coach) -> Journey? {
+  for chain in @chains_for(coach) {
+    whole = Journey.setting_out(@trains, coach, chain, chain, :sleeps_through)
+    var snag = @try_to_book(whole.booking) else return whole
+    for kept in reverse 1..chain.size + 1 {
+      last = chain[kept - 1]
+      fate = journey.Fate.woken(kept, snag)
+      for leaves in [@trains[last.train].last_call(), last.leaves] {
+        rides = chain[..kept - 1] + [Ride { ..last, leaves }]
+        shorter = Journey.setting_out(@trains, coach, chain, rides, fate)
+        snag = @try_to_book(shorter.booking) else return shorter
+      }
+    }
+  }
+
+  none
+}
+
+// Returns what stood in the way, or none if the booking was made.
+fn Draft.try_to_book(edit self, booking: Booking) -> Snag? {
+  bookings = @bookings + [booking]
+  var formations = @formations
+  for ride in booking.rides { formations[ride.train] = @form(ride.train, bookings) }
+  @moves = shunting.work_out(@trains, formations, @at_dusk) catch snag { return snag }
+  (@bookings, @formations) = (bookings, formations)
+  none
+}
+
+fn Draft.form(self, train: Int, bookings: [Booking]) -> Formation {
+  riders = bookings.filter_map(booking => @rider_in(train, booking))
+  if not @railway.arranges_cars { return formation.as_booked(riders) }
+  formation.arrange(@trains[train], riders, pinned: @railway.services[train].order)
+}
+
+fn Draft.rider_in(self, train: Int, booking: Booking) -> Rider? {
+  k = try booking.rides.find_where(ride => ride.train == train)
+  (ride, onward) = (booking.rides[k], booking.rides.get(k + 1)?.train)
+  stays_on = onward is none and ride.leaves == @trains[train].last_call()
+  Rider {
+    car: booking.car,
+    joins: ride.joins,
+    leaves: if stays_on { none } else { ride.leaves },
+    feeder: booking.rides.get(k - 1)?.train,
+    onward,
+  }
+}

@@ -1,0 +1,107 @@
+import random
+import ../rules/clock
+import ../rules/continent { City }
+
+// The first train reaches Orlenne at minute 106, and the second leaves it for Calvetta.
+fn junction(second_leaves: Int, stop_minutes: Int = 32) -> Railway {
+  var asked = Railway()
+  asked.add_train([:brisolle, :orlenne, :ulmenau], 60, stop_minutes)
+  asked.add_train([:orlenne, :calvetta], second_leaves)
+  asked
+}
+
+fn fates(asked: Railway) -> List<journey.Fate> { plan(asked).journeys.map(it => it.fate) }
+
+test "a coach is handed over while its passengers sleep" {
+  var asked = junction(122)
+  coach = asked.add_coach(:brisolle, :calvetta)
+  planned = plan(asked)
+  expect planned.journeys[0].fate == :sleeps_through
+  expect planned.night.cars_of(0, 100).has(coach) and planned.night.cars_of(1, 122).has(coach)
+}
+
+test "a minute less, and they're woken to change while their coach goes on empty" {
+  var asked = junction(121)
+  asked.add_coach(:brisolle, :calvetta)
+  planned = plan(asked)
+  (trip, trains) = (planned.journeys[0], planned.night.trains)
+  expect trip.fate == :woken(1, :no_time(:orlenne))
+  expect trip.waking(trains) == (City.orlenne, 106) and trip.booking.ends_in == :ulmenau
+  expect trip.is_occupied(trains, 105) and not trip.is_occupied(trains, 106)
+  expect trip.arrival(trains) == 121 + continent.running_minutes(:orlenne, :calvetta)
+}
+
+test "with no chain of trains, the coach stays at home" {
+  var asked = junction(100)
+  asked.add_coach(:brisolle, :calvetta)
+  expect fates(asked) == [:no_connection]
+  expect plan(asked).night.moves.is_empty()
+}
+
+test "the order at departure decides who's woken" {
+  var asked = junction(200, stop_minutes: 16)
+  changing = asked.add_coach(:brisolle, :calvetta)
+  staying = asked.add_coach(:brisolle, :ulmenau)
+  expect fates(asked) == [:sleeps_through, :sleeps_through]
+
+  asked.set_order(0, [1, changing, staying])
+  expect fates(asked) == [:sleeps_through, :turned_away(:no_time(:orlenne))]
+
+  asked.set_order(0, [])
+  asked.arranges_cars = false
+  expect fates(asked) == [:sleeps_through, :turned_away(:no_time(:orlenne))]
+}
+
+test "coaches are turned away once a train is as long as its shortest platform" {
+  var asked = Railway()
+  asked.add_train([:kerrow, :brisolle], 120)
+  for _ in 0..5 { asked.add_coach(:kerrow, :brisolle) }
+  expect fates(asked)[..4].all(fate => fate == :sleeps_through)
+  expect fates(asked)[4] == :turned_away(:train_full(0))
+}
+
+test "two trains that meet can exchange coaches" {
+  var asked = Railway()
+  asked.add_train([:brisolle, :orlenne, :ulmenau], 60)
+  asked.add_train(
+    [:lunedoc, :orlenne, :calvetta],
+    106 - continent.running_minutes(:lunedoc, :orlenne),
+  )
+  asked.add_coach(:brisolle, :calvetta)
+  asked.add_coach(:lunedoc, :ulmenau)
+  expect fates(asked) == [:sleeps_through, :sleeps_through]
+}
+
+// The trains run between a few cities, so that they meet often and fill up.
+fn busy_railway(seed: u32) -> Railway {
+  var rng = random.new(seed), asked = Railway()
+  cities = rng.sample(City.all, 6)
+  for _ in 0..rng.between(0, 9) {
+    ends = rng.sample(cities, 2)
+    route = continent.shortest_way(ends[0], ends[1]) else panic("the lines are connected")
+    _ = asked.add_train(route, rng.below(400), rng.between(0, 6) * 8) catch _ { continue }
+  }
+
+  for _ in 0..rng.between(0, 24) {
+    ends = rng.sample(cities, 2)
+    _ = asked.add_coach(ends[0], ends[1]) catch _ { continue }
+  }
+
+  asked.arranges_cars = rng.chance(0.7)
+  asked
+}
+
+test "any railway gets an approved night, in which those who sleep wake in the right city" (
+  seed: u32,
+) {
+  set_time_limit(120s)
+  asked = busy_railway(seed)
+  planned = plan(asked)
+  at_morning = planned.night.yard_at(clock.morning)
+  numbers = asked.coaches.map(coach => coach.number) + asked.trains().map(train => train.number)
+  expect at_morning.tracks.flat_map(track => track.cars).sorted() == numbers.sorted()
+  for trip in planned.journeys {
+    if trip.fate == :sleeps_through { expect trip.booking.ends_in == trip.coach.to }
+    expect trip.chain.is_empty() == (trip.fate is :no_connection | :turned_away(_))
+  }
+}
