@@ -54,8 +54,8 @@ test "the order at departure decides who's woken" {
 
 test "coaches are turned away once a train is as long as its shortest platform" {
   var asked = Railway()
-  asked.add_train([:kerrow, :brisolle], 120)
-  for _ in 0..5 { asked.add_coach(:kerrow, :brisolle) }
+  asked.add_train([:marisola, :calvetta], 120)
+  for _ in 0..5 { asked.add_coach(:marisola, :calvetta) }
   expect fates(asked)[..4].all(fate => fate == :sleeps_through)
   expect fates(asked)[4] == :turned_away(:train_full(0))
 }
@@ -68,6 +68,16 @@ test "two trains that meet can exchange coaches" {
     106 - continent.running_minutes(:lunedoc, :orlenne),
   )
   asked.add_coach(:brisolle, :calvetta)
+  asked.add_coach(:lunedoc, :ulmenau)
+  expect fates(asked) == [:sleeps_through, :sleeps_through]
+}
+
+test "a coach that's waiting is picked up before a late feeder comes in" {
+  var asked = Railway()
+  asked.add_train([:brisolle, :orlenne, :ulmenau], 60)
+  feeder_leaves = 122 - continent.running_minutes(:lunedoc, :orlenne)
+  asked.add_train([:lunedoc, :orlenne], feeder_leaves)
+  asked.add_coach(:orlenne, :ulmenau)
   asked.add_coach(:lunedoc, :ulmenau)
   expect fates(asked) == [:sleeps_through, :sleeps_through]
 }

@@ -25,7 +25,7 @@ pub fn work_out(trains: [Train], formations: [Formation], at_dusk: Yard) -> List
     stack = formations[job.train].stack(job.end)
     match job.work {
       :set_down => shift.set_down(job, stack)
-      :pick_up => shift.pick_up(job, stack)
+      :pick_up => shift.pick_up(job, stack, trains)
     }
   }
 
@@ -37,20 +37,11 @@ fn list_jobs(trains: [Train], formations: [Formation]) -> List<Job> {
   var jobs = List<Job>()
   for train, formation in formations {
     for k, call in trains[train].calls {
+      (city, ready, deadline) = (call.city, call.arrives, call.departs)
       for end in End.all {
-        job = Job {
-          train,
-          call: k,
-          end,
-          work: :set_down,
-          city: call.city,
-          ready: call.arrives,
-          deadline: call.departs,
-        }
-
-        joining = formation.stack(end).filter(rider => rider.joins == k)
-        jobs.push(job)
-        jobs.push(Job { ..job, work: :pick_up, ready: ready_to_pick_up(trains, job, joining) })
+        setting_down = Job { train, call: k, end, work: :set_down, city, ready, deadline }
+        jobs.push(setting_down)
+        jobs.append(picking_up(trains, setting_down, formation.stack(end)))
       }
     }
   }
@@ -58,20 +49,20 @@ fn list_jobs(trains: [Train], formations: [Formation]) -> List<Job> {
   jobs.sorted_by(job => (job.ready, Int(job.work)))
 }
 
-// Picking up waits for the last of the feeders. At its first city a train has stood since dusk, and
-// is made up in good time before it leaves.
-fn ready_to_pick_up(trains: [Train], job: Job, joining: [Rider]) -> Int {
-  var ready = job.ready
-  if job.call == 0 {
-    ready = max(ready, job.deadline - (2 * joining.size + 4) * move_minutes)
-  }
+// There's one job for the coaches that are there already, and one more as each feeder comes in. At
+// its first city a train has stood since dusk, and is made up in good time before it leaves.
+fn picking_up(trains: [Train], setting_down: Job, stack: [Rider]) -> List<Job> {
+  joining = stack.filter(rider => rider.joins == setting_down.call)
+  in_good_time = setting_down.deadline - (2 * joining.size + 4) * move_minutes
+  ready = if setting_down.call == 0 { max(in_good_time, clock.dusk) } else { setting_down.ready }
+  later = joining.map(rider => turns_up(trains, rider, setting_down.city)).filter(it => it > ready)
+  ([ready] + later).map(minute => Job { ..setting_down, work: :pick_up, ready: minute })
+}
 
-  for rider in joining {
-    feeder = trains[rider.feeder else continue]
-    if feeder.call_at(job.city) is some(call) { ready = max(ready, feeder.calls[call].arrives) }
-  }
-
-  ready
+// When the train that brings a coach gets to the city where it's handed over.
+fn turns_up(trains: [Train], rider: Rider, city: City) -> Int {
+  feeder = trains[rider.feeder else return clock.dusk]
+  feeder.calls[feeder.call_at(city) else panic("a feeder calls where it hands over")].arrives
 }
 
 // Strips the stack down to the innermost coach that leaves here. Any that were only in the way wait
@@ -90,12 +81,16 @@ fn Shift.set_down(edit self, job: Job, stack: [Rider]) {
   }
 }
 
-// Builds the stack up from the inside, with each coach that should leave in it and isn't there.
-fn Shift.pick_up(edit self, job: Job, stack: [Rider]) {
+// Builds the stack up from the inside, as far as the first coach that hasn't come in yet.
+fn Shift.pick_up(edit self, job: Job, stack: [Rider], trains: [Train]) {
   train = tracks.of_train(job.train)
-  var wanted = stack
-    .filter(rider => rider.departs_from(job.call) and not @yard.tracks[train].cars.has(rider.car))
-    .map(rider => rider.car)
+  var wanted = List<Car>()
+  for rider in stack {
+    if rider.joins == job.call and turns_up(trains, rider, job.city) > job.ready { break }
+    is_aboard = @yard.tracks[train].cars.has(rider.car)
+    if rider.departs_from(job.call) and not is_aboard { wanted.push(rider.car) }
+  }
+
   if wanted.size > @yard.space_on(train) { fail Snag.train_full(job.train) }
   while not wanted.is_empty() {
     count = @fetch(job, wanted)

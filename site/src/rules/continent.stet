@@ -6,9 +6,9 @@ const kilometers_an_hour = 290
 
 // A platform's length is in cars, and doesn't count the engine.
 pub table City | title: Str  | code: Str | x: Int | y: Int | platform: Size {
-  port_avel    | "Port Avel" | "AVL"     | 130    | 500    | 6
-  kerrow       | "Kerrow"    | "KER"     | 230    | 200    | 5
-  sarazan      | "Sarazan"   | "SAR"     | 210    | 790    | 5
+  port_avel    | "Port Avel" | "AVL"     | 130    | 500    | 7
+  kerrow       | "Kerrow"    | "KER"     | 230    | 200    | 6
+  sarazan      | "Sarazan"   | "SAR"     | 210    | 790    | 6
   brisolle     | "Brisolle"  | "BRI"     | 310    | 390    | 7
   lunedoc      | "Lunedoc"   | "LUN"     | 340    | 620    | 6
   halvik       | "Halvik"    | "HAL"     | 480    | 170    | 6
@@ -23,9 +23,9 @@ pub table City | title: Str  | code: Str | x: Int | y: Int | platform: Size {
   belisar      | "Belisar"   | "BEL"     | 1010   | 630    | 6
   verezh       | "Verezh"    | "VER"     | 1230   | 310    | 6
   ezmerin      | "Ezmerin"   | "EZM"     | 1230   | 550    | 7
-  ophira       | "Ophira"    | "OPH"     | 1300   | 790    | 5
-  tolmyr       | "Tolmyr"    | "TOL"     | 1420   | 160    | 5
-  zarakand     | "Zarakand"  | "ZAR"     | 1460   | 470    | 6
+  ophira       | "Ophira"    | "OPH"     | 1300   | 790    | 6
+  tolmyr       | "Tolmyr"    | "TOL"     | 1420   | 160    | 6
+  zarakand     | "Zarakand"  | "ZAR"     | 1460   | 470    | 7
 }
 
 pub const lines: List<(City, City)> = [
