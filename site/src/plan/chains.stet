@@ -48,7 +48,7 @@ pub fn arrival(trains: [Train], chain: [Ride]) -> Int {
 }
 
 // A handover takes at least two moves: one into a siding, and one out of it.
-fn hurried_changes(trains: [Train], chain: [Ride]) -> Int {
+pub fn hurried_changes(trains: [Train], chain: [Ride]) -> Int {
   var count = 0
   for k in 1..chain.size {
     departs = trains[chain[k].train].calls[chain[k].joins].departs
