@@ -1,0 +1,44 @@
+import shading { Vec2, vec2 }
+import test_tabs { BrowserTab, TestColor, css, open_blank_tab, wait }
+import ./map/lens { Lens }
+import ./map/rails
+
+with test_tabs
+
+// The GPU draws in software, so the window is small, and only `look` lets it draw.
+fn open_world() -> BrowserTab {
+  tab = open_blank_tab()
+  tab.add_gpu()
+  tab.resize(1000, 640)
+  tab.set_frame_rate(4)
+  tab.visit("/")
+  look(tab)
+  tab
+}
+
+fn look(tab: BrowserTab) {
+  tab.set_gpu_drawing(true)
+  wait(500ms)
+  tab.set_gpu_drawing(false)
+}
+
+fn on_map(tab: BrowserTab, place: Vec2) -> (F64, F64) {
+  box = tab.bounding_box(css("#map"))
+  at = Lens { width: box.width, height: box.height }.on_screen(place)
+  (F64(at.x), F64(at.y))
+}
+
+fn map_color(tab: BrowserTab, place: Vec2) -> TestColor {
+  (x, y) = on_map(tab, place)
+  tab.color_at(css("#map"), x, y)
+}
+
+test "the map has a dark sea, paler land and lit cities, which are named" {
+  set_time_limit(120s)
+  tab = open_world()
+  (sea, land) = (map_color(tab, vec2(900, 860)), map_color(tab, vec2(1120, 640)))
+  expect sea.b > sea.r + 15 and sea.g < 60
+  expect land.r > sea.r and land.g < 90
+  expect map_color(tab, rails.place_of(:skarne)).r > 220
+  expect tab.is_visible("Skarne") and tab.count(css(".city")) == 20
+}

@@ -1,0 +1,66 @@
+// Draws the map, from the sea up.
+import browser
+import gpu
+import graphics { Frame, Texture }
+import shading { Camera2d, rgb }
+import ../art/marks { Mark }
+import ../art/sky { Sky, lamplight }
+import ../rules/continent { City }
+import ./land { Weather }
+import ./rails
+import ./survey
+import ./towns { Lamp }
+
+// The parts of the map that never change, and stay on the GPU.
+pub type Atlas { land: Texture, lamps: gpu.Buffer<Lamp> }
+
+pub fn Atlas.new() -> Atlas { Atlas { land: survey.make(), lamps: towns.lamps() } }
+
+pub fn Atlas.draw(self, canvas: HTMLCanvasElement, camera: Camera2d, minute: F32, seconds: F32) {
+  var frame = Frame.new(canvas)
+  pixel_size = camera.size.y / F32(frame.height)
+  weather = Weather { minute, seconds, pixel_size }
+  darkness = Sky.at(minute).darkness()
+
+  // The lamps' light is gathered first, so that the land can be lit by it.
+  spill = frame.render_to_texture(
+    frame.width / 3 + 1,
+    frame.height / 3 + 1,
+    shading.transparent,
+    (edit pass) => {
+      pass.camera = camera
+      marks.draw(edit pass, towns.glows(), :add, pixel_size * 3)
+    },
+  )
+
+  frame.render_to_screen(shading.black, (edit pass) => {
+    pass.camera = camera
+    pass.fill(pixel => {
+      place = pixel.position_2d()
+      lamps = pixel.sample(spill, pixel.uv).rgb() * darkness
+      land.color_at(place, survey.ground_at(@land, place), weather, lamps)
+    })
+
+    towns.draw(edit pass, @lamps, @land, weather)
+    marks.draw(edit pass, lines() + stations(), :alpha, pixel_size)
+  })
+}
+
+fn lines() -> List<Mark> {
+  var all = List<Mark>()
+  for (from, to) in continent.lines {
+    marks.add_path(edit all, rails.curve(from, to), 1.1, rgb(0.07, 0.085, 0.12))
+  }
+
+  all
+}
+
+fn stations() -> List<Mark> {
+  City.all.flat_map(
+    city => [
+      marks.dot(rails.place_of(city), F32(city.platform) + 3, rgb(0.01, 0.012, 0.03).opaque()),
+      marks.ring(rails.place_of(city), F32(city.platform) + 2, 1.4, rgb(0.8, 0.62, 0.32).opaque()),
+      marks.dot(rails.place_of(city), F32(city.platform) - 2, rgb(1, 0.85, 0.55).opaque()),
+    ].list()
+  )
+}
