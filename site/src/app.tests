@@ -42,3 +42,20 @@ test "the map has a dark sea, paler land and lit cities, which are named" {
   expect map_color(tab, rails.place_of(:skarne)).r > 220
   expect tab.is_visible("Skarne") and tab.count(css(".city")) == 20
 }
+
+// The reddest of the pixels down a short line, which may cross a window.
+fn warmest_near(tab: BrowserTab, place: Vec2) -> TestColor {
+  colors = List.filled_by(9, k => map_color(tab, place + vec2(F32(k % 3) * 2, F32(k / 3 - 1) * 2)))
+  colors.max_by(color => color.r + color.g) else panic("there are nine")
+}
+
+// The Crimson Arrow stands just west of Orlenne from 21:42 to 22:14.
+test "a train shows as lit windows, with a thread of its color behind it" {
+  set_time_limit(120s)
+  tab = open_world()
+  windows = warmest_near(tab, rails.point_on(:brisolle, :orlenne, 0.72))
+  expect windows.r > 200 and windows.g > 170
+  expect warmest_near(tab, rails.point_on(:orlenne, :ulmenau, 0.4)).r < 150
+  thread = warmest_near(tab, rails.point_on(:port_avel, :brisolle, 0.5, aside: -2))
+  expect thread.r > 140 and thread.r > thread.b + 50
+}

@@ -28,6 +28,9 @@ pub fn Sky.at(minute: F32) -> Sky {
 // How much a lamp shows against this sky.
 pub fn Sky.darkness(self) -> F32 { 1 - @day * 0.85 }
 
+// The trains are lit more than the night would light them, so that their colors can be told apart.
+pub fn Sky.light_on_paint(self) -> F32 { 0.5 + @day * 0.45 }
+
 // Lets bright colors fade gently to white.
 pub fn develop(light: Rgb) -> Rgb { light.map(amount => 1 - (amount * -1.25).exp()) }
 

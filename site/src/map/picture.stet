@@ -5,44 +5,57 @@ import graphics { Frame, Texture }
 import shading { Camera2d, rgb }
 import ../art/marks { Mark }
 import ../art/sky { Sky, lamplight }
+import ../art/vehicles
 import ../rules/continent { City }
 import ./land { Weather }
 import ./rails
 import ./survey
 import ./towns { Lamp }
+import ./traffic { Traffic }
+import ./wake
 
 // The parts of the map that never change, and stay on the GPU.
 pub type Atlas { land: Texture, lamps: gpu.Buffer<Lamp> }
 
 pub fn Atlas.new() -> Atlas { Atlas { land: survey.make(), lamps: towns.lamps() } }
 
-pub fn Atlas.draw(self, canvas: HTMLCanvasElement, camera: Camera2d, minute: F32, seconds: F32) {
+pub fn Atlas.draw(
+  self,
+  canvas: HTMLCanvasElement,
+  camera: Camera2d,
+  traffic: Traffic,
+  minute: F32,
+  seconds: F32,
+) {
   var frame = Frame.new(canvas)
   pixel_size = camera.size.y / F32(frame.height)
   weather = Weather { minute, seconds, pixel_size }
-  darkness = Sky.at(minute).darkness()
-
-  // The lamps' light is gathered first, so that the land can be lit by it.
-  spill = frame.render_to_texture(
-    frame.width / 3 + 1,
-    frame.height / 3 + 1,
-    shading.transparent,
-    (edit pass) => {
-      pass.camera = camera
-      marks.draw(edit pass, towns.glows(), :add, pixel_size * 3)
-    },
-  )
+  above = Sky.at(minute)
+  stock = traffic.vehicles(minute)
+  spill = gather_light(edit frame, camera, towns.glows() + wake.spill(stock))
 
   frame.render_to_screen(shading.black, (edit pass) => {
     pass.camera = camera
     pass.fill(pixel => {
       place = pixel.position_2d()
-      lamps = pixel.sample(spill, pixel.uv).rgb() * darkness
+      lamps = pixel.sample(spill, pixel.uv).rgb() * above.darkness()
       land.color_at(place, survey.ground_at(@land, place), weather, lamps)
     })
 
     towns.draw(edit pass, @lamps, @land, weather)
-    marks.draw(edit pass, lines() + stations(), :alpha, pixel_size)
+    marks.draw(edit pass, lines() + wake.threads(traffic, minute) + stations(), :alpha, pixel_size)
+    marks.draw(edit pass, wake.halos(stock, above), :add, pixel_size)
+    vehicles.draw(edit pass, stock, above.light_on_paint(), pixel_size)
+    marks.draw(edit pass, wake.steam(traffic, minute, above), :alpha, pixel_size)
+  })
+}
+
+// The lamps' light is gathered in a small picture first, so that the land can be lit by it.
+fn gather_light(edit frame: Frame, camera: Camera2d, lights: [Mark]) -> Texture {
+  (width, height) = (frame.width / 3 + 1, frame.height / 3 + 1)
+  frame.render_to_texture(width, height, shading.transparent, (edit pass) => {
+    pass.camera = camera
+    marks.draw(edit pass, lights, :add, camera.size.y / F32(height))
   })
 }
 

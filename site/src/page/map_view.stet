@@ -17,7 +17,13 @@ pub fn draw(atlas: Atlas) {
   graphics.resize_to_display(canvas, most_pixels: 3_000_000)
   (width, height) = (F64(max(canvas.client_width, 1)), F64(max(canvas.client_height, 1)))
   if (width, height) != (@through.width, @through.height) { @through = Lens { width, height } }
-  atlas.draw(canvas, @through.camera(), F32(playback.minute), F32(playback.seconds))
+  atlas.draw(
+    canvas,
+    @through.camera(),
+    playback.staged,
+    F32(playback.minute),
+    F32(playback.seconds),
+  )
 }
 
 pub view MapView() {

@@ -1,7 +1,12 @@
 // The clock of the night that's being shown.
+import ../map/traffic { Traffic }
+import ../plan/planner
+import ../plan/romantics
 import ../rules/clock
 
 const minutes_a_second = 3.0
+
+pub var staged = Traffic(planner.plan(romantics.first_railway()))
 
 // A visitor comes in with the trains already on their way.
 pub var minute = F64(clock.at(22, 0))

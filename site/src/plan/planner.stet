@@ -3,7 +3,7 @@
 import ../rules/night { Booking, Move, Night, Ride }
 import ../rules/tracks
 import ../rules/train { Train }
-import ../rules/yard { Yard }
+import ../rules/yard { Car, Yard }
 import ./chains { Chain }
 import ./formation { Formation, Rider }
 import ./journey { Journey }
@@ -14,6 +14,14 @@ const chains_tried = 4
 
 // There's a journey for each of the railway's coaches, in the same order.
 pub data Plan { railway: Railway, night: Night, journeys: List<Journey> }
+
+pub fn Plan.journey_of(self, coach: Car) -> read Journey? {
+  @journeys[try @journeys.find_where(journey => journey.coach.number == coach)]
+}
+
+pub fn Plan.train_numbered(self, number: Car) -> Int? {
+  @night.trains.find_where(train => train.number == number)
+}
 
 // The bookings so far, and moves that serve them all.
 type Draft {

@@ -128,6 +128,12 @@ spec fn has_same_tracks(a: Yard, b: Yard) -> Bool {
 // How many of the moves are over at this minute.
 pub fn Night.moves_done(self, minute: Int) -> Int { finished_by(@moves, minute) }
 
+// The positions in `moves` of those that are being made at this minute.
+pub fn Night.moves_under_way(self, minute: Int) -> List<Int> {
+  done = @moves_done(minute)
+  List.filled_by(@moves[done..].count(move => move.starts <= minute), k => done + k)
+}
+
 // The cars' places at this minute. Cars that are being moved still count where they came from.
 pub fn Night.yard_at(self, minute: Int) -> read Yard { @yards[@moves_done(minute)] }
 
