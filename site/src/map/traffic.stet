@@ -48,7 +48,7 @@ pub fn Traffic.vehicles(self, minute: F32) -> List<Vehicle> {
 // While a move is being made, each car that it disturbs glides to its new place.
 pub fn Traffic.vehicle(self, car: Car, minute: F32) -> Vehicle {
   night = @plan.night
-  whole_minute = minute.floor().to_int_clamped(clock.dusk, clock.morning)
+  whole_minute = clock.whole(minute)
   stage = night.yard_at(whole_minute)
   standing = @standing(car, stage, minute)
   track = stage.track_of(car)

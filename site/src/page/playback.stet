@@ -10,7 +10,7 @@ pub var staged = Traffic(planner.plan(romantics.first_railway()))
 
 // A visitor comes in with the trains already on their way.
 pub var minute = F64(clock.at(22, 0))
-pub live whole_minute = @minute.floor().to_int_clamped(clock.dusk, clock.morning)
+pub live whole_minute = clock.whole(F32(@minute))
 
 // How long the page has been open, which moves the waves and the clouds.
 pub var seconds = 0.0

@@ -8,6 +8,9 @@ pub const move_minutes = 8
 
 pub fn at(hour: Int, minute: Int = 0) -> Int { (hour - 19).floor_mod(24) * 60 + minute }
 
+// The minute that's under way at a moment of the picture's smoother clock.
+pub fn whole(minute: F32) -> Int { minute.floor().to_int_clamped(dusk, morning) }
+
 pub fn show(minute: Int) -> Text {
   "{((19 + minute / 60) % 24).zero_pad(2)}:{(minute % 60).zero_pad(2)}"
 }
