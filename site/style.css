@@ -14,12 +14,19 @@
 }
 
 html, body { margin: 0; height: 100%; overflow: hidden; background: var(--ink); }
-main { position: fixed; inset: 0; display: grid; color: var(--cream); background: var(--ink); }
+main {
+  position: fixed;
+  inset: 0;
+  display: grid;
+  grid-template: "atlas" minmax(0, 1fr) "station" clamp(150px, 29vh, 320px) / minmax(0, 1fr);
+  color: var(--cream);
+  background: var(--ink);
+}
 canvas { position: absolute; inset: 0; width: 100%; height: 100%; touch-action: none; }
 
 /* The map */
 
-.atlas { position: relative; overflow: hidden; user-select: none; }
+.atlas { grid-area: atlas; position: relative; overflow: hidden; user-select: none; }
 .city {
   position: absolute;
   translate: -50% -27px;
@@ -33,3 +40,24 @@ canvas { position: absolute; inset: 0; width: 100%; height: 100%; touch-action: 
 .masthead h1 { margin: 0; font: italic 500 19px/1.2 var(--font-heading); color: var(--brass); }
 .clock { margin: 0; font: 500 34px/1.1 var(--font-heading); font-variant-numeric: tabular-nums lining-nums; }
 .no-gpu { position: absolute; top: 50%; left: 50%; translate: -50% -50%; }
+
+/* The station */
+
+.station { grid-area: station; position: relative; overflow: hidden; border-top: 1px solid #e0b15c55; user-select: none; }
+.station > header { position: absolute; top: 8px; left: 18px; max-width: max(42%, 220px); text-shadow: var(--halo); }
+.station h2 { margin: 0; font: 500 21px/1.2 var(--font-heading); color: var(--brass); }
+.work { margin: 0; font-size: 13px; line-height: 1.25; }
+.board { position: absolute; left: 18px; margin: 0; translate: 0 -115%; font-size: 12px; line-height: 1.2; text-shadow: var(--halo); }
+.tag {
+  position: absolute;
+  translate: -50% -60%;
+  padding: 1px 2px 0;
+  border-radius: 2px;
+  font: 700 8px/1 var(--font-sans);
+  letter-spacing: 0.04em;
+  color: #161208;
+  background: var(--cream);
+  pointer-events: none;
+}
+.curtain { position: absolute; inset: 0; background: var(--ink); opacity: 0; pointer-events: none; animation: lift 0.45s; }
+@keyframes lift { from { opacity: 0.9; } }

@@ -4,6 +4,7 @@ import gpu
 import ./map/picture { Atlas }
 import ./page/map_view { MapView }
 import ./page/playback
+import ./page/station_view { StationView }
 import ./rules/clock
 
 var has_gpu: Bool? = none
@@ -39,6 +40,7 @@ task draw {
   loop {
     _ = await Window.next_frame()
     map_view.draw(atlas)
+    station_view.draw()
   }
 }
 
@@ -54,5 +56,6 @@ view Page() {
         <p class="no-gpu alert">"This page needs WebGPU to draw the night."</p>
       }
     </section>
+    <section class="station" aria-label="Station"><StationView/></section>
   </main>
 }

@@ -23,6 +23,14 @@ pub fn beam(from: Vec2, to: Vec2, radius: F32, color: Rgba) -> Mark {
 
 pub fn glow(at: Vec2, radius: F32, color: Rgba) -> Mark { beam(at, at, radius, color) }
 
+// Light that spreads and fades from a lamp, along `reach`.
+pub fn headlight(lamp: Vec2, reach: Vec2, color: Rgba) -> List<Mark> {
+  List.filled_by(5, k => {
+    along = F32(k) / 4
+    glow(lamp + reach * along, reach.length() * (0.22 + along * 0.4), color.rgb().with_alpha(color.a / F32(1 + k * k)))
+  })
+}
+
 // Pieces of a see-through line would show where they overlap, so this takes a solid color.
 pub fn add_path(edit marks: List<Mark>, points: [Vec2], width: F32, color: Rgb) {
   for k in 1..points.size {

@@ -12,12 +12,12 @@ const puffs_in_sight = 26
 
 // The light that falls on the land, from the windows and far ahead of each engine.
 pub fn spill(stock: [Vehicle]) -> List<Mark> {
-  stock.map(vehicle => {
+  stock.flat_map(vehicle => {
     (at, ahead) = (vehicle.middle(), vehicle.front - vehicle.rear)
     if vehicle.look.kind == :engine {
-      marks.beam(at + ahead, at + ahead * 2.4, 24, headlamp.with_alpha(0.8))
+      marks.headlight(at + ahead, ahead * 2.6, headlamp.with_alpha(2))
     } else {
-      marks.glow(at, 50, lamplight.with_alpha(0.45 * vehicle.look.lamps))
+      [marks.glow(at, 50, lamplight.with_alpha(0.4 * vehicle.look.lamps))]
     }
   })
 }

@@ -14,14 +14,14 @@ pub const car_length: F32 = 40
 
 // The tracks curve toward the spurs between these distances from the middle.
 pub const points_begin: F32 = 180
-pub const points_end: F32 = 300
-pub const spur_end: F32 = 515
+pub const points_end: F32 = 335
+pub const spur_end: F32 = 548
 
 // A train is in sight for this long before it stops, and after it starts.
 pub const approach_minutes = 14
 
 const platform_pitch: F32 = 31
-const siding_pitch: F32 = 22
+const siding_pitch: F32 = 24
 
 pub data Visit { train: Int, call: Call, platform: Int }
 
@@ -64,7 +64,7 @@ fn assign_platforms(night: Night, city: City) -> List<Visit> {
   visits
 }
 
-pub fn platform_y(platform: Int) -> F32 { 24 + F32(platform) * platform_pitch }
+pub fn platform_y(platform: Int) -> F32 { 29 + F32(platform) * platform_pitch }
 
 pub fn Layout.spur_y(self) -> F32 { platform_y(@platform_count) }
 

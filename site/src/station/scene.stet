@@ -134,5 +134,7 @@ fn Scene.add_work(edit self, plan: Plan, station: Layout, work: Work, minute: F3
 // A vehicle that faces outward, on the way between a track and a spur.
 fn on_spur_road(station: Layout, y: F32, side: F32, inner_end: F32, look: Look) -> Vehicle {
   rear = station.toward_spur(y, side * inner_end)
-  Vehicle { rear, front: station.toward_spur(y, side * (inner_end + car_length)), up, look }
+  front = station.toward_spur(y, side * (inner_end + car_length))
+  tilted = (front - rear).normalize_or_zero().perpendicular() * (up.y * side)
+  Vehicle { rear, front, up: up.mix(tilted, 0.8), look }
 }

@@ -1,0 +1,70 @@
+// The station's frame: its canvas, and the names of the trains and coaches that are in it.
+import browser
+import graphics
+import shading { Vec2, vec2 }
+import ../art/cast
+import ../rules/continent { City }
+import ../station/director
+import ../station/layout { Layout, Visit }
+import ../station/picture
+import ../station/scene { Scene }
+import ./playback
+import ./words
+
+var screen: HTMLCanvasElement? = none
+var size = vec2(1100, 240)
+
+pub var watched = City.orlenne
+
+live plan = playback.staged.plan
+live station = Layout(@plan.night, @watched)
+live now = Scene.at(@plan, @station, F32(playback.minute))
+live camera = picture.camera(@station, @now.focus, @size.x, @size.y)
+
+task direct {
+  restart on playback.whole_minute
+
+  @watched = director.choose(@plan, playback.whole_minute, @watched)
+}
+
+pub fn draw() {
+  canvas = @screen else return
+  graphics.resize_to_display(canvas, most_pixels: 1_500_000)
+  @size = vec2(F32(max(canvas.client_width, 1)), F32(max(canvas.client_height, 1)))
+  picture.draw(canvas, @plan, @station, @now, @camera, F32(playback.minute), F32(playback.seconds))
+}
+
+fn on_screen(place: Vec2) -> Vec2 { (place - @camera.top_left) * @size / @camera.size }
+
+pub view StationView() {
+  <canvas
+    id="station"
+    role="img"
+    aria-label="The platforms and sidings of {@watched.title}"
+    on.mount={@screen = element}
+  ></canvas>
+  for (car, vehicle) in @now.cars key car {
+    coach = @plan.journey_of(car)?.coach else continue
+    at = on_screen(vehicle.middle() - vec2(0, 8))
+    <span class="tag" style.left="{at.x}px" style.top="{at.y}px">{coach.to.code}</span>
+  }
+  for visit in @station.visits key visit.train {
+    if visit.is_in_sight(F32(playback.whole_minute)) { <Board visit={visit}/> }
+  }
+  <header>
+    <h2>{@watched.title}</h2>
+    <p class="work">{words.work_in(@plan, @watched, playback.whole_minute)}</p>
+  </header>
+  <div class="curtain" key={@watched}></div>
+}
+
+view Board(visit: Visit) {
+  call = @plan.night.trains[visit.train].call_at(visit.call.city) else return
+
+  <p class="board" style.top="{on_screen(vec2(0, layout.platform_y(visit.platform))).y}px">
+    <b style.color={cast.livery_of(@plan, visit.train).css}>
+      {words.train_name(@plan, visit.train)}
+    </b>
+    <span>" {words.call_times(@plan, visit.train, call)}"</span>
+  </p>
+}
