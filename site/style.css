@@ -10,6 +10,7 @@
   --ink: #090e1c;
   --cream: #f2e6c9;
   --brass: #e0b15c;
+  --rule: #e0b15c38;
   --halo: 0 0 3px #050812, 0 0 6px #050812, 0 1px 2px #050812;
 }
 
@@ -18,7 +19,7 @@ main {
   position: fixed;
   inset: 0;
   display: grid;
-  grid-template: "atlas" minmax(0, 1fr) "station" clamp(150px, 29vh, 320px) / minmax(0, 1fr);
+  grid-template: "atlas" minmax(0, 1fr) "controls" auto "station" clamp(150px, 29vh, 320px) / minmax(0, 1fr);
   color: var(--cream);
   background: var(--ink);
 }
@@ -41,9 +42,26 @@ canvas { position: absolute; inset: 0; width: 100%; height: 100%; touch-action: 
 .clock { margin: 0; font: 500 34px/1.1 var(--font-heading); font-variant-numeric: tabular-nums lining-nums; }
 .no-gpu { position: absolute; top: 50%; left: 50%; translate: -50% -50%; }
 
+/* The clock's controls. Each tick on the timeline is a move. */
+
+.controls { grid-area: controls; display: flex; align-items: center; gap: 10px; padding: 2px 10px; border-block: 1px solid var(--rule); }
+.timeline { position: relative; flex: 1; height: 26px; border-radius: 3px; }
+.timeline::before {
+  content: "";
+  position: absolute;
+  inset: 7px 0;
+  border-radius: 3px;
+  background: linear-gradient(90deg, #7a4560, #16224a 13%, #101a3a 72%, #85506a 87%, #d9b47a);
+}
+.timeline i { position: absolute; top: 9px; width: 1%; height: 8px; background: #ffcf7060; }
+.timeline input { position: absolute; inset: 0; width: 100%; height: 100%; margin: 0; appearance: none; background: none; cursor: pointer; }
+.timeline input::-webkit-slider-runnable-track { height: 26px; background: none; }
+.timeline input::-webkit-slider-thumb { appearance: none; width: 5px; height: 22px; margin-top: 2px; border: 0; border-radius: 2px; background: var(--cream); }
+.timeline input::-moz-range-thumb { width: 5px; height: 22px; border: 0; border-radius: 2px; background: var(--cream); }
+
 /* The station */
 
-.station { grid-area: station; position: relative; overflow: hidden; border-top: 1px solid #e0b15c55; user-select: none; }
+.station { grid-area: station; position: relative; overflow: hidden; user-select: none; }
 .station > header { position: absolute; top: 8px; left: 18px; max-width: max(42%, 220px); text-shadow: var(--halo); }
 .station h2 { margin: 0; font: 500 21px/1.2 var(--font-heading); color: var(--brass); }
 .work { margin: 0; font-size: 13px; line-height: 1.25; }

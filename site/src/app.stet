@@ -2,6 +2,7 @@
 import browser
 import gpu
 import ./map/picture { Atlas }
+import ./page/controls { Controls }
 import ./page/map_view { MapView }
 import ./page/playback
 import ./page/station_view { StationView }
@@ -28,7 +29,7 @@ task keep_time {
     now = await Window.next_frame()
 
     // A hidden tab gets no frames, so the gap is limited.
-    playback.advance(min(now - last_frame, 250.0) / 1000.0)
+    playback.advance(min(now - last_frame, 250.0) / 1000.0, station_view.is_shunting)
     last_frame = now
   }
 }
@@ -56,6 +57,7 @@ view Page() {
         <p class="no-gpu alert">"This page needs WebGPU to draw the night."</p>
       }
     </section>
+    <Controls/>
     <section class="station" aria-label="Station"><StationView/></section>
   </main>
 }

@@ -1,25 +1,37 @@
 import shading { Vec2, vec2 }
-import test_tabs { BrowserTab, TestColor, css, open_blank_tab, wait }
+import test_tabs { BrowserTab, TestColor, css, open_blank_tab, open_tab, wait }
 import ./map/lens { Lens }
 import ./map/rails
+import ./plan/planner
+import ./plan/romantics
+import ./rules/clock
+import ./rules/continent { City }
+import ./station/layout { Layout }
+import ./station/picture as station_picture
 
 with test_tabs
 
-// The GPU draws in software, so the window is small, and only `look` lets it draw.
+// The GPU draws in software, so the window is small and the frames are few.
 fn open_world() -> BrowserTab {
   tab = open_blank_tab()
   tab.add_gpu()
   tab.resize(1000, 640)
   tab.set_frame_rate(4)
   tab.visit("/")
-  look(tab)
+  tab.click("Pause")
   tab
 }
 
-fn look(tab: BrowserTab) {
-  tab.set_gpu_drawing(true)
-  wait(500ms)
-  tab.set_gpu_drawing(false)
+// This has no GPU, and is much quicker.
+fn open_page() -> BrowserTab {
+  tab = open_tab("/")
+  tab.set_frame_rate(4)
+  tab.click("Pause")
+  tab
+}
+
+fn go_to(tab: BrowserTab, hour: Int, minute: Int) {
+  tab.type("Time of night", "{clock.at(hour, minute)}")
 }
 
 fn on_map(tab: BrowserTab, place: Vec2) -> (F64, F64) {
@@ -36,6 +48,7 @@ fn map_color(tab: BrowserTab, place: Vec2) -> TestColor {
 test "the map has a dark sea, paler land and lit cities, which are named" {
   set_time_limit(120s)
   tab = open_world()
+  wait(300ms)
   (sea, land) = (map_color(tab, vec2(900, 860)), map_color(tab, vec2(1120, 640)))
   expect sea.b > sea.r + 15 and sea.g < 60
   expect land.r > sea.r and land.g < 90
@@ -53,9 +66,64 @@ fn warmest_near(tab: BrowserTab, place: Vec2) -> TestColor {
 test "a train shows as lit windows, with a thread of its color behind it" {
   set_time_limit(120s)
   tab = open_world()
+  wait(300ms)
   windows = warmest_near(tab, rails.point_on(:brisolle, :orlenne, 0.72))
   expect windows.r > 200 and windows.g > 170
   expect warmest_near(tab, rails.point_on(:orlenne, :ulmenau, 0.4)).r < 150
   thread = warmest_near(tab, rails.point_on(:port_avel, :brisolle, 0.5, aside: -2))
   expect thread.r > 140 and thread.r > thread.b + 50
+}
+
+test "the clock runs, pauses, hurries and can be set" {
+  tab = open_page()
+  wait(5s)
+  expect tab.texts(css(".clock")) == ["22:00"]
+  go_to(tab, 6, 0)
+  tab.click("Play")
+  wait(10s)
+  expect "06:15" < tab.texts(css(".clock"))[0] < "06:50"
+  tab.click("10×")
+  wait(6s)
+  expect tab.texts(css(".clock")) == ["08:00"]
+}
+
+test "the station names its trains, its coaches and the move that's being made" {
+  tab = open_page()
+  go_to(tab, 0, 18)
+  expect tab.texts(css(".station h2")) == ["Ulmenau"]
+  expect tab.texts(css(".work")) == ["Taking the Ulmenau coach off the rear of the Blue Heron."]
+  expect tab.texts(css(".board")) == ["Blue Heron 00:17–00:49, shunting 16 min"]
+  expect tab.texts(css(".tag")) == ["ORL", "SAR", "BRI", "HAL", "ULM"]
+}
+
+fn station_color(tab: BrowserTab, city: City, place: Vec2) -> TestColor {
+  box = tab.bounding_box(css("#station"))
+  (size, night) =
+    (vec2(F32(box.width), F32(box.height)), planner.plan(romantics.first_railway()).night)
+  camera = station_picture.camera(Layout(night, city), 0, size.x, size.y)
+  at = (place - camera.top_left) * size / camera.size
+  tab.color_at(css("#station"), F64(at.x), F64(at.y))
+}
+
+fn is_blue(color: TestColor) -> Bool { color.b > 120 and color.b > color.r + 50 }
+
+// The Blue Heron comes into Ulmenau's first platform at 00:17, with six cars. The last is blue, and
+// the two before it are copper. Eight minutes later the last is in the first siding.
+test "the station shows a train, its engine, and a coach that's been moved to a siding" {
+  set_time_limit(120s)
+  tab = open_world()
+  (platform, siding) = (layout.platform_y(0) - 5, layout.platform_y(3) - 5)
+  go_to(tab, 0, 17)
+  wait(750ms)
+  expect is_blue(station_color(tab, :ulmenau, vec2(-100, platform)))
+  expect is_blue(station_color(tab, :ulmenau, vec2(144, platform - 6)))
+  copper = station_color(tab, :ulmenau, vec2(-60, platform))
+  expect copper.r > 120 and copper.r > copper.b + 50
+  expect not is_blue(station_color(tab, :ulmenau, vec2(0, siding)))
+  expect station_color(tab, :ulmenau, vec2(-6, -41)).g > 200  // This is the clock's dial.
+
+  go_to(tab, 0, 25)
+  wait(300ms)
+  expect is_blue(station_color(tab, :ulmenau, vec2(0, siding)))
+  expect not is_blue(station_color(tab, :ulmenau, vec2(-112, platform)))
 }

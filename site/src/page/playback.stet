@@ -1,10 +1,14 @@
-// The clock of the night that's being shown.
+// The night that's being shown, and its clock.
 import ../map/traffic { Traffic }
 import ../plan/planner
 import ../plan/romantics
 import ../rules/clock
 
-const minutes_a_second = 3.0
+// In minutes a second. The clock lingers over shunting, which would otherwise be too quick to follow.
+const usual_pace = 4.5
+const lingering_pace = 2.0
+
+pub const speeds = [1, 3, 10]
 
 pub var staged = Traffic(planner.plan(romantics.first_railway()))
 
@@ -15,7 +19,19 @@ pub live whole_minute = clock.whole(F32(@minute))
 // How long the page has been open, which moves the waves and the clouds.
 pub var seconds = 0.0
 
-pub fn advance(elapsed: F64) {
+pub var is_paused = false
+pub var speed = 1
+var pace = lingering_pace
+
+pub fn advance(elapsed: F64, lingers: Bool) {
   @seconds += elapsed
-  @minute = min(@minute + elapsed * minutes_a_second, F64(clock.morning))
+  if @is_paused { return }
+  @pace += ((if lingers { lingering_pace } else { usual_pace }) - @pace) * min(elapsed * 2.0, 1.0)
+  @minute = min(@minute + elapsed * @pace * F64(@speed), F64(clock.morning))
 }
+
+pub fn toggle_pause() { @is_paused = not @is_paused }
+
+pub fn set_speed(chosen: Int) { (@speed, @is_paused) = (chosen, false) }
+
+pub fn go_to(chosen: Int) { @minute = F64(chosen.clamp(clock.dusk, clock.morning)) }

@@ -21,6 +21,8 @@ live station = Layout(@plan.night, @watched)
 live now = Scene.at(@plan, @station, F32(playback.minute))
 live camera = picture.camera(@station, @now.focus, @size.x, @size.y)
 
+pub live is_shunting = @plan.night.moves_under_way(playback.whole_minute).any(k => @plan.night.moves[k].city == @watched)
+
 task direct {
   restart on playback.whole_minute
 
