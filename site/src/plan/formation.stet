@@ -83,7 +83,7 @@ fn Formation.cost(self, train: Train) -> (Int, Int) {
 // by hand, from front to rear. Those cars keep it, and any others go outside them.
 pub fn arrange(train: Train, riders: [Rider], pinned: [Car] = []) -> Formation {
   by_hand = pin(train, riders, pinned)
-  var others = riders.filter(rider => not by_hand.front.has(rider) and not by_hand.rear.has(rider))
+  var others = by_hand.leaves_out(riders)
 
   // Of those that join together, the one that stays longest belongs innermost.
   others.sort_by(
@@ -119,7 +119,16 @@ fn starting(riders: [Rider], cars: [Car]) -> List<Rider> {
   cars.filter_map(car => riders.first_where(rider => rider.car == car and rider.joins == 0))
 }
 
-// What a careless railway does: it hangs each coach on the rear, in the order of booking.
-pub fn as_booked(riders: [Rider]) -> Formation {
-  Formation { rear: riders.sorted_by(rider => rider.joins) }
+// What a careless railway does: it hangs each coach that isn't pinned on the rear, in the order of
+// booking.
+pub fn as_booked(train: Train, riders: [Rider], pinned: [Car] = []) -> Formation {
+  by_hand = pin(train, riders, pinned)
+  Formation {
+    ..by_hand,
+    rear: by_hand.rear + by_hand.leaves_out(riders).sorted_by(rider => rider.joins),
+  }
+}
+
+fn Formation.leaves_out(self, riders: [Rider]) -> List<Rider> {
+  riders.filter(rider => not @front.has(rider) and not @rear.has(rider))
 }

@@ -8,7 +8,7 @@ fn cars(stack: [Rider]) -> List<Car> { stack.map(rider => rider.car) }
 
 test "the coach that leaves first starts on the outside" {
   riders = [Rider { car: 1, joins: 0, leaves: 1 }, Rider { car: 2, joins: 0, leaves: 3 }]
-  expect as_booked(riders).cost(long_train()) == (0, 4)
+  expect as_booked(long_train(), riders).cost(long_train()) == (0, 4)
   arranged = arrange(long_train(), riders)
   expect cars(arranged.rear) == [2, 1] and arranged.cost(long_train()) == (0, 2)
 }
@@ -36,6 +36,7 @@ test "an order that was chosen by hand is kept, however bad" {
   ]
   arranged = arrange(long_train(), riders, pinned: [2, 1, 77, seated])
   expect cars(arranged.front) == [1, 2] and cars(arranged.rear) == [3]
+  expect as_booked(long_train(), riders, pinned: [2, 1, seated]) == arranged
 }
 
 test "arranging places each coach once, and never does worse than booking order" (
@@ -48,5 +49,5 @@ test "arranging places each coach once, and never does worse than booking order"
 
   arranged = arrange(long_train(), riders)
   expect (cars(arranged.front) + cars(arranged.rear)).sorted() == [0, 1, 2, 3]
-  expect arranged.cost(long_train()) <= as_booked(riders).cost(long_train())
+  expect arranged.cost(long_train()) <= as_booked(long_train(), riders).cost(long_train())
 }

@@ -117,8 +117,9 @@ fn Draft.try_to_book(edit self, booking: Booking) -> Snag? {
 
 fn Draft.form(self, train: Int, bookings: [Booking]) -> Formation {
   riders = bookings.filter_map(booking => @rider_in(train, booking))
-  if not @railway.arranges_cars { return formation.as_booked(riders) }
-  formation.arrange(@trains[train], riders, pinned: @railway.services[train].order)
+  pinned = @railway.services[train].order
+  if not @railway.arranges_cars { return formation.as_booked(@trains[train], riders, pinned) }
+  formation.arrange(@trains[train], riders, pinned)
 }
 
 fn Draft.rider_in(self, train: Int, booking: Booking) -> Rider? {
