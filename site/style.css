@@ -10,6 +10,10 @@
   --ink: #090e1c;
   --cream: #f2e6c9;
   --brass: #e0b15c;
+  --asleep: #9fd6b0;
+  --woken: #ffb454;
+  --stranded: #ff8585;
+  --toasts-inset: auto auto 35vh 1rem;
   --rule: #e0b15c38;
   --halo: 0 0 3px #050812, 0 0 6px #050812, 0 1px 2px #050812;
 }
@@ -19,7 +23,11 @@ main {
   position: fixed;
   inset: 0;
   display: grid;
-  grid-template: "atlas" minmax(0, 1fr) "controls" auto "station" clamp(150px, 29vh, 320px) / minmax(0, 1fr);
+  grid-template:
+    "atlas panel" minmax(0, 1fr)
+    "controls controls" auto
+    "station station" clamp(150px, 29vh, 340px)
+    / minmax(0, 1fr) 320px;
   color: var(--cream);
   background: var(--ink);
 }
@@ -79,3 +87,68 @@ canvas { position: absolute; inset: 0; width: 100%; height: 100%; touch-action: 
 }
 .curtain { position: absolute; inset: 0; background: var(--ink); opacity: 0; pointer-events: none; animation: lift 0.45s; }
 @keyframes lift { from { opacity: 0.9; } }
+
+/* The panel */
+
+aside { grid-area: panel; display: flex; flex-direction: column; min-height: 0; border-left: 1px solid var(--rule); }
+aside [role=tablist] { flex: none; display: flex; gap: 0; }
+aside [role=tab] { flex: 1; justify-content: center; }
+aside > footer { padding: 7px 14px; border-top: 1px solid var(--rule); font-size: 13px; }
+.sheet { flex: 1; min-height: 0; margin: 0; padding: 6px 8px 12px; overflow: auto; }
+.asleep { color: var(--asleep); }
+.woken { color: var(--woken); }
+.stranded { color: var(--stranded); }
+
+.forecast { display: flex; justify-content: space-between; margin: 0; padding: 8px 16px; border-bottom: 1px solid var(--rule); }
+.forecast div { display: flex; flex-direction: column-reverse; align-items: center; }
+.forecast dd { margin: 0; font: 500 24px/1.1 var(--font-heading); font-variant-numeric: lining-nums; color: inherit; }
+.forecast dt { font-size: 11.5px; font-weight: 400; color: #aab2c8; }
+
+.roster, .itinerary, .calls { margin: 0; padding: 0; list-style: none; }
+.roster li { margin: 0; }
+.roster button { display: flex; align-items: center; gap: 8px; width: 100%; padding: 3px 6px; border-radius: 4px; font-size: 13px; text-align: left; }
+.roster button:hover { background: #ffffff12; }
+.roster .name { flex: 1; }
+.roster small { font-size: 11.5px; white-space: nowrap; }
+.roster .name small { display: block; color: #aab2c8; }
+.swatch { flex: none; width: 15px; height: 7px; border-radius: 2px; }
+.by-name { display: grid; grid-template-columns: 1fr 1fr auto; gap: 6px; margin: 10px 6px 0; }
+.by-name select { min-width: 0; }
+
+.details { display: grid; gap: 7px; padding: 0 8px; font-size: 13px; }
+.details nav { display: flex; justify-content: space-between; margin: 0 -8px; }
+.details h2 { margin: 0; font: 500 19px/1.2 var(--font-heading); }
+.details h3 { margin: 4px 0 0; font: 500 13px/1.2 var(--font-sans); }
+.details p { margin: 0; }
+.details .link { justify-self: start; }
+.whereabouts { font-style: italic; }
+.itinerary li { display: grid; margin: 0; padding: 2px 0 2px 10px; border-left: 3px solid; }
+.itinerary .link { margin-left: 40px; }
+.itinerary time { display: inline-block; width: 37px; color: #aab2c8; }
+.itinerary .change { padding-block: 6px; border-left: 3px dotted #566; color: #aab2c8; font-size: 12px; }
+.times { display: grid; grid-template-columns: 2fr 3fr; gap: 8px; }
+.calls li { display: flex; justify-content: space-between; margin: 0; padding: 2px 0; border-top: 1px solid #ffffff10; }
+.consist { display: flex; align-items: center; gap: 4px; }
+.consist ul { display: flex; flex: 1; gap: 2px; margin: 0; padding: 0; }
+.consist li { position: relative; gap: 0; margin: 0; padding: 0; border: 0; background: none; }
+
+/* Seven cars have to fit in a row, so each one's handle is laid invisibly over it. */
+.consist li button { position: absolute; inset: 0; width: 100%; height: 100%; min-width: 0; min-height: 0; color: transparent; background: none; }
+.car { display: block; padding: 4px 3px; border: 2px solid; border-radius: 5px 5px 2px 2px; font-size: 11px; font-weight: 700; }
+
+/* A narrow window stacks the parts, and scrolls. */
+
+@media (max-width: 760px) {
+  main {
+    grid-template: "atlas" 84vw "controls" auto "station" 190px "panel" auto / minmax(0, 1fr);
+    overflow: auto;
+  }
+  aside { border-left: 0; border-top: 1px solid var(--rule); }
+  .sheet { flex: none; }
+  .masthead { top: 6px; left: 10px; }
+  .masthead h1 { font-size: 14px; }
+  .clock { font-size: 22px; }
+  .city { translate: -50% -17px; font-size: 9px; }
+  .board span { display: none; }
+  #station { touch-action: pan-y; }
+}

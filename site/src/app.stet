@@ -1,9 +1,11 @@
 // The page. It finds a GPU, runs the clock, and has each picture drawn on every frame.
 import browser
 import gpu
+import widgets/toasts
 import ./map/picture { Atlas }
 import ./page/controls { Controls }
 import ./page/map_view { MapView }
+import ./page/panel { Panel }
 import ./page/playback
 import ./page/station_view { StationView }
 import ./rules/clock
@@ -59,5 +61,7 @@ view Page() {
     </section>
     <Controls/>
     <section class="station" aria-label="Station"><StationView/></section>
+    <aside aria-label="Timetable"><Panel/></aside>
+    <toasts.ToastList/>
   </main>
 }

@@ -5,7 +5,11 @@ import ./playback
 
 pub view Controls() {
   <div class="controls">
-    <button class="icon ghost" aria-label={if playback.is_paused { "Play" } else { "Pause" }} on.click={playback.toggle_pause()}>
+    <button
+      class="icon ghost"
+      aria-label={if playback.is_paused { "Play" } else { "Pause" }}
+      on.click={playback.toggle_pause()}
+    >
       if playback.is_paused { <Icon name={icons.play}/> } else { <Icon name={icons.pause}/> }
     </button>
     <div class="timeline">
@@ -24,7 +28,13 @@ pub view Controls() {
     </div>
     <div class="segmented" role="group" aria-label="Speed">
       for speed in playback.speeds {
-        <button class="small" aria-pressed={playback.speed == speed} on.click={playback.set_speed(speed)}>"{speed}×"</button>
+        <button
+          class="small"
+          aria-pressed={playback.speed == speed}
+          on.click={playback.set_speed(speed)}
+        >
+          "{speed}×"
+        </button>
       }
     </div>
   </div>

@@ -1,19 +1,23 @@
 // The night that's being shown, and its clock.
 import ../map/traffic { Traffic }
-import ../plan/planner
-import ../plan/romantics
+import ../plan/planner { Plan }
 import ../rules/clock
+import ./desk
 
-// In minutes a second. The clock lingers over shunting, which would otherwise be too quick to follow.
+// In minutes a second. The clock lingers over shunting, which would otherwise be too quick to
+// follow.
 const usual_pace = 4.5
 const lingering_pace = 2.0
 
 pub const speeds = [1, 3, 10]
 
-pub var staged = Traffic(planner.plan(romantics.first_railway()))
+pub var staged = Traffic(desk.plan)
+
+// A plan that's waiting for the one on stage to be wound back to dusk.
+var waiting: Plan? = none
 
 // A visitor comes in with the trains already on their way.
-pub var minute = F64(clock.at(22, 0))
+pub var minute = F64(clock.at(22, 48))
 pub live whole_minute = clock.whole(F32(@minute))
 
 // How long the page has been open, which moves the waves and the clouds.
@@ -25,9 +29,18 @@ var pace = lingering_pace
 
 pub fn advance(elapsed: F64, lingers: Bool) {
   @seconds += elapsed
+  if @waiting is not none { return wind_back(elapsed) }
   if @is_paused { return }
   @pace += ((if lingers { lingering_pace } else { usual_pace }) - @pace) * min(elapsed * 2.0, 1.0)
   @minute = min(@minute + elapsed * @pace * F64(@speed), F64(clock.morning))
+}
+
+pub fn wind_back_for(plan: Plan) { @waiting = plan }
+
+// This starts quickly and slows down, so it takes about a second from any hour.
+fn wind_back(elapsed: F64) {
+  @minute = max(@minute - elapsed * (@minute * 3.0 + 60.0), 0.0)
+  if @minute == 0.0 and @waiting.take() is some(plan) { @staged = Traffic(plan) }
 }
 
 pub fn toggle_pause() { @is_paused = not @is_paused }

@@ -8,6 +8,7 @@ import ../station/director
 import ../station/layout { Layout, Visit }
 import ../station/picture
 import ../station/scene { Scene }
+import ./desk
 import ./playback
 import ./words
 
@@ -21,12 +22,13 @@ live station = Layout(@plan.night, @watched)
 live now = Scene.at(@plan, @station, F32(playback.minute))
 live camera = picture.camera(@station, @now.focus, @size.x, @size.y)
 
-pub live is_shunting = @plan.night.moves_under_way(playback.whole_minute).any(k => @plan.night.moves[k].city == @watched)
+pub live is_shunting =
+  @plan.night.moves_under_way(playback.whole_minute).any(k => @plan.night.moves[k].city == @watched)
 
 task direct {
-  restart on playback.whole_minute
+  restart on playback.whole_minute, desk.chosen, @plan.railway
 
-  @watched = director.choose(@plan, playback.whole_minute, @watched)
+  @watched = director.choose(@plan, playback.whole_minute, @watched, followed: desk.chosen)
 }
 
 pub fn draw() {

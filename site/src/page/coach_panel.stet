@@ -1,0 +1,66 @@
+// The list of through coaches, and the card for one of them.
+import ../art/cast
+import ../plan/journey { Journey }
+import ../rules/clock
+import ../rules/night { Ride }
+import ./desk
+import ./playback
+import ./stories
+import ./words
+
+// Those that need help come first.
+pub view CoachList() {
+  live trips = desk.plan.journeys.sorted_by(trip => trip.fate == :sleeps_through)
+
+  if @trips.is_empty() { <p class="muted">"There are no through coaches yet."</p> }
+  <ul class="roster">
+    for trip in @trips key trip.coach.number {
+      <li>
+        <button class="plain" on.click={desk.choose(trip.coach.number)}>
+          <i
+            class="swatch"
+            style.background-color={cast.coach_livery(desk.plan, trip)?.css else "#4a5060"}
+          ></i>
+          <span class="name">{stories.title(trip)}</span>
+          <small class={tone(trip)}>{stories.outlook(desk.plan, trip)}</small>
+        </button>
+      </li>
+    }
+  </ul>
+}
+
+pub fn tone(trip: Journey) -> Literal {
+  match trip.fate {
+    :sleeps_through => "asleep"
+    :woken(_, _) => "woken"
+    else => "stranded"
+  }
+}
+
+pub view CoachCard(trip: Journey) {
+  <h2>{stories.title(trip)}</h2>
+  <p class="whereabouts">{stories.whereabouts(desk.plan, trip, playback.whole_minute)}</p>
+  <p class="verdict {tone(trip)}">{stories.verdict(desk.plan, trip)}</p>
+  <ol class="itinerary">
+    for k, ride in trip.chain key k {
+      <Leg ride={ride}/>
+      if k + 1 < trip.chain.size {
+        <li class="change">{stories.change_after(desk.plan, trip, k)}</li>
+      }
+    }
+  </ol>
+}
+
+view Leg(ride: Ride) {
+  train = desk.plan.night.trains.get(ride.train) else return
+  (from, to) = (train.calls[ride.joins], train.calls[ride.leaves])
+  color = cast.livery_of(desk.plan, ride.train).css
+
+  <li style.border-color={color}>
+    <span><time>{clock.show(from.departs)}</time>" {from.city.title}"</span>
+    <button class="link" style.color={color} on.click={desk.choose(train.number)}>
+      {words.train_name(desk.plan, ride.train)}
+    </button>
+    <span><time>{clock.show(to.arrives)}</time>" {to.city.title}"</span>
+  </li>
+}

@@ -1,0 +1,71 @@
+// The timetable that's being worked on, and each change that a person can make to it.
+import widgets/toasts
+import ../plan/departures
+import ../plan/planner
+import ../plan/railway { Railway, Refusal }
+import ../plan/romantics
+import ../rules/continent { City }
+import ../rules/yard { Car }
+import ./playback
+
+// What a drag on the map makes, and what the panel lists.
+pub type Tool = coaches | trains
+
+pub var plan = planner.plan(romantics.first_railway())
+pub var tool = Tool.coaches
+
+// The number of the coach or the train that's being looked at.
+pub var chosen: Car? = none
+
+pub fn pick_up(picked: Tool) { (@tool, @chosen) = (picked, none) }
+
+pub fn choose(number: Car?) {
+  @chosen = number
+  if number is some(car) {
+    @tool = if @plan.train_numbered(car) is none { :coaches } else { :trains }
+  }
+}
+
+pub fn send_coach(from: City, to: City) {
+  change((edit asked) => @chosen = asked.add_coach(from, to))
+}
+
+pub fn draw_train(route: [City]) {
+  change((edit asked) => @chosen = asked.add_train(route, departures.suggest(asked, route)))
+}
+
+pub fn retime(train: Int, leaves: Int, stop_minutes: Int) {
+  change((edit asked) => asked.retime(train, leaves, stop_minutes))
+}
+
+pub fn set_order(train: Int, order: [Car]) { change((edit asked) => asked.set_order(train, order)) }
+
+pub fn set_arranging(is_on: Bool) { change((edit asked) => asked.arranges_cars = is_on) }
+
+pub fn withdraw(number: Car) {
+  @chosen = none
+  change((edit asked) => asked.withdraw(number))
+}
+
+// Every change plans the whole night afresh, and winds it back to dusk. Otherwise coaches would
+// have to jump to their new places.
+fn change(make: fn(edit Railway) fails Refusal) {
+  var asked = copy @plan.railway
+  make(edit asked) catch refusal {
+    toasts.show(explain(refusal), kind: :info)
+    return
+  }
+
+  @plan = planner.plan(asked)
+  playback.wind_back_for(@plan)
+}
+
+fn explain(refusal: Refusal) -> Text {
+  match refusal {
+    :too_many_trains => "There are only {railway.most_trains} engines. Withdraw a train first."
+    :too_many_coaches => "There are only {railway.most_coaches} coaches. Withdraw one first."
+    :crowded(city) => "The sidings of {city.title} can't take another coach."
+    :going_nowhere => "Choose two different cities."
+    :not_by_morning => "That train wouldn't be in by morning."
+  }
+}

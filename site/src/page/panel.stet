@@ -1,0 +1,100 @@
+// The panel beside the map, in which the timetable is read and changed.
+import icons { Icon }
+import widgets/tabs
+import ../rules/continent { City }
+import ../rules/yard { Car }
+import ./coach_panel { CoachCard, CoachList }
+import ./desk { Tool }
+import ./train_panel { TrainCard, TrainList }
+
+pub view Panel() {
+  <tabs.Tabs
+    id="tools"
+    aria-label="Tools"
+    items={Tool.all}
+    selected={desk.tool}
+    on.select={desk.pick_up(value)}
+  >
+    view label(tool) {
+      if tool == :coaches {
+        <Icon name={icons.bed}/>"Send coaches"
+      } else {
+        <Icon name={icons.route}/>"Draw trains"
+      }
+    }
+  </tabs.Tabs>
+  <Forecast/>
+  <tabs.Panel id="tools" class="sheet">
+    if desk.chosen is some(number) {
+      <Card number={number} key={number}/>
+    } else {
+      if desk.tool == :coaches { <CoachList/> } else { <TrainList/> }
+      <AddByName/>
+    }
+  </tabs.Panel>
+  <footer>
+    <label>
+      <input
+        type="checkbox"
+        role="switch"
+        checked={desk.plan.railway.arranges_cars}
+        on.change={desk.set_arranging(checked)}
+      />
+      "Arrange the cars to save shunting"
+    </label>
+  </footer>
+}
+
+view Forecast() {
+  live trips = desk.plan.journeys
+  live asleep = @trips.count(trip => trip.fate == :sleeps_through)
+  live woken = @trips.count(trip => trip.fate is :woken(_, _))
+
+  <dl class="forecast" aria-label="Tonight's plan">
+    <div class="asleep"><dt>"sleep through"</dt><dd>{@asleep}</dd></div>
+    <div class="woken"><dt>"woken"</dt><dd>{@woken}</dd></div>
+    <div class="stranded"><dt>"stay home"</dt><dd>{@trips.size - @asleep - @woken}</dd></div>
+    <div><dt>"moves"</dt><dd>{desk.plan.night.moves.size}</dd></div>
+  </dl>
+}
+
+view Card(number: Car) {
+  <article class="details">
+    <nav>
+      <button class="ghost small" autofocus on.click={desk.choose(none)}>
+        <Icon name={icons.arrow_left}/>"Back"
+      </button>
+      <button class="ghost small" on.click={desk.withdraw(number)}>"Withdraw"</button>
+    </nav>
+    if desk.plan.train_numbered(number) is some(k) { <TrainCard k={k}/> }
+    if desk.plan.journey_of(number) is some(trip) { <CoachCard trip={trip}/> }
+  </article>
+}
+
+// This does what a drag on the map does, for someone who has only a keyboard.
+view AddByName() {
+  var from = City.kerrow
+  var to = City.ophira
+
+  fn add() {
+    if desk.tool == :coaches {
+      desk.send_coach(@from, @to)
+    } else {
+      desk.draw_train(continent.shortest_way(@from, @to) else panic("the lines are connected"))
+    }
+  }
+
+  <form class="by-name" on.submit={add()}>
+    <CityPicker label="From" city={edit @from}/>
+    <CityPicker label="To" city={edit @to}/>
+    <button>"Add"</button>
+  </form>
+}
+
+view CityPicker(label: Str, edit city: City) {
+  <select aria-label={label} value={edit @city}>
+    for choice in City.all.sorted_by(it => it.title) key choice {
+      <option value={choice.name}>{choice.title}</option>
+    }
+  </select>
+}

@@ -1,0 +1,73 @@
+// The sentences in which the page tells of one coach's night.
+import ../plan/journey { Journey }
+import ../plan/planner { Plan }
+import ../plan/shunting { Snag }
+import ../rules/clock
+import ./words { train_name }
+
+pub fn title(trip: Journey) -> Text { "{trip.coach.from.title} → {trip.coach.to.title}" }
+
+// A few words, for a list.
+pub fn outlook(plan: Plan, trip: Journey) -> Text {
+  if trip.waking(plan.night.trains) is some((city, _)) { return "woken at {city.title}" }
+  match trip.fate {
+    :no_connection => "no trains"
+    :turned_away(_) => "left behind"
+    else => if trip.chain.size == 1 {
+      "direct"
+    } else {
+      (trip.chain.size - 1).with_noun("handover", "handovers")
+    }
+  }
+}
+
+pub fn verdict(plan: Plan, trip: Journey) -> Text {
+  (from, to) = (trip.coach.from.title, trip.coach.to.title)
+  match trip.fate {
+    :sleeps_through => "Its passengers sleep all the way, and are in {to} at {clock.show(trip.arrival(plan.night.trains) else panic("it has a chain"))}."
+    :woken(rides, snag) => {
+      (city, minute) = trip.waking(plan.night.trains) else panic("they're woken")
+      purpose = if rides == trip.chain.size { "to get off" } else { "to change" }
+      "Its passengers are woken {purpose} in {city.title} at {clock.show(minute)}. {reason(plan, snag)}"
+    }
+    :turned_away(snag) => "It's left behind in {from}. {reason(plan, snag)}"
+    :no_connection => "No chain of trains leads from {from} to {to} in one night. Draw one."
+  }
+}
+
+fn reason(plan: Plan, snag: Snag) -> Text {
+  match snag {
+    :no_time(city) => "There's no time for the shunting that it would need in {city.title}."
+    :train_full(train) => "With this coach, the {train_name(plan, train)} would outgrow a platform."
+    :sidings_full(city) => "The sidings of {city.title} have no room to shunt it."
+  }
+}
+
+// What happens to the passengers between this ride and the next.
+pub fn change_after(plan: Plan, trip: Journey, ride: Int) -> Text {
+  (coming, going) = (trip.chain[ride], trip.chain[ride + 1])
+  call = plan.night.trains[coming.train].calls[coming.leaves]
+  wait = plan.night.trains[going.train].calls[going.joins].departs - call.arrives
+  is_on_foot = trip.fate is :woken(rides, _) and ride + 1 >= rides
+  "{if is_on_foot { "On foot" } else { "Handed over" }}, with {wait} min between trains"
+}
+
+// Where the passengers are at this minute.
+pub fn whereabouts(plan: Plan, trip: Journey, minute: Int) -> Text {
+  trains = plan.night.trains
+  ride = trip.chain.first_where(it => minute < trains[it.train].calls[it.leaves].arrives)
+    else return if trip.chain.is_empty() {
+      "Still in {trip.coach.from.title}"
+    } else {
+      "Arrived in {trip.coach.to.title}"
+    }
+
+  boarding = trains[ride.train].calls[ride.joins]
+  state = if trip.is_occupied(trains, minute) { "Asleep" } else { "Sitting up" }
+  if minute >= boarding.departs { return "{state} on the {train_name(plan, ride.train)}" }
+  if ride == trip.chain[0] {
+    "Boarding in {boarding.city.title}"
+  } else {
+    "{state} in {boarding.city.title}"
+  }
+}
