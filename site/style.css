@@ -48,7 +48,9 @@ canvas { position: absolute; inset: 0; width: 100%; height: 100%; touch-action: 
 .masthead { position: absolute; top: 14px; left: 18px; text-shadow: var(--halo); pointer-events: none; }
 .masthead h1 { margin: 0; font: italic 500 19px/1.2 var(--font-heading); color: var(--brass); }
 .clock { margin: 0; font: 500 34px/1.1 var(--font-heading); font-variant-numeric: tabular-nums lining-nums; }
-.no-gpu { position: absolute; top: 50%; left: 50%; translate: -50% -50%; }
+.hint { position: absolute; inset: auto 12px 7px; margin: 0; font: italic 14px/1.25 var(--font-heading); text-align: center; text-shadow: var(--halo); pointer-events: none; }
+#map.over-city { cursor: grab; }
+.no-gpu { position: absolute; pointer-events: none; top: 50%; left: 50%; translate: -50% -50%; }
 
 /* The clock's controls. Each tick on the timeline is a move. */
 
@@ -72,6 +74,8 @@ canvas { position: absolute; inset: 0; width: 100%; height: 100%; touch-action: 
 .station { grid-area: station; position: relative; overflow: hidden; user-select: none; }
 .station > header { position: absolute; top: 8px; left: 18px; max-width: max(42%, 220px); text-shadow: var(--halo); }
 .station h2 { margin: 0; font: 500 21px/1.2 var(--font-heading); color: var(--brass); }
+.camera { position: absolute; top: 8px; right: 10px; display: flex; gap: 6px; }
+.camera > * { width: auto; min-height: 26px; height: 26px; padding-block: 0; font-size: 12px; background-color: #090e1cb0; }
 .work { margin: 0; font-size: 13px; line-height: 1.25; }
 .board { position: absolute; left: 18px; margin: 0; translate: 0 -115%; font-size: 12px; line-height: 1.2; text-shadow: var(--halo); }
 .tag {
@@ -149,6 +153,7 @@ aside > footer { padding: 7px 14px; border-top: 1px solid var(--rule); font-size
   .masthead h1 { font-size: 14px; }
   .clock { font-size: 22px; }
   .city { translate: -50% -17px; font-size: 9px; }
+  .hint { font-size: 11px; }
   .board span { display: none; }
   #station { touch-action: pan-y; }
 }

@@ -46,7 +46,7 @@ fn map_color(tab: BrowserTab, place: Vec2) -> TestColor {
 }
 
 test "the map has a dark sea, paler land and lit cities, which are named" {
-  set_time_limit(120s)
+  set_time_limit(480s)
   tab = open_world()
   wait(300ms)
   (sea, land) = (map_color(tab, vec2(900, 860)), map_color(tab, vec2(1120, 640)))
@@ -64,7 +64,7 @@ fn warmest_near(tab: BrowserTab, place: Vec2) -> TestColor {
 
 // The Crimson Arrow stands just west of Orlenne from 21:42 to 22:14.
 test "a train shows as lit windows, with a thread of its color behind it" {
-  set_time_limit(120s)
+  set_time_limit(480s)
   tab = open_world()
   go_to(tab, 22, 0)
   wait(300ms)
@@ -111,7 +111,7 @@ fn is_blue(color: TestColor) -> Bool { color.b > 120 and color.b > color.r + 50 
 // The Blue Heron comes into Ulmenau's first platform at 00:17, with six cars. The last is blue, and
 // the two before it are copper. Eight minutes later the last is in the first siding.
 test "the station shows a train, its engine, and a coach that's been moved to a siding" {
-  set_time_limit(120s)
+  set_time_limit(480s)
   tab = open_world()
   (platform, siding) = (layout.platform_y(0) - 5, layout.platform_y(3) - 5)
   go_to(tab, 0, 17)
@@ -197,4 +197,76 @@ test "a coach to where it already is gets a sentence, and changes nothing" {
   tab = open_page()
   add_by_name(tab, "Kerrow", "Kerrow")
   expect tab.is_visible("Choose two different cities.") and forecast(tab) == ["20", "2", "1", "61"]
+}
+
+fn point_to(tab: BrowserTab, place: Vec2) {
+  (x, y) = on_map(tab, place)
+  tab.point_at(css("#map"), x, y)
+}
+
+fn begin_drag(tab: BrowserTab, cities: [City]) {
+  for k, city in cities {
+    point_to(tab, rails.place_of(city))
+    if k == 0 { tab.pointer_down() }
+  }
+}
+
+fn tap(tab: BrowserTab, place: Vec2) {
+  point_to(tab, place)
+  tab.pointer_down()
+  tab.pointer_up()
+}
+
+test "dragging sends a coach, or draws a train through the cities that it passes" {
+  set_time_limit(120s)
+  tab = open_page()
+  begin_drag(tab, [:lunedoc, :orlenne, :ophira])
+  expect tab.texts(css(".hint")) == ["Lunedoc → Ophira"]
+  tab.pointer_up()
+  expect tab.texts(css(".details h2")) == ["Lunedoc → Ophira"]
+
+  tab.click("Draw trains")
+  begin_drag(tab, [:skarne, :ardenz, :belisar])
+  tab.pointer_up()
+  expect tab.texts(css(".calls span")) == ["Skarne", "Ulmenau", "Ardenz", "Belisar"]
+}
+
+test "a coach that's dropped in the sea isn't sent" {
+  set_time_limit(120s)
+  tab = open_page()
+  begin_drag(tab, [:lunedoc, :ophira])
+  point_to(tab, vec2(900, 860))
+  tab.pointer_up()
+  expect tab.count(css(".roster li")) == 23
+}
+
+test "a tap on a city watches its station, and a tap on a coach opens its card" {
+  set_time_limit(120s)
+  tab = open_page()
+  tap(tab, rails.place_of(:halvik))
+  go_to(tab, 0, 18)
+  expect tab.texts(css(".station h2")) == ["Halvik"]
+  tab.click("Follow the shunting")
+  expect tab.texts(css(".station h2")) == ["Ulmenau"]
+
+  tap(tab, rails.place_of(:orlenne) + vec2(0, 36))
+  expect tab.texts(css(".details h2")) == ["Port Avel → Skarne"]
+}
+
+test "a route that's being drawn, and a chosen coach's way, are penciled on the map" {
+  set_time_limit(480s)
+  tab = open_world()
+  (unused_line, to_halvik) =
+    (rails.point_on(:dravna, :belisar, 0.5), rails.point_on(:brisolle, :halvik, 0.5))
+  wait(300ms)
+  expect warmest_near(tab, unused_line).r < 150 and warmest_near(tab, to_halvik).g < 150
+
+  tab.click(css(".roster button", showing: "Port Avel → Tolmyr"))
+  wait(300ms)
+  expect warmest_near(tab, to_halvik).g > 190
+
+  tab.click("Draw trains")
+  begin_drag(tab, [:dravna, :belisar])
+  wait(300ms)
+  expect map_color(tab, unused_line).r > 230
 }

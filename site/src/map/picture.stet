@@ -8,6 +8,7 @@ import ../art/sky { Sky, lamplight }
 import ../art/vehicles
 import ../rules/continent { City }
 import ./land { Weather }
+import ./notes { Notes }
 import ./rails
 import ./survey
 import ./towns { Lamp }
@@ -24,14 +25,14 @@ pub fn Atlas.draw(
   canvas: HTMLCanvasElement,
   camera: Camera2d,
   traffic: Traffic,
+  penciled: Notes,
   minute: F32,
-  seconds: F32,
 ) {
   var frame = Frame.new(canvas)
   pixel_size = camera.size.y / F32(frame.height)
-  weather = Weather { minute, seconds, pixel_size }
+  weather = Weather { minute, seconds: penciled.seconds, pixel_size }
   above = Sky.at(minute)
-  stock = traffic.vehicles(minute)
+  stock = traffic.vehicles(minute) + penciled.held()
   spill = gather_light(edit frame, camera, towns.glows() + wake.spill(stock))
 
   frame.render_to_screen(shading.black, (edit pass) => {
@@ -43,7 +44,8 @@ pub fn Atlas.draw(
     })
 
     towns.draw(edit pass, @lamps, @land, weather)
-    marks.draw(edit pass, lines() + wake.threads(traffic, minute) + stations(), :alpha, pixel_size)
+    ink = lines() + wake.threads(traffic, minute) + penciled.marks(traffic, minute) + stations()
+    marks.draw(edit pass, ink, :alpha, pixel_size)
     marks.draw(edit pass, wake.halos(stock, above), :add, pixel_size)
     vehicles.draw(edit pass, stock, above.light_on_paint(), pixel_size)
     marks.draw(edit pass, wake.steam(traffic, minute, above), :alpha, pixel_size)

@@ -45,6 +45,13 @@ pub fn Traffic.vehicles(self, minute: F32) -> List<Vehicle> {
   @plan.night.yards[0].stock.map(car => @vehicle(car, minute)) + engines
 }
 
+// The number of the car that's drawn nearest to a place, if any is within reach.
+pub fn Traffic.car_near(self, place: Vec2, reach: F32, minute: F32) -> Car? {
+  distances =
+    @plan.night.yards[0].stock.map(car => ((@vehicle(car, minute).middle() - place).length(), car))
+  distances.filter(it => it.0 <= reach).min_by(it => (it.0 * 10).to_int_clamped())?.1
+}
+
 // While a move is being made, each car that it disturbs glides to its new place.
 pub fn Traffic.vehicle(self, car: Car, minute: F32) -> Vehicle {
   night = @plan.night

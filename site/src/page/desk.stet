@@ -19,11 +19,12 @@ pub var chosen: Car? = none
 
 pub fn pick_up(picked: Tool) { (@tool, @chosen) = (picked, none) }
 
+// A car that's been withdrawn can still be tapped while the night winds back, and is ignored.
 pub fn choose(number: Car?) {
-  @chosen = number
-  if number is some(car) {
-    @tool = if @plan.train_numbered(car) is none { :coaches } else { :trains }
-  }
+  @chosen = none
+  car = number else return
+  if @plan.train_numbered(car) is not none { (@tool, @chosen) = (:trains, car) }
+  if @plan.journey_of(car) is not none { (@tool, @chosen) = (:coaches, car) }
 }
 
 pub fn send_coach(from: City, to: City) {

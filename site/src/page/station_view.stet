@@ -15,7 +15,10 @@ import ./words
 var screen: HTMLCanvasElement? = none
 var size = vec2(1100, 240)
 
-pub var watched = City.orlenne
+pub var watched = City.dravna
+
+// Whether the viewer chose this city. Otherwise the director moves on as it likes.
+var is_pinned = false
 
 live plan = playback.staged.plan
 live station = Layout(@plan.night, @watched)
@@ -25,7 +28,17 @@ live camera = picture.camera(@station, @now.focus, @size.x, @size.y)
 pub live is_shunting =
   @plan.night.moves_under_way(playback.whole_minute).any(k => @plan.night.moves[k].city == @watched)
 
+pub fn pin(city: City) { (@watched, @is_pinned) = (city, true) }
+
+// Choosing a coach or a train means wanting to follow it.
+task unpin_for_choice {
+  restart on desk.chosen
+
+  if desk.chosen is not none { @is_pinned = false }
+}
+
 task direct {
+  run while not @is_pinned
   restart on playback.whole_minute, desk.chosen, @plan.railway
 
   @watched = director.choose(@plan, playback.whole_minute, @watched, followed: desk.chosen)
@@ -59,6 +72,12 @@ pub view StationView() {
     <h2>{@watched.title}</h2>
     <p class="work">{words.work_in(@plan, @watched, playback.whole_minute)}</p>
   </header>
+  <div class="camera">
+    if @is_pinned { <button class="small" on.click={@is_pinned = false}>"Follow the shunting"</button> }
+    <select aria-label="Station to watch" value={@watched} on.change={pin(value)}>
+      for city in City.all.sorted_by(it => it.title) key city { <option value={city.name}>{city.title}</option> }
+    </select>
+  </div>
   <div class="curtain" key={@watched}></div>
 }
 
