@@ -270,3 +270,10 @@ test "a route that's being drawn, and a chosen coach's way, are penciled on the 
   wait(300ms)
   expect map_color(tab, unused_line).r > 230
 }
+
+// The Wild Rose brings the Port Avel coach into Dravna at 22:16.
+test "the station tells of a coach that's woken" {
+  tab = open_page()
+  go_to(tab, 22, 18)
+  expect tab.texts(css(".work")) == ["Everyone out of the Port Avel coach!"]
+}

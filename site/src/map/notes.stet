@@ -14,7 +14,7 @@ import ./traffic { Traffic }
 
 const cream: Rgb = rgb(1, 0.88, 0.62)
 const stranded: Rgb = rgb(1, 0.22, 0.22)
-pub const woken: Rgb = rgb(1, 0.42, 0.06)
+const woken: Rgb = rgb(1, 0.42, 0.06)
 
 // `seconds` keeps the dots marching.
 pub data Notes { watched: City, hovered: City?, chosen: Car?, drawing: Sketch?, seconds: F32 }
@@ -27,6 +27,7 @@ pub fn Notes.marks(self, traffic: Traffic, minute: F32) -> List<Mark> {
     all.append(@arc(place_of(trip.coach.from), place_of(trip.coach.to), color))
   }
 
+  all.append(alarms(traffic, minute))
   if @chosen is some(number) { all.append(@highlight(traffic, number, minute)) }
   if @hovered is some(city) { all.push(halo(city, cream)) }
   if @drawing is some(it) { all.append(@pencil(it)) }
@@ -46,6 +47,20 @@ pub fn Notes.held(self) -> List<Vehicle> {
       look: Look { kind: :sleeper, paint: rgb(0.05, 0.12, 0.45) },
     },
   ]
+}
+
+// Rings spread from a city as a coach is woken there.
+fn alarms(traffic: Traffic, minute: F32) -> List<Mark> {
+  var all = List<Mark>()
+  for trip in traffic.plan.journeys {
+    (city, woken_at) = trip.waking(traffic.plan.night.trains) else continue
+    for k in 0..3 {
+      age = (minute - F32(woken_at + 3 * k)) / 10
+      if 0 < age < 1 { all.push(marks.ring(place_of(city), 12 + age * 70, 3, woken.with_alpha(1 - age))) }
+    }
+  }
+
+  all
 }
 
 fn halo(city: City, color: Rgb) -> Mark { marks.ring(place_of(city), 15, 3, color.opaque()) }

@@ -70,7 +70,7 @@ pub view StationView() {
   }
   <header>
     <h2>{@watched.title}</h2>
-    <p class="work">{words.work_in(@plan, @watched, playback.whole_minute)}</p>
+    <p class="work">{words.news_in(@plan, @watched, playback.whole_minute)}</p>
   </header>
   <div class="camera">
     if @is_pinned { <button class="small" on.click={@is_pinned = false}>"Follow the shunting"</button> }

@@ -8,8 +8,15 @@ import ../rules/yard { Car }
 
 pub fn train_name(plan: Plan, train: Int) -> Str { cast.livery_of(plan, train).title }
 
+// What's happening in a station. People who've just been woken matter more than the shunting.
+pub fn news_in(plan: Plan, city: City, minute: Int) -> Text {
+  woken = plan.journeys.filter(trip => trip.waking(plan.night.trains) is some((place, at)) and place == city and at <= minute < at + 8)
+  if woken.is_empty() { return work_in(plan, city, minute) }
+  "Everyone out of {name_coaches(plan, woken.map(trip => trip.coach.number))}!"
+}
+
 // What's being done in a city's yard, or is next to be.
-pub fn work_in(plan: Plan, city: City, minute: Int) -> Text {
+fn work_in(plan: Plan, city: City, minute: Int) -> Text {
   moves = plan.night.moves
   k = moves.find_where(move => move.city == city and minute < move.starts + move_minutes)
     else return if moves.any(move => move.city == city) {

@@ -9,6 +9,7 @@ import ../plan/planner { Plan }
 import ./backdrop { Setting }
 import ./fittings
 import ./layout { Layout, spur_end }
+import ./passengers
 import ./scene { Scene }
 
 const least_sky: F32 = 76
@@ -49,6 +50,7 @@ pub fn draw(
 
   // What's lower in the picture is nearer.
   stock = (now.cars.map(it => it.1) + now.engines).sorted_by(it => it.middle().y.to_int_clamped())
+  people = passengers.on_foot(plan, station, minute).flat_map(person => person.marks())
   frame.render_to_screen(shading.black, (edit pass) => {
     pass.camera = view
     pass.fill(pixel => backdrop.color_at(pixel.position_2d(), setting))
@@ -60,7 +62,7 @@ pub fn draw(
     )
     marks.draw(edit pass, fittings.lights(station, stock, above), :add, pixel_size)
     vehicles.draw(edit pass, stock, above.light_on_paint() * 0.8, pixel_size)
-    marks.draw(edit pass, steam(plan, station, minute, above), :alpha, pixel_size)
+    marks.draw(edit pass, people + steam(plan, station, minute, above), :alpha, pixel_size)
   })
 }
 

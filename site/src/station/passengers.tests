@@ -1,0 +1,21 @@
+import ../plan/planner
+import ../plan/railway { Railway }
+
+// The first train is in Orlenne at minute 106. The second has stood at the first platform since
+// dusk.
+fn people(second_leaves: Int, minute: F32) -> List<Person> {
+  var asked = Railway()
+  asked.add_train([:brisolle, :orlenne, :ulmenau], 60)
+  asked.add_train([:orlenne, :calvetta], second_leaves)
+  asked.add_coach(:brisolle, :calvetta)
+  plan = planner.plan(asked)
+  on_foot(plan, Layout(plan.night, :orlenne), minute)
+}
+
+test "woken passengers cross from their own platform to the next train's, and get in" {
+  expect people(120, 105).is_empty() and people(120, 120).is_empty()
+  expect people(120, 106.2).map(it => (it.feet.y - layout.platform_y(1) - 6).abs() < 2) == [true; 4]
+  expect people(120, 115).map(it => (it.feet.y - layout.platform_y(0) - 6).abs() < 2) == [true; 4]
+}
+
+test "nobody is on the platform if the coach is handed over" { expect people(130, 115).is_empty() }
