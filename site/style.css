@@ -26,7 +26,7 @@ main {
   grid-template:
     "atlas panel" minmax(0, 1fr)
     "controls controls" auto
-    "station station" clamp(150px, 29vh, 340px)
+    "station station" clamp(150px, 31vh, 340px)
     / minmax(0, 1fr) 320px;
   color: var(--cream);
   background: var(--ink);
@@ -45,6 +45,20 @@ canvas { position: absolute; inset: 0; width: 100%; height: 100%; touch-action: 
   text-shadow: var(--halo);
   pointer-events: none;
 }
+.tally { position: absolute; bottom: 115%; left: 50%; translate: -50%; display: flex; gap: 3px; }
+.tally b {
+  display: flex;
+  align-items: center;
+  gap: 2px;
+  padding: 2px 5px;
+  border-radius: 9px;
+  font: 600 11px/1 var(--font-sans);
+  background: #090e1cd8;
+  animation: arrive 0.5s;
+}
+.tally svg { width: 11px; height: 11px; }
+@keyframes arrive { from { scale: 2.2; opacity: 0; } }
+.night { margin: 0; font: italic 13px/1.2 var(--font-heading); }
 .masthead { position: absolute; top: 14px; left: 18px; text-shadow: var(--halo); pointer-events: none; }
 .masthead h1 { margin: 0; font: italic 500 19px/1.2 var(--font-heading); color: var(--brass); }
 .clock { margin: 0; font: 500 34px/1.1 var(--font-heading); font-variant-numeric: tabular-nums lining-nums; }
@@ -90,6 +104,7 @@ canvas { position: absolute; inset: 0; width: 100%; height: 100%; touch-action: 
   pointer-events: none;
 }
 .curtain { position: absolute; inset: 0; background: var(--ink); opacity: 0; pointer-events: none; animation: lift 0.45s; }
+.curtain.slow { animation-duration: 1.2s; }
 @keyframes lift { from { opacity: 0.9; } }
 
 /* The panel */
@@ -125,6 +140,8 @@ aside > footer { padding: 7px 14px; border-top: 1px solid var(--rule); font-size
 .details h3 { margin: 4px 0 0; font: 500 13px/1.2 var(--font-sans); }
 .details p { margin: 0; }
 .details .link { justify-self: start; }
+.report { padding-top: 6px; }
+.report .roster { margin: -4px -6px 0; }
 .whereabouts { font-style: italic; }
 .itinerary li { display: grid; margin: 0; padding: 2px 0 2px 10px; border-left: 3px solid; }
 .itinerary .link { margin-left: 40px; }

@@ -4,6 +4,7 @@ import gpu
 import widgets/toasts
 import ./map/picture { Atlas }
 import ./page/controls { Controls }
+import ./page/desk
 import ./page/map_view { MapView }
 import ./page/panel { Panel }
 import ./page/playback
@@ -54,7 +55,9 @@ view Page() {
       <header class="masthead">
         <h1>"The Through Coach"</h1>
         <p class="clock">{clock.show(playback.whole_minute)}</p>
+        <p class="night">"Night {desk.night_number}"</p>
       </header>
+      <div class="curtain slow" key={desk.night_number}></div>
       if @has_gpu == false {
         <p class="no-gpu alert">"This page needs WebGPU to draw the night."</p>
       }

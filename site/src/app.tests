@@ -45,7 +45,7 @@ fn map_color(tab: BrowserTab, place: Vec2) -> TestColor {
   tab.color_at(css("#map"), x, y)
 }
 
-test "the map has a dark sea, paler land and lit cities, which are named" {
+test "the map has a dark sea, paler land and lit cities, which are named, and morning lights it" {
   set_time_limit(480s)
   tab = open_world()
   wait(300ms)
@@ -54,6 +54,10 @@ test "the map has a dark sea, paler land and lit cities, which are named" {
   expect land.r > sea.r and land.g < 90
   expect map_color(tab, rails.place_of(:skarne)).r > 220
   expect tab.is_visible("Skarne") and tab.count(css(".city")) == 20
+
+  go_to(tab, 8, 0)
+  wait(300ms)
+  expect map_color(tab, vec2(1120, 640)).g > 2 * land.g
 }
 
 // The reddest of the pixels down a short line, which may cross a window.
@@ -259,11 +263,11 @@ test "a route that's being drawn, and a chosen coach's way, are penciled on the 
   (unused_line, to_halvik) =
     (rails.point_on(:dravna, :belisar, 0.5), rails.point_on(:brisolle, :halvik, 0.5))
   wait(300ms)
-  expect warmest_near(tab, unused_line).r < 150 and warmest_near(tab, to_halvik).g < 150
+  expect warmest_near(tab, unused_line).r < 150 and warmest_near(tab, to_halvik).b < 150
 
   tab.click(css(".roster button", showing: "Port Avel → Tolmyr"))
   wait(300ms)
-  expect warmest_near(tab, to_halvik).g > 190
+  expect warmest_near(tab, to_halvik).b > 220
 
   tab.click("Draw trains")
   begin_drag(tab, [:dravna, :belisar])
@@ -276,4 +280,27 @@ test "the station tells of a coach that's woken" {
   tab = open_page()
   go_to(tab, 22, 18)
   expect tab.texts(css(".work")) == ["Everyone out of the Port Avel coach!"]
+}
+
+test "morning says who arrived and who was woken, in the panel and on the map" {
+  tab = open_page()
+  expect tab.count(css(".tally .asleep")) == 0
+  go_to(tab, 8, 0)
+  expect tab.is_visible("20 of 23 coaches came in with everyone asleep.")
+  expect tab.texts(css(".report small.woken")) == ["Ulmenau, 02:45", "Dravna, 22:16"]
+  expect tab.texts(css(".report small.stranded")) == ["no trains"]
+  expect tab.texts(css(".report .name"))[3] == "Zarakand → Ulmenau"
+  expect tab.texts(css(".tally .asleep[data-city=skarne]")) == ["3"]
+  expect tab.texts(css(".tally .woken[data-city=dravna]")) == ["1 woken"]
+  expect tab.count(css(".tally .woken")) == 2
+}
+
+test "the next evening comes by itself, but not while the clock is paused" {
+  tab = open_page()
+  go_to(tab, 8, 0)
+  wait(40s)
+  expect tab.is_visible("Night 1")
+  tab.click("Play")
+  wait(22s)
+  expect tab.is_visible("Night 2") and tab.texts(css(".clock"))[0].starts_with("19:")
 }

@@ -17,6 +17,24 @@ pub var tool = Tool.coaches
 // The number of the coach or the train that's being looked at.
 pub var chosen: Car? = none
 
+pub var night_number = 1
+
+// The report is left up for a while, and for longer if someone is looking into it.
+task greet_morning {
+  run while playback.is_morning
+
+  pick_up(:coaches)
+  loop {
+    await sleep(30s)
+    if not playback.is_paused and @tool == :coaches and @chosen is none { return next_evening() }
+  }
+}
+
+pub fn next_evening() {
+  @night_number += 1
+  playback.begin_night(@plan)
+}
+
 pub fn pick_up(picked: Tool) { (@tool, @chosen) = (picked, none) }
 
 // A car that's been withdrawn can still be tapped while the night winds back, and is ignored.

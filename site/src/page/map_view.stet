@@ -1,9 +1,9 @@
 // The map's frame: its canvas, the cities' names, and what the pointer does there. A drag from a
 // city makes a coach or a train, and any other drag moves the map.
 import browser
-import extra/gestures
 import graphics
 import shading { Vec2 }
+import extra/gestures
 import ../map/lens { Lens }
 import ../map/notes { Notes }
 import ../map/picture { Atlas }
@@ -11,6 +11,7 @@ import ../map/rails
 import ../map/sketch { Sketch }
 import ../rules/continent { City }
 import ./desk
+import ./morning { Tally }
 import ./playback
 import ./station_view
 
@@ -49,7 +50,9 @@ fn place_of(event: PointerEvent) -> Vec2 { @through.place_under(event.x, event.y
 
 fn kilometers(pixels: F64) -> F32 { F32(pixels / @through.pixels_per_kilometer()) }
 
-fn city_under(event: PointerEvent) -> City? { rails.city_near(place_of(event), kilometers(city_reach)) }
+fn city_under(event: PointerEvent) -> City? {
+  rails.city_near(place_of(event), kilometers(city_reach))
+}
 
 // A second finger turns a drawing into a pinch.
 fn press(event: PointerEvent) {
@@ -94,7 +97,11 @@ fn hint() -> Text {
     :trains => "Drag from city to city, to draw a night train."
   }
 
-  if it.cities.size > 1 { it.cities.map(city => Text(city.title)).join(" → ") } else { "From {it.cities[0].title} to …" }
+  if it.cities.size > 1 {
+    it.cities.map(city => Text(city.title)).join(" → ")
+  } else {
+    "From {it.cities[0].title} to …"
+  }
 }
 
 pub view MapView() {
@@ -109,11 +116,16 @@ pub view MapView() {
     on.pointerup={lift(event)}
     on.pointercancel={cancel(event)}
     on.pointerleave={@hovered = none}
-    on.wheel={event.prevent_default(); @through.follow(gestures.wheel(event, always_zooms: true))}
+    on.wheel={
+      event.prevent_default()
+      @through.follow(gestures.wheel(event, always_zooms: true))
+    }
   ></canvas>
   for city in City.all key city {
     at = @through.on_screen(rails.place_of(city))
-    <span class="city" style.left="{at.x}px" style.top="{at.y}px">{city.title}</span>
+    <span class="city" style.left="{at.x}px" style.top="{at.y}px">
+      {city.title}<Tally city={city}/>
+    </span>
   }
   <p class="hint">{hint()}</p>
 }

@@ -5,6 +5,8 @@ import ../rules/continent { City }
 import ../rules/yard { Car }
 import ./coach_panel { CoachCard, CoachList }
 import ./desk { Tool }
+import ./morning { Report }
+import ./playback
 import ./train_panel { TrainCard, TrainList }
 
 pub view Panel() {
@@ -27,6 +29,8 @@ pub view Panel() {
   <tabs.Panel id="tools" class="sheet">
     if desk.chosen is some(number) {
       <Card number={number} key={number}/>
+    } else if playback.is_morning and desk.tool == :coaches {
+      <Report/>
     } else {
       if desk.tool == :coaches { <CoachList/> } else { <TrainList/> }
       <AddByName/>

@@ -20,6 +20,8 @@ var waiting: Plan? = none
 pub var minute = F64(clock.at(22, 48))
 pub live whole_minute = clock.whole(F32(@minute))
 
+pub live is_morning = @whole_minute == clock.morning
+
 // How long the page has been open, which moves the waves and the clouds.
 pub var seconds = 0.0
 
@@ -34,6 +36,8 @@ pub fn advance(elapsed: F64, lingers: Bool) {
   @pace += ((if lingers { lingering_pace } else { usual_pace }) - @pace) * min(elapsed * 2.0, 1.0)
   @minute = min(@minute + elapsed * @pace * F64(@speed), F64(clock.morning))
 }
+
+pub fn begin_night(plan: Plan) { (@staged, @waiting, @minute) = (Traffic(plan), none, 0.0) }
 
 pub fn wind_back_for(plan: Plan) { @waiting = plan }
 

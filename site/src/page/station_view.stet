@@ -73,9 +73,13 @@ pub view StationView() {
     <p class="work">{words.news_in(@plan, @watched, playback.whole_minute)}</p>
   </header>
   <div class="camera">
-    if @is_pinned { <button class="small" on.click={@is_pinned = false}>"Follow the shunting"</button> }
+    if @is_pinned {
+      <button class="small" on.click={@is_pinned = false}>"Follow the shunting"</button>
+    }
     <select aria-label="Station to watch" value={@watched} on.change={pin(value)}>
-      for city in City.all.sorted_by(it => it.title) key city { <option value={city.name}>{city.title}</option> }
+      for city in City.all.sorted_by(it => it.title) key city {
+        <option value={city.name}>{city.title}</option>
+      }
     </select>
   </div>
   <div class="curtain" key={@watched}></div>

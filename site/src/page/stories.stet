@@ -71,3 +71,22 @@ pub fn whereabouts(plan: Plan, trip: Journey, minute: Int) -> Text {
     "{state} in {boarding.city.title}"
   }
 }
+
+// A few words, for the morning after.
+pub fn epilogue(plan: Plan, trip: Journey) -> Text {
+  if trip.waking(plan.night.trains) is some((city, minute)) {
+    return "{city.title}, {clock.show(minute)}"
+  }
+
+  if trip.arrival(plan.night.trains) is some(minute) {
+    clock.show(minute)
+  } else {
+    outlook(plan, trip)
+  }
+}
+
+pub fn headline(asleep: Int, coaches: Int) -> Text {
+  if coaches == 0 { return "No through coach ran last night." }
+  if asleep == coaches { return "Every coach came in, and nobody was woken." }
+  "{asleep} of {coaches.with_noun("coach", "coaches")} came in with everyone asleep."
+}

@@ -40,3 +40,7 @@ test "the story of a coach with no trains" {
   expect outlook(plan, plan.journeys[0]) == "no trains"
   expect whereabouts(plan, plan.journeys[0], 700) == "Still in Brisolle"
 }
+
+expect headline(0, 0) == "No through coach ran last night."
+expect headline(0, 1) == "0 of 1 coach came in with everyone asleep."
+expect headline(3, 3) == "Every coach came in, and nobody was woken."

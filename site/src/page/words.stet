@@ -10,7 +10,11 @@ pub fn train_name(plan: Plan, train: Int) -> Str { cast.livery_of(plan, train).t
 
 // What's happening in a station. People who've just been woken matter more than the shunting.
 pub fn news_in(plan: Plan, city: City, minute: Int) -> Text {
-  woken = plan.journeys.filter(trip => trip.waking(plan.night.trains) is some((place, at)) and place == city and at <= minute < at + 8)
+  woken = plan.journeys.filter(
+    trip => trip.waking(plan.night.trains) is some((place, at))
+      and place == city
+      and at <= minute < at + 8
+  )
   if woken.is_empty() { return work_in(plan, city, minute) }
   "Everyone out of {name_coaches(plan, woken.map(trip => trip.coach.number))}!"
 }

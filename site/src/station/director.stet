@@ -53,5 +53,11 @@ fn events(plan: Plan, followed: Car?) -> List<Event> {
     }
   }
 
+  // When it's all over, the city where most have arrived is the best one to wake up in.
+  busiest = City.all.max_by(city => plan.journeys.count(trip => trip.booking.ends_in == city))
+  if followed is none and busiest is some(city) {
+    all.push(Event { city, from: clock.morning, to: clock.morning })
+  }
+
   all.sorted_by(event => event.from)
 }

@@ -27,3 +27,5 @@ test "following a coach or a train ignores everything else" {
   expect choose(plan, 210, :orlenne, followed: 4) == :calvetta
   expect choose(plan, 150, :orlenne, followed: 1) == :ulmenau
 }
+
+expect choose(two_coaches(), 700, :orlenne) == :calvetta

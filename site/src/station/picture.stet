@@ -12,7 +12,7 @@ import ./layout { Layout, spur_end }
 import ./passengers
 import ./scene { Scene }
 
-const least_sky: F32 = 76
+const least_sky: F32 = 60
 const minutes_between_puffs: F32 = 0.22
 const puffs_in_sight = 16
 
