@@ -14,6 +14,7 @@
   --woken: #ffb454;
   --stranded: #ff8585;
   --toasts-inset: auto auto 35vh 1rem;
+  --scrim: #090e1cb0;
   --rule: #e0b15c38;
   --halo: 0 0 3px #050812, 0 0 6px #050812, 0 1px 2px #050812;
 }
@@ -62,7 +63,7 @@ canvas { position: absolute; inset: 0; width: 100%; height: 100%; touch-action: 
 .masthead { position: absolute; top: 14px; left: 18px; text-shadow: var(--halo); pointer-events: none; }
 .masthead h1 { margin: 0; font: italic 500 19px/1.2 var(--font-heading); color: var(--brass); }
 .clock { margin: 0; font: 500 34px/1.1 var(--font-heading); font-variant-numeric: tabular-nums lining-nums; }
-.hint { position: absolute; inset: auto 12px 7px; margin: 0; font: italic 14px/1.25 var(--font-heading); text-align: center; text-shadow: var(--halo); pointer-events: none; }
+.hint { position: absolute; inset: auto 12px 6px; width: fit-content; margin: 0 auto; padding: 2px 12px; border-radius: 12px; font: italic 14px/1.25 var(--font-heading); text-align: center; background: var(--scrim); pointer-events: none; }
 #map.over-city { cursor: grab; }
 .no-gpu { position: absolute; pointer-events: none; top: 50%; left: 50%; translate: -50% -50%; }
 
@@ -80,16 +81,16 @@ canvas { position: absolute; inset: 0; width: 100%; height: 100%; touch-action: 
 .timeline i { position: absolute; top: 9px; width: 1%; height: 8px; background: #ffcf7060; }
 .timeline input { position: absolute; inset: 0; width: 100%; height: 100%; margin: 0; appearance: none; background: none; cursor: pointer; }
 .timeline input::-webkit-slider-runnable-track { height: 26px; background: none; }
-.timeline input::-webkit-slider-thumb { appearance: none; width: 5px; height: 22px; margin-top: 2px; border: 0; border-radius: 2px; background: var(--cream); }
-.timeline input::-moz-range-thumb { width: 5px; height: 22px; border: 0; border-radius: 2px; background: var(--cream); }
+.timeline input::-webkit-slider-thumb { appearance: none; width: 5px; height: 22px; margin-top: 2px; border: 0; border-radius: 2px; background: white; box-shadow: 0 0 0 2px var(--ink); }
+.timeline input::-moz-range-thumb { width: 5px; height: 22px; border: 0; border-radius: 2px; background: white; box-shadow: 0 0 0 2px var(--ink); }
 
 /* The station */
 
 .station { grid-area: station; position: relative; overflow: hidden; user-select: none; }
-.station > header { position: absolute; top: 8px; left: 18px; max-width: max(42%, 220px); text-shadow: var(--halo); }
+.station > header { position: absolute; top: 6px; left: 8px; max-width: max(42%, 220px); padding: 2px 10px 5px; border-radius: 5px; background: var(--scrim); }
 .station h2 { margin: 0; font: 500 21px/1.2 var(--font-heading); color: var(--brass); }
 .camera { position: absolute; top: 8px; right: 10px; display: flex; gap: 6px; }
-.camera > * { width: auto; min-height: 26px; height: 26px; padding-block: 0; font-size: 12px; background-color: #090e1cb0; }
+.camera > * { width: auto; min-height: 26px; height: 26px; padding-block: 0; font-size: 12px; background-color: var(--scrim); }
 .work { margin: 0; font-size: 13px; line-height: 1.25; }
 .board { position: absolute; left: 18px; margin: 0; translate: 0 -115%; font-size: 12px; line-height: 1.2; text-shadow: var(--halo); }
 .tag {
@@ -161,7 +162,7 @@ aside > footer { padding: 7px 14px; border-top: 1px solid var(--rule); font-size
 
 @media (max-width: 760px) {
   main {
-    grid-template: "atlas" 84vw "controls" auto "station" 190px "panel" auto / minmax(0, 1fr);
+    grid-template: "atlas" 84vw "controls" auto "station" 220px "panel" auto / minmax(0, 1fr);
     overflow: auto;
   }
   aside { border-left: 0; border-top: 1px solid var(--rule); }
@@ -170,7 +171,8 @@ aside > footer { padding: 7px 14px; border-top: 1px solid var(--rule); font-size
   .masthead h1 { font-size: 14px; }
   .clock { font-size: 22px; }
   .city { translate: -50% -17px; font-size: 9px; }
-  .hint { font-size: 11px; }
+  .hint, .work, .board, .night { font-size: 11px; }
+  .tally { scale: 0.75; transform-origin: bottom left; }
   .board span { display: none; }
   #station { touch-action: pan-y; }
 }

@@ -27,7 +27,11 @@ pub fn glow(at: Vec2, radius: F32, color: Rgba) -> Mark { beam(at, at, radius, c
 pub fn headlight(lamp: Vec2, reach: Vec2, color: Rgba) -> List<Mark> {
   List.filled_by(5, k => {
     along = F32(k) / 4
-    glow(lamp + reach * along, reach.length() * (0.22 + along * 0.4), color.rgb().with_alpha(color.a / F32(1 + k * k)))
+    glow(
+      lamp + reach * along,
+      reach.length() * (0.22 + along * 0.4),
+      color.rgb().with_alpha(color.a / F32(1 + k * k)),
+    )
   })
 }
 

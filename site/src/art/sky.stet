@@ -9,17 +9,17 @@ pub data Sky { day: F32, twilight: F32, direct: Rgb, ambient: Rgb, toward_light:
 // `minute` counts from dusk.
 pub fn Sky.at(minute: F32) -> Sky {
   day = smoothstep(640, 790, minute)
-  evening = smoothstep(95, -25, minute)
+  evening = smoothstep(95, -25, minute) * 0.7
   twilight = max(evening, smoothstep(570, 680, minute) * smoothstep(800, 690, minute))
   moonlight = rgb(0.055, 0.1, 0.22)
   Sky {
     day,
     twilight,
     direct: moonlight
-      .mix(rgb(0.95, 0.36, 0.18), twilight * 0.8)
+      .mix(rgb(0.9, 0.36, 0.26), twilight * 0.8)
       .mix(rgb(1.05, 0.82, 0.52), day * day),
     ambient: rgb(0.009, 0.017, 0.046)
-      .mix(rgb(0.1, 0.075, 0.17), twilight)
+      .mix(rgb(0.075, 0.07, 0.2), twilight)
       .mix(rgb(0.2, 0.26, 0.36), day),
     toward_light: vec2(smoothstep(200, 640, minute) * 1.7 - 0.85, -0.55),
   }

@@ -19,7 +19,7 @@ pub fn color_at(place: Vec2, ground: Ground, weather: Weather, lamps: Rgb) -> Rg
   thickness = 0.25 + 0.75 * smoothstep(30, -50, ground.inland)
   cover = clouds(place, weather.seconds) * thickness
   shadow = clouds(place + above.toward_light * 22, weather.seconds) * thickness
-  cloud = (above.direct * (0.4 + (cover - shadow) * 0.7) + above.ambient) * (0.7 + above.day)
+  cloud = (above.direct * (0.4 + (cover - shadow) * 0.7) + above.ambient) * (0.7 + above.day * 2)
     + lamps * 0.1
   sky.develop((surface * (1 - shadow * 0.3)).mix(cloud, cover * 0.3))
 }
@@ -75,10 +75,10 @@ fn graticule(place: Vec2, weather: Weather) -> F32 {
 }
 
 fn clouds(place: Vec2, seconds: F32) -> F32 {
-  blown = (place - vec2(5, -1) * seconds) / vec2(330, 150)
-  smoothstep(
-    0.55,
-    0.85,
-    noise(blown) * 0.62 + noise(blown * 2.9 + 3) * 0.26 + noise(blown * 8.3) * 0.12,
-  )
+  blown = (place - vec2(5, -1) * seconds) / vec2(260, 170)
+  billows = noise(blown.rotate(vec2(0.8, 0.6))) * 0.56
+    + noise(blown.rotate(vec2(2.4, -1.3))) * 0.26
+    + noise(blown.rotate(vec2(3.1, 6.2))) * 0.12
+    + noise(blown.rotate(vec2(-15, 8))) * 0.06
+  smoothstep(0.57, 0.9, billows)
 }

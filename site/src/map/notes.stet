@@ -56,7 +56,9 @@ fn alarms(traffic: Traffic, minute: F32) -> List<Mark> {
     (city, woken_at) = trip.waking(traffic.plan.night.trains) else continue
     for k in 0..3 {
       age = (minute - F32(woken_at + 3 * k)) / 10
-      if 0 < age < 1 { all.push(marks.ring(place_of(city), 12 + age * 70, 3, woken.with_alpha(1 - age))) }
+      if 0 < age < 1 {
+        all.push(marks.ring(place_of(city), 12 + age * 70, 3, woken.with_alpha(1 - age)))
+      }
     }
   }
 

@@ -44,7 +44,11 @@ pub fn Atlas.draw(
     })
 
     towns.draw(edit pass, @lamps, @land, weather)
-    ink = lines() + wake.threads(traffic, minute) + penciled.marks(traffic, minute) + stations()
+    ink = lines(above)
+      + wake.routes(traffic, above)
+      + wake.threads(traffic, minute)
+      + penciled.marks(traffic, minute)
+      + stations()
     marks.draw(edit pass, ink, :alpha, pixel_size)
     marks.draw(edit pass, wake.halos(stock, above), :add, pixel_size)
     vehicles.draw(edit pass, stock, above.light_on_paint(), pixel_size)
@@ -61,11 +65,10 @@ fn gather_light(edit frame: Frame, camera: Camera2d, lights: [Mark]) -> Texture 
   })
 }
 
-fn lines() -> List<Mark> {
+fn lines(above: Sky) -> List<Mark> {
   var all = List<Mark>()
-  for (from, to) in continent.lines {
-    marks.add_path(edit all, rails.curve(from, to), 1.1, rgb(0.07, 0.085, 0.12))
-  }
+  color = rgb(0.07, 0.085, 0.12).mix(rgb(0.01, 0.01, 0.02), max(above.day, above.twilight))
+  for (from, to) in continent.lines { marks.add_path(edit all, rails.curve(from, to), 1.3, color) }
 
   all
 }

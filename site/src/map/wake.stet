@@ -35,20 +35,41 @@ pub fn halos(stock: [Vehicle], above: Sky) -> List<Mark> {
   })
 }
 
-// A route is dim ahead of its train. Behind it, it glows like a hot wire, and cools to the train's
-// own color.
+// The routes are faint in the dark. They're drawn more boldly against the lit land of dusk and
+// dawn.
+pub fn routes(traffic: Traffic, above: Sky) -> List<Mark> {
+  var all = List<Mark>()
+  boldness = max(above.day, above.twilight)
+  for way in traffic.ways {
+    marks.add_path(edit all, way.points, 2 + boldness * 3.6, rgb(0.006, 0.009, 0.02))
+  }
+
+  for train, way in traffic.ways {
+    color = cast.livery_of(traffic.plan, train).color() * (0.2 + boldness * 0.7)
+    marks.add_path(edit all, way.points, 1.3 + boldness * 1.1, color)
+  }
+
+  all
+}
+
+// Behind each train its route glows like a hot wire, and cools to the train's own color.
 pub fn threads(traffic: Traffic, minute: F32) -> List<Mark> {
   var all = List<Mark>()
   for train, way in traffic.ways {
-    color = cast.livery_of(traffic.plan, train).color()
-    marks.add_path(edit all, way.points, 1.3, color * (0.17 + Sky.at(minute).day * 0.4))
+    color = cast.livery_of(traffic.plan, train).color() * (0.62 + Sky.at(minute).day * 0.3)
     reached = traffic.progress(train, minute)
     has_left = smoothstep(0, 6, minute - F32(traffic.plan.night.trains[train].calls[0].departs))
     behind = way.between(0, reached)
     for k in 1..behind.size {
-      heat = exp((way.distances[k] - reached) / 130)
-      cooled = (color * 0.62).mix(lamplight, min(heat, 1) * 0.7)
-      all.push(marks.line(behind[k - 1], behind[k], 2.1, cooled.with_alpha(has_left)))
+      heat = min(exp((way.distances[k] - reached) / 130), 1)
+      all.push(
+        marks.line(
+          behind[k - 1],
+          behind[k],
+          2.3,
+          color.mix(lamplight, heat * 0.7).with_alpha(has_left),
+        )
+      )
     }
   }
 

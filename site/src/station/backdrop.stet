@@ -12,18 +12,21 @@ pub data Setting { seed: i32, has_domes: Bool, minute: F32, seconds: F32, pixel_
 pub fn color_at(place: Vec2, setting: Setting) -> Rgb {
   above = Sky.at(setting.minute)
   at = vec2(place.x, -place.y)
-  if at.y < 0 { return sky.develop(ballast(place, above)) }
+  if at.y < 0 { return sky.develop(ground(place, above)) }
 
   air = heavens(at, setting, above)
-  ridge = 22 + noise(vec2(at.x / 130, F32(setting.seed))) * 30 + noise(vec2(at.x / 31, 3)) * 7
+  ridge = 18 + noise(vec2(at.x / 130, F32(setting.seed))) * 22 + noise(vec2(at.x / 31, 3)) * 7
   hills = air.mix(above.ambient * 0.55, 0.62 * cover(at.y - ridge, setting.pixel_size))
   sky.develop(hall(at, setting, above, town(at, setting, above, hills)))
 }
 
-fn ballast(place: Vec2, above: Sky) -> Rgb {
-  stones = 0.5 + noise(place / vec2(2.2, 1.2)) * 0.45 + noise(place / vec2(60, 9)) * 0.45
+// The yard is cinders, with grass where the trains seldom stand.
+fn ground(place: Vec2, above: Sky) -> Rgb {
+  stones = 0.55 + noise(place / vec2(2.2, 1.2)) * 0.45 + noise(place / vec2(60, 9)) * 0.3
+  weeds = noise(place / vec2(45, 7)) * 0.5 + noise(place / vec2(1.5, 3)) * 0.2 + abs(place.x) / 700
+  color = rgb(0.13, 0.11, 0.1).mix(rgb(0.06, 0.125, 0.05), smoothstep(0.7, 0.95, weeds))
   pool = exp(-(place.x / 190).powi(2) - place.y / 70) * above.darkness()
-  rgb(0.1, 0.11, 0.12) * stones * (above.direct * 0.5 + above.ambient + lamplight * (pool * 0.2))
+  color * stones * (above.direct * 0.5 + above.ambient + lamplight * (pool * 0.2))
 }
 
 fn heavens(at: Vec2, setting: Setting, above: Sky) -> Rgb {
@@ -36,11 +39,12 @@ fn heavens(at: Vec2, setting: Setting, above: Sky) -> Rgb {
     0.1,
     (at - (cell + vec2(0.2 + fract(chance * 91) * 0.6, 0.5)) * 9).length(),
   ) * smoothstep(0.88, 1, chance) * (1 - max(above.day, above.twilight))
-  moon = disc(at, above.toward_light.x * 400, 60, 6.5)
+  moon = disc(at, above.toward_light.x * 400, 50, 6.5)
 
   above.ambient * rgb(0.8, 1.15, 1.7)
     + above.direct * (
-      low * (0.3 + above.twilight * 0.6) + cloud * 0.15 + exp(max(moon, 0) / -20) * 0.3
+      low * (0.3 + above.twilight * 0.6 + above.day * 0.3) + cloud * 0.15
+        + exp(max(moon, 0) / -20) * 0.3
     )
     + shading.gray(star * 0.9 + cover(moon, setting.pixel_size) * 1.6)
 }
@@ -63,11 +67,12 @@ fn town(at: Vec2, setting: Setting, above: Sky, behind: Rgb) -> Rgb {
   pane = vec2(fract(at.x / 6) * 6, fract(at.y / 7) * 7)
   bedtime =
     random(seed *% 64 +% (floor(at.x / 6) + floor(at.y / 7) * 11).to_int_clamped()) * 900 - 250
-  lit = cover(box(pane, 2, 2.5, 4, 5.5), setting.pixel_size) * step(at.y, eaves - 2)
-    * step(setting.minute, bedtime)
-  walls =
-    (above.ambient + above.direct * (0.1 + above.day * 0.3)) * (0.16 + random(seed +% 9) * 0.2)
-  behind.mix(walls + lamplight * (lit * 0.7), cover(house, setting.pixel_size))
+  glass = cover(box(pane, 2, 2.5, 4, 5.5), setting.pixel_size) * step(at.y, eaves - 2)
+  plaster = rgb(0.55, 0.42, 0.24).mix(rgb(0.36, 0.42, 0.46), random(seed +% 9))
+  walls = (if at.y > eaves { rgb(0.36, 0.12, 0.07) } else { plaster })
+    * (above.ambient * 0.7 + above.direct * (0.08 + above.day * 0.5))
+  front = walls.mix(walls * 0.4 + lamplight * (0.7 * step(setting.minute, bedtime)), glass)
+  behind.mix(front, cover(house, setting.pixel_size))
 }
 
 fn hall(at: Vec2, setting: Setting, above: Sky, behind: Rgb) -> Rgb {

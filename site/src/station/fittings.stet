@@ -11,7 +11,7 @@ pub fn rails(station: Layout, above: Sky) -> List<Mark> {
   var paths = List<List<Vec2>>()
   for platform in 0..station.platform_count {
     y = platform_y(platform)
-    paths.push([vec2(-2000, y), vec2(2000, y)])
+    paths.push([vec2(-1350, y), vec2(1350, y)])
     for side in sides { paths.push(points(station, y, side)) }
   }
 
@@ -26,7 +26,11 @@ pub fn rails(station: Layout, above: Sky) -> List<Mark> {
 
   var all = List<Mark>()
   for path in paths {
-    marks.add_path(edit all, path.map(at => at + vec2(0, 1.2)), 3.6, rgb(0.006, 0.006, 0.009))
+    add_ties(edit all, path, rgb(0.002, 0.002, 0.003).mix(rgb(0.03, 0.018, 0.012), above.day))
+  }
+
+  for path in paths {
+    marks.add_path(edit all, path.map(at => at + vec2(0, 0.8)), 2, rgb(0.006, 0.006, 0.009))
   }
 
   for path in paths {
@@ -34,6 +38,16 @@ pub fn rails(station: Layout, above: Sky) -> List<Mark> {
   }
 
   all + sides.flat_map(side => buffer_stop(vec2(side * spur_end, station.spur_y())))
+}
+
+fn add_ties(edit all: List<Mark>, path: [Vec2], color: Rgb) {
+  for k in 1..path.size {
+    count = ((path[k] - path[k - 1]).length() / 9).to_int_clamped(1, 300)
+    for tie in 0..count {
+      at = path[k - 1].mix(path[k], F32(tie) / F32(count))
+      all.push(marks.line(at + vec2(0.6, -0.4), at + vec2(-1, 2.6), 2.2, color.opaque()))
+    }
+  }
 }
 
 fn points(station: Layout, y: F32, side: F32) -> List<Vec2> {
@@ -102,5 +116,5 @@ pub fn puff(engine: Vehicle, age: F32, seed: Int, above: Sky) -> Mark {
   chimney = engine.rear.mix(engine.front, 0.82) + engine.up
   drift = vec2(-4 - random(seed) * 16, -24 - random(seed + 1) * 8) * age.pow(0.7)
   color = rgb(0.3, 0.33, 0.42).mix(shading.white, above.day)
-  marks.glow(chimney + drift, 6 + age * 22, color.with_alpha(0.5 * (1 - age).powi(2)))
+  marks.glow(chimney + drift, 8 + age.sqrt() * 24, color.with_alpha(0.36 * (1 - age).powi(2)))
 }

@@ -56,7 +56,7 @@ pub fn draw(
     pass.fill(pixel => backdrop.color_at(pixel.position_2d(), setting))
     marks.draw(
       edit pass,
-      fittings.platforms(station, above) + fittings.rails(station, above),
+      fittings.rails(station, above) + fittings.platforms(station, above),
       :alpha,
       pixel_size,
     )
