@@ -113,7 +113,7 @@ canvas { position: absolute; inset: 0; width: 100%; height: 100%; touch-action: 
 aside { grid-area: panel; display: flex; flex-direction: column; min-height: 0; border-left: 1px solid var(--rule); }
 aside [role=tablist] { flex: none; display: flex; gap: 0; }
 aside [role=tab] { flex: 1; justify-content: center; }
-aside > footer { padding: 7px 14px; border-top: 1px solid var(--rule); font-size: 13px; }
+aside > footer { display: grid; gap: 4px; padding: 7px 14px; border-top: 1px solid var(--rule); font-size: 13px; }
 .sheet { flex: 1; min-height: 0; margin: 0; padding: 6px 8px 12px; overflow: auto; }
 .asleep { color: var(--asleep); }
 .woken { color: var(--woken); }

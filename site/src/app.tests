@@ -304,3 +304,16 @@ test "the next evening comes by itself, but not while the clock is paused" {
   wait(22s)
   expect tab.is_visible("Night 2") and tab.texts(css(".clock"))[0].starts_with("19:")
 }
+
+test "other romantics add a train and a coach each evening, if they're let in" {
+  tab = open_page()
+  go_to(tab, 8, 0)
+  tab.click("Next evening")
+  expect tab.is_visible("A romantic has drawn a new train, the Golden Oriole.")
+  expect tab.count(css(".roster li")) == 24
+
+  tab.click("Let other romantics join in")
+  go_to(tab, 8, 0)
+  tab.click("Next evening")
+  expect tab.is_visible("Night 3") and tab.count(css(".roster li")) == 24
+}

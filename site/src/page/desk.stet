@@ -7,6 +7,8 @@ import ../plan/romantics
 import ../rules/continent { City }
 import ../rules/yard { Car }
 import ./playback
+import ./stories
+import ./words
 
 // What a drag on the map makes, and what the panel lists.
 pub type Tool = coaches | trains
@@ -18,6 +20,9 @@ pub var tool = Tool.coaches
 pub var chosen: Car? = none
 
 pub var night_number = 1
+
+// Whether other romantics add to the timetable each evening.
+pub var has_company = true
 
 // The report is left up for a while, and for longer if someone is looking into it.
 task greet_morning {
@@ -32,8 +37,25 @@ task greet_morning {
 
 pub fn next_evening() {
   @night_number += 1
+  if @has_company { let_others_in() }
   playback.begin_night(@plan)
 }
+
+fn let_others_in() {
+  var asked = copy @plan.railway
+  train = romantics.draw_a_train(edit asked, @plan)
+  coach = romantics.ask_for_a_coach(edit asked, Random.below(1_000_000))
+  @plan = planner.plan(asked)
+  if train is some(number) and @plan.train_numbered(number) is some(k) {
+    toasts.show("A romantic has drawn a new train, the {words.train_name(@plan, k)}.", duration: 9s)
+  }
+
+  if coach is some(number) and @plan.journey_of(number) is some(trip) {
+    toasts.show("A romantic asks for a coach: {stories.title(trip)}.", duration: 9s)
+  }
+}
+
+pub fn set_company(is_on: Bool) { @has_company = is_on }
 
 pub fn pick_up(picked: Tool) { (@tool, @chosen) = (picked, none) }
 

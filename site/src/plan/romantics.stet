@@ -3,13 +3,16 @@ import random
 import ../rules/clock
 import ../rules/continent { City }
 import ../rules/yard { Car }
+import ./departures
+import ./planner { Plan }
 import ./railway { Railway }
 
 // Nobody asks for a through coach unless the cities are at least this many kilometers apart.
 const distant = 650
 
-// Once there are this many coaches, the romantics stop asking for more.
-const enough_coaches = 30
+// The romantics stop short of the limits, so that there's always room for a visitor's own.
+const enough_coaches = 32
+const enough_trains = 10
 
 const first_trains: List<(Int, List<City>)> = [
   (clock.at(19, 40), [:port_avel, :brisolle, :orlenne, :ulmenau, :dravna, :ezmerin, :zarakand]),
@@ -59,4 +62,12 @@ pub fn ask_for_a_coach(edit asked: Railway, seed: Int) -> Car? {
   }
 
   none
+}
+
+// Someone draws a train for the coach that has been left at home the longest.
+pub fn draw_a_train(edit asked: Railway, last_night: Plan) -> Car? {
+  if asked.services.size >= enough_trains { return none }
+  coach = (try last_night.journeys.first_where(trip => trip.chain.is_empty())).coach
+  route = try continent.shortest_way(coach.from, coach.to)
+  asked.add_train(route, departures.suggest(asked, route)) catch _ { none }
 }

@@ -1,5 +1,3 @@
-import ./planner
-
 fn sleepers(asked: Railway) -> Int {
   planner.plan(asked).journeys.count(trip => trip.fate == :sleeps_through)
 }
@@ -23,4 +21,12 @@ test "the romantics ask for distant cities, until there are enough coaches" {
   for seed in 0..50 { _ = ask_for_a_coach(edit asked, seed) }
   expect asked.coaches.size == enough_coaches
   expect asked.coaches.all(coach => continent.distance(coach.from, coach.to) >= distant)
+}
+
+test "a romantic's train brings in the coach that was left at home" {
+  var asked = first_railway()
+  expect draw_a_train(edit asked, planner.plan(first_railway())) is not none
+  next_night = planner.plan(asked)
+  expect next_night.journeys.last()?.fate == :sleeps_through
+  expect draw_a_train(edit asked, next_night) is none
 }
