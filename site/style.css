@@ -133,6 +133,7 @@ aside > footer { display: grid; gap: 4px; padding: 7px 14px; border-top: 1px sol
 .roster .name small { display: block; color: #aab2c8; }
 .swatch { flex: none; width: 15px; height: 7px; border-radius: 2px; }
 .by-name { display: grid; grid-template-columns: 1fr 1fr auto; gap: 6px; margin: 10px 6px 0; }
+.afresh { display: flex; justify-content: center; margin: 8px 0 0; }
 .by-name select { min-width: 0; }
 
 .details { display: grid; gap: 7px; padding: 0 8px; font-size: 13px; }

@@ -317,3 +317,34 @@ test "other romantics add a train and a coach each evening, if they're let in" {
   tab.click("Next evening")
   expect tab.is_visible("Night 3") and tab.count(css(".roster li")) == 24
 }
+
+test "the timetable is still there after a reload" {
+  tab = open_page()
+  add_by_name(tab, "Skarne", "Marisola")
+  tab.reload()
+  expect tab.count(css(".roster li")) == 24 and tab.is_visible("Skarne → Marisola")
+  tab.click("Start over")
+  tab.reload()
+  expect forecast(tab) == ["20", "2", "1", "61"]
+}
+
+test "a cleared map has a quiet night, and clearing can be undone until the next change" {
+  tab = open_page()
+  tab.click("Clear the map")
+  wait(2s)
+  expect forecast(tab) == ["0", "0", "0", "0"] and tab.is_visible("There are no trains yet.")
+  go_to(tab, 8, 0)
+  expect tab.is_visible("No through coach ran last night.")
+  tab.click("Undo")
+  wait(2s)
+  expect forecast(tab) == ["20", "2", "1", "61"]
+
+  tab.click("Clear the map")
+  add_by_name(tab, "Kerrow", "Halvik")
+  expect not tab.is_visible("Undo")
+}
+
+test "nothing that a visitor presses makes the page panic" {
+  set_time_limit(240s)
+  open_page().run_random_steps(150)
+}

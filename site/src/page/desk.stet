@@ -1,6 +1,8 @@
 // The timetable that's being worked on, and each change that a person can make to it.
+import storage
 import widgets/toasts
 import ../plan/departures
+import ../plan/keepsake { Keepsake }
 import ../plan/planner
 import ../plan/railway { Railway, Refusal }
 import ../plan/romantics
@@ -13,7 +15,9 @@ import ./words
 // What a drag on the map makes, and what the panel lists.
 pub type Tool = coaches | trains
 
-pub var plan = planner.plan(romantics.first_railway())
+live kept = storage.slot<Keepsake?>("railway", none)
+
+pub var plan = planner.plan(@kept.value?.restore() else romantics.first_railway())
 pub var tool = Tool.coaches
 
 // The number of the coach or the train that's being looked at.
@@ -45,7 +49,7 @@ fn let_others_in() {
   var asked = copy @plan.railway
   train = romantics.draw_a_train(edit asked, @plan)
   coach = romantics.ask_for_a_coach(edit asked, Random.below(1_000_000))
-  @plan = planner.plan(asked)
+  adopt(asked)
   if train is some(number) and @plan.train_numbered(number) is some(k) {
     toasts.show("A romantic has drawn a new train, the {words.train_name(@plan, k)}.", duration: 9s)
   }
@@ -84,8 +88,33 @@ pub fn set_order(train: Int, order: [Car]) { change((edit asked) => asked.set_or
 pub fn set_arranging(is_on: Bool) { change((edit asked) => asked.arranges_cars = is_on) }
 
 pub fn withdraw(number: Car) {
+  var without = copy @plan.railway
+  without.withdraw(number)
+  replace_with(without, "It's withdrawn.")
+}
+
+pub fn clear() {
+  replace_with(Railway(), "The map is clear. Draw a train to begin.")
+  @tool = :trains
+}
+
+pub fn start_over() { replace_with(romantics.first_railway(), "The first timetable is back.") }
+
+fn replace_with(other: Railway, notice: Str) {
+  earlier = copy @plan.railway
+  replace_quietly(other)
+  offer_undo(notice, earlier)
+}
+
+action offer_undo(notice: Text, earlier: Railway) {
+  restart if running
+
+  if await toasts.show_with_button(notice, "Undo") { replace_quietly(earlier) }
+}
+
+fn replace_quietly(other: Railway) {
   @chosen = none
-  change((edit asked) => asked.withdraw(number))
+  change((edit asked) => asked = other)
 }
 
 // Every change plans the whole night afresh, and winds it back to dusk. Otherwise coaches would
@@ -97,8 +126,15 @@ fn change(make: fn(edit Railway) fails Refusal) {
     return
   }
 
-  @plan = planner.plan(asked)
+  adopt(asked)
   playback.wind_back_for(@plan)
+}
+
+// An Undo that's still on offer would throw this change away too, so it's withdrawn.
+fn adopt(asked: Railway) {
+  @plan = planner.plan(asked)
+  @kept.set(Keepsake.of(asked))
+  offer_undo.stop()
 }
 
 fn explain(refusal: Refusal) -> Text {

@@ -34,6 +34,10 @@ pub view Panel() {
     } else {
       if desk.tool == :coaches { <CoachList/> } else { <TrainList/> }
       <AddByName/>
+      <p class="afresh">
+        <button class="ghost small" on.click={desk.clear()}>"Clear the map"</button>
+        <button class="ghost small" on.click={desk.start_over()}>"Start over"</button>
+      </p>
     }
   </tabs.Panel>
   <footer>

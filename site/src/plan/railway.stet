@@ -37,19 +37,24 @@ pub fn Railway.new() -> Railway { Railway {} }
 
 pub fn Railway.trains(self) -> List<Train> { @services.map(service => service.train) }
 
+// The train gets the livery that's asked for if it's free, and otherwise the first that is.
 pub fn Railway.add_train(
   edit self,
   route: [City],
   leaves: Int,
   stop_minutes: Int = usual_stop,
+  livery: Int = 0,
 ) -> ignorable Car {
   if route.size < 2 { fail Refusal.going_nowhere }
-  livery = List
-      .filled_by(most_trains, k => k)
-      .first_where(k => not @services.any(service => service.livery == k))
-    else fail Refusal.too_many_trains
+  free = List.filled_by(most_trains, k => k).filter(k => not @services.any(it => it.livery == k))
+  first_free = free.first() else fail Refusal.too_many_trains
   train = Train(@next_number, route, leaves, stop_minutes) else fail Refusal.not_by_morning
-  @services.push(Service { train, livery, stop_minutes })
+  @services.push(Service {
+    train,
+    livery: if free.has(livery) { livery } else { first_free },
+    stop_minutes,
+  })
+
   @next_number += 1
   @next_number - 1
 }
@@ -61,7 +66,13 @@ pub fn Railway.retime(edit self, train: Int, leaves: Int, stop_minutes: Int) {
   service.stop_minutes = stop_minutes
 }
 
-pub fn Railway.set_order(edit self, train: Int, order: [Car]) { @services[train].order = order }
+// A car that's listed twice keeps its first place.
+pub fn Railway.set_order(edit self, train: Int, order: [Car]) {
+  @services[train].order = []
+  for car in order {
+    if not @services[train].order.has(car) { @services[train].order.push(car) }
+  }
+}
 
 pub fn Railway.add_coach(edit self, from: City, to: City) -> ignorable Car {
   if from == to { fail Refusal.going_nowhere }
@@ -79,4 +90,5 @@ pub fn Railway.add_coach(edit self, from: City, to: City) -> ignorable Car {
 pub fn Railway.withdraw(edit self, number: Car) {
   @services.retain(service => service.train.number != number)
   @coaches.retain(coach => coach.number != number)
+  for edit service in @services { service.order.retain(car => car != number) }
 }

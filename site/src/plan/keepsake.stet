@@ -1,0 +1,67 @@
+// The form in which a browser keeps a railway. It's read back by asking for each train and coach
+// again, so nothing that's saved can get past the railway's limits.
+import json { Json }
+import ../rules/continent { City }
+import ../rules/yard { Car }
+import ./railway { Railway }
+
+// In `order`, a coach is its position in the list of coaches, and none is the seated car.
+pub data KeptTrain {
+  route: List<Text>,
+  leaves: u16,
+  stop_minutes: u8,
+  livery: u8,
+  order: List<Int?>,
+}
+
+KeptTrain is Json
+
+pub data KeptCoach { from: Text, to: Text }
+KeptCoach is Json
+
+pub data Keepsake { trains: List<KeptTrain>, coaches: List<KeptCoach>, arranges_cars: Bool }
+pub Keepsake is Json
+
+pub fn Keepsake.of(asked: Railway) -> Keepsake {
+  trains = asked.services.map(service => KeptTrain {
+    route: service.train.route().map(city => Text(city.name)),
+    leaves: u16(service.train.calls[0].departs),
+    stop_minutes: u8(service.stop_minutes),
+    livery: u8(service.livery),
+    order: service.order.map(car => asked.coaches.find_where(coach => coach.number == car)),
+  })
+
+  coaches = asked.coaches.map(coach => KeptCoach { from: coach.from.name, to: coach.to.name })
+  Keepsake { trains, coaches, arranges_cars: asked.arranges_cars }
+}
+
+// It's none if any part of it is no longer allowed.
+pub fn Keepsake.restore(self) -> Railway? {
+  var asked = Railway(), numbers = List<Car>()
+  asked.arranges_cars = @arranges_cars
+  for coach in @coaches {
+    (from, to) = (try City.from_name(coach.from), try City.from_name(coach.to))
+    numbers.push(asked.add_coach(from, to) catch _ { return none })
+  }
+
+  for k, train in @trains {
+    route = train.route.filter_map(name => City.from_name(name))
+    if route.size < train.route.size { return none }
+    seated = asked.add_train(
+      route,
+      train.leaves,
+      train.stop_minutes,
+      livery: Int(train.livery),
+    ) catch _ {
+      return none
+    }
+
+    asked.set_order(k, train.order.filter_map(it => if it is some(position) {
+      numbers.get(position)
+    } else {
+      seated
+    }))
+  }
+
+  asked
+}

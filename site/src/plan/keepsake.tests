@@ -1,0 +1,43 @@
+import ./planner
+import ./romantics
+
+test "a railway that's kept and restored runs the same night" {
+  var asked = romantics.first_railway()
+  asked.withdraw(2)
+  asked.withdraw(9)
+  asked.set_order(0, [20, 1, 8, 21, 18])
+  asked.withdraw(21)
+  kept = json.decode<Keepsake>(json.encode(Keepsake.of(asked)))
+  restored = kept.restore() else panic("refused")
+  expect Keepsake.of(restored) == Keepsake.of(asked)
+  expect restored.services.map(service => service.livery) == [0, 2, 3, 4, 5, 6]
+  expect planner.plan(restored).night.moves == planner.plan(asked).night.moves
+}
+
+test "a keepsake with a city or a line that doesn't exist is refused" {
+  var kept = Keepsake.of(romantics.first_railway())
+  kept.trains[0].route[each(2, 6)] = each("atlantis", "skarne")
+  expect kept.restore() is none
+}
+
+test "whatever is restored can be planned" (
+  leaves: u16,
+  stop_minutes: u8,
+  livery: u8,
+  order: List<i8?>,
+) {
+  set_time_limit(120s)
+  var kept = Keepsake.of(romantics.first_railway())
+  cars = order.map(it => it.map(position => Int(position)))
+  kept.trains[0] = KeptTrain {
+    ..kept.trains[0],
+    leaves: leaves % 300,
+    stop_minutes,
+    livery,
+    order: cars,
+  }
+
+  restored = kept.restore() else return
+  expect restored.services.all(service => 0 <= service.livery < railway.most_trains)
+  expect planner.plan(restored).journeys.size == kept.coaches.size
+}
