@@ -1,3 +1,5 @@
+import random
+
 fn make(route: [City], leaves: Int) -> Train { Train(0, route, leaves, 32) else panic("refused") }
 
 // This reaches Orlenne at minute 106, and Ulmenau at 188.
@@ -27,4 +29,58 @@ test "a direct train is tried before a quicker change" {
     make([:brisolle, :orlenne, :calvetta], 400),
   ]
   expect find(trains, :brisolle, :calvetta)[0] == [Ride { train: 2, joins: 0, leaves: 2 }]
+}
+
+test "a dozen trains on one route give a handful of direct chains" {
+  route: List<City> = [
+    :port_avel, :brisolle, :orlenne, :ulmenau, :dravna, :ezmerin, :zarakand, :verezh, :tolmyr,
+  ]
+  found = find(List.filled(12, make(route, 30)), :port_avel, :tolmyr)
+  expect found.map(chain => chain.size) == [1; 6]
+}
+
+// The plain way to tell who can get where: let everyone take every train, four times over.
+fn earliest_arrivals(trains: [Train], from: City) -> Map<City, Int> {
+  var reached = Map<City, Int>()
+  reached[from] = -4
+  for _ in 0..4 {
+    so_far = copy reached
+    for train in trains {
+      var is_aboard = false
+      for call in train.calls {
+        if is_aboard {
+          reached[call.city] = min(call.arrives, reached.get(call.city) else call.arrives)
+        }
+
+        if so_far.get(call.city) is some(minute) and minute + 4 <= call.departs { is_aboard = true }
+      }
+    }
+  }
+
+  reached
+}
+
+test "a chain is found whenever there is one, and each that's found can be ridden" (seed: u32) {
+  var rng = random.new(seed)
+  trains = List.filled_by(12, _ => {
+    ends = rng.sample(City.all, 2)
+    make(continent.shortest_way(ends[0], ends[1]) else panic("connected"), rng.below(150))
+  })
+
+  from = trains[0].calls[0].city
+  reached = earliest_arrivals(trains, from)
+  for to in City.all.filter(city => city != from) {
+    found = find(trains, from, to)
+    expect found.is_empty() == not reached.has(to)
+    for chain in found {
+      var (city, minute) = (from, -4)
+      for ride in chain {
+        calls = trains[ride.train].calls
+        expect calls[ride.joins].city == city and minute + 4 <= calls[ride.joins].departs
+        (city, minute) = (calls[ride.leaves].city, calls[ride.leaves].arrives)
+      }
+
+      expect city == to
+    }
+  }
 }

@@ -3,7 +3,7 @@ import ../rules/clock
 import ../rules/continent { City }
 import ../rules/train { Train }
 import ./chains
-import ./railway { Railway }
+import ./railway { Coach, Railway }
 
 pub const earliest = clock.at(19, 30)
 pub const step = 10
@@ -19,16 +19,17 @@ pub fn latest(route: [City], stop_minutes: Int) -> Int? {
 // The time that gives the most coaches an unhurried chain of trains, and is otherwise nearest to
 // the customary hour.
 pub fn suggest(asked: Railway, route: [City]) -> Int {
+  others = asked.trains()
+  waiting = asked.coaches.filter(coach => not chains.has_unhurried(others, coach.from, coach.to))
   last = latest(route, railway.usual_stop) else earliest
   times = List.filled_by((last - earliest) / step + 1, k => earliest + k * step)
-  scored = times.map(leaves => (-served(asked, route, leaves), (leaves - customary).abs(), leaves))
+  scored = times.map(
+    leaves => (-served(waiting, others, route, leaves), (leaves - customary).abs(), leaves)
+  )
   (scored.min() else panic("there's at least the earliest")).2
 }
 
-fn served(asked: Railway, route: [City], leaves: Int) -> Int {
-  trains = asked.trains() + [Train(0, route, leaves, railway.usual_stop) else return 0]
-  asked.coaches.count(
-    coach => chains.find(trains, coach.from, coach.to).first() is some(chain)
-      and chains.hurried_changes(trains, chain) == 0
-  )
+fn served(waiting: [Coach], others: [Train], route: [City], leaves: Int) -> Int {
+  trains = others + [Train(0, route, leaves, railway.usual_stop) else return 0]
+  waiting.count(coach => chains.has_unhurried(trains, coach.from, coach.to))
 }

@@ -4,13 +4,11 @@ import ../rules/night { Booking, Move, Night, Ride }
 import ../rules/tracks
 import ../rules/train { Train }
 import ../rules/yard { Car, Yard }
-import ./chains { Chain }
+import ./chains
 import ./formation { Formation, Rider }
 import ./journey { Journey }
 import ./railway { Coach, Railway }
 import ./shunting { Snag }
-
-const chains_tried = 4
 
 // There's a journey for each of the railway's coaches, in the same order.
 pub data Plan { railway: Railway, night: Night, journeys: List<Journey> }
@@ -68,15 +66,9 @@ fn stable_stock(railway: Railway, trains: [Train]) -> Yard {
   stage
 }
 
-fn Draft.chains_for(self, coach: Coach) -> List<Chain> {
-  var found = chains.find(@trains, coach.from, coach.to)
-  found.truncate(chains_tried)
-  found
-}
-
 fn Draft.book_through(edit self, coach: Coach) -> Journey {
   var first_snag: Snag? = none
-  for chain in @chains_for(coach) {
+  for chain in chains.find(@trains, coach.from, coach.to) {
     journey = Journey.setting_out(@trains, coach, chain, chain, :sleeps_through)
     snag = @try_to_book(journey.booking) else return journey
     if first_snag is none { first_snag = snag }
@@ -88,7 +80,7 @@ fn Draft.book_through(edit self, coach: Coach) -> Journey {
 // Takes the passengers as far as it can before waking them. Their empty coach stays in its train to
 // the end of the line if there's room, since that needs no shunting, and is otherwise set down.
 fn Draft.book_part_way(edit self, coach: Coach) -> Journey? {
-  for chain in @chains_for(coach) {
+  for chain in chains.find(@trains, coach.from, coach.to) {
     whole = Journey.setting_out(@trains, coach, chain, chain, :sleeps_through)
     var snag = @try_to_book(whole.booking) else return whole
     for kept in reverse 1..chain.size + 1 {

@@ -115,3 +115,14 @@ test "any railway gets an approved night, in which those who sleep wake in the r
     expect trip.chain.is_empty() == (trip.fate is :no_connection | :turned_away(_))
   }
 }
+
+test "the largest railway is planned, with every train on one route" {
+  set_time_limit(120s)
+  route: List<City> = [
+    :port_avel, :brisolle, :orlenne, :ulmenau, :dravna, :ezmerin, :zarakand, :verezh, :tolmyr,
+  ]
+  var asked = Railway()
+  for k in 0..railway.most_coaches { asked.add_coach(route[k % 5], route[5 + k % 4]) }
+  for k in 0..railway.most_trains { asked.add_train(route, 30 + k % 5 * 10) }
+  expect fates(asked).count(fate => fate == :sleeps_through) >= 10
+}
