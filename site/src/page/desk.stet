@@ -98,7 +98,9 @@ pub fn clear() {
   @tool = :trains
 }
 
-pub fn start_over() { replace_with(romantics.first_railway(), "The first timetable is back.") }
+pub fn start_over() {
+  replace_with(romantics.first_railway(), "The first timetable is back.")
+}
 
 fn replace_with(other: Railway, notice: Str) {
   earlier = copy @plan.railway

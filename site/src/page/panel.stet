@@ -51,7 +51,12 @@ pub view Panel() {
       "Arrange the cars to save shunting"
     </label>
     <label>
-      <input type="checkbox" role="switch" checked={desk.has_company} on.change={desk.set_company(checked)}/>
+      <input
+        type="checkbox"
+        role="switch"
+        checked={desk.has_company}
+        on.change={desk.set_company(checked)}
+      />
       "Let other romantics join in"
     </label>
   </footer>

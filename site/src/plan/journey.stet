@@ -12,6 +12,7 @@ pub type Fate = sleeps_through | woken(rides: Int, snag: Snag) | turned_away(Sna
 
 // `chain` is the passengers' way, and `booking` is their coach's.
 pub data Journey { coach: Coach, chain: Chain, booking: Booking, fate: Fate }
+  where booking.car == coach.number and (fate != :sleeps_through or booking.ends_in == coach.to)
 
 pub fn Journey.at_home(coach: Coach, fate: Fate) -> Journey {
   Journey {

@@ -10,8 +10,14 @@ import ./journey { Journey }
 import ./railway { Coach, Railway }
 import ./shunting { Snag }
 
-// There's a journey for each of the railway's coaches, in the same order.
-pub data Plan { railway: Railway, night: Night, journeys: List<Journey> }
+pub type Plan {
+  pub readonly railway: Railway,
+  pub readonly night: Night,
+  pub readonly journeys: List<Journey>,
+}
+  // Every coach that's asked for has a journey, and the night is held to that journey's booking.
+  claim @journeys.map(trip => trip.coach) == @railway.coaches
+  claim @journeys.map(trip => trip.booking) == @night.bookings
 
 pub fn Plan.journey_of(self, coach: Car) -> read Journey? {
   @journeys[try @journeys.find_where(journey => journey.coach.number == coach)]

@@ -14,6 +14,25 @@ spec fn touches(move: Move, track: Int) -> Bool {
   move.shunt.from == track or move.shunt.to == track
 }
 
+// At every minute of the night, a booked coach stands in exactly one place on the whole railway.
+pub proof fn is_in_exactly_one_place(night: Night, booking: Booking, minute: Int) {
+  require night.bookings.has(booking)
+  claim night.yard_at(minute).tracks.sum(track => track.cars.count_of(booking.car)) == 1
+
+  last = night.yards[night.moves.size]
+  prove last.track_of(booking.car) is some(k) and last.tracks[k].cars.count_of(booking.car) > 0
+  prove last.stock.has(booking.car)
+  keeps_its_stock(night, night.moves_done(minute))
+}
+
+proof fn keeps_its_stock(night: Night, done: Int) {
+  require 0 <= done <= night.moves.size
+  decreases night.moves.size - done
+  claim night.yards[done].stock == night.yards[night.moves.size].stock
+
+  if done < night.moves.size { keeps_its_stock(night, done + 1) }
+}
+
 // No car is coupled, uncoupled or reordered while its train is running between two cities.
 pub proof fn nothing_changes_on_the_way(night: Night, train: Int, call: Int, minute: Int) {
   require 0 <= train < night.trains.size and is_running(night.trains[train], call, minute)
