@@ -132,6 +132,7 @@ aside > footer { display: grid; gap: 4px; padding: 7px 14px; border-top: 1px sol
 .roster small { font-size: 11.5px; white-space: nowrap; }
 .roster .name small { display: block; color: #aab2c8; }
 .swatch { flex: none; width: 15px; height: 7px; border-radius: 2px; }
+.legend { margin: 6px 6px 0; font-size: 11.5px; font-style: italic; color: #aab2c8; }
 .by-name { display: grid; grid-template-columns: 1fr 1fr auto; gap: 6px; margin: 10px 6px 0; }
 .afresh { display: flex; justify-content: center; margin: 8px 0 0; }
 .by-name select { min-width: 0; }
@@ -158,6 +159,12 @@ aside > footer { display: grid; gap: 4px; padding: 7px 14px; border-top: 1px sol
 /* Seven cars have to fit in a row, so each one's handle is laid invisibly over it. */
 .consist li button { position: absolute; inset: 0; width: 100%; height: 100%; min-width: 0; min-height: 0; color: transparent; background: none; }
 .car { display: block; padding: 4px 3px; border: 2px solid; border-radius: 5px 5px 2px 2px; font-size: 11px; font-weight: 700; }
+
+@media (max-width: 1150px) {
+  .masthead { top: 8px; left: 12px; }
+  .masthead h1 { font-size: 16px; }
+  .clock { font-size: 24px; }
+}
 
 /* A narrow window stacks the parts, and scrolls. */
 

@@ -348,3 +348,36 @@ test "nothing that a visitor presses makes the page panic" {
   set_time_limit(240s)
   open_page().run_random_steps(150)
 }
+
+fn gap_between_names(tab: BrowserTab) -> F64 {
+  boxes = tab.bounding_boxes(css(".city"))
+  boxes[Int(City.dravna)].x - boxes[Int(City.orlenne)].x
+}
+
+test "the map zooms by the keys and by a pinch, which sends no coach" {
+  set_time_limit(120s)
+  tab = open_blank_tab()
+  tab.add_touch_screen()
+  tab.visit("/")
+  tab.click("Pause")
+  (from, to) = (on_map(tab, rails.place_of(:orlenne)), on_map(tab, rails.place_of(:dravna)))
+  tab.finger_down(css("#map"), from.0, from.1)
+  unzoomed = gap_between_names(tab)
+  tab.finger_down(css("#map"), from.0 - 40.0, from.1, finger: 2)
+  tab.finger_move(css("#map"), to.0, to.1)
+  tab.finger_up()
+  tab.finger_up(finger: 2)
+  expect gap_between_names(tab) > 2.0 * unzoomed and tab.count(css(".roster li")) == 23
+
+  tab.press_in(css("#map"), "0")
+  expect (gap_between_names(tab) - unzoomed).abs() < 1.0
+}
+
+test "two tabs each keep their own timetable, and the last change is the one that's saved" {
+  (first, second) = (open_page(), open_page())
+  add_by_name(first, "Skarne", "Marisola")
+  add_by_name(second, "Halvik", "Belisar")
+  expect first.texts(css(".details h2")) == ["Skarne → Marisola"]
+  first.reload()
+  expect first.is_visible("Halvik → Belisar") and first.count(css(".roster li")) == 24
+}

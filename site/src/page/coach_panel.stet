@@ -27,6 +27,7 @@ pub view CoachList() {
       </li>
     }
   </ul>
+  <p class="legend">"Each coach wears the color of the train that should bring it in."</p>
 }
 
 pub fn tone(trip: Journey) -> Literal {

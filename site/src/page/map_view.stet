@@ -91,6 +91,12 @@ fn cancel(event: PointerEvent) {
   @drawing = none
 }
 
+fn steer(event: KeyEvent) {
+  motion = gestures.key(event, @through.width, @through.height) else return
+  event.prevent_default()
+  @through.follow(motion)
+}
+
 fn hint() -> Text {
   it = @drawing else return match desk.tool {
     :coaches => "Drag from one city to a distant one, to send a through coach."
@@ -115,6 +121,8 @@ pub view MapView() {
     on.pointermove={move(event)}
     on.pointerup={lift(event)}
     on.pointercancel={cancel(event)}
+    tabindex="0"
+    on.keydown={steer(event)}
     on.pointerleave={@hovered = none}
     on.wheel={
       event.prevent_default()
