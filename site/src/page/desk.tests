@@ -1,0 +1,62 @@
+import test_tabs { css, wait }
+import ./visiting { add_by_name, forecast, go_to, open_page }
+
+with test_tabs
+
+test "the next evening comes by itself, but not while the clock is paused" {
+  tab = open_page()
+  go_to(tab, 8, 0)
+  wait(40s)
+  expect tab.is_visible("Night 1")
+  tab.click("Play")
+  wait(22s)
+  expect tab.is_visible("Night 2") and tab.texts(css(".clock"))[0].starts_with("19:")
+}
+
+test "other romantics add a train and a coach each evening, if they're let in" {
+  tab = open_page()
+  go_to(tab, 8, 0)
+  tab.click("Next evening")
+  expect tab.is_visible("A romantic has drawn a new train, the Golden Oriole.")
+  expect tab.count(css(".roster li")) == 24
+
+  tab.click("Let other romantics join in")
+  go_to(tab, 8, 0)
+  tab.click("Next evening")
+  expect tab.is_visible("Night 3") and tab.count(css(".roster li")) == 24
+}
+
+test "the timetable is still there after a reload" {
+  tab = open_page()
+  add_by_name(tab, "Skarne", "Marisola")
+  tab.reload()
+  expect tab.count(css(".roster li")) == 24 and tab.is_visible("Skarne → Marisola")
+  tab.click("Start over")
+  tab.reload()
+  expect forecast(tab) == ["20", "2", "1", "61"]
+}
+
+test "a cleared map has a quiet night, and clearing can be undone until the next change" {
+  tab = open_page()
+  tab.click("Clear the map")
+  wait(2s)
+  expect forecast(tab) == ["0", "0", "0", "0"] and tab.is_visible("There are no trains yet.")
+  go_to(tab, 8, 0)
+  expect tab.is_visible("No through coach ran last night.")
+  tab.click("Undo")
+  wait(2s)
+  expect forecast(tab) == ["20", "2", "1", "61"]
+
+  tab.click("Clear the map")
+  add_by_name(tab, "Kerrow", "Halvik")
+  expect not tab.is_visible("Undo")
+}
+
+test "two tabs each keep their own timetable, and the last change is the one that's saved" {
+  (first, second) = (open_page(), open_page())
+  add_by_name(first, "Skarne", "Marisola")
+  add_by_name(second, "Halvik", "Belisar")
+  expect first.texts(css(".details h2")) == ["Skarne → Marisola"]
+  first.reload()
+  expect first.is_visible("Halvik → Belisar") and first.count(css(".roster li")) == 24
+}

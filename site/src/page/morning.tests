@@ -1,0 +1,17 @@
+import test_tabs { css }
+import ./visiting { go_to, open_page }
+
+with test_tabs
+
+test "morning says who arrived and who was woken, in the panel and on the map" {
+  tab = open_page()
+  expect tab.count(css(".tally .asleep")) == 0
+  go_to(tab, 8, 0)
+  expect tab.is_visible("20 of 23 coaches came in with everyone asleep.")
+  expect tab.texts(css(".report small.woken")) == ["Ulmenau, 02:45", "Dravna, 22:16"]
+  expect tab.texts(css(".report small.stranded")) == ["no trains"]
+  expect tab.texts(css(".report .name"))[3] == "Zarakand → Ulmenau"
+  expect tab.texts(css(".tally .asleep[data-city=skarne]")) == ["3"]
+  expect tab.texts(css(".tally .woken[data-city=dravna]")) == ["1 woken"]
+  expect tab.count(css(".tally .woken")) == 2
+}

@@ -1,0 +1,65 @@
+import test_tabs { css, wait }
+import ./visiting { add_by_name, forecast, open_page }
+
+with test_tabs
+
+test "a coach's card tells its story, and the station follows it" {
+  tab = open_page()
+  expect forecast(tab) == ["20", "2", "1", "61"]
+  expect tab.texts(css(".roster small"))[..4]
+    == ["woken at Ulmenau", "woken at Dravna", "no trains", "1 handover"]
+  tab.click(css(".roster button", showing: "Port Avel → Tolmyr"))
+  expect tab.texts(css(".whereabouts")) == ["Asleep in Brisolle"]
+  expect tab.texts(css(".itinerary time")) == ["19:40", "20:24", "00:15", "07:03"]
+  wait(300ms)
+  expect tab.texts(css(".station h2")) == ["Brisolle"]
+}
+
+test "a new train brings a stranded coach in, and the night is wound back for it" {
+  tab = open_page()
+  tab.click("Draw trains")
+  add_by_name(tab, "Kerrow", "Zarakand")
+  expect tab.texts(css(".details h2")) == ["Golden Oriole"]
+  expect forecast(tab)[2] == "0"
+  wait(250ms)
+  expect "19:00" < tab.texts(css(".clock"))[0] < "22:48"
+  wait(2s)
+  expect tab.texts(css(".clock")) == ["19:00"]
+
+  tab.click("Withdraw")
+  expect forecast(tab) == ["20", "2", "1", "61"]
+}
+
+test "more people are woken when the cars aren't arranged" {
+  tab = open_page()
+  tab.click("Arrange the cars to save shunting")
+  expect forecast(tab) == ["16", "4", "3", "72"]
+}
+
+test "a train can be retimed, but not past morning" {
+  tab = open_page()
+  tab.click("Draw trains")
+  tab.click(css(".roster button", showing: "Violet Hour"))
+  tab.type("Each stop", "64")
+  expect tab.is_visible("That train wouldn't be in by morning.") and tab.value("Each stop") == "32"
+  tab.type("Leaves at", "22:00")
+  expect tab.texts(css(".calls small"))[0].starts_with("leaves 22:00")
+}
+
+test "burying a coach by hand costs shunting, until the program chooses again" {
+  tab = open_page()
+  tab.click("Draw trains")
+  tab.click(css(".roster button", showing: "Crimson Arrow"))
+  expect tab.texts(css(".car")) == ["seats", "OPH", "SKA", "TOL", "VER"]
+  for key in ["space", "right", "space"] { tab.press_in("Move Ophira coach", key) }
+  expect tab.texts(css(".car")) == ["seats", "SKA", "OPH", "TOL", "VER"]
+  expect tab.texts(css(".calls small"))[2] == "21:42–22:14, shunting 32 min"
+  tab.click("Let the program choose again")
+  expect tab.texts(css(".calls small"))[2] == "21:42–22:14, shunting 16 min"
+}
+
+test "a coach to where it already is gets a sentence, and changes nothing" {
+  tab = open_page()
+  add_by_name(tab, "Kerrow", "Kerrow")
+  expect tab.is_visible("Choose two different cities.") and forecast(tab) == ["20", "2", "1", "61"]
+}

@@ -1,0 +1,20 @@
+import test_tabs { css }
+import ./visiting { go_to, open_page }
+
+with test_tabs
+
+test "the station names its trains, its coaches and the move that's being made" {
+  tab = open_page()
+  go_to(tab, 0, 18)
+  expect tab.texts(css(".station h2")) == ["Ulmenau"]
+  expect tab.texts(css(".work")) == ["Taking the Ulmenau coach off the rear of the Blue Heron."]
+  expect tab.texts(css(".board")) == ["Blue Heron 00:17–00:49, shunting 16 min"]
+  expect tab.texts(css(".tag")) == ["ORL", "SAR", "BRI", "HAL", "ULM"]
+}
+
+// The Wild Rose brings the Port Avel coach into Dravna at 22:16.
+test "the station tells of a coach that's woken" {
+  tab = open_page()
+  go_to(tab, 22, 18)
+  expect tab.texts(css(".work")) == ["Everyone out of the Port Avel coach!"]
+}

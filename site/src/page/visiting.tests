@@ -1,0 +1,46 @@
+// The steps that the page's tests share.
+import shading { Vec2 }
+import test_tabs { BrowserTab, css, open_tab }
+import ../map/lens { Lens }
+import ../map/rails
+import ../rules/clock
+import ../rules/continent { City }
+
+// This has no GPU, and is much quicker.
+pub fn open_page() -> BrowserTab {
+  tab = open_tab("/")
+  tab.set_frame_rate(4)
+  tab.click("Pause")
+  tab
+}
+
+pub fn go_to(tab: BrowserTab, hour: Int, minute: Int) {
+  tab.type("Time of night", "{clock.at(hour, minute)}")
+}
+
+pub fn on_map(tab: BrowserTab, place: Vec2) -> (F64, F64) {
+  box = tab.bounding_box(css("#map"))
+  at = Lens { width: box.width, height: box.height }.on_screen(place)
+  (F64(at.x), F64(at.y))
+}
+
+// The coaches that sleep through, are woken and stay home, and then the moves.
+pub fn forecast(tab: BrowserTab) -> List<Text> { tab.texts(css(".forecast dd")) }
+
+pub fn add_by_name(tab: BrowserTab, from: Str, to: Str) {
+  tab.type("From", from)
+  tab.type("To", to)
+  tab.click("Add")
+}
+
+pub fn point_to(tab: BrowserTab, place: Vec2) {
+  (x, y) = on_map(tab, place)
+  tab.point_at(css("#map"), x, y)
+}
+
+pub fn begin_drag(tab: BrowserTab, cities: [City]) {
+  for k, city in cities {
+    point_to(tab, rails.place_of(city))
+    if k == 0 { tab.pointer_down() }
+  }
+}
