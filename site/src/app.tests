@@ -1,6 +1,6 @@
 // These look at the pictures. The tests of what the page says are beside its views.
 import shading { Vec2, vec2 }
-import test_tabs { BrowserTab, TestColor, css, open_blank_tab, wait }
+import test_tabs { BrowserTab, TestColor, becomes_true, css, open_blank_tab, wait }
 import ./map/rails
 import ./page/visiting { begin_drag, go_to, on_map, open_page }
 import ./plan/planner
@@ -114,4 +114,56 @@ test "a route that's being drawn, and a chosen coach's way, are penciled on the 
 test "nothing that a visitor presses makes the page panic" {
   set_time_limit(240s)
   open_page().run_random_steps(150)
+}
+
+// The brightest pixel at waist height on Dravna's third platform, where nothing but people stand.
+fn brightest_on_platform(tab: BrowserTab) -> Int {
+  places = List.filled_by(8, k => vec2(F32(k) * 2 - 38, layout.platform_y(2) + 2))
+  places.map(place => station_color(tab, :dravna, place).r).max() else 0
+}
+
+// The Wild Rose comes into Dravna's first platform at 22:16. Its Port Avel coach is woken there,
+// and the passengers wait on the third platform for the Copper Moon. The Skarne coach stays asleep.
+test "waking rings the map, darkens the coach and puts its people on the platform" {
+  set_time_limit(480s)
+  tab = open_world()
+  on_ring = rails.place_of(:dravna) + vec2(0, -45.5)
+  go_to(tab, 22, 15)
+  wait(750ms)
+  expect warmest_near(tab, on_ring).r < 130
+  expect brightest_on_platform(tab) < 120
+  go_to(tab, 22, 21)
+  wait(300ms)
+  expect warmest_near(tab, on_ring).r > 150
+  (dark, lit) = (vec2(-42.8, layout.platform_y(0) - 11), vec2(-2.8, layout.platform_y(0) - 11))
+  expect station_color(tab, :dravna, dark).r < 110 and station_color(tab, :dravna, lit).r > 200
+  expect brightest_on_platform(tab) > 200
+}
+
+// At 22:48 the Skarne coach waits in Orlenne's second siding, and Kerrow's for Zarakand has no
+// train.
+test "the map shows a coach in a siding, and a red bow for one that has no way to go" {
+  set_time_limit(480s)
+  tab = open_world()
+  wait(300ms)
+  expect warmest_near(tab, rails.place_of(:orlenne) + vec2(-2, 35)).g > 170
+
+  // The bow is 160 kilometers north of the straight line at its middle.
+  along_bow = List.filled_by(8, k => map_color(tab, vec2(873 + F32(k) * 2, 173.9 + F32(k) * 0.44)))
+  expect along_bow.any(color => color.r > 110 and color.r > color.b + 20)
+
+  go_to(tab, 4, 0)
+  wait(300ms)
+  expect warmest_near(tab, rails.place_of(:orlenne) + vec2(-2, 35)).g < 150
+}
+
+test "the night is drawn again, at the same minute, after the GPU has been away" {
+  set_time_limit(480s)
+  tab = open_world()
+  wait(300ms)
+  tab.lose_gpu(missing_for: 3s)
+  expect becomes_true(3s, () => tab.is_visible("This page needs WebGPU to draw the night."))
+  expect becomes_true(5s, () => not tab.is_visible("This page needs WebGPU to draw the night."))
+  wait(300ms)
+  expect map_color(tab, rails.place_of(:skarne)).r > 220 and tab.texts(css(".clock")) == ["22:48"]
 }
