@@ -26,9 +26,9 @@ These are proved of every night that the page can show:
 - **Every coach is in exactly one train or siding,** at every minute. While it's being moved, it counts where it came from.
 - **No train outgrows its platform.** It never has more cars than any platform on its route holds.
 - **Coaches change order only through moves.** Between one state and the next, one cut has gone from an end of one track to that end of another, and nothing else has changed. Nothing changes in a train while it's running.
-- **A handover is booked only when there's time for all its shunting.** Each move has its full eight minutes with both of its tracks standing in its city, and no two moves overlap in a city or on a track. With just those moves, each coach is aboard every train that it's booked on, for the whole of its ride, and is in the city where its booking ends by morning.
+- **A handover is booked only when there's time for all its shunting.** Each move has its full eight minutes with both of its tracks standing in its city, and no two moves overlap in a city or on a track. With just those moves, each coach is aboard its booked train whenever that's running on its ride, and is in the city where its booking ends by morning.
 
-The first three come from how a yard can be changed. The last is checked on every plan: the planner only proposes, and `night.approve` rehearses the proposal. What's proved is that no night can exist without passing that check. It's also checked on every plan that a coach whose passengers sleep through ends in the city that they asked for.
+No code can lose or double a car, overfill a track or reorder one but by a move. The timing, and that each booking is kept, are checked on every plan: the planner only proposes, and `night.approve` rehearses the proposal. For those, what's proved is that no night can exist without passing that check, and that the promises above follow from it. It's also checked on every plan that a coach whose passengers sleep through ends in the city that they asked for.
 
 These are only tested:
 - That the planner's proposals pass the check. If one didn't, the change would be dropped with an error.
