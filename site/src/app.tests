@@ -2,7 +2,7 @@
 import shading { Vec2, vec2 }
 import test_tabs { BrowserTab, TestColor, becomes_true, css, open_blank_tab, wait }
 import ./map/rails
-import ./page/visiting { begin_drag, go_to, on_map, open_page }
+import ./page/visiting { begin_drag, go_to, on_map, open_page, point_to }
 import ./plan/planner
 import ./plan/romantics
 import ./rules/continent { City }
@@ -36,6 +36,9 @@ test "the map has a dark sea, paler land and lit cities, which are named, and mo
   expect land.r > sea.r and land.g < 90
   expect map_color(tab, rails.place_of(:skarne)).r > 220
   expect tab.is_visible("Skarne") and tab.count(css(".city")) == 20
+  (name, dot) =
+    (tab.bounding_box(css(".city", text: "Skarne")), on_map(tab, rails.place_of(:skarne)))
+  expect (name.x + name.width / 2.0 - dot.0).abs() < 2.0 and 15.0 < dot.1 - name.y < 35.0
 
   go_to(tab, 8, 0)
   wait(300ms)
@@ -61,12 +64,16 @@ test "a train shows as lit windows, with a thread of its color behind it" {
   expect thread.r > 140 and thread.r > thread.b + 50
 }
 
-fn station_color(tab: BrowserTab, city: City, place: Vec2) -> TestColor {
+fn in_station(tab: BrowserTab, city: City, place: Vec2) -> Vec2 {
   box = tab.bounding_box(css("#station"))
   (size, night) =
     (vec2(F32(box.width), F32(box.height)), planner.plan(romantics.first_railway()).night)
   camera = station_picture.camera(Layout(night, city), 0, size.x, size.y)
-  at = (place - camera.top_left) * size / camera.size
+  (place - camera.top_left) * size / camera.size
+}
+
+fn station_color(tab: BrowserTab, city: City, place: Vec2) -> TestColor {
+  at = in_station(tab, city, place)
   tab.color_at(css("#station"), F64(at.x), F64(at.y))
 }
 
@@ -87,13 +94,18 @@ test "the station shows a train, its engine, and a coach that's been moved to a 
   expect not is_blue(station_color(tab, :ulmenau, vec2(0, siding)))
   expect station_color(tab, :ulmenau, vec2(-6, -41)).g > 200  // This is the clock's dial.
 
+  // The last car's tag is over it.
+  tag = tab.bounding_box(css(".tag", text: "ULM"))
+  expect (tag.x + tag.width / 2.0 - F64(in_station(tab, :ulmenau, vec2(-100, platform)).x)).abs()
+    < 2.0
+
   go_to(tab, 0, 25)
   wait(300ms)
   expect is_blue(station_color(tab, :ulmenau, vec2(0, siding)))
   expect not is_blue(station_color(tab, :ulmenau, vec2(-112, platform)))
 }
 
-test "a route that's being drawn, and a chosen coach's way, are penciled on the map" {
+test "a chosen coach's way, and a route or a coach that's being dragged, are penciled on the map" {
   set_time_limit(480s)
   tab = open_world()
   (unused_line, to_halvik) =
@@ -109,6 +121,14 @@ test "a route that's being drawn, and a chosen coach's way, are penciled on the 
   begin_drag(tab, [:dravna, :belisar])
   wait(300ms)
   expect map_color(tab, unused_line).r > 230
+  tab.pointer_up()
+
+  // A coach hangs from the pointer, with its windows lit, even over the sea.
+  tab.click("Send coaches")
+  begin_drag(tab, [:lunedoc])
+  point_to(tab, vec2(900, 860))
+  wait(300ms)
+  expect warmest_near(tab, vec2(907, 842)).r > 200
 }
 
 test "nothing that a visitor presses makes the page panic" {

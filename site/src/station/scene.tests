@@ -59,3 +59,12 @@ test "two trains that are in sight together have different platforms" {
     expect Set.of(in_sight.map(visit => visit.platform)).size == in_sight.size
   }
 }
+
+test "a station always shows its own engine, and one for each train that's in sight" {
+  plan = first_night(true)
+  station = Layout(plan.night, :dravna)
+  for minute in 0..=clock.morning {
+    in_sight = station.visits.count(visit => visit.is_in_sight(F32(minute)))
+    expect Scene.at(plan, station, F32(minute)).engines.size == in_sight + 1
+  }
+}
