@@ -73,6 +73,8 @@ fn stable_stock(railway: Railway, trains: [Train]) -> Yard {
 }
 
 fn Draft.book_through(edit self, coach: Coach) -> Journey {
+  claim result.coach == coach
+
   var first_snag: Snag? = none
   for chain in chains.find(@trains, coach.from, coach.to) {
     journey = Journey.setting_out(@trains, coach, chain, chain, :sleeps_through)
@@ -86,6 +88,8 @@ fn Draft.book_through(edit self, coach: Coach) -> Journey {
 // Takes the passengers as far as it can before waking them. Their empty coach stays in its train to
 // the end of the line if there's room, since that needs no shunting, and is otherwise set down.
 fn Draft.book_part_way(edit self, coach: Coach) -> Journey? {
+  claim if result is some(trip) { trip.coach == coach }
+
   for chain in chains.find(@trains, coach.from, coach.to) {
     whole = Journey.setting_out(@trains, coach, chain, chain, :sleeps_through)
     var snag = @try_to_book(whole.booking) else return whole
