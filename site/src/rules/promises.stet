@@ -21,7 +21,6 @@ pub proof fn is_in_exactly_one_place(night: Night, booking: Booking, minute: Int
 
   last = night.yards[night.moves.size]
   prove last.track_of(booking.car) is some(k) and last.tracks[k].cars.count_of(booking.car) > 0
-  prove last.stock.has(booking.car)
   keeps_its_stock(night, night.moves_done(minute))
 }
 
@@ -42,9 +41,6 @@ pub proof fn nothing_changes_on_the_way(night: Night, train: Int, call: Int, min
   first = night.moves_done(night.trains[train].calls[call].departs)
   last = night.moves_done(minute)
   track = tracks.siding_count + train
-  prove first <= last by {
-    prove if last < first { night.moves[last].starts + move_minutes <= minute }
-  }
 
   prove every k in first..last { not touches(night.moves[k], track) } by {
     is_left_alone(night, train, call, night.moves[k].starts + move_minutes, k)
@@ -95,9 +91,6 @@ pub proof fn no_track_is_shared(night: Night, first: Int, second: Int, track: In
   claim night.moves[first].starts + move_minutes <= night.moves[second].starts
 
   (a, b) = (night.moves[first], night.moves[second])
-  prove tracks.is_within_reach(night.trains, track, a.city, a.starts, a.starts + move_minutes)
-  prove tracks.is_within_reach(night.trains, track, b.city, b.starts, b.starts + move_minutes)
-  prove a.starts <= b.starts
   if a.city != b.city { is_in_one_city(night.trains, track, a, b) }
 }
 
