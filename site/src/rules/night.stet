@@ -30,6 +30,10 @@ pub type Night {
   // Each move has its full time, with both of its tracks at hand, and a city makes one at a time.
   claim every move in @moves { has_time(@trains, move) }
   claim take_turns(@moves)
+  // A move is made for a train that's in its city, and touches no other train.
+  claim every move in @moves { serves_its_train(@trains, move) }
+  // A train's seated car never leaves it.
+  claim every stage in @yards { has_seated_cars(@trains, stage) }
   // Those moves are all that the bookings need.
   claim every booking in @bookings { is_kept(booking, @trains, @moves, @yards) }
 
@@ -46,6 +50,22 @@ fn has_time(trains: [Train], move: Move) -> Bool {
   ends = move.starts + move_minutes
   tracks.is_within_reach(trains, move.shunt.from, move.city, move.starts, ends)
     and tracks.is_within_reach(trains, move.shunt.to, move.city, move.starts, ends)
+}
+
+fn serves_its_train(trains: [Train], move: Move) -> Bool {
+  train = trains.get(move.train) else return false
+  (from, to, own) = (move.shunt.from, move.shunt.to, tracks.of_train(move.train))
+  train.stands_at(move.city, move.starts, move.starts + move_minutes)
+    and (from == own or from < tracks.siding_count)
+    and (to == own or to < tracks.siding_count)
+}
+
+fn has_seated_cars(trains: [Train], stage: Yard) -> Bool {
+  every k, train in trains { is_aboard(stage, k, train.number) }
+}
+
+fn is_aboard(stage: Yard, train: Int, car: Car) -> Bool {
+  stage.tracks.get(tracks.of_train(train)) is some(track) and track.cars.has(car)
 }
 
 fn take_turns(moves: [Move]) -> Bool {
@@ -69,8 +89,7 @@ fn is_made(car: Car, ride: Ride, trains: [Train], moves: [Move], yards: [Yard]) 
   train = trains.get(ride.train) else return false
   0 <= ride.joins < ride.leaves < train.calls.size and every k in ride.joins..ride.leaves {
     yards.get(finished_by(moves, train.calls[k].departs)) is some(stage)
-      and stage.tracks.get(tracks.of_train(ride.train)) is some(track)
-      and track.cars.has(car)
+      and is_aboard(stage, ride.train, car)
   }
 }
 
@@ -93,7 +112,9 @@ pub fn approve(trains: [Train], at_dusk: Yard, moves: [Move], bookings: [Booking
 
   if not is_laid_out_for(trains, at_dusk) { return none }
   if not moves.all(move => has_time(trains, move)) or not take_turns(moves) { return none }
+  if not moves.all(move => serves_its_train(trains, move)) { return none }
   yards = try rehearse(at_dusk, moves)
+  if not yards.all(stage => has_seated_cars(trains, stage)) { return none }
   if not bookings.all(booking => is_kept(booking, trains, moves, yards)) { return none }
   Night { trains, bookings, moves, yards }
 }

@@ -58,3 +58,41 @@ test "a coach can't wait in another city's siding, or be reported in the wrong c
   expect approved(handover(106, 114, yard_city: :dravna), 200) is none
   expect approved(handover(106, 114), 200, ends_in: :ulmenau) is none
 }
+
+test "a coach can't go straight from one train to another" {
+  across = Shunt { from: tracks.of_train(0), to: tracks.of_train(1), end: :rear, count: 1 }
+  move = Move { city: :orlenne, starts: 106, train: each(0, 1), shunt: across }
+  expect approved([move], 200) is none
+}
+
+test "a seated car can't leave its train, even if it's put back" {
+  siding = tracks.sidings_in(:orlenne)[1]
+  off = Shunt { from: tracks.of_train(1), to: siding, end: :rear, count: 1 }
+  back = Shunt { ..off, from: off.to, to: off.from }
+  outing: List<Move> = [
+    Move { city: :orlenne, starts: 70, train: 1, shunt: off },
+    Move { city: :orlenne, starts: 78, train: 1, shunt: back },
+  ]
+  expect approved(outing + handover(106, 114), 200) is none
+}
+
+test "a move is made for the train that it couples or uncouples" {
+  var moves = handover(106, 114)
+  moves[moves.size - 1].train = each(-1, 0, 2)
+  expect approved(moves, 200) is none
+}
+
+// The coach is moved from one of Orlenne's sidings to another, after the first train has left.
+fn by_way_of_two_sidings(train: Int) -> Night? {
+  var moves = handover(106, 160)
+  sidings = tracks.sidings_in(:orlenne)
+  aside = Shunt { from: sidings[0], to: sidings[1], end: :front, count: 1 }
+  moves[moves.size - 1].shunt.from = aside.to
+  moves.insert(moves.size - 1, Move { city: :orlenne, starts: 150, train, shunt: aside })
+  approved(moves, 200)
+}
+
+test "a move between sidings is made for a train that's standing in that city" {
+  expect by_way_of_two_sidings(1) is not none
+  expect by_way_of_two_sidings(each(-1, 0, 2)) is none
+}
