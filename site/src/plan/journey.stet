@@ -18,7 +18,7 @@ pub fn Journey.at_home(coach: Coach, fate: Fate) -> Journey {
   Journey {
     coach,
     chain: [],
-    booking: Booking { car: coach.number, rides: [], ends_in: coach.from },
+    booking: Booking { car: coach.number, home: coach.from, rides: [], ends_in: coach.from },
     fate,
   }
 }
@@ -31,16 +31,15 @@ pub fn Journey.setting_out(
   rides: [Ride],
   fate: Fate,
 ) -> Journey {
-  last = rides[rides.size - 1]
-  ends_in = trains[last.train].calls[last.leaves].city
-  Journey { coach, chain, booking: Booking { car: coach.number, rides, ends_in }, fate }
+  ends_in = rides[rides.size - 1].alighting(trains).city
+  booking = Booking { car: coach.number, home: coach.from, rides, ends_in }
+  Journey { coach, chain, booking, fate }
 }
 
 // Where and when the passengers are turned out of bed, if they are.
 pub fn Journey.waking(self, trains: [Train]) -> (City, Int)? {
   :woken(rides, _) = @fate else return none
-  ride = @chain[rides - 1]
-  call = trains[ride.train].calls[ride.leaves]
+  call = @chain[rides - 1].alighting(trains)
   (call.city, call.arrives)
 }
 

@@ -3,7 +3,7 @@
 import ./clock { move_minutes }
 import ./continent { City }
 import ./tracks
-import ./train { Train }
+import ./train { Call, Train }
 import ./yard { Car, Shunt, Yard }
 
 // `train` is the one that the move is made for, whose engine does any work at the front.
@@ -12,8 +12,32 @@ pub data Move { city: City, starts: Int, train: Int, shunt: Shunt }
 // A car's stay in one train, from one of the train's calls to a later one.
 pub data Ride { train: Int, joins: Int, leaves: Int }
 
+pub fn Ride.boarding(self, trains: [Train]) -> Call { trains[@train].calls[@joins] }
+
+pub fn Ride.alighting(self, trains: [Train]) -> Call { trains[@train].calls[@leaves] }
+
 // Between one ride and the next there's a handover.
-pub data Booking { car: Car, rides: List<Ride>, ends_in: City }
+pub data Booking { car: Car, home: City, rides: List<Ride>, ends_in: City }
+
+// The rides are in the timetable, and join up into one way between these cities.
+pub fn leads(trains: [Train], rides: [Ride], from: City, to: City) -> Bool {
+  if rides.is_empty() { return from == to }
+  rides.all(ride => is_timetabled(trains, ride))
+    and rides[0].boarding(trains).city == from
+    and rides[rides.size - 1].alighting(trains).city == to
+    and every k in 1..rides.size { connects(trains, rides[k - 1], rides[k]) }
+}
+
+fn is_timetabled(trains: [Train], ride: Ride) -> Bool {
+  0 <= ride.train < trains.size and 0 <= ride.joins < ride.leaves < trains[ride.train].calls.size
+}
+
+fn connects(trains: [Train], coming: Ride, going: Ride) -> Bool {
+  (arrival, departure) = (coming.alighting(trains), going.boarding(trains))
+  coming.train != going.train
+    and arrival.city == departure.city
+    and arrival.arrives <= departure.departs
+}
 
 // `yards` has the cars' places at dusk, and then after each move.
 pub type Night {
@@ -34,6 +58,9 @@ pub type Night {
   claim every move in @moves { serves_its_train(@trains, move) }
   // A train's seated car never leaves it.
   claim every stage in @yards { has_seated_cars(@trains, stage) }
+  // Each coach begins in a siding of its home city, and its rides lead on from there.
+  claim every booking in @bookings { is_at_home(booking, @yards[0]) }
+  claim every booking in @bookings { leads(@trains, booking.rides, booking.home, booking.ends_in) }
   // Those moves are all that the bookings need.
   claim every booking in @bookings { is_kept(booking, @trains, @moves, @yards) }
 
@@ -77,6 +104,11 @@ fn take_turns(moves: [Move]) -> Bool {
   }
 }
 
+fn is_at_home(booking: Booking, stage: Yard) -> Bool {
+  track = stage.track_of(booking.car) else return false
+  track / tracks.sidings_per_city == Int(booking.home)
+}
+
 // The car is in each of its trains at each departure, and in the right city in the morning.
 fn is_kept(booking: Booking, trains: [Train], moves: [Move], yards: [Yard]) -> Bool {
   last = yards.last() else return false
@@ -86,9 +118,8 @@ fn is_kept(booking: Booking, trains: [Train], moves: [Move], yards: [Yard]) -> B
 }
 
 fn is_made(car: Car, ride: Ride, trains: [Train], moves: [Move], yards: [Yard]) -> Bool {
-  train = trains.get(ride.train) else return false
-  0 <= ride.joins < ride.leaves < train.calls.size and every k in ride.joins..ride.leaves {
-    yards.get(finished_by(moves, train.calls[k].departs)) is some(stage)
+  is_timetabled(trains, ride) and every k in ride.joins..ride.leaves {
+    yards.get(finished_by(moves, trains[ride.train].calls[k].departs)) is some(stage)
       and is_aboard(stage, ride.train, car)
   }
 }
@@ -111,6 +142,8 @@ pub fn approve(trains: [Train], at_dusk: Yard, moves: [Move], bookings: [Booking
   }
 
   if not is_laid_out_for(trains, at_dusk) { return none }
+  if not bookings.all(booking => is_at_home(booking, at_dusk)) { return none }
+  if not bookings.all(it => leads(trains, it.rides, it.home, it.ends_in)) { return none }
   if not moves.all(move => has_time(trains, move)) or not take_turns(moves) { return none }
   if not moves.all(move => serves_its_train(trains, move)) { return none }
   yards = try rehearse(at_dusk, moves)

@@ -1,6 +1,14 @@
-// Train 1 brings coach 9 into Orlenne at minute 106, and stays until 138. Train 2 takes it on to
-// Calvetta.
+// Train 1 takes coach 9 from Brisolle at minute 60, brings it into Orlenne at 106, and stays until
+// 138. Train 2 takes it on to Calvetta.
 const coach = 9
+const home_siding = tracks.sidings_in(:brisolle)[0]
+
+const through = Booking {
+  car: coach,
+  home: :brisolle,
+  rides: [Ride { train: 0, joins: 0, leaves: 1 }, Ride { train: 1, joins: 0, leaves: 1 }],
+  ends_in: :calvetta,
+}
 
 fn two_trains(second_leaves: Int) -> List<Train> {
   [
@@ -9,11 +17,18 @@ fn two_trains(second_leaves: Int) -> List<Train> {
   ]
 }
 
-fn at_dusk(trains: [Train]) -> Yard {
+fn at_dusk(trains: [Train], coach_track: Int = home_siding) -> Yard {
   var stage = tracks.empty_yard(trains)
   expect stage.stable(1, tracks.of_train(0)) and stage.stable(2, tracks.of_train(1))
-  expect stage.stable(coach, tracks.of_train(0))
+  expect stage.stable(coach, coach_track)
   stage
+}
+
+const coupling = Move {
+  city: :brisolle,
+  starts: 40,
+  train: 0,
+  shunt: Shunt { from: home_siding, to: tracks.of_train(0), end: :rear, count: 1 },
 }
 
 fn handover(set_down: Int, picked_up: Int, yard_city: City = :orlenne) -> List<Move> {
@@ -26,13 +41,10 @@ fn handover(set_down: Int, picked_up: Int, yard_city: City = :orlenne) -> List<M
   ]
 }
 
-fn approved(moves: [Move], second_leaves: Int, ends_in: City = :calvetta) -> Night? {
+// These moves are made after the coach has been coupled to the first train.
+fn approved(moves: [Move], second_leaves: Int, booking: Booking = through) -> Night? {
   trains = two_trains(second_leaves)
-  rides: List<Ride> = [
-    Ride { train: 0, joins: 0, leaves: 1 },
-    Ride { train: 1, joins: 0, leaves: 1 },
-  ]
-  approve(trains, at_dusk(trains), moves, [Booking { car: coach, rides, ends_in }])
+  approve(trains, at_dusk(trains), [coupling] + moves, [booking])
 }
 
 test "a handover with just enough time is approved, and each move counts when it ends" {
@@ -56,7 +68,8 @@ test "a booking is refused without all of its moves" {
 
 test "a coach can't wait in another city's siding, or be reported in the wrong city" {
   expect approved(handover(106, 114, yard_city: :dravna), 200) is none
-  expect approved(handover(106, 114), 200, ends_in: :ulmenau) is none
+  expect approved(handover(106, 114), 200, booking: Booking { ..through, ends_in: :ulmenau })
+    is none
 }
 
 test "a coach can't go straight from one train to another" {
@@ -95,4 +108,47 @@ fn by_way_of_two_sidings(train: Int) -> Night? {
 test "a move between sidings is made for a train that's standing in that city" {
   expect by_way_of_two_sidings(1) is not none
   expect by_way_of_two_sidings(each(-1, 0, 2)) is none
+}
+
+test "a coach begins in a siding of its home city, and not in a train or elsewhere" {
+  trains = two_trains(200)
+  expect approve(trains, at_dusk(trains, coach_track: tracks.of_train(0)), handover(106, 114), [
+    through,
+  ]) is none
+
+  staying = Booking { car: coach, home: :brisolle, rides: [], ends_in: :brisolle }
+  expect approve(trains, at_dusk(trains), [], [staying]) is not none
+  expect approve(trains, at_dusk(trains), [], [Booking { ..staying, home: :kerrow }]) is none
+}
+
+test "a coach can't make a ride that its booking leaves out" {
+  rides: List<Ride> = each([], through.rides[..1], through.rides[1..], through.rides.reversed())
+  expect approved(handover(106, 114), 200, booking: Booking { ..through, rides }) is none
+}
+
+test "rides join up only where and when one train can be left for another" {
+  (first, second) = (through.rides[0], through.rides[1])
+  expect leads(two_trains(106), [first, second], :brisolle, :calvetta)
+  expect not leads(two_trains(105), [first, second], :brisolle, :calvetta)
+  expect not leads(two_trains(200), [Ride { ..first, leaves: 2 }, second], :brisolle, :calvetta)
+  expect not leads(
+    two_trains(200),
+    [first, Ride { ..first, joins: 1, leaves: 2 }],
+    :brisolle,
+    :ulmenau,
+  )
+}
+
+test "a ride has to be in the timetable, and to go forward" {
+  ride = each(
+    Ride { train: -1, joins: 0, leaves: 1 },
+    Ride { train: 2, joins: 0, leaves: 1 },
+    Ride { train: 0, joins: -1, leaves: 1 },
+    Ride { train: 0, joins: 0, leaves: 3 },
+    Ride { train: 0, joins: 1, leaves: 1 },
+    Ride { train: 0, joins: 1, leaves: 0 },
+  )
+  expect every from in City.all {
+    every to in City.all { not leads(two_trains(200), [ride], from, to) }
+  }
 }

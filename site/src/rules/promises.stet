@@ -81,6 +81,8 @@ pub proof fn nobody_is_left_behind(
   require 0 <= ride.train < night.trains.size and is_running(night.trains[ride.train], call, minute)
   claim night.cars_of(ride.train, minute).has(booking.car)
 
+  prove night.cars_of(ride.train, night.trains[ride.train].calls[call].departs).has(booking.car)
+
   nothing_changes_on_the_way(night, ride.train, call, minute)
 }
 
