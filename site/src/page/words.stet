@@ -49,7 +49,7 @@ fn work_in(plan: Plan, city: City, minute: Int) -> Text {
 fn rides_on(plan: Plan, coach: Car, train: Int, city: City) -> Bool {
   call = plan.night.trains[train].call_at(city) else return false
   journey = plan.journey_of(coach) else return false
-  journey.booking.rides.any(ride => ride.train == train and ride.joins <= call < ride.leaves)
+  journey.booking.rides.any(ride => ride.covers(train, call))
 }
 
 fn name_coaches(plan: Plan, cut: [Car]) -> Text {

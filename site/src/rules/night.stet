@@ -16,6 +16,11 @@ pub fn Ride.boarding(self, trains: [Train]) -> Call { trains[@train].calls[@join
 
 pub fn Ride.alighting(self, trains: [Train]) -> Call { trains[@train].calls[@leaves] }
 
+// Whether this ride is in that train as it leaves that call.
+pub fn Ride.covers(self, train: Int, call: Int) -> Bool {
+  @train == train and @joins <= call < @leaves
+}
+
 // Between one ride and the next there's a handover.
 pub data Booking { car: Car, home: City, rides: List<Ride>, ends_in: City }
 
@@ -61,6 +66,9 @@ pub type Night {
   // Each coach begins in a siding of its home city, and its rides lead on from there.
   claim every booking in @bookings { is_at_home(booking, @yards[0]) }
   claim every booking in @bookings { leads(@trains, booking.rides, booking.home, booking.ends_in) }
+  // Every car but the seated ones has just one booking, and goes in no train without it.
+  claim is_accounted_for(@trains, @bookings, @yards[0])
+  claim every k in 0..@trains.size { carries_only_booked(k, @trains, @bookings, @moves, @yards) }
   // Those moves are all that the bookings need.
   claim every booking in @bookings { is_kept(booking, @trains, @moves, @yards) }
 
@@ -109,6 +117,35 @@ fn is_at_home(booking: Booking, stage: Yard) -> Bool {
   track / tracks.sidings_per_city == Int(booking.home)
 }
 
+fn is_accounted_for(trains: [Train], bookings: [Booking], stage: Yard) -> Bool {
+  stage.stock.all(car => trains.any(it => it.number == car) or bookings.any(it => it.car == car))
+    and every k, booking in bookings {
+      every j in 0..k { bookings[j].car != booking.car }
+    }
+}
+
+fn carries_only_booked(
+  train: Int,
+  trains: [Train],
+  bookings: [Booking],
+  moves: [Move],
+  yards: [Yard],
+) -> Bool {
+  every call in 0..trains[train].last_call() {
+    yards.get(finished_by(moves, trains[train].calls[call].departs)) is some(stage)
+      and stage.tracks.get(tracks.of_train(train)) is some(track)
+      and track.cars.all(
+        car => car == trains[train].number or is_booked(car, train, call, bookings)
+      )
+  }
+}
+
+fn is_booked(car: Car, train: Int, call: Int, bookings: [Booking]) -> Bool {
+  bookings.any(
+    booking => booking.car == car and booking.rides.any(ride => ride.covers(train, call))
+  )
+}
+
 // The car is in each of its trains at each departure, and in the right city in the morning.
 fn is_kept(booking: Booking, trains: [Train], moves: [Move], yards: [Yard]) -> Bool {
   last = yards.last() else return false
@@ -142,6 +179,7 @@ pub fn approve(trains: [Train], at_dusk: Yard, moves: [Move], bookings: [Booking
   }
 
   if not is_laid_out_for(trains, at_dusk) { return none }
+  if not is_accounted_for(trains, bookings, at_dusk) { return none }
   if not bookings.all(booking => is_at_home(booking, at_dusk)) { return none }
   if not bookings.all(it => leads(trains, it.rides, it.home, it.ends_in)) { return none }
   if not moves.all(move => has_time(trains, move)) or not take_turns(moves) { return none }
@@ -149,6 +187,10 @@ pub fn approve(trains: [Train], at_dusk: Yard, moves: [Move], bookings: [Booking
   yards = try rehearse(at_dusk, moves)
   if not yards.all(stage => has_seated_cars(trains, stage)) { return none }
   if not bookings.all(booking => is_kept(booking, trains, moves, yards)) { return none }
+  if not every k in 0..trains.size { carries_only_booked(k, trains, bookings, moves, yards) } {
+    return none
+  }
+
   Night { trains, bookings, moves, yards }
 }
 

@@ -152,3 +152,20 @@ test "a ride has to be in the timetable, and to go forward" {
     every to in City.all { not leads(two_trains(200), [ride], from, to) }
   }
 }
+
+// The train takes a coach that's only booked to stay at home as far as Orlenne, and another brings
+// it back. So it begins and ends in the right city.
+test "a coach can't go for a ride that it isn't booked on, even if it comes back" {
+  trains = [two_trains(200)[0], Train(2, [:orlenne, :brisolle], 200, 32) else panic("refused")]
+  moves = [coupling] + handover(106, 114)
+  there_and_back = Booking { ..through, ends_in: :brisolle }
+  expect approve(trains, at_dusk(trains), moves, [there_and_back]) is not none
+  expect approve(trains, at_dusk(trains), moves, [Booking { ..there_and_back, rides: [] }]) is none
+}
+
+test "every coach has just one booking, even if it never moves" {
+  trains = two_trains(200)
+  staying = Booking { car: coach, home: :brisolle, rides: [], ends_in: :brisolle }
+  expect approve(trains, at_dusk(trains), [], []) is none
+  expect approve(trains, at_dusk(trains), [], [staying, staying]) is none
+}

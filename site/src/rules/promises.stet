@@ -4,6 +4,7 @@ import ./clock { move_minutes }
 import ./night { Booking, Move, Night, Ride }
 import ./tracks
 import ./train { Train }
+import ./yard { Car, Yard }
 
 spec fn is_running(train: Train, call: Int, minute: Int) -> Bool {
   0 <= call < train.calls.size - 1
@@ -84,6 +85,46 @@ pub proof fn nobody_is_left_behind(
   prove night.cars_of(ride.train, night.trains[ride.train].calls[call].departs).has(booking.car)
 
   nothing_changes_on_the_way(night, ride.train, call, minute)
+}
+
+// A coach is never carried off by a train that it isn't booked on, or beyond the end of its ride.
+pub proof fn nobody_is_carried_off(
+  night: Night,
+  booking: Booking,
+  train: Int,
+  call: Int,
+  minute: Int,
+) {
+  require night.bookings.has(booking)
+  require 0 <= train < night.trains.size and is_running(night.trains[train], call, minute)
+  require night.cars_of(train, minute).has(booking.car)
+  claim booking.rides.any(ride => ride.train == train and ride.joins <= call < ride.leaves)
+
+  nothing_changes_on_the_way(night, train, call, minute)
+  is_no_seated_car(night, booking, train)
+  prove night.cars_of(train, night.trains[train].calls[call].departs).has(booking.car)
+  prove night.bookings.any(
+    it => it.car == booking.car and it.rides.any(ride => ride.covers(train, call))
+  )
+  prove every other in night.bookings { other.car != booking.car or other == booking }
+}
+
+proof fn is_no_seated_car(night: Night, booking: Booking, train: Int) {
+  require night.bookings.has(booking) and 0 <= train < night.trains.size
+  claim booking.car != night.trains[train].number
+
+  if night.yards[0].track_of(booking.car) is some(siding) {
+    is_on_one_track(night.yards[0], booking.car, siding, tracks.siding_count + train)
+  }
+}
+
+proof fn is_on_one_track(stage: Yard, car: Car, a: Int, b: Int) {
+  require 0 <= a < b < stage.tracks.size
+  claim not (stage.tracks[a].cars.has(car) and stage.tracks[b].cars.has(car))
+
+  sum_without(stage.tracks, b, track => track.cars.count_of(car))
+  sum_without(stage.tracks.without(b), a, track => track.cars.count_of(car))
+  prove stage.tracks.without(b).without(a).sum(track => track.cars.count_of(car)) >= 0
 }
 
 // Two engines never work on one track at once.
