@@ -143,3 +143,59 @@ proof fn is_in_one_city(trains: [Train], track: Int, a: Move, b: Move) {
   require a.starts <= b.starts and a.city != b.city
   claim a.starts + move_minutes <= b.starts
 }
+
+// No coach is booked to change trains in less than sixteen minutes, which is one move into a siding
+// and one out of it.
+pub proof fn no_handover_is_hurried(night: Night, booking: Booking, k: Int) {
+  require night.bookings.has(booking) and 1 <= k < booking.rides.size
+  claim booking.rides[k - 1].alighting(night.trains).arrives + 16
+    <= booking.rides[k].boarding(night.trains).departs
+
+  (coming, going) = (booking.rides[k - 1], booking.rides[k])
+  prove 0 <= coming.train < night.trains.size and 0 <= going.train < night.trains.size
+  prove 0 <= coming.joins < coming.leaves < night.trains[coming.train].calls.size
+  prove 0 <= going.joins < going.leaves < night.trains[going.train].calls.size
+  (arrives, departs) =
+    (coming.alighting(night.trains).arrives, going.boarding(night.trains).departs)
+  prove coming.train != going.train and arrives <= departs
+  nobody_is_left_behind(night, booking, coming, coming.leaves - 1, arrives)
+  nobody_is_left_behind(night, booking, going, going.joins, departs)
+  takes_two_moves(night, booking.car, coming.train, coming.leaves, going.train, departs)
+}
+
+proof fn takes_two_moves(night: Night, car: Car, from: Int, call: Int, to: Int, by_minute: Int) {
+  require 0 <= from < night.trains.size and 0 <= to < night.trains.size and from != to
+  require 0 < call < night.trains[from].calls.size
+  require night.trains[from].calls[call].arrives <= by_minute
+  require night.cars_of(from, night.trains[from].calls[call].arrives).has(car)
+  require night.cars_of(to, by_minute).has(car)
+  claim night.trains[from].calls[call].arrives + 2 * move_minutes <= by_minute
+
+  arrives = night.trains[from].calls[call].arrives
+  (first, last) = (night.moves_done(arrives), night.moves_done(by_minute))
+  (source, target) = (tracks.siding_count + from, tracks.siding_count + to)
+  prove first <= last
+  is_on_one_track(night.yards[last], car, min(source, target), max(source, target))
+  off = move_that_takes(night, car, source, first, last)
+  siding = night.moves[off].shunt.to
+  prove 0 <= siding < tracks.siding_count
+  is_on_one_track(night.yards[last], car, siding, target)
+  on = move_that_takes(night, car, siding, off + 1, last)
+  no_track_is_shared(night, off, on, siding)
+  prove night.moves[off].starts + move_minutes > arrives
+  prove night.moves[on].starts + move_minutes <= by_minute
+}
+
+// A car that's gone from a track was taken off it by some move, which put it on the other track.
+spec fn move_that_takes(night: Night, car: Car, track: Int, first: Int, last: Int) -> Int {
+  require 0 <= first <= last <= night.moves.size
+  require 0 <= track < tracks.siding_count + night.trains.size
+  require night.yards[first].tracks[track].cars.has(car)
+  require not night.yards[last].tracks[track].cars.has(car)
+  decreases last - first
+  claim first <= result < last and night.moves[result].shunt.from == track
+  claim night.yards[result + 1].tracks[night.moves[result].shunt.to].cars.has(car)
+
+  if not night.yards[first + 1].tracks[track].cars.has(car) { return first }
+  move_that_takes(night, car, track, first + 1, last)
+}
