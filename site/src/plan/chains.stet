@@ -24,21 +24,41 @@ data Merit { hurried: Int, rides: Int, arrives: Int }
 // A way from the first city to the last one that it has `passed`. It never comes back to a city.
 data Way { chain: Chain, passed: List<City>, merit: Merit }
 
+fn Way.end(self) -> City { @passed[@passed.size - 1] }
+
+// The way's chain does lead to its end, and gets there when its merit says.
+spec fn Way.is_sound(self, trains: [Train], from: City) -> Bool {
+  @passed.first() == from
+    and night.leads(trains, @chain, from, @end())
+    and (@chain.is_empty() or @merit.arrives == arrival(trains, @chain))
+}
+
 // The best few chains. The likeliest to be slept through come first, then those with the fewest
 // trains, and then the earliest to arrive.
 pub fn find(trains: [Train], from: City, to: City) -> List<Chain> {
+  claim every chain in result { night.leads(trains, chain, from, to) }
+
   var into = List.filled(City.all.size, List<Merit>()), found = List<Way>()
   var newest: List<Way> = [
     Way { chain: [], passed: [from], merit: Merit { hurried: 0, rides: 0, arrives: clock.dusk } },
   ]
   for _ in 0..most_trains {
+    invariant every way in newest { way.is_sound(trains, from) }
+    invariant every way in found { night.leads(trains, way.chain, from, to) }
+
     var longer = List<Way>()
     for way in newest {
-      for train in 0..trains.size { way.ride_on(trains, train, to, edit into, edit longer) }
+      invariant every it in longer { it.is_sound(trains, from) }
+
+      for train in 0..trains.size {
+        invariant every it in longer { it.is_sound(trains, from) }
+
+        way.ride_on(trains, train, to, edit into, edit longer)
+      }
     }
 
-    found.append(longer.filter(way => way.passed.has(to)))
-    newest = longer.filter(way => not way.passed.has(to))
+    found.append(longer.filter(way => way.end() == to))
+    newest = longer.filter(way => way.end() != to)
   }
 
   found.sort_by(way => (way.merit.hurried, way.merit.rides, way.merit.arrives))
@@ -55,12 +75,20 @@ fn Way.ride_on(
   edit into: List<List<Merit>>,
   edit longer: List<Way>,
 ) {
+  proved require 0 <= train < trains.size
+    and not @passed.is_empty()
+    and @is_sound(trains, @passed[0])
+  proved require every way in longer { way.is_sound(trains, @passed[0]) }
+  claim every way in longer { way.is_sound(trains, @passed[0]) }
+
   calls = trains[train].calls
-  joins = trains[train].call_at(@passed[@passed.size - 1]) else return
+  joins = trains[train].call_at(@end()) else return
   wait = if @chain.is_empty() { clock.morning } else { calls[joins].departs - @merit.arrives }
   if wait < walking_minutes or @chain.any(ride => ride.train == train) { return }
   hurried = @merit.hurried + (if wait < handover_minutes { 1 } else { 0 })
   for leaves in joins + 1..calls.size {
+    invariant every way in longer { way.is_sound(trains, @passed[0]) }
+
     city = calls[leaves].city
     if @passed.has(city) { return }
     merit = Merit { hurried, rides: @chain.size + 1, arrives: calls[leaves].arrives }
@@ -79,8 +107,7 @@ fn Merit.is_as_good_as(self, other: Merit) -> Bool {
 }
 
 pub fn arrival(trains: [Train], chain: [Ride]) -> Int {
-  last = chain[chain.size - 1]
-  trains[last.train].calls[last.leaves].arrives
+  chain[chain.size - 1].alighting(trains).arrives
 }
 
 // Whether some chain leaves time for a handover at each of its changes.

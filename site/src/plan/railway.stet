@@ -12,7 +12,7 @@ pub const most_coaches_from_a_city = 8
 
 pub const usual_stop = 4 * clock.move_minutes
 
-pub data Coach { number: Car, from: City, to: City }
+pub data Coach { number: Car, from: City, to: City } where from != to
 
 // `order` is the order of the cars at departure if someone has chosen it, and is otherwise empty.
 // `livery` chooses the train's name and color.
