@@ -14,6 +14,27 @@ pub type Fate = sleeps_through | woken(rides: Int, snag: Snag) | turned_away(Sna
 pub data Journey { coach: Coach, chain: Chain, booking: Booking, fate: Fate }
   where booking.car == coach.number and (fate != :sleeps_through or booking.ends_in == coach.to)
 
+// What the passengers are told, by the chain and the fate, is what their coach is booked to do.
+pub spec fn Journey.is_true(self, trains: [Train]) -> Bool {
+  has_a_way = night.leads(trains, @chain, @coach.from, @coach.to)
+  @booking.home == @coach.from and match @fate {
+    :sleeps_through => has_a_way and @booking.rides == @chain
+    :woken(kept, _) => has_a_way and parts_after(@booking.rides, @chain, kept)
+    :turned_away(_) | :no_connection => @chain.is_empty() and @booking.rides.is_empty()
+  }
+}
+
+// The coach makes just the first `kept` rides of the chain, though it may stay on in the last one's
+// train.
+spec fn parts_after(rides: [Ride], chain: [Ride], kept: Int) -> Bool {
+  if not (1 <= kept <= chain.size and rides.size == kept) { return false }
+  (made, told) = (rides[kept - 1], chain[kept - 1])
+  (every k in 0..kept - 1 { rides[k] == chain[k] })
+    and made.train == told.train
+    and made.joins == told.joins
+    and made.leaves >= told.leaves
+}
+
 pub fn Journey.at_home(coach: Coach, fate: Fate) -> Journey {
   Journey {
     coach,

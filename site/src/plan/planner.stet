@@ -18,6 +18,9 @@ pub type Plan {
   // Every coach that's asked for has a journey, and the night is held to that journey's booking.
   claim @journeys.map(trip => trip.coach) == @railway.coaches
   claim @journeys.map(trip => trip.booking) == @night.bookings
+  // The trains are those that were drawn, and each journey tells the truth about its booking.
+  claim @night.trains == @railway.services.map(service => service.train)
+  claim every trip in @journeys { trip.is_true(@night.trains) }
 
 pub fn Plan.journey_of(self, coach: Car) -> read Journey? {
   @journeys[try @journeys.find_where(journey => journey.coach.number == coach)]
@@ -73,7 +76,7 @@ fn stable_stock(railway: Railway, trains: [Train]) -> Yard {
 }
 
 fn Draft.book_through(edit self, coach: Coach) -> Journey {
-  claim result.coach == coach
+  claim result.coach == coach and result.is_true(@trains) and @trains == old @trains
 
   var first_snag: Snag? = none
   for chain in chains.find(@trains, coach.from, coach.to) {
@@ -88,7 +91,8 @@ fn Draft.book_through(edit self, coach: Coach) -> Journey {
 // Takes the passengers as far as it can before waking them. Their empty coach stays in its train to
 // the end of the line if there's room, since that needs no shunting, and is otherwise set down.
 fn Draft.book_part_way(edit self, coach: Coach) -> Journey? {
-  claim if result is some(trip) { trip.coach == coach }
+  claim if result is some(trip) { trip.coach == coach and trip.is_true(@trains) }
+  claim @trains == old @trains
 
   for chain in chains.find(@trains, coach.from, coach.to) {
     whole = Journey.setting_out(@trains, coach, chain, chain, :sleeps_through)
@@ -109,6 +113,8 @@ fn Draft.book_part_way(edit self, coach: Coach) -> Journey? {
 
 // Returns what stood in the way, or none if the booking was made.
 fn Draft.try_to_book(edit self, booking: Booking) -> Snag? {
+  claim @trains == old @trains
+
   bookings = @bookings + [booking]
   var formations = @formations
   for ride in booking.rides { formations[ride.train] = @form(ride.train, bookings) }
