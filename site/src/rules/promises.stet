@@ -6,7 +6,7 @@ import ./tracks
 import ./train { Train }
 import ./yard { Car, Yard }
 
-spec fn is_running(train: Train, call: Int, minute: Int) -> Bool {
+pub spec fn is_running(train: Train, call: Int, minute: Int) -> Bool {
   0 <= call < train.calls.size - 1
     and train.calls[call].departs <= minute <= train.calls[call + 1].arrives
 }
