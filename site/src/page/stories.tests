@@ -35,10 +35,57 @@ test "the story of passengers who are woken" {
   expect whereabouts(plan, trip, 125) == "Sitting up on the Blue Heron"
 }
 
+test "the story of a coach that its train has no room for" {
+  var asked = Railway()
+  asked.add_train([:brisolle, :orlenne], 60)
+  asked.add_train([:marisola, :calvetta], 120)
+  for _ in 0..5 { asked.add_coach(:marisola, :calvetta) }
+  plan = planner.plan(asked)
+  trip = plan.journeys[4]
+  expect outlook(plan, trip) == "left behind" and epilogue(plan, trip) == "left behind"
+  expect verdict(plan, trip)
+    == "It's left behind in Marisola. With this coach, the Blue Heron would outgrow a platform."
+}
+
+// Orlenne's sidings hold sixteen cars. Eight never leave, and eight are set down from Brisolle.
+test "the story of passengers whose coach has no siding to be left in" {
+  var asked = Railway()
+  for leaves in [90, 200] { asked.add_train([:brisolle, :orlenne, :ulmenau], leaves, 64) }
+  asked.add_train([:lunedoc, :orlenne, :calvetta], 300)
+  for _ in 0..8 {
+    asked.add_coach(:orlenne, :kerrow)
+    asked.add_coach(:brisolle, :orlenne)
+  }
+
+  asked.add_coach(:lunedoc, :orlenne)
+  plan = planner.plan(asked)
+  expect verdict(plan, plan.journeys[16])
+    == "Its passengers are woken to get off in Orlenne at 01:00. "
+      + "The sidings of Orlenne have no room to shunt it."
+  expect plan.journeys[16].booking.ends_in == :calvetta
+}
+
+test "a card tells a handover from a change on foot, when a journey has both" {
+  var asked = Railway()
+  asked.add_train([:brisolle, :orlenne], clock.at(20))
+  asked.add_train([:orlenne, :ulmenau], clock.at(21, 10))
+  asked.add_train([:ulmenau, :skarne], clock.at(22, 10))
+  asked.add_coach(:brisolle, :skarne)
+  plan = planner.plan(asked)
+  trip = plan.journeys[0]
+  expect epilogue(plan, trip) == "Ulmenau, 22:00"
+  expect change_after(plan, trip, 0) == "Handed over, with 24 min between trains"
+  expect change_after(plan, trip, 1) == "On foot, with 10 min between trains"
+  expect [179, 180].map(minute => whereabouts(plan, trip, minute))
+    == ["Asleep on the Blue Heron", "Sitting up in Ulmenau"]
+}
+
 test "the story of a coach with no trains" {
   plan = with_connection_at(100)
   expect outlook(plan, plan.journeys[0]) == "no trains"
   expect whereabouts(plan, plan.journeys[0], 700) == "Still in Brisolle"
+  expect verdict(plan, plan.journeys[0])
+    == "No chain of trains leads from Brisolle to Calvetta in one night. Draw one."
 }
 
 expect headline(0, 0) == "No through coach ran last night."

@@ -76,10 +76,22 @@ fn stable_stock(railway: Railway, trains: [Train]) -> Yard {
 }
 
 fn Draft.book_through(edit self, coach: Coach) -> Journey {
+  spec found = chains.find(old @trains, coach.from, coach.to)
   claim result.coach == coach and result.is_true(@trains) and @trains == old @trains
+  claim (result.fate == :no_connection) == found.is_empty()
+
+  // A coach is only turned away if none of its chains will do, and it's told what stops the best.
+  claim if result.fate is :turned_away(snag) {
+    (old self).snag_in(coach, found[0]) == snag
+      and every chain in found { (old self).snag_in(coach, chain) is not none }
+  }
 
   var first_snag: Snag? = none
-  for chain in chains.find(@trains, coach.from, coach.to) {
+  for k, chain in chains.find(@trains, coach.from, coach.to) {
+    invariant identical(self, old self) and (first_snag is none) == (k == 0)
+    invariant k == 0 or first_snag == @snag_in(coach, found[0])
+    invariant every j in 0..k { @snag_in(coach, found[j]) is not none }
+
     journey = Journey.setting_out(@trains, coach, chain, chain, :sleeps_through)
     snag = @try_to_book(journey.booking) else return journey
     if first_snag is none { first_snag = snag }
@@ -94,13 +106,29 @@ fn Draft.book_part_way(edit self, coach: Coach) -> Journey? {
   claim if result is some(trip) { trip.coach == coach and trip.is_true(@trains) }
   claim @trains == old @trains
 
+  // Passengers are only woken if their coach can't be taken one ride further, or be left in the
+  // city that they wanted. They're told what stops that.
+  claim if result is some(trip) and trip.fate is :woken(kept, snag) {
+    (old self).snag_in(coach, trip.chain[..min(kept + 1, trip.chain.size)]) == snag
+  }
+
   for chain in chains.find(@trains, coach.from, coach.to) {
+    invariant identical(self, old self)
+
     whole = Journey.setting_out(@trains, coach, chain, chain, :sleeps_through)
     var snag = @try_to_book(whole.booking) else return whole
     for kept in reverse 1..chain.size + 1 {
+      invariant identical(self, old self)
+
+      // An invariant sees `kept` before it's counted down.
+      invariant snag == @snag_in(coach, chain[..min(kept, chain.size)])
+
       last = chain[kept - 1]
       fate = journey.Fate.woken(kept, snag)
-      for leaves in [@trains[last.train].last_call(), last.leaves] {
+      for tried, leaves in [@trains[last.train].last_call(), last.leaves] {
+        invariant identical(self, old self)
+        invariant tried < 2 or snag == @snag_in(coach, chain[..kept])
+
         rides = chain[..kept - 1] + [Ride { ..last, leaves }]
         shorter = Journey.setting_out(@trains, coach, chain, rides, fate)
         snag = @try_to_book(shorter.booking) else return shorter
@@ -113,14 +141,42 @@ fn Draft.book_part_way(edit self, coach: Coach) -> Journey? {
 
 // Returns what stood in the way, or none if the booking was made.
 fn Draft.try_to_book(edit self, booking: Booking) -> Snag? {
-  claim @trains == old @trains
+  claim match (old self).try_out(booking) {
+    :snagged(snag) => result == snag
+    :served(_, _) => result is none
+  }
 
+  claim @trains == old @trains and (result is none or identical(self, old self))
+
+  match @try_out(booking) {
+    :snagged(snag) => return snag
+    :served(formations, moves) => (@formations, @moves) = (formations, moves)
+  }
+
+  @bookings.push(booking)
+  none
+}
+
+type Trial = served(List<Formation>, List<Move>) | snagged(Snag)
+
+fn Draft.try_out(self, booking: Booking) -> Trial {
   bookings = @bookings + [booking]
   var formations = @formations
   for ride in booking.rides { formations[ride.train] = @form(ride.train, bookings) }
-  @moves = shunting.work_out(@trains, formations, @at_dusk) catch snag { return snag }
-  (@bookings, @formations) = (bookings, formations)
-  none
+  moves = shunting.work_out(@trains, formations, @at_dusk) catch snag { return :snagged(snag) }
+  :served(formations, moves)
+}
+
+// What would stop a coach from making just these rides.
+spec fn Draft.snag_in(self, coach: Coach, rides: [Ride]) -> Snag? {
+  booking = Booking {
+    car: coach.number,
+    home: coach.from,
+    rides,
+    ends_in: rides[rides.size - 1].alighting(@trains).city,
+  }
+
+  if @try_out(booking) is :snagged(snag) { snag } else { none }
 }
 
 fn Draft.form(self, train: Int, bookings: [Booking]) -> Formation {

@@ -74,6 +74,44 @@ test "coaches are turned away once a train is as long as its shortest platform" 
   expect fates(asked)[4] == :turned_away(:train_full(0))
 }
 
+// The train that's drawn second is in first, and fills up. The other leaves too soon after dusk for
+// a coach to be coupled to it, but is slowed by its long stop.
+test "a coach that's turned away is told what stops its best chain, and not its last" {
+  var asked = Railway()
+  asked.add_train([:marisola, :calvetta, :ardenz], 7, stop_minutes: 200)
+  asked.add_train([:marisola, :calvetta, :ardenz], 120)
+  for _ in 0..5 { asked.add_coach(:marisola, :ardenz) }
+  expect fates(asked)[4] == :turned_away(:train_full(1))
+
+  asked.retime(0, 7, 32)
+  expect fates(asked)[4] == :turned_away(:no_time(:marisola))
+}
+
+// The second train is filled at Calvetta, so the last coach gets no further than that. The change
+// at Ardenz would have been too short as well.
+test "passengers who are woken are told what stops their coach at that change" {
+  var asked = Railway()
+  asked.add_train([:marisola, :calvetta], 60)
+  asked.add_train([:calvetta, :ardenz], 200)
+  asked.add_train([:ardenz, :dravna], 205 + continent.running_minutes(:calvetta, :ardenz))
+  for _ in 0..4 { asked.add_coach(:calvetta, :ardenz) }
+  asked.add_coach(:marisola, :dravna)
+  expect fates(asked)[4] == :woken(1, :train_full(1))
+}
+
+test "a coach that can only go part of the way gives way to a later one that can go all of it" {
+  var asked = Railway()
+  asked.add_train([:marisola, :calvetta], 60)
+  asked.add_train([:calvetta, :ardenz], 65 + continent.running_minutes(:marisola, :calvetta))
+  asked.add_coach(:marisola, :ardenz)
+  for _ in 0..3 { asked.add_coach(:marisola, :calvetta) }
+  expect fates(asked)[0] == :woken(1, :no_time(:calvetta))
+
+  asked.add_coach(:marisola, :calvetta)
+  expect fates(asked)[0] == :turned_away(:no_time(:calvetta))
+  expect fates(asked)[1..].all(fate => fate == :sleeps_through)
+}
+
 test "two trains that meet can exchange coaches" {
   var asked = Railway()
   asked.add_train([:brisolle, :orlenne, :ulmenau], 60)
@@ -127,6 +165,38 @@ test "any railway gets an approved night, in which those who sleep wake in the r
   for trip in planned.journeys {
     if trip.fate == :sleeps_through { expect trip.booking.ends_in == trip.coach.to }
     expect trip.chain.is_empty() == (trip.fate is :no_connection | :turned_away(_))
+  }
+}
+
+// The most coaches that these bookings would have in a train as it leaves any of its cities.
+fn most_aboard(bookings: [Booking], train: Int, calls: Int) -> Int {
+  rides = bookings.flat_map(booking => booking.rides).filter(ride => ride.train == train)
+  List.filled_by(calls, call => rides.count(ride => ride.joins <= call < ride.leaves)).max() else 0
+}
+
+test "a reason names a train that would be too long, or a city where the coach's trains call" (
+  seed: u32,
+) {
+  set_time_limit(120s)
+  asked = busy_railway(seed)
+  trains = asked.trains()
+  formations = List.filled(trains.size, Formation {})
+  var draft = Draft { railway: asked, trains, at_dusk: stable_stock(asked, trains), formations }
+  for coach in asked.coaches {
+    for chain in chains.find(trains, coach.from, coach.to) {
+      booking = Booking { car: coach.number, home: coach.from, rides: chain, ends_in: coach.to }
+      snag = draft.try_to_book(booking) else break
+      match snag {
+        :train_full(k) => {
+          platform = trains[k].route().map(city => city.platform).min() else 0
+          expect chain.any(ride => ride.train == k)
+          expect most_aboard(draft.bookings + [booking], k, trains[k].calls.size) + 1 > platform
+        }
+        :no_time(city) | :sidings_full(city) => {
+          expect chain.any(ride => trains[ride.train].route().has(city))
+        }
+      }
+    }
   }
 }
 
