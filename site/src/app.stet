@@ -3,6 +3,7 @@ import browser
 import gpu
 import widgets/toasts
 import ./map/picture { Atlas }
+import ./map/traffic
 import ./page/controls { Controls }
 import ./page/desk
 import ./page/map_view { MapView }
@@ -10,6 +11,9 @@ import ./page/panel { Panel }
 import ./page/playback
 import ./page/station_view { StationView }
 import ./rules/clock
+
+// No handler or task has another way to put a plan on stage, so none can do it in mid-night.
+claim never uses traffic.Traffic.new except [playback.begin_night, playback.opening_night]
 
 var has_gpu: Bool? = none
 

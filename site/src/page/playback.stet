@@ -11,10 +11,13 @@ const lingering_pace = 2.0
 
 pub const speeds = [1, 3, 10]
 
-pub var staged = Traffic(desk.plan)
+pub var staged = opening_night()
 
 // A plan that's waiting for the one on stage to be wound back to dusk.
 var waiting: Plan? = none
+
+// No change to the timetable is left off the stage.
+tested claim (@waiting?.railway else @staged.plan.railway) == desk.plan.railway
 
 // A visitor comes in with the trains already on their way.
 pub var minute = F64(clock.at(22, 48))
@@ -37,14 +40,20 @@ pub fn advance(elapsed: F64, lingers: Bool) {
   @minute = min(@minute + elapsed * @pace * F64(@speed), F64(clock.morning))
 }
 
-pub fn begin_night(plan: Plan) { (@staged, @waiting, @minute) = (Traffic(plan), none, 0.0) }
+fn opening_night() -> Traffic { Traffic(desk.plan) }
+
+// Coaches would jump if another plan went on stage in mid-night.
+pub fn begin_night(plan: Plan) {
+  if @minute > 0.0 and not @is_morning { panic("a night begins only at dusk or after another") }
+  (@staged, @waiting, @minute) = (Traffic(plan), none, 0.0)
+}
 
 pub fn wind_back_for(plan: Plan) { @waiting = plan }
 
 // This starts quickly and slows down, so it takes about a second from any hour.
 fn wind_back(elapsed: F64) {
   @minute = max(@minute - elapsed * (@minute * 3.0 + 60.0), 0.0)
-  if @minute == 0.0 and @waiting.take() is some(plan) { @staged = Traffic(plan) }
+  if @minute == 0.0 and @waiting.take() is some(plan) { begin_night(plan) }
 }
 
 pub fn toggle_pause() { @is_paused = not @is_paused }
