@@ -1,6 +1,6 @@
-import random
 import ../rules/clock
 import ../rules/continent { City }
+import ./samples { busy_railway }
 
 // The first train reaches Orlenne at minute 106, and the second leaves it for Calvetta.
 fn junction(second_leaves: Int, stop_minutes: Int = 32) -> Railway {
@@ -132,25 +132,6 @@ test "a coach that's waiting is picked up before a late feeder comes in" {
   asked.add_coach(:orlenne, :ulmenau)
   asked.add_coach(:lunedoc, :ulmenau)
   expect fates(asked) == [:sleeps_through, :sleeps_through]
-}
-
-// The trains run between a few cities, so that they meet often and fill up.
-fn busy_railway(seed: u32) -> Railway {
-  var rng = random.new(seed), asked = Railway()
-  cities = rng.sample(City.all, 6)
-  for _ in 0..rng.between(0, 9) {
-    ends = rng.sample(cities, 2)
-    route = continent.shortest_way(ends[0], ends[1]) else panic("the lines are connected")
-    _ = asked.add_train(route, rng.below(400), rng.between(0, 6) * 8) catch _ { continue }
-  }
-
-  for _ in 0..rng.between(0, 24) {
-    ends = rng.sample(cities, 2)
-    _ = asked.add_coach(ends[0], ends[1]) catch _ { continue }
-  }
-
-  asked.arranges_cars = rng.chance(0.7)
-  asked
 }
 
 test "any railway gets an approved night, in which those who sleep wake in the right city" (

@@ -1,4 +1,5 @@
 import ../plan/romantics
+import ../plan/samples { busy_railway }
 import ../rules/continent { City }
 
 fn first_night(arranges_cars: Bool) -> Plan {
@@ -11,21 +12,38 @@ fn middle_of(scene: Scene, car: Car) -> Vec2? {
   scene.cars.first_where(it => it.0 == car)?.1.middle()
 }
 
-// A step is a fiftieth of a minute, in which the quickest engine goes less than half a car's
-// length.
 test "in every move, each car rolls to its new place without jumping or passing through another" {
   set_time_limit(120s)
-  plan = first_night(each(true, false))
+  expect_smooth_moves(first_night(each(true, false)))
+}
+
+test "cars roll through every move like that, whatever the timetable" (seed: u32) {
+  set_time_limit(240s)
+  expect_smooth_moves(planner.plan(busy_railway(seed)), trains_may_cross: true)
+}
+
+// Here, a train comes into Ileska while a coach is being pushed over the points.
+test "a running train may cross a cut at the points, since there are no signals" {
+  expect_smooth_moves(planner.plan(busy_railway(568046104)), trains_may_cross: true)
+}
+
+// A step is a fiftieth of a minute, in which the quickest engine goes less than half a car's
+// length.
+fn expect_smooth_moves(plan: Plan, trains_may_cross: Bool = false) {
   for move in plan.night.moves {
     station = Layout(plan.night, move.city)
     var earlier = Scene.at(plan, station, max(F32(move.starts) - 0.02, 0))
     for step in 0..=50 * clock.move_minutes {
-      now = Scene.at(plan, station, F32(move.starts) + F32(step) / 50)
+      minute = F32(move.starts) + F32(step) / 50
+      now = Scene.at(plan, station, minute)
       for (car, vehicle) in earlier.cars {
         if vehicle.front.x.abs() > 600 { continue }
         place = middle_of(now, car) else panic("car {car} has vanished")
         expect (place - vehicle.middle()).length() < car_length / 2
-        expect now.cars.count(it => is_level(it.1.middle(), place)) == 1
+        level = now.cars.filter(it => is_level(it.1.middle(), place))
+        running = level.count(it => is_running(plan, station, it.0, minute))
+        expect level.size == 1
+          or (trains_may_cross and 0 < running < level.size and place.x.abs() > layout.points_begin)
       }
 
       earlier = now
@@ -33,12 +51,25 @@ test "in every move, each car rolls to its new place without jumping or passing 
   }
 }
 
+// Whether the car is in a train that's coming into the station, or leaving it.
+fn is_running(plan: Plan, station: Layout, car: Car, minute: F32) -> Bool {
+  station.visits.any(
+    visit => not (F32(visit.call.arrives) <= minute <= F32(visit.call.departs))
+      and plan.night.cars_of(visit.train, clock.whole(minute)).has(car)
+  )
+}
+
 fn is_level(a: Vec2, b: Vec2) -> Bool {
   (a.y - b.y).abs() < 0.01 and (a.x - b.x).abs() < car_length - 0.1
 }
 
-test "a train leaves with its engine in front, and its cars drawn in the yard's order" {
-  plan = first_night(true)
+test "a train leaves with its engine in front, and its cars drawn in the yard's order" (seed: u32) {
+  set_time_limit(120s)
+  expect_in_order(first_night(true))
+  expect_in_order(planner.plan(busy_railway(seed)))
+}
+
+fn expect_in_order(plan: Plan) {
   for k, train in plan.night.trains {
     for call in train.calls {
       station = Layout(plan.night, call.city)
@@ -52,11 +83,16 @@ test "a train leaves with its engine in front, and its cars drawn in the yard's 
   }
 }
 
-test "two trains that are in sight together have different platforms" {
-  station = Layout(first_night(true).night, each(City.all))
-  for minute in 0..=clock.morning {
-    in_sight = station.visits.filter(visit => visit.is_in_sight(F32(minute)))
-    expect Set.of(in_sight.map(visit => visit.platform)).size == in_sight.size
+test "two trains that are in sight together have different platforms" (seed: u32) {
+  set_time_limit(120s)
+  for plan in [first_night(true), planner.plan(busy_railway(seed))] {
+    for city in City.all {
+      station = Layout(plan.night, city)
+      for minute in 0..=clock.morning {
+        in_sight = station.visits.filter(visit => visit.is_in_sight(F32(minute)))
+        expect Set.of(in_sight.map(visit => visit.platform)).size == in_sight.size
+      }
+    }
   }
 }
 

@@ -1,0 +1,31 @@
+// Railways for the tests to share.
+import random
+import ../rules/continent { City }
+import ./railway { Railway }
+
+// The trains run between a few cities, so that they meet often and fill up. Some leave at dusk,
+// stop for no time or just too little, or have their cars in an order that was chosen by hand.
+pub fn busy_railway(seed: u32) -> Railway {
+  var rng = random.new(seed), asked = Railway()
+  cities = rng.sample(City.all, 6)
+  for _ in 0..rng.between(0, railway.most_trains) {
+    ends = rng.sample(cities, 2)
+    route = continent.shortest_way(ends[0], ends[1]) else panic("the lines are connected")
+    stop_minutes = if rng.chance(0.8) { rng.between(0, 8) * 8 } else { rng.below(40) }
+    _ = asked.add_train(route, rng.below(400), stop_minutes) catch _ { continue }
+  }
+
+  for _ in 0..rng.between(0, railway.most_coaches) {
+    ends = rng.sample(cities, 2)
+    _ = asked.add_coach(ends[0], ends[1]) catch _ { continue }
+  }
+
+  for k, train in asked.trains() {
+    var order = asked.coaches.map(coach => coach.number) + [train.number]
+    rng.shuffle(edit order)
+    if rng.chance(0.3) { asked.set_order(k, order) }
+  }
+
+  asked.arranges_cars = rng.chance(0.7)
+  asked
+}
