@@ -1,5 +1,6 @@
 import ./planner
 import ./romantics
+import ./samples { busy_railway }
 
 test "a railway that's kept and restored runs the same night" {
   var asked = romantics.first_railway()
@@ -12,6 +13,17 @@ test "a railway that's kept and restored runs the same night" {
   expect Keepsake.of(restored) == Keepsake.of(asked)
   expect restored.services.map(service => service.livery) == [0, 2, 3, 4, 5, 6]
   expect planner.plan(restored).night.moves == planner.plan(asked).night.moves
+}
+
+test "any railway comes back with its times, its orders and its arranging" (seed: u32) {
+  set_time_limit(120s)
+  asked = busy_railway(seed)
+  restored = json.decode<Keepsake>(json.encode(Keepsake.of(asked))).restore() else panic("refused")
+  expect restored.arranges_cars == asked.arranges_cars
+  expect restored.trains().map(train => train.calls) == asked.trains().map(train => train.calls)
+  (then, now) = (planner.plan(asked), planner.plan(restored))
+  expect now.night.moves == then.night.moves
+  expect now.journeys.map(trip => trip.fate) == then.journeys.map(trip => trip.fate)
 }
 
 test "a keepsake with a city or a line that doesn't exist is refused" {

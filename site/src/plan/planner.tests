@@ -74,17 +74,18 @@ test "coaches are turned away once a train is as long as its shortest platform" 
   expect fates(asked)[4] == :turned_away(:train_full(0))
 }
 
-// The train that's drawn second is in first, and fills up. The other leaves too soon after dusk for
-// a coach to be coupled to it, but is slowed by its long stop.
+// There are just two chains. One train leaves too soon after dusk for a coach to be coupled to it,
+// and the other fills up. The length of the first's stop decides which is in first.
 test "a coach that's turned away is told what stops its best chain, and not its last" {
   var asked = Railway()
-  asked.add_train([:marisola, :calvetta, :ardenz], 7, stop_minutes: 200)
-  asked.add_train([:marisola, :calvetta, :ardenz], 120)
-  for _ in 0..5 { asked.add_coach(:marisola, :ardenz) }
+  asked.add_train([:orlenne, :ulmenau, :dravna], 7, stop_minutes: 250)
+  asked.add_train([:orlenne, :calvetta, :ardenz, :dravna], 60)
+  for _ in 0..5 { asked.add_coach(:orlenne, :dravna) }
+  expect chains.find(asked.trains(), :orlenne, :dravna).size == 2
   expect fates(asked)[4] == :turned_away(:train_full(1))
 
   asked.retime(0, 7, 32)
-  expect fates(asked)[4] == :turned_away(:no_time(:marisola))
+  expect fates(asked)[4] == :turned_away(:no_time(:orlenne))
 }
 
 // The second train is filled at Calvetta, so the last coach gets no further than that. The change
@@ -146,6 +147,17 @@ test "any railway gets an approved night, in which those who sleep wake in the r
   for trip in planned.journeys {
     if trip.fate == :sleeps_through { expect trip.booking.ends_in == trip.coach.to }
     expect trip.chain.is_empty() == (trip.fate is :no_connection | :turned_away(_))
+  }
+}
+
+test "each train leaves in the order that was chosen for it by hand" (seed: u32) {
+  set_time_limit(120s)
+  asked = busy_railway(seed)
+  planned = plan(asked)
+  for k, service in asked.services {
+    if service.order.is_empty() { continue }
+    leaving = planned.night.cars_of(k, service.train.calls[0].departs)
+    expect leaving == service.order.filter(car => leaving.has(car))
   }
 }
 

@@ -26,3 +26,9 @@ test "a city sends only so many coaches" {
   for _ in 0..8 { asked.add_coach(:orlenne, :ulmenau) }
   expect asked.add_coach(:orlenne, :dravna) fails Refusal.crowded(:orlenne)
 }
+
+test "the railway has only so many coaches" {
+  var asked = Railway()
+  for k in 0..40 { asked.add_coach(City.all[k % 10], :zarakand) }
+  expect asked.add_coach(:zarakand, :orlenne) fails Refusal.too_many_coaches
+}

@@ -31,3 +31,16 @@ test "coaches that stand in order are fetched together, and others are dug out" 
   expect times_in(moves_for([long, short], [1, 2]), :brisolle).size == 2
   expect times_in(moves_for([short], [1, 2]), :brisolle).size == 2
 }
+
+// The coach is the innermost of four, and every other siding of Brisolle is full.
+test "a coach that can't be dug out for want of a siding isn't said to be short of time" {
+  trains = [Train(seated, [:brisolle, :orlenne, :ulmenau], 60, 32) else panic("refused")]
+  var stage = tracks.empty_yard(trains)
+  expect stage.stable(seated, tracks.of_train(0))
+  for k in 0..16 {
+    expect stage.stable(k + 1, tracks.sidings_in(:brisolle)[k / 4])
+  }
+
+  expect work_out(trains, [Formation { rear: [short] }], stage) fails Snag.sidings_full(:brisolle)
+  expect work_out(trains, [Formation { front: [short] }], stage).size == 2
+}
