@@ -1,3 +1,4 @@
+import ../plan/railway { Railway }
 import ../plan/romantics
 import ../plan/samples { busy_railway }
 
@@ -41,4 +42,31 @@ test "in the morning each coach is drawn by the city where its booking ends" (se
       expect (drawn - rails.place_of(booking.ends_in)).length() < 165
     }
   }
+}
+
+test "the map draws a leaving train's cars in the yard's order, behind its engine" (seed: u32) {
+  set_time_limit(120s)
+  traffic = Traffic(planner.plan(busy_railway(seed)))
+  night = traffic.plan.night
+  for k, train in night.trains {
+    for call in train.calls {
+      minute = F32(call.departs)
+      var ahead = traffic.vehicles(minute)[night.yards[0].stock.size + k]
+      for car in night.cars_of(k, call.departs) {
+        drawn = traffic.vehicle(car, minute)
+        expect (drawn.front + drawn.up / 2 - (ahead.rear + ahead.up / 2)).length() < car_length / 4
+        ahead = drawn
+      }
+    }
+  }
+}
+
+// The front is on the right, as it is in the stations.
+test "the map draws each siding's coaches in order, in a row of its own" {
+  var asked = Railway()
+  coaches = List.filled_by(8, _ => asked.add_coach(:orlenne, :dravna) catch _ { panic("refused") })
+  traffic = Traffic(planner.plan(asked))
+  places = coaches.map(car => traffic.vehicle(car, 0).middle() - rails.place_of(:orlenne))
+  expect places.map(it => it.x) == [10, 10, 10, 10, -10, -10, -10, -10]
+  expect places.map(it => it.y) == [24, 35, 46, 57, 24, 35, 46, 57]
 }

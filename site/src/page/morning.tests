@@ -1,4 +1,4 @@
-import test_tabs { css }
+import test_tabs { css, wait }
 import ./visiting { go_to, open_page }
 
 with test_tabs
@@ -14,4 +14,23 @@ test "morning says who arrived and who was woken, in the panel and on the map" {
   expect tab.texts(css(".tally .asleep[data-city=skarne]")) == ["3"]
   expect tab.texts(css(".tally .woken[data-city=dravna]")) == ["1 woken"]
   expect tab.count(css(".tally .woken")) == 2
+}
+
+test "the map counts people as woken only once they have been" {
+  tab = open_page()
+  go_to(tab, 22, 15)
+  expect tab.count(css(".tally .woken")) == 0
+  go_to(tab, 22, 16)
+  expect tab.texts(css(".tally .woken")) == ["1 woken"]
+}
+
+test "morning lists every coach once, with those that were left behind" {
+  tab = open_page()
+  tab.click("Arrange the cars to save shunting")
+  wait(2s)
+  go_to(tab, 8, 0)
+  expect tab.is_visible("16 of 23 coaches came in with everyone asleep.")
+  expect tab.count(css(".report small.asleep")) == 16 and tab.count(css(".report small.woken")) == 4
+  expect tab.texts(css(".report small.stranded")).sorted()
+    == ["left behind", "left behind", "no trains"]
 }

@@ -1,5 +1,6 @@
 import ../plan/planner
 import ../plan/railway { Railway }
+import ../plan/samples
 
 // The first train is in Orlenne at 20:46, and the second takes 48 minutes to Calvetta.
 fn with_connection_at(minute: Int) -> Plan {
@@ -66,12 +67,7 @@ test "the story of passengers whose coach has no siding to be left in" {
 }
 
 test "a card tells a handover from a change on foot, when a journey has both" {
-  var asked = Railway()
-  asked.add_train([:brisolle, :orlenne], clock.at(20))
-  asked.add_train([:orlenne, :ulmenau], clock.at(21, 10))
-  asked.add_train([:ulmenau, :skarne], clock.at(22, 10))
-  asked.add_coach(:brisolle, :skarne)
-  plan = planner.plan(asked)
+  plan = planner.plan(samples.woken_at_second_change())
   trip = plan.journeys[0]
   expect epilogue(plan, trip) == "Ulmenau, 22:00"
   expect change_after(plan, trip, 0) == "Handed over, with 24 min between trains"

@@ -31,18 +31,13 @@ test "a minute less, and they're woken to change while their coach goes on empty
   expect trip.arrival(trains) == 121 + continent.running_minutes(:orlenne, :calvetta)
 }
 
-// There's time for a handover at Orlenne, from 20:46 to 21:10, but not at Ulmenau, from 22:00.
 test "passengers sleep through one handover, and are woken at the next" {
-  var asked = Railway()
-  asked.add_train([:brisolle, :orlenne], clock.at(20))
-  asked.add_train([:orlenne, :ulmenau], clock.at(21, 10))
-  asked.add_train([:ulmenau, :skarne], clock.at(22, 10))
-  coach = asked.add_coach(:brisolle, :skarne)
-  planned = plan(asked)
+  planned = plan(samples.woken_at_second_change())
   trip = planned.journeys[0]
   expect trip.fate == :woken(2, :no_time(:ulmenau))
   expect trip.waking(planned.night.trains) == (City.ulmenau, clock.at(22))
-  expect planned.night.cars_of(1, clock.at(22)).has(coach) and trip.booking.ends_in == :ulmenau
+  expect planned.night.cars_of(1, clock.at(22)).has(trip.coach.number)
+    and trip.booking.ends_in == :ulmenau
 }
 
 test "with no chain of trains, the coach stays at home" {

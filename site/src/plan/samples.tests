@@ -1,7 +1,19 @@
 // Railways for the tests to share.
 import random
+import ../rules/clock
 import ../rules/continent { City }
 import ./railway { Railway }
+
+// The one coach has time for a handover at Orlenne, from 20:46 to 21:10, but not at Ulmenau, from
+// 22:00 to 22:10.
+pub fn woken_at_second_change() -> Railway {
+  var asked = Railway()
+  asked.add_train([:brisolle, :orlenne], clock.at(20))
+  asked.add_train([:orlenne, :ulmenau], clock.at(21, 10))
+  asked.add_train([:ulmenau, :skarne], clock.at(22, 10))
+  asked.add_coach(:brisolle, :skarne)
+  asked
+}
 
 // The trains run between a few cities, so that they meet often and fill up. Some leave at dusk,
 // stop for no time or just too little, or have their cars in an order that was chosen by hand.

@@ -1,5 +1,6 @@
 import ../plan/planner
 import ../plan/railway { Railway }
+import ../plan/samples
 
 // The first train is in Orlenne at minute 106. The second has stood at the first platform since
 // dusk.
@@ -19,3 +20,11 @@ test "woken passengers cross from their own platform to the next train's, and ge
 }
 
 test "nobody is on the platform if the coach is handed over" { expect people(130, 115).is_empty() }
+
+// Their coach is the rear one of two cars, so its middle is half a car's length to the left.
+test "passengers stay in bed through a handover, and later climb down from their own coach" {
+  plan = planner.plan(samples.woken_at_second_change())
+  expect on_foot(plan, Layout(plan.night, :orlenne), 110).is_empty()
+  party = on_foot(plan, Layout(plan.night, :ulmenau), 180.2)
+  expect party.size == 4 and (party.map(it => it.feet.x).sum() / 4 + car_length / 2).abs() < 3
+}
