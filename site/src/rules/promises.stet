@@ -33,6 +33,33 @@ proof fn keeps_its_stock(night: Night, done: Int) {
   if done < night.moves.size { keeps_its_stock(night, done + 1) }
 }
 
+// At dusk, a coach stands in one of its home city's sidings.
+pub proof fn begins_at_home(night: Night, booking: Booking) {
+  require night.bookings.has(booking)
+  claim any k, track in night.yard_at(clock.dusk).tracks {
+    k < tracks.siding_count
+      and k / tracks.sidings_per_city == Int(booking.home)
+      and track.cars.has(booking.car)
+  }
+
+  prove night.moves_done(clock.dusk) == 0
+}
+
+// People who've been woken always have a seated car to go on in.
+pub proof fn keeps_its_seated_car(night: Night, train: Int, minute: Int) {
+  require 0 <= train < night.trains.size
+  claim night.cars_of(train, minute).has(night.trains[train].number)
+}
+
+// Every move has a siding at one end, and the train that it's made for is standing in its city.
+pub proof fn goes_by_way_of_a_siding(night: Night, move: Move) {
+  require night.moves.has(move)
+  claim move.shunt.from < tracks.siding_count or move.shunt.to < tracks.siding_count
+  claim 0 <= move.train < night.trains.size and any call in night.trains[move.train].calls {
+    call.city == move.city and call.arrives <= move.starts and move.starts + 8 <= call.departs
+  }
+}
+
 // No car is coupled, uncoupled or reordered while its train is running between two cities.
 pub proof fn nothing_changes_on_the_way(night: Night, train: Int, call: Int, minute: Int) {
   require 0 <= train < night.trains.size and is_running(night.trains[train], call, minute)
