@@ -55,7 +55,6 @@ pub proof fn nobody_is_woken_elsewhere(plan: Plan, trip: Journey, city: City, mi
   require plan.journeys.has(trip) and trip.waking(plan.night.trains) == (city, minute)
   claim is_in(plan, trip, city, minute)
 
-  is_booked(plan, trip)
   if trip.fate is :woken(kept, _) { comes_in(plan, trip, kept - 1) }
 }
 
@@ -86,7 +85,6 @@ pub proof fn the_stranded_stay_home(plan: Plan, trip: Journey, train: Int, call:
   claim is_in(plan, trip, trip.coach.from, clock.morning)
 
   is_booked(plan, trip)
-  ends_as_booked(plan, trip)
   if 0 <= train < plan.night.trains.size
       and is_running(plan.night.trains[train], call, minute)
       and plan.night.cars_of(train, minute).has(trip.coach.number) {
@@ -103,8 +101,6 @@ proof fn is_booked(plan: Plan, trip: Journey) {
 proof fn ends_as_booked(plan: Plan, trip: Journey) {
   require plan.night.bookings.has(trip.booking)
   claim is_in(plan, trip, trip.booking.ends_in, clock.morning)
-
-  prove plan.night.moves_done(clock.morning) == plan.night.moves.size
 }
 
 // The coach is there at the end of one of the chain's rides that it's booked on.
@@ -124,15 +120,6 @@ proof fn comes_in(plan: Plan, trip: Journey, k: Int) {
     trip.booking,
     ride,
     trip.chain[k].leaves - 1,
-    call.arrives,
-  )
-  prove plan.night.yard_at(call.arrives).tracks[tracks.siding_count + ride.train].cars
-    .has(trip.coach.number)
-  prove tracks.is_within_reach(
-    plan.night.trains,
-    tracks.siding_count + ride.train,
-    call.city,
-    call.arrives,
     call.arrives,
   )
 }

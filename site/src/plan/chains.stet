@@ -50,11 +50,7 @@ pub fn find(trains: [Train], from: City, to: City) -> List<Chain> {
     for way in newest {
       invariant every it in longer { it.is_sound(trains, from) }
 
-      for train in 0..trains.size {
-        invariant every it in longer { it.is_sound(trains, from) }
-
-        way.ride_on(trains, train, to, edit into, edit longer)
-      }
+      for train in 0..trains.size { way.ride_on(trains, train, to, edit into, edit longer) }
     }
 
     found.append(longer.filter(way => way.end() == to))

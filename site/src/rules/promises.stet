@@ -41,8 +41,6 @@ pub proof fn begins_at_home(night: Night, booking: Booking) {
       and k / tracks.sidings_per_city == Int(booking.home)
       and track.cars.has(booking.car)
   }
-
-  prove night.moves_done(clock.dusk) == 0
 }
 
 // People who've been woken always have a seated car to go on in.
@@ -150,8 +148,6 @@ proof fn is_on_one_track(stage: Yard, car: Car, a: Int, b: Int) {
   claim not (stage.tracks[a].cars.has(car) and stage.tracks[b].cars.has(car))
 
   sum_without(stage.tracks, b, track => track.cars.count_of(car))
-  sum_without(stage.tracks.without(b), a, track => track.cars.count_of(car))
-  prove stage.tracks.without(b).without(a).sum(track => track.cars.count_of(car)) >= 0
 }
 
 // Two engines never work on one track at once.
