@@ -23,18 +23,24 @@ Any change to the timetable winds the night back to dusk, when every coach is in
 
 ## The rules, and what's proved
 These are proved of every night that the page can show:
-- **Every coach is in exactly one train or siding,** at every minute. While it's being moved, it counts where it came from.
+- **Every coach is in exactly one train or siding,** at every minute. While it's being moved, it counts where it came from. At dusk it's in a siding of its home city.
 - **No train outgrows its platform.** It never has more cars than any platform on its route holds.
-- **Coaches change order only through moves.** Between one state and the next, one cut has gone from an end of one track to that end of another, and nothing else has changed. Nothing changes in a train while it's running.
-- **A handover is booked only when there's time for all its shunting.** Each move has its full eight minutes with both of its tracks standing in its city, and no two moves overlap in a city or on a track. With just those moves, each coach is aboard its booked train whenever that's running on its ride, and is in the city where its booking ends by morning.
+- **Coaches change order only through moves.** Between one state and the next, one cut has gone from an end of one track to that end of another, and nothing else has changed. Nothing changes in a train while it's running. Each move has a siding at one end, and is made for a train that's standing in its city. No seated car leaves its train.
+- **A handover is booked only when there's time for all its shunting.** Each move has its full eight minutes with both of its tracks standing in its city, and no two moves overlap in a city or on a track. So no handover takes less than sixteen minutes.
+- **Each booking is kept, with just those moves.** A coach's rides join up, from its home to the city where it is in the morning. It's aboard whenever its train is running on one of those rides, and is in no running train at any other time.
+- **A coach's passengers are told what happens to it.** Their chain of trains joins up, from their home to the city that they asked for, and their coach is in each of those trains for as long as they're in bed. If they sleep through, it's in that city when they're said to arrive, and in the morning. If they're woken, it has just brought them to the city that's named, and goes on in no other train. If they stay at home, so does it.
 
-No code can lose or double a car, overfill a track or reorder one but by a move. The timing, and that each booking is kept, are checked on every plan: the planner only proposes, and `night.approve` rehearses the proposal. For those, what's proved is that no night can exist without passing that check, and that the promises above follow from it. It's also checked on every plan that a coach whose passengers sleep through ends in the city that they asked for.
+No code can lose or double a car, overfill a track or reorder one but by a move. The rest of the first five rules are **checked on every plan**: the planner only proposes, and `night.approve` rehearses the proposal. For those, what's proved is that no night can exist without passing that check, and that the promises above follow from it. That each coach's chain and fate agree with its booking is proved of the planner itself.
+
+The planner's reasons are proved as far as this. A coach is turned away only if each chain that was found for it ran into a snag, and it's given the best chain's. Passengers are woken only if taking their coach one ride further ran into a snag, or leaving it in their own city did, and they're given that one. Both go by the bookings that had been made by then. That the shunting names its snags rightly is only tested.
+
+**An edit makes no coach jump in mid-night.** The compiler checks that only one function can replace the plan on stage. That function checks on every call that it's dusk or morning, and tests follow each kind of edit back to dusk. The rules above are about one night, and stop there: as a new plan takes over at dusk, a coach may be in another of its home city's sidings, and a train may stand elsewhere along its first line.
 
 These are only tested:
 - That the planner's proposals pass the check. If one didn't, the change would be dropped with an error.
-- That a chain is found whenever there's one of up to four trains, and that arranging saves moves. The planner tries only a coach's six best chains and doesn't try every order, so it may wake people whom a cleverer plan would let sleep.
-- That the moves are visible. Tests follow every car through the first night, on the map and in the stations, and none jumps. Others look in the drawn pictures for the land, trains, coaches, an engine, woken passengers and the penciled marks. Steam, clouds and lamps were only checked by eye.
-- The woken passengers' way on foot, the page's words and the saving.
+- That a chain is found whenever there's one of up to four trains, that the best comes first, that arranging saves moves, and that an order chosen by hand is kept. The planner tries only a coach's six best chains and doesn't try every order, so it may wake people whom a cleverer plan would let sleep.
+- That the moves are visible, and that every edit reaches the stage. Tests follow every car through the first night and through generated timetables, on the map and in the stations. None jumps, and each train is drawn in its true order. Others look in the drawn pictures for the land, trains, coaches, an engine, woken passengers and the penciled marks. Steam, clouds and lamps were only checked by eye.
+- The woken passengers' way on foot, the page's words and counts, and the saving.
 
 It has only been drawn by Chromium's software GPU, so its frame rate on a real one hasn't been measured.
 
@@ -44,7 +50,7 @@ It's all in site/src.
 | Folder | What's in it |
 |-|-|
 | rules | The yard, the trains and the approved night, with their claims. Start with yard.stet, night.stet and promises.stet |
-| plan | Finding chains, arranging cars, working out the shunting and booking the coaches |
+| plan | Finding chains, arranging cars, working out the shunting and booking the coaches. assurances.stet has what's proved for the passengers |
 | art | The light, the vehicles and the marks, which both pictures use |
 | map, station | The two pictures. Each is worked out from the plan and the minute, so the clock can run backward |
 | page | The state and the views |
