@@ -34,7 +34,7 @@ No code can lose or double a car, overfill a track or reorder one but by a move.
 
 The planner's reasons are proved as far as this. A coach is turned away only if each chain that was found for it ran into a snag, and it's given the best chain's. Passengers are woken only if taking their coach one ride further ran into a snag, or leaving it in their own city did, and they're given that one. Both go by the bookings that had been made by then. That the shunting names its snags rightly is only tested.
 
-**An edit makes no coach jump in mid-night.** The compiler checks that only one function can replace the plan on stage. That function checks on every call that it's dusk or morning, and tests follow each kind of edit back to dusk. The rules above are about one night, and stop there: as a new plan takes over at dusk, a coach may be in another of its home city's sidings, and a train may stand elsewhere along its first line.
+**An edit makes no coach jump in mid-night.** This isn't proved. The compiler checks that just two functions ready a plan for the stage: one for the page's opening, and `begin_night`. That one checks on every call that it's dusk or morning, and tests follow each kind of edit back to dusk. The rules above are about one night, and stop there: as a new plan takes over at dusk, a coach may be in another of its home city's sidings, and a train may stand elsewhere along its first line.
 
 These are only tested:
 - That the planner's proposals pass the check. If one didn't, the change would be dropped with an error.

@@ -12,7 +12,7 @@ import ./page/playback
 import ./page/station_view { StationView }
 import ./rules/clock
 
-// No handler or task has another way to put a plan on stage, so none can do it in mid-night.
+// Once the page is open, a plan goes on stage by `begin_night`, which refuses it in mid-night.
 claim never uses traffic.Traffic.new except [playback.begin_night, playback.opening_night]
 
 var has_gpu: Bool? = none

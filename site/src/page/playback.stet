@@ -40,6 +40,7 @@ pub fn advance(elapsed: F64, lingers: Bool) {
   @minute = min(@minute + elapsed * @pace * F64(@speed), F64(clock.morning))
 }
 
+// This is only for `staged`'s first value, and has a name so that app.stet's claim can allow it.
 fn opening_night() -> Traffic { Traffic(desk.plan) }
 
 // Coaches would jump if another plan went on stage in mid-night.
