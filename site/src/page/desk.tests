@@ -60,3 +60,15 @@ test "two tabs each keep their own timetable, and the last change is the one tha
   first.reload()
   expect first.is_visible("Halvik → Belisar") and first.count(css(".roster li")) == 24
 }
+
+test "a tab that's left to play doesn't throw away a coach that was sent in another" {
+  (used, idle) = (open_page(), open_page())
+  add_by_name(used, "Skarne", "Marisola")
+  wait(2s)
+  go_to(idle, 8, 0)
+  idle.click("Play")
+  wait(35s)
+  expect idle.is_visible("Night 2")
+  used.reload()
+  expect used.is_visible("Skarne → Marisola")
+}
