@@ -1,4 +1,5 @@
 import test_tabs { css, wait }
+import ../rules/continent
 import ./visiting { add_by_name, forecast, go_to, open_page }
 
 with test_tabs
@@ -71,4 +72,48 @@ test "a tab that's left to play doesn't throw away a coach that was sent in anot
   expect idle.is_visible("Night 2")
   used.reload()
   expect used.is_visible("Skarne → Marisola")
+}
+
+type Tab = first | second
+type Step = send_coach | withdraw_oldest | next_evening | reload
+type Steps = List<(Tab, Step)> where it.size <= 8
+
+// These coaches go between neighbors, which no romantic asks for.
+test "every tab has just the coaches that were sent and not withdrawn, in whichever tab" (
+  steps: Steps,
+) {
+  set_time_limit(240s)
+  tabs = [open_page(), open_page()]
+  titles = continent.lines.map(line => "{line.0.title} → {line.1.title}")
+  tabs[0].click("Clear the map")
+  tabs[0].click("Send coaches")
+  var sent = List<Text>()
+  for k, (which, step) in steps {
+    wait(2s)
+    tab = tabs[Int(which)]
+    match step {
+      :send_coach => {
+        add_by_name(tab, continent.lines[k].0.title, continent.lines[k].1.title)
+        tab.click("Back")
+        sent.push(titles[k])
+      }
+      :withdraw_oldest => if not sent.is_empty() {
+        tab.click(css(".roster button", showing: sent.remove(0)))
+        tab.click("Withdraw")
+      }
+      :next_evening => {
+        go_to(tab, 8, 0)
+        tab.click("Next evening")
+      }
+      :reload => {
+        tab.reload()
+        tab.click("Pause")
+      }
+    }
+
+    for it in tabs {
+      expect it.texts(css(".roster .name")).filter(name => titles.has(name)).sorted()
+        == sent.sorted()
+    }
+  }
 }
