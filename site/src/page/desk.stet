@@ -15,7 +15,7 @@ import ./words
 // What a drag on the map makes, and what the panel lists.
 pub type Tool = coaches | trains
 
-live kept = storage.slot<Keepsake?>("railway", none)
+live kept = storage.slot<Keepsake?>("railway", none, on.outside_change: follow_other_tab())
 
 pub var plan = planner.plan(@kept.value?.restore() else romantics.first_railway())
 pub var tool = Tool.coaches
@@ -132,10 +132,24 @@ fn change(make: fn(edit Railway) fails Refusal) {
   playback.wind_back_for(@plan)
 }
 
-// An Undo that's still on offer would throw this change away too, so it's withdrawn.
+// Every tab has the same timetable, or one's next save would throw away another's work. Its cars
+// are numbered afresh as it's read, so the choice is dropped.
+fn follow_other_tab() {
+  asked = @kept.value?.restore() else return
+  @chosen = none
+  replan(asked)
+  playback.wind_back_for(@plan)
+  toasts.show("The timetable was changed in another tab.")
+}
+
 fn adopt(asked: Railway) {
-  @plan = planner.plan(asked)
+  replan(asked)
   @kept.set(Keepsake.of(asked))
+}
+
+// An Undo that's still on offer would throw this change away too, so it's withdrawn.
+fn replan(asked: Railway) {
+  @plan = planner.plan(asked)
   offer_undo.stop()
 }
 

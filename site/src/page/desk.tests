@@ -1,3 +1,4 @@
+import random
 import test_tabs { css, wait }
 import ../rules/continent
 import ./visiting { add_by_name, forecast, go_to, open_page }
@@ -53,13 +54,21 @@ test "a cleared map has a quiet night, and clearing can be undone until the next
   expect not tab.is_visible("Undo")
 }
 
-test "two tabs each keep their own timetable, and the last change is the one that's saved" {
+test "a change in another tab closes the card, withdraws the Undo and winds the night back" {
   (first, second) = (open_page(), open_page())
   add_by_name(first, "Skarne", "Marisola")
-  add_by_name(second, "Halvik", "Belisar")
-  expect first.texts(css(".details h2")) == ["Skarne → Marisola"]
-  first.reload()
-  expect first.is_visible("Halvik → Belisar") and first.count(css(".roster li")) == 24
+  first.click("Withdraw")
+  wait(2s)
+  go_to(first, 0, 18)
+  first.click(css(".roster button", showing: "Port Avel → Tolmyr"))
+  expect first.is_visible("Undo") and first.is_visible("Withdraw")
+
+  second.click("Arrange the cars to save shunting")
+  expect first.is_visible("The timetable was changed in another tab.")
+  expect not first.is_visible("Undo") and not first.is_visible("Withdraw")
+  expect first.texts(css(".clock")) == ["00:18"] and first.count(css(".timeline i")) == 61
+  wait(2s)
+  expect first.texts(css(".clock")) == ["19:00"] and first.count(css(".timeline i")) == 72
 }
 
 test "a tab that's left to play doesn't throw away a coach that was sent in another" {
@@ -74,24 +83,22 @@ test "a tab that's left to play doesn't throw away a coach that was sent in anot
   expect used.is_visible("Skarne → Marisola")
 }
 
-type Tab = first | second
 type Step = send_coach | withdraw_oldest | next_evening | reload
-type Steps = List<(Tab, Step)> where it.size <= 8
 
-// These coaches go between neighbors, which no romantic asks for.
-test "every tab has just the coaches that were sent and not withdrawn, in whichever tab" (
-  steps: Steps,
-) {
+// These coaches go between neighbors, which no romantic asks for. Tabs are slow to open, so there
+// are a few long visits.
+test "every tab has just the coaches that were sent and not withdrawn, in whichever tab" {
   set_time_limit(240s)
+  var rng = random.new(each(0..4))
   tabs = [open_page(), open_page()]
   titles = continent.lines.map(line => "{line.0.title} → {line.1.title}")
   tabs[0].click("Clear the map")
   tabs[0].click("Send coaches")
   var sent = List<Text>()
-  for k, (which, step) in steps {
+  for k in 0..24 {
     wait(2s)
-    tab = tabs[Int(which)]
-    match step {
+    tab = tabs[rng.below(2)]
+    match Step.all[rng.below(Step.all.size)] {
       :send_coach => {
         add_by_name(tab, continent.lines[k].0.title, continent.lines[k].1.title)
         tab.click("Back")
