@@ -124,3 +124,13 @@ test "every tab has just the coaches that were sent and not withdrawn, in whiche
     }
   }
 }
+
+test "Undo brings a timetable back after Start over is pressed twice" {
+  tab = open_page()
+  add_by_name(tab, "Skarne", "Marisola")
+  tab.click("Back")
+  tab.click("Start over")
+  tab.click("Start over")
+  tab.click("Undo")
+  expect tab.is_visible("Skarne → Marisola")
+}
