@@ -134,3 +134,34 @@ test "Undo brings a timetable back after Start over is pressed twice" {
   tab.click("Undo")
   expect tab.is_visible("Skarne → Marisola")
 }
+
+type Removal = withdraw | clear | start_over
+
+test "removals in a row are undone one at a time, and one that removes nothing isn't counted" {
+  set_time_limit(120s)
+  tab = open_page()
+  add_by_name(tab, "Skarne", "Marisola")
+  tab.click("Back")
+  var lists: List<List<Text>> = [tab.texts(css(".roster .name"))]
+  for removal in [each(Removal.all), each(Removal.all), Removal.clear] {
+    match removal {
+      :withdraw => if lists.last()?.first() is some(title) {
+        tab.click(css(".roster button", showing: title))
+        tab.click("Withdraw")
+      }
+      :clear => tab.click("Clear the map")
+      :start_over => tab.click("Start over")
+    }
+
+    tab.click("Send coaches")
+    now = tab.texts(css(".roster .name"))
+    if lists.last() != now { lists.push(now) }
+  }
+
+  for earlier in reverse lists[..lists.size - 1] {
+    tab.click("Undo")
+    expect tab.texts(css(".roster .name")) == earlier
+  }
+
+  expect not tab.is_visible("Undo")
+}
