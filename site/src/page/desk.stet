@@ -23,6 +23,11 @@ pub var tool = Tool.coaches
 // The number of the coach or the train that's being looked at.
 pub var chosen: Car? = none
 
+data Undo { notice: Text, earlier: Railway }
+
+// The removals since the last change of any other kind, from the oldest.
+var undoable: List<Undo> = []
+
 pub var night_number = 1
 
 // Whether other romantics add to the timetable each evening.
@@ -103,15 +108,21 @@ pub fn start_over() {
 }
 
 fn replace_with(other: Railway, notice: Str) {
-  earlier = copy @plan.railway
+  if other == @plan.railway { return }
+  longer = @undoable + [Undo { notice, earlier: @plan.railway }]
   replace_quietly(other)
-  offer_undo(notice, earlier)
+  @undoable = longer
 }
 
-action offer_undo(notice: Text, earlier: Railway) {
-  restart if running
+// Each Undo that's taken leads to the one before it. They all lapse if the newest does.
+task offer_undo {
+  restart on @undoable
 
-  if await toasts.show_with_button(notice, "Undo") { replace_quietly(earlier) }
+  var rest = copy @undoable
+  newest = rest.pop() else return
+  is_taken = await toasts.show_with_button(newest.notice, "Undo")
+  if is_taken { replace_quietly(newest.earlier) }
+  @undoable = if is_taken { rest } else { [] }
 }
 
 fn replace_quietly(other: Railway) {
@@ -150,7 +161,7 @@ fn adopt(asked: Railway) {
 // An Undo that's still on offer would throw this change away too, so it's withdrawn.
 fn replan(asked: Railway) {
   @plan = planner.plan(asked)
-  offer_undo.stop()
+  @undoable = []
 }
 
 fn explain(refusal: Refusal) -> Text {

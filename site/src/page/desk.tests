@@ -165,3 +165,13 @@ test "removals in a row are undone one at a time, and one that removes nothing i
 
   expect not tab.is_visible("Undo")
 }
+
+test "an Undo that has lapsed isn't offered again after the next" {
+  tab = open_page()
+  tab.click("Clear the map")
+  wait(11s)
+  expect not tab.is_visible("Undo")
+  tab.click("Start over")
+  tab.click("Undo")
+  expect forecast(tab) == ["0", "0", "0", "0"] and not tab.is_visible("Undo")
+}
