@@ -175,3 +175,12 @@ test "an Undo that has lapsed isn't offered again after the next" {
   tab.click("Undo")
   expect forecast(tab) == ["0", "0", "0", "0"] and not tab.is_visible("Undo")
 }
+
+test "romantics who were switched off leave the timetable alone after a reload" {
+  tab = open_page()
+  tab.click("Let other romantics join in")
+  tab.reload()
+  go_to(tab, 8, 0)
+  tab.click("Next evening")
+  expect tab.is_visible("Night 2") and tab.count(css(".roster li")) == 23
+}
