@@ -184,3 +184,15 @@ test "romantics who were switched off leave the timetable alone after a reload" 
   tab.click("Next evening")
   expect tab.is_visible("Night 2") and tab.count(css(".roster li")) == 23
 }
+
+test "every switch stays as it was put, in another tab and after a reload" {
+  (tab, other) = (open_page(), open_page())
+  labels = tab.texts(css("label:has([role=switch])"))
+  expect not labels.is_empty()
+  for label in labels + labels {
+    is_on = not tab.is_checked(label)
+    tab.click(label)
+    tab.reload()
+    expect tab.is_checked(label) == is_on and other.is_checked(label) == is_on
+  }
+}
