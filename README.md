@@ -13,7 +13,7 @@ Night trains cross an invented continent, and sleeping cars are handed from one 
 - **Withdraw a train or a coach,** clear the map or start over. Undo is offered for ten seconds, and goes back through several of these in a row.
 - **Tap a city** to watch its station, or a coach to follow it. Zoom the map, and pause, hurry or scrub the clock.
 
-Each evening other romantics ask for a new coach, and draw a train for one that was left at home, unless you switch them off. The browser keeps your timetable, and a change in one tab is made in the others too.
+Each evening other romantics ask for a new coach, and draw a train for one that was left at home, unless you switch them off. The browser keeps your timetable and that switch, and a change in one tab is made in the others too.
 
 ## How a night works
 A move takes eight minutes. In it, an engine draws some cars off one end of a track, and pushes them onto the same end of another. A coach at the end of its train comes off in one move, and a buried one takes three. A city makes one move at a time, trains keep to their timetable, and every handover goes by way of a siding. A train's one seated car never leaves it, and counts toward its length. The engine doesn't count.

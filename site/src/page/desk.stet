@@ -31,7 +31,8 @@ var undoable: List<Undo> = []
 pub var night_number = 1
 
 // Whether other romantics add to the timetable each evening.
-pub var has_company = true
+live company = storage.slot("company", true)
+pub live has_company = @company.value
 
 // The report is left up for a while, and for longer if someone is looking into it.
 task greet_morning {
@@ -64,7 +65,7 @@ fn let_others_in() {
   }
 }
 
-pub fn set_company(is_on: Bool) { @has_company = is_on }
+pub fn set_company(is_on: Bool) { @company.set(is_on) }
 
 pub fn pick_up(picked: Tool) { (@tool, @chosen) = (picked, none) }
 
