@@ -196,3 +196,16 @@ test "every switch stays as it was put, in another tab and after a reload" {
     expect tab.is_checked(label) == is_on and other.is_checked(label) == is_on
   }
 }
+
+// No line joins these two cities, though one might have in another version of the page.
+test "a saved timetable that can't be run is set aside, and isn't written over" {
+  saved = `{"trains":[{"route":["kerrow","halvik"],"leaves":90,"stop_minutes":32,"livery":0,`
+    + `"order":[]}],"coaches":[],"arranges_cars":true}`
+  tab = open_page()
+  tab.store(:local, "railway", saved)
+  tab.reload()
+  expect forecast(tab) == ["20", "2", "1", "61"]
+  go_to(tab, 8, 0)
+  tab.click("Next evening")
+  expect tab.stored(:local, "railway.unread") == saved
+}
