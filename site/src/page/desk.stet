@@ -1,4 +1,5 @@
 // The timetable that's being worked on, and each change that a person can make to it.
+import json
 import storage
 import widgets/toasts
 import ../plan/departures
@@ -156,6 +157,12 @@ fn follow_other_tab() {
 
 fn adopt(asked: Railway) {
   replan(asked)
+
+  // A timetable that can't be run is set aside, where the slot would put one that it can't read.
+  if @kept.value is some(saved) and saved.restore() is none {
+    _ = Storage.set(:local, "railway.unread", json.encode(saved))
+  }
+
   @kept.set(Keepsake.of(asked))
 }
 
