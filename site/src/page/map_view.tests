@@ -1,5 +1,5 @@
 import shading { vec2 }
-import test_tabs { BrowserTab, css, open_blank_tab }
+import test_tabs { BrowserTab, css, open_blank_tab, wait }
 import ./visiting { begin_drag, go_to, on_map, open_page, point_to }
 
 with test_tabs
@@ -68,4 +68,33 @@ test "the map zooms by the keys and by a pinch, which sends no coach" {
 
   tab.press_in(css("#map"), "0")
   expect (gap_between_names(tab) - unzoomed).abs() < 1.0
+}
+
+// The map is measured on each frame only if there's a GPU, but nothing has to be drawn.
+fn open_with_gpu() -> BrowserTab {
+  tab = open_blank_tab()
+  tab.add_gpu()
+  tab.set_gpu_drawing(false)
+  tab.set_frame_rate(4)
+  tab.visit("/")
+  tab.click("Pause")
+  tab
+}
+
+fn zoom_in(tab: BrowserTab, width: Int, height: Int) {
+  tab.resize(width, height)
+  wait(300ms)
+  for key in ["0", "+", "+"] { tab.press_in(css("#map"), key) }
+}
+
+// In this window the map is 405.6 pixels high.
+test "a press doesn't undo the map's zoom" {
+  set_time_limit(480s)
+  tab = open_with_gpu()
+  zoom_in(tab, 1000, 640)
+  zoomed = gap_between_names(tab)
+  tab.point_at(css("#map"), 30.0, 300.0)
+  tab.pointer_down()
+  wait(300ms)
+  expect gap_between_names(tab) == zoomed
 }
