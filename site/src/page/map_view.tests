@@ -84,7 +84,7 @@ fn open_with_gpu() -> BrowserTab {
 fn zoom_in(tab: BrowserTab, width: Int, height: Int) {
   tab.resize(width, height)
   wait(300ms)
-  for key in ["0", "+", "+"] { tab.press_in(css("#map"), key) }
+  for key in ["0", "+"] { tab.press_in(css("#map"), key) }
 }
 
 // In this window the map is 405.6 pixels high.
@@ -97,4 +97,26 @@ test "a press doesn't undo the map's zoom" {
   tab.pointer_down()
   wait(300ms)
   expect gap_between_names(tab) == zoomed
+}
+
+fn point_to_named(tab: BrowserTab, city: City) {
+  name = tab.bounding_boxes(css(".city"))[Int(city)]
+  tab.point_at(css("#map"), name.x + name.width / 2.0, name.y + name.height + 8.0)
+}
+
+test "in any window, a drag on a zoomed map joins the cities that are named there, and moves none" {
+  set_time_limit(480s)
+  tab = open_with_gpu()
+  for (width, height) in [(1000, 700), (1000, 641), (1367, 769), (800, 500), (391, 800)] {
+    zoom_in(tab, width, height)
+    names = tab.bounding_boxes(css(".city"))
+    point_to_named(tab, :ulmenau)
+    tab.pointer_down()
+    wait(300ms)
+    point_to_named(tab, :dravna)
+    expect tab.texts(css(".hint")) == ["Ulmenau → Dravna"]
+    expect tab.bounding_boxes(css(".city")) == names
+    point_to_named(tab, :ulmenau)
+    tab.pointer_up()
+  }
 }
