@@ -28,7 +28,7 @@ var drawing: Sketch? = none
 pub fn draw(atlas: Atlas) {
   canvas = @screen else return
   graphics.resize_to_display(canvas, most_pixels: 3_000_000)
-  fit(F64(canvas.client_width), F64(canvas.client_height))
+  fit()
   penciled = Notes {
     watched: station_view.watched,
     hovered: @hovered,
@@ -40,7 +40,10 @@ pub fn draw(atlas: Atlas) {
   atlas.draw(canvas, @through.camera(), playback.staged, penciled, F32(playback.minute))
 }
 
-fn fit(width: F64, height: F64) {
+// A new size undoes the zoom, so only this measures the canvas. An event's size has fractions.
+fn fit() {
+  canvas = @screen else return
+  (width, height) = (F64(canvas.client_width), F64(canvas.client_height))
   if width > 0.0 and height > 0.0 and (width, height) != (@through.width, @through.height) {
     @through = Lens { width, height }
   }
@@ -57,7 +60,7 @@ fn city_under(event: PointerEvent) -> City? {
 // A second finger turns a drawing into a pinch.
 fn press(event: PointerEvent) {
   if event.button != 0 { return }
-  fit(event.width, event.height)
+  fit()
   @pointers.press(event)
   from = if @pointers.count() == 1 { city_under(event) } else { none }
   @drawing = from.map(city => Sketch(city, place_of(event), desk.tool == :trains))
