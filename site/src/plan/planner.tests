@@ -198,3 +198,13 @@ test "the largest railway is planned, with every train on one route" {
   for k in 0..railway.most_trains { asked.add_train(route, 30 + k % 5 * 10) }
   expect fates(asked).count(fate => fate == :sleeps_through) >= 10
 }
+
+test "four trains that leave one city together, hours after dusk, each have their coaches" {
+  var asked = Railway()
+  for to in [City.brisolle, City.lunedoc, City.ulmenau, City.calvetta] {
+    asked.add_train([:orlenne, to], clock.at(1, 40))
+    for _ in 0..2 { asked.add_coach(:orlenne, to) }
+  }
+
+  expect fates(asked) == [journey.Fate.sleeps_through; 8]
+}
