@@ -1,3 +1,4 @@
+import random
 import ../rules/clock
 import ../rules/continent { City }
 import ./samples { busy_railway }
@@ -207,4 +208,27 @@ test "four trains that leave one city together, hours after dusk, each have thei
   }
 
   expect fates(asked) == [journey.Fate.sleeps_through; 8]
+}
+
+// A coach takes two moves at most: one to dig it out, and one to couple it. Each train has a line
+// to itself, so a city's shunters have nothing else to do.
+test "no coach is left behind if there's time since dusk to make up every train" (seed: u32) {
+  set_time_limit(120s)
+  var rng = random.new(seed), asked = Railway()
+  for from in [City.orlenne, City.dravna] {
+    var departures = List<Int>()
+    for to in City.all.filter(city => continent.are_joined(from, city))[..4] {
+      leaves = rng.between(3, 16) * 10
+      asked.add_train([from, to], leaves)
+      for _ in 0..rng.between(1, 2) {
+        more = (departures + [leaves]).sorted()
+        if not every k, minute in more { (k + 1) * 2 * clock.move_minutes <= minute } { break }
+        departures = more
+        asked.add_coach(from, to)
+      }
+    }
+  }
+
+  asked.arranges_cars = rng.chance(0.5)
+  expect fates(asked).all(fate => fate == :sleeps_through)
 }
