@@ -19,9 +19,23 @@ data Job { train: Int, call: Int, end: End, work: Work, city: City, ready: Int, 
 // `free_at` says when each city's shunters will have finished what they've been given so far.
 type Shift { yard: Yard, moves: List<Move> = [], free_at: List<Int> }
 
+// A train is made up shortly before it leaves, unless that leaves its city short of time or room.
+// That city then starts early, and makes up its trains from dusk.
 pub fn work_out(trains: [Train], formations: [Formation], at_dusk: Yard) -> List<Move> {
+  var early = List<City>()
+  loop {
+    return do_jobs(list_jobs(trains, formations, early), trains, formations, at_dusk) catch snag {
+      :no_time(city) | :sidings_full(city) = snag else fail snag
+      if early.has(city) or not trains.any(train => train.calls[0].city == city) { fail snag }
+      early.push(city)
+      continue
+    }
+  }
+}
+
+fn do_jobs(jobs: [Job], trains: [Train], formations: [Formation], at_dusk: Yard) -> List<Move> {
   var shift = Shift { yard: at_dusk, free_at: List.filled(City.all.size, clock.dusk) }
-  for job in list_jobs(trains, formations) {
+  for job in jobs {
     stack = formations[job.train].stack(job.end)
     match job.work {
       :set_down => shift.set_down(job, stack)
@@ -32,8 +46,8 @@ pub fn work_out(trains: [Train], formations: [Formation], at_dusk: Yard) -> List
   shift.moves.sorted_by(move => move.starts)
 }
 
-// Each city takes its jobs in the order that they become possible.
-fn list_jobs(trains: [Train], formations: [Formation]) -> List<Job> {
+// Each city takes its jobs in the order that they become possible, and then the most urgent first.
+fn list_jobs(trains: [Train], formations: [Formation], early: [City]) -> List<Job> {
   var jobs = List<Job>()
   for train, formation in formations {
     for k, call in trains[train].calls {
@@ -41,20 +55,20 @@ fn list_jobs(trains: [Train], formations: [Formation]) -> List<Job> {
       for end in End.all {
         setting_down = Job { train, call: k, end, work: :set_down, city, ready, deadline }
         jobs.push(setting_down)
-        jobs.append(picking_up(trains, setting_down, formation.stack(end)))
+        jobs.append(picking_up(trains, setting_down, formation.stack(end), early.has(city)))
       }
     }
   }
 
-  jobs.sorted_by(job => (job.ready, Int(job.work)))
+  jobs.sorted_by(job => (job.ready, Int(job.work), job.deadline))
 }
 
-// There's one job for the coaches that are there already, and one more as each feeder comes in. At
-// its first city a train has stood since dusk, and is made up in good time before it leaves.
-fn picking_up(trains: [Train], setting_down: Job, stack: [Rider]) -> List<Job> {
+// There's one job for the coaches that are there already, and one more as each feeder comes in.
+fn picking_up(trains: [Train], setting_down: Job, stack: [Rider], starts_early: Bool) -> List<Job> {
   joining = stack.filter(rider => rider.joins == setting_down.call)
   in_good_time = setting_down.deadline - (2 * joining.size + 4) * move_minutes
-  ready = if setting_down.call == 0 { max(in_good_time, clock.dusk) } else { setting_down.ready }
+  can_wait = setting_down.call == 0 and not starts_early
+  ready = if can_wait { max(in_good_time, clock.dusk) } else { setting_down.ready }
   later = joining.map(rider => turns_up(trains, rider, setting_down.city)).filter(it => it > ready)
   ([ready] + later).map(minute => Job { ..setting_down, work: :pick_up, ready: minute })
 }
