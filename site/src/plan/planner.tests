@@ -232,3 +232,11 @@ test "no coach is left behind if there's time since dusk to make up every train"
   asked.arranges_cars = rng.chance(0.5)
   expect fates(asked).all(fate => fate == :sleeps_through)
 }
+
+test "a coach is handed along six trains, if that's the only way" {
+  route: List<City> = [:port_avel, :brisolle, :orlenne, :ulmenau, :dravna, :ezmerin, :zarakand]
+  var asked = Railway()
+  for k in 0..6 { asked.add_train(route[k..k + 2], 60 + k * 100) }
+  asked.add_coach(:port_avel, :zarakand)
+  expect fates(asked) == [:sleeps_through]
+}
