@@ -39,11 +39,11 @@ test "a dozen trains on one route give a handful of direct chains" {
   expect found.map(chain => chain.size) == [1; 6]
 }
 
-// The plain way to tell who can get where: let everyone take every train, four times over.
+// The plain way to tell who can get where: let everyone take every train, once for each train.
 fn earliest_arrivals(trains: [Train], from: City) -> Map<City, Int> {
   var reached = Map<City, Int>()
   reached[from] = -4
-  for _ in 0..4 {
+  for _ in trains {
     so_far = copy reached
     for train in trains {
       var is_aboard = false
@@ -67,6 +67,25 @@ test "a chain is found whenever there is one, and each that's found can be ridde
     make(continent.shortest_way(ends[0], ends[1]) else panic("connected"), rng.below(150))
   })
 
+  expect_every_way_found(trains)
+}
+
+// Each train goes to the next city, and most go on from where the last one ended.
+test "a chain is found however many trains it takes" (seed: u32) {
+  var rng = random.new(seed), trains = List<Train>(), from = City.port_avel, leaves = 30
+  for _ in 0..12 {
+    to = rng.sample(City.all.filter(city => continent.are_joined(from, city)), 1)[0]
+    train = Train(0, [from, to], leaves, 32) else break
+    trains.push(train)
+    if rng.chance(0.8) {
+      (from, leaves) = (to, train.calls[1].arrives + rng.between(3, 20))
+    }
+  }
+
+  expect_every_way_found(trains)
+}
+
+fn expect_every_way_found(trains: [Train]) {
   from = trains[0].calls[0].city
   reached = earliest_arrivals(trains, from)
   for to in City.all.filter(city => city != from) {
