@@ -39,7 +39,7 @@ The planner's reasons are proved as far as this. A coach is turned away only if 
 
 These are only tested:
 - That the planner's proposals pass the check. If one didn't, the change would be dropped with an error.
-- That a chain is found whenever there's one of up to four trains, that the best comes first, that arranging saves moves, and that an order chosen by hand is kept. The planner tries only a coach's six best chains and doesn't try every order, so it may wake people whom a cleverer plan would let sleep.
+- That a chain is found whenever there is one, that the best comes first, that arranging saves moves, and that an order chosen by hand is kept. The planner tries only a coach's six best chains and doesn't try every order, so it may wake people whom a cleverer plan would let sleep.
 - That the moves are visible, and that every edit reaches the stage. Tests follow every car through the first night and through generated timetables, on the map and in the stations. None jumps, and each train is drawn in its true order. Others look in the drawn pictures for the land, trains, coaches, an engine, woken passengers and the penciled marks. Steam, clouds and lamps were only checked by eye.
 - The woken passengers' way on foot, the page's words and counts, and the saving.
 

@@ -4,8 +4,6 @@ import ../rules/continent { City }
 import ../rules/night { Ride }
 import ../rules/train { Train }
 
-const most_trains = 4
-
 // People in dressing gowns can cross a platform much faster than their coach can.
 const walking_minutes = 4
 
@@ -42,7 +40,9 @@ pub fn find(trains: [Train], from: City, to: City) -> List<Chain> {
   var newest: List<Way> = [
     Way { chain: [], passed: [from], merit: Merit { hurried: 0, rides: 0, arrives: clock.dusk } },
   ]
-  for _ in 0..most_trains {
+
+  // Each round adds a ride, and no train is ridden twice.
+  for _ in 0..trains.size {
     invariant every way in newest { way.is_sound(trains, from) }
     invariant every way in found { night.leads(trains, way.chain, from, to) }
 
