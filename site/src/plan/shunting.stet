@@ -116,7 +116,7 @@ fn Shift.pick_up(edit self, job: Job, stack: [Rider], trains: [Train]) {
 // beside it, and returns how many that was.
 fn Shift.fetch(edit self, job: Job, wanted: [Car]) -> Int {
   siding = tracks.sidings_in(job.city).first_where(k => @yard.tracks[k].cars.has(wanted[0]))
-    else fail Snag.no_time(job.city)
+    else panic("a coach is set down before it's wanted")
   outward = @cars_toward(job.end, siding)
   cut = outward[(outward.find(wanted[0]) else panic("it was found there"))..].list()
   var count = 1
