@@ -240,3 +240,12 @@ test "a coach is handed along six trains, if that's the only way" {
   asked.add_coach(:port_avel, :zarakand)
   expect fates(asked) == [:sleeps_through]
 }
+
+test "a coach stays behind its neighbor in a siding when another is withdrawn" {
+  var asked = Railway()
+  for _ in 0..6 { asked.add_coach(:orlenne, :dravna) }
+  siding = tracks.sidings_in(:orlenne)[0]
+  expect plan(asked).night.yard_at(clock.dusk).tracks[siding].cars == [1, 5]
+  asked.withdraw(2)
+  expect plan(asked).night.yard_at(clock.dusk).tracks[siding].cars == [1, 5]
+}
