@@ -249,3 +249,29 @@ test "a coach stays behind its neighbor in a siding when another is withdrawn" {
   asked.withdraw(2)
   expect plan(asked).night.yard_at(clock.dusk).tracks[siding].cars == [1, 5]
 }
+
+// The coaches in each siding at dusk, but for those that aren't in the other timetable.
+fn standing_in_both(asked: Railway, other: Railway) -> List<List<Car>> {
+  plan(asked).night
+    .yard_at(clock.dusk).tracks[..tracks.siding_count]
+    .map(track => track.cars.filter(car => other.coaches.any(coach => coach.number == car)))
+}
+
+type Edit = send | withdraw | draw_train | switch_arranging
+
+test "no edit takes a coach out of its siding at dusk, or past another in it" (seed: u32) {
+  set_time_limit(120s)
+  var rng = random.new(seed), asked = Railway()
+  for _ in 0..6 { asked.add_coach(:orlenne, :ulmenau) }
+  for _ in 0..12 {
+    earlier = copy asked
+    match Edit.all[rng.below(Edit.all.size)] {
+      :send => _ = asked.add_coach(:orlenne, :ulmenau) catch :crowded(_) { continue }
+      :withdraw => asked.withdraw(rng.between(1, 12))
+      :draw_train => _ = asked.add_train([:orlenne, :ulmenau], rng.below(300))
+      :switch_arranging => asked.arranges_cars = not asked.arranges_cars
+    }
+
+    expect standing_in_both(asked, earlier) == standing_in_both(earlier, asked)
+  }
+}
