@@ -20,22 +20,22 @@ A move takes eight minutes. In it, an engine draws some cars off one end of a tr
 
 Coaches are booked in the order that they were asked for. If there's no time or room to take one all the way, its passengers are woken and go on in the seated cars. If it can't even set out, it stays at home.
 
-Any change to the timetable winds the night back to dusk, when every coach is in a siding of its home city. So even a train's order at departure is made by moves that you can watch. A new evening starts from those sidings too: the coaches' way home by day isn't shown. Nor are there signals, so trains may overlap on the map, and at a station's points.
+Any change to the timetable winds the night back to dusk, when every coach is in its own siding of its home city. So even a train's order at departure is made by moves that you can watch. A new evening starts from those sidings too: the coaches' way home by day isn't shown. Nor are there signals, so trains may overlap on the map, and at a station's points.
 
 ## The rules, and what's proved
 These are proved of every night that the page can show:
-- **Every coach is in exactly one train or siding,** at every minute. While it's being moved, it counts where it came from. At dusk it's in a siding of its home city.
+- **Every coach is in exactly one train or siding,** at every minute. While it's being moved, it counts where it came from. At dusk it's in its own siding of its home city, and sending or withdrawing another coach doesn't change which that is.
 - **No train outgrows its platform.** It never has more cars than any platform on its route holds.
 - **Coaches change order only through moves.** Between one state and the next, one cut has gone from an end of one track to that end of another, and nothing else has changed. Nothing changes in a train while it's running. Each move has a siding at one end, and is made for a train that's standing in its city. No seated car leaves its train.
 - **A handover is booked only when there's time for all its shunting.** Each move has its full eight minutes with both of its tracks standing in its city, and no two moves overlap in a city or on a track. So no handover takes less than sixteen minutes.
 - **Each booking is kept, with just those moves.** A coach's rides join up, from its home to the city where it is in the morning. It's aboard whenever its train is running on one of those rides, and is in no running train at any other time.
 - **A coach's passengers are told what happens to it.** Their chain of trains joins up, from their home to the city that they asked for, and their coach is in each of those trains for as long as they're in bed. If they sleep through, it's in that city when they're said to arrive, and in the morning. If they're woken, it has just brought them to the city that's named, and goes on in no other train. If they stay at home, so does it.
 
-No code can lose or double a car, overfill a track or reorder one but by a move. The rest of the first five rules are **checked on every plan**: the planner only proposes, and `night.approve` rehearses the proposal. For those, what's proved is that no night can exist without passing that check, and that the promises above follow from it. That each coach's chain and fate agree with its booking is proved of the planner itself.
+No code can lose or double a car, overfill a track or reorder one but by a move. The rest of the first five rules are **checked on every plan**: the planner only proposes, and `night.approve` rehearses the proposal. For those, what's proved is that no night can exist without passing that check, and that the promises above follow from it. That each coach begins in its own siding, and that its chain and fate agree with its booking, is proved of the planner itself.
 
 The planner's reasons are proved as far as this. A coach is turned away only if each chain that was found for it ran into a snag, and it's given the best chain's. Passengers are woken only if taking their coach one ride further ran into a snag, or leaving it in their own city did, and they're given that one. Both go by the bookings that had been made by then. That the shunting names its snags rightly is only tested.
 
-**An edit makes no coach jump in mid-night.** This isn't proved. The compiler checks that just two functions ready a plan for the stage: one for the page's opening, and `begin_night`. That one checks on every call that it's dusk or morning, and tests follow each kind of edit back to dusk. The rules above are about one night, and stop there: as a new plan takes over at dusk, a coach may be in another of its home city's sidings, and a train may stand elsewhere along its first line.
+**An edit makes no coach jump to another track, or past another coach.** Apart from the siding at dusk, this isn't proved. The compiler checks that just two functions ready a plan for the stage: one for the page's opening, and `begin_night`. That one checks on every call that it's dusk or morning, and tests follow each kind of edit back to dusk. That coaches keep their order in a siding is only tested. As a new plan takes over at dusk, a row that has gained or lost a coach is centered again, and a train may stand elsewhere along its first line.
 
 These are only tested:
 - That the planner's proposals pass the check. If one didn't, the change would be dropped with an error.

@@ -16,7 +16,7 @@ pub data KeptTrain {
 
 KeptTrain is Json
 
-pub data KeptCoach { from: Text, to: Text }
+pub data KeptCoach { from: Text, to: Text, siding: Int? = none }
 KeptCoach is Json
 
 pub data Keepsake { trains: List<KeptTrain>, coaches: List<KeptCoach>, arranges_cars: Bool }
@@ -31,7 +31,12 @@ pub fn Keepsake.of(asked: Railway) -> Keepsake {
     order: service.order.map(car => asked.coaches.find_where(coach => coach.number == car)),
   })
 
-  coaches = asked.coaches.map(coach => KeptCoach { from: coach.from.name, to: coach.to.name })
+  coaches = asked.coaches.map(coach => KeptCoach {
+    from: coach.from.name,
+    to: coach.to.name,
+    siding: coach.siding,
+  })
+
   Keepsake { trains, coaches, arranges_cars: asked.arranges_cars }
 }
 
@@ -41,7 +46,7 @@ pub fn Keepsake.restore(self) -> Railway? {
   asked.arranges_cars = @arranges_cars
   for coach in @coaches {
     (from, to) = (try City.from_name(coach.from), try City.from_name(coach.to))
-    numbers.push(asked.add_coach(from, to) catch _ { return none })
+    numbers.push(asked.add_coach(from, to, siding: coach.siding) catch _ { return none })
   }
 
   for k, train in @trains {

@@ -53,3 +53,18 @@ test "whatever is restored can be planned" (
   expect restored.services.all(service => 0 <= service.livery < railway.most_trains)
   expect planner.plan(restored).journeys.size == kept.coaches.size
 }
+
+test "a coach comes back in its own siding, though its neighbors have been withdrawn" {
+  var asked = Railway()
+  for _ in 0..6 { asked.add_coach(:orlenne, :dravna) }
+  for number in [2, 3] { asked.withdraw(number) }
+  restored = json.decode<Keepsake>(json.encode(Keepsake.of(asked))).restore() else panic("refused")
+  expect restored.coaches.map(coach => coach.siding) == [0, 3, 0, 1]
+}
+
+test "coaches that were saved with no siding, or a wrong one, are spread over their city's" {
+  coach = `{"from":"orlenne","to":"dravna"` + each("}", `,"siding":4}`, `,"siding":0}`)
+  text = `{"trains":[],"arranges_cars":true,"coaches":[` + List.filled(8, coach).join(",") + "]}"
+  restored = json.decode<Keepsake>(text).restore() else panic("refused")
+  expect restored.coaches.map(it => it.siding).sorted() == [0, 0, 1, 1, 2, 2, 3, 3]
+}

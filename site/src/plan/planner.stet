@@ -21,6 +21,13 @@ pub type Plan {
   // The trains are those that were drawn, and each journey tells the truth about its booking.
   claim @night.trains == @railway.services.map(service => service.train)
   claim every trip in @journeys { trip.is_true(@night.trains) }
+  // Whatever else is in the timetable, a coach begins the night in its own siding.
+  claim every coach in @railway.coaches { is_in_its_siding(coach, @night.yards[0]) }
+
+spec fn is_in_its_siding(coach: Coach, stage: Yard) -> Bool {
+  stage.tracks.get(tracks.of_siding(coach.from, coach.siding)) is some(track)
+    and track.cars.has(coach.number)
+}
 
 pub fn Plan.journey_of(self, coach: Car) -> read Journey? {
   @journeys[try @journeys.find_where(journey => journey.coach.number == coach)]
@@ -43,7 +50,8 @@ type Draft {
 pub fn plan(railway: Railway) -> Plan {
   trains = railway.trains()
   formations = List.filled(trains.size, Formation {})
-  var draft = Draft { railway, trains, at_dusk: stable_stock(railway, trains), formations }
+  at_dusk = stable_stock(railway, trains)
+  var draft = Draft { railway, trains, at_dusk, formations }
   var journeys = List<Journey>()
   for coach in railway.coaches { journeys.push(draft.book_through(coach)) }
 
@@ -55,20 +63,24 @@ pub fn plan(railway: Railway) -> Plan {
   }
 
   bookings = journeys.map(journey => journey.booking)
-  approved = night.approve(trains, draft.at_dusk, draft.moves, bookings)
+  approved = night.approve(trains, at_dusk, draft.moves, bookings)
     else panic("the planner's night breaks a rule")
   Plan { railway, night: approved, journeys }
 }
 
-// At dusk each train has only its seated car, and each coach is in a siding of its home city.
+// At dusk each train has only its seated car, and each coach is in its own siding.
 fn stable_stock(railway: Railway, trains: [Train]) -> Yard {
+  claim every coach in railway.coaches { is_in_its_siding(coach, result) }
+
   var stage = tracks.empty_yard(trains)
   for k, train in trains {
     if not stage.stable(train.number, tracks.of_train(k)) { panic("a train has room for one car") }
   }
 
-  for coach in railway.coaches {
-    siding = shunting.emptiest(stage, tracks.sidings_in(coach.from))
+  for done, coach in railway.coaches {
+    invariant every k in 0..done { is_in_its_siding(railway.coaches[k], stage) }
+
+    siding = tracks.of_siding(coach.from, coach.siding)
     if not stage.stable(coach.number, siding) { panic("a railway limits the coaches from a city") }
   }
 

@@ -1,6 +1,7 @@
 // What people have asked for: their trains and their through coaches. The planner does the rest.
 import ../rules/clock
 import ../rules/continent { City }
+import ../rules/tracks { sidings_per_city }
 import ../rules/train { Train }
 import ../rules/yard { Car }
 
@@ -12,7 +13,9 @@ pub const most_coaches_from_a_city = 8
 
 pub const usual_stop = 4 * clock.move_minutes
 
-pub data Coach { number: Car, from: City, to: City } where from != to
+// `siding` is the one of its home city's that it stands in at dusk, for as long as it runs.
+pub data Coach { number: Car, from: City, to: City, siding: Int }
+  where from != to and 0 <= siding < sidings_per_city
 
 // `order` is the order of the cars at departure if someone has chosen it, and is otherwise empty.
 // `livery` chooses the train's name and color.
@@ -74,20 +77,35 @@ pub fn Railway.set_order(edit self, train: Int, order: [Car]) {
   }
 }
 
-pub fn Railway.add_coach(edit self, from: City, to: City) -> ignorable Car {
+// The coach gets the siding that's asked for if that leaves it half free, or else the emptiest.
+pub fn Railway.add_coach(edit self, from: City, to: City, siding: Int? = none) -> ignorable Car {
+  claim every k, coach in old @coaches { @coaches.get(k) == coach }
+
   if from == to { fail Refusal.going_nowhere }
   if @coaches.size >= most_coaches { fail Refusal.too_many_coaches }
-  if @coaches.count(coach => coach.from == from) >= most_coaches_from_a_city {
-    fail Refusal.crowded(from)
-  }
+  free = List
+    .filled_by(sidings_per_city, k => k)
+    .filter(k => @coaches_in(from, k) < most_coaches_from_a_city / sidings_per_city)
+  emptiest = free.min_by(k => (@coaches_in(from, k), k)) else fail Refusal.crowded(from)
+  @coaches.push(Coach {
+    number: @next_number,
+    from,
+    to,
+    siding: free.first_where(k => k == siding) else emptiest,
+  })
 
-  @coaches.push(Coach { number: @next_number, from, to })
   @next_number += 1
   @next_number - 1
 }
 
+fn Railway.coaches_in(self, city: City, siding: Int) -> Int {
+  @coaches.count(coach => coach.from == city and coach.siding == siding)
+}
+
 // Takes away the train or the coach that has this number.
 pub fn Railway.withdraw(edit self, number: Car) {
+  claim @coaches == old @coaches.filter(coach => coach.number != number)
+
   @services.retain(service => service.train.number != number)
   @coaches.retain(coach => coach.number != number)
   for edit service in @services { service.order.retain(car => car != number) }

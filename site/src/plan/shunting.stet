@@ -137,11 +137,8 @@ fn Shift.cars_toward(self, end: End, track: Int) -> List<Car> {
 }
 
 fn Shift.emptiest_siding(self, city: City, except: Int? = none) -> Int {
-  emptiest(@yard, tracks.sidings_in(city).filter(siding => siding != except))
-}
-
-pub fn emptiest(stage: Yard, sidings: [Int]) -> Int {
-  sidings.max_by(siding => (stage.space_on(siding), -siding)) else panic("a city has sidings")
+  sidings = tracks.sidings_in(city).filter(siding => siding != except)
+  sidings.max_by(siding => (@yard.space_on(siding), -siding)) else panic("a city has sidings")
 }
 
 fn Shift.make(edit self, job: Job, from: Int, to: Int, count: Int) {

@@ -11,8 +11,10 @@ expect siding_count == City.all.size * sidings_per_city
 
 pub fn of_train(train: Int) -> Int { siding_count + train }
 
+pub fn of_siding(city: City, siding: Int) -> Int { Int(city) * sidings_per_city + siding }
+
 pub fn sidings_in(city: City) -> List<Int> {
-  List.filled_by(sidings_per_city, k => Int(city) * sidings_per_city + k)
+  List.filled_by(sidings_per_city, k => of_siding(city, k))
 }
 
 // Which train a track is, or none for a siding.
