@@ -63,3 +63,12 @@ test "a coach to where it already is gets a sentence, and changes nothing" {
   add_by_name(tab, "Kerrow", "Kerrow")
   expect tab.is_visible("Choose two different cities.") and forecast(tab) == ["20", "2", "1", "61"]
 }
+
+test "a train can be sent the long way round without a pointer" {
+  tab = open_page()
+  tab.click("Draw trains")
+  tab.click("By way of…")
+  tab.type("Stop 1", "Halvik")
+  add_by_name(tab, "Kerrow", "Orlenne")
+  expect tab.texts(css(".calls span")) == ["Kerrow", "Brisolle", "Halvik", "Ulmenau", "Orlenne"]
+}
