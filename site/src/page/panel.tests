@@ -1,4 +1,6 @@
+import random
 import test_tabs { css, wait }
+import ../rules/continent { City }
 import ./visiting { add_by_name, forecast, open_page }
 
 with test_tabs
@@ -71,4 +73,24 @@ test "a train can be sent the long way round without a pointer" {
   tab.type("Stop 1", "Halvik")
   add_by_name(tab, "Kerrow", "Orlenne")
   expect tab.texts(css(".calls span")) == ["Kerrow", "Brisolle", "Halvik", "Ulmenau", "Orlenne"]
+}
+
+test "any route that a drag could draw can be asked for by name" {
+  set_time_limit(120s)
+  var rng = random.new(each(0..6)), route = rng.sample(City.all, 1)
+  for _ in 0..6 {
+    here = route[route.size - 1]
+    onward = City.all.filter(city => continent.are_joined(here, city) and not route.has(city))
+    if not onward.is_empty() { route.extend(rng.sample(onward, 1)) }
+  }
+
+  tab = open_page()
+  tab.click("Draw trains")
+  for k in 1..route.size - 1 {
+    tab.click("By way of…")
+    tab.type("Stop {k}", route[k].title)
+  }
+
+  add_by_name(tab, route[0].title, route[route.size - 1].title)
+  expect tab.texts(css(".calls span")) == route.map(city => Text(city.title))
 }
