@@ -8,7 +8,7 @@ Night trains cross an invented continent, and sleeping cars are handed from one 
 
 ## What you can do
 - **Send a coach** by dragging from one city to another. The program finds it a chain of trains.
-- **Draw a train** by dragging from city to city. It's given a departure that suits the coaches that are waiting. On its card you can change that, and the length of its stops.
+- **Draw a train** by dragging from city to city, or by naming its ends and any stops on the way. It's given a departure that suits the coaches that are waiting. On its card you can change that, and the length of its stops.
 - **Put a train's cars in your own order,** or switch the program's arranging off, and see who's woken. On the first night, arranging saves 11 moves and lets four more coaches sleep through.
 - **Withdraw a train or a coach,** clear the map or start over. Undo is offered for ten seconds, and goes back through several of these in a row.
 - **Tap a city** to watch its station, or a coach to follow it. Zoom the map, and pause, hurry or scrub the clock.

@@ -135,6 +135,8 @@ aside > footer { display: grid; gap: 4px; padding: 7px 14px; border-top: 1px sol
 .legend { margin: 6px 6px 0; font-size: 11.5px; font-style: italic; color: #aab2c8; }
 .by-name { display: grid; grid-template-columns: 1fr 1fr auto; gap: 6px; margin: 10px 6px 0; }
 .afresh { display: flex; justify-content: center; margin: 8px 0 0; }
+.stops { grid-column: 1 / -1; display: grid; grid-template-columns: 1fr 1fr; gap: 6px; }
+.stops select { grid-column: 1 / -1; }
 .by-name select { min-width: 0; }
 
 .details { display: grid; gap: 7px; padding: 0 8px; font-size: 13px; }

@@ -31,7 +31,6 @@ pub fn Sketch.drag(edit self, pointer: Vec2, over: City?) {
 
 // The route fills in any cities that the pointer skipped, and stops at what one night allows.
 fn Sketch.extend_route(edit self, to: City) {
-  so_far = @cities[..@cities.size - 1]
-  longer = so_far + (continent.shortest_way(@cities[so_far.size], to, avoided: so_far) else return)
+  longer = continent.extended(@cities, to) else return
   if departures.latest(longer, railway.usual_stop) is not none { @cities = longer }
 }

@@ -1,6 +1,7 @@
 // The panel beside the map, in which the timetable is read and changed.
 import icons { Icon }
 import widgets/tabs
+import widgets/toasts
 import ../rules/continent { City }
 import ../rules/yard { Car }
 import ./coach_panel { CoachCard, CoachList }
@@ -92,19 +93,38 @@ view Card(number: Car) {
 view AddByName() {
   var from = City.kerrow
   var to = City.ophira
+  var stops: List<City> = []
 
   fn add() {
-    if desk.tool == :coaches {
-      desk.send_coach(@from, @to)
-    } else {
-      desk.draw_train(continent.shortest_way(@from, @to) else panic("the lines are connected"))
+    if desk.tool == :coaches { return desk.send_coach(@from, @to) }
+    var route: List<City> = [@from]
+    for city in @stops + [@to] {
+      route = continent.extended(route, city)
+        else return toasts.show("That train would pass a city twice to reach {city.title}.")
     }
+
+    desk.draw_train(route)
   }
 
   <form class="by-name" on.submit={add()}>
     <CityPicker label="From" city={edit @from}/>
     <CityPicker label="To" city={edit @to}/>
     <button>"Add"</button>
+    if desk.tool == :trains {
+      <div class="stops" tabindex="-1">
+        for k, _ in @stops key k {
+          <CityPicker label="Stop {k + 1}" city={edit @stops[k]}/>
+        }
+        <button type="button" class="ghost small" on.click={@stops.push(@stops.last() else @from)}>
+          "By way of…"
+        </button>
+        if not @stops.is_empty() {
+          <button type="button" class="ghost small" on.click={_ = @stops.pop()}>
+            "One stop fewer"
+          </button>
+        }
+      </div>
+    }
   </form>
 }
 

@@ -94,3 +94,17 @@ test "any route that a drag could draw can be asked for by name" {
   add_by_name(tab, route[0].title, route[route.size - 1].title)
   expect tab.texts(css(".calls span")) == route.map(city => Text(city.title))
 }
+
+// Kerrow's one line goes to Brisolle.
+test "a stop that a train would have to turn back from gets a sentence, and can be taken off" {
+  tab = open_page()
+  tab.click("Draw trains")
+  tab.click("By way of…")
+  tab.type("Stop 1", "Kerrow")
+  add_by_name(tab, "Brisolle", "Orlenne")
+  expect tab.is_visible("That train would pass a city twice to reach Orlenne.")
+  expect tab.count(css(".roster li")) == 7
+  tab.click("One stop fewer")
+  tab.click("Add")
+  expect tab.texts(css(".calls span")) == ["Brisolle", "Orlenne"]
+}

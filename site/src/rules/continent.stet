@@ -65,3 +65,9 @@ pub fn shortest_way(from: City, to: City, avoided: [City] = []) -> List<City>? {
     }
   }
 }
+
+// The way goes on from its end to one more city, if it can without coming back to any.
+pub fn extended(way: [City], to: City) -> List<City>? {
+  so_far = way[..way.size - 1]
+  so_far + (try shortest_way(way[so_far.size], to, avoided: so_far))
+}
