@@ -6,6 +6,15 @@ Night trains cross an invented continent, and sleeping cars are handed from one 
     stet test    # some tests draw in Chromium, in software, and take a minute or two
     stet prove
 
+## Open questions
+The spec doesn't settle these.
+- **Should there be signals?** A running train can be drawn through an engine or its cut at a station's points. That happens in no move of the first night, and in two of its 72 with arranging off. Holding the shunting for each train would cost time, and wake more people.
+- **Should the way home be shown?** A new evening fades in with every coach back in its own siding, with no moves. The other way is to begin each night where the last one ended.
+- **Should the engine count toward a platform's length?** It doesn't, so a full train's engine stands beyond the end.
+- **How hard should the planner try?** It takes a coach's six best chains, and a city's jobs as they come up. So "no time" means that it found none. In timetables that the romantics had added to, another chain would have served about one in 250 of the coaches that didn't sleep through.
+- **Which reason should a coach that's left behind be given?** It's told what stops it going all the way, which may be a distant junction. It isn't told why it couldn't go even part of the way, which may be a full train.
+- **Should morning interrupt?** It closes the open card and picks up Send coaches, even while you're drawing trains. The report could wait until it's asked for.
+
 ## What you can do
 - **Send a coach** by dragging from one city to another. The program finds it a chain of trains.
 - **Draw a train** by dragging from city to city, or by naming its ends and any stops on the way. It's given a departure that suits the coaches that are waiting. On its card you can change that, and the length of its stops.
