@@ -1,5 +1,5 @@
-import test_tabs { css, wait }
-import ./visiting { go_to, open_page }
+import test_tabs { becomes_true, css, wait }
+import ./visiting { begin_drag, entries, go_to, open_page, tool_in_hand }
 
 with test_tabs
 
@@ -33,4 +33,71 @@ test "morning lists every coach once, with those that were left behind" {
   expect tab.count(css(".report small.asleep")) == 16 and tab.count(css(".report small.woken")) == 4
   expect tab.texts(css(".report small.stranded")).sorted()
     == ["left behind", "left behind", "no trains"]
+}
+
+test "morning leaves Draw trains in hand, with its form, and a drag still draws a train" {
+  set_time_limit(120s)
+  tab = open_page()
+  tab.click("Draw trains")
+  tab.type("From", "Skarne")
+  tab.type("To", "Marisola")
+  tab.click("By way of…")
+  tab.type("Stop 1", "Orlenne")
+  go_to(tab, 8, 0)
+  expect tool_in_hand(tab) == "Draw trains" and tab.is_visible("Morning report")
+  expect entries(tab) == ["skarne", "marisola", "orlenne"]
+
+  begin_drag(tab, [:skarne, :ulmenau, :ardenz])
+  tab.pointer_up()
+  expect tab.texts(css(".calls span")) == ["Skarne", "Ulmenau", "Ardenz"]
+  wait(2s)
+  tab.click("Send coaches")
+  expect tab.count(css(".roster li")) == 23
+}
+
+test "morning leaves a card open, and offers its report by a button" {
+  tab = open_page()
+  tab.click("Draw trains")
+  tab.click(css(".roster button", showing: "Blue Heron"))
+  expect not tab.is_visible("Morning report")
+  go_to(tab, 8, 0)
+  expect tab.texts(css(".details h2")) == ["Blue Heron"]
+  tab.click("Morning report")
+  expect tab.is_visible("20 of 23 coaches came in with everyone asleep.")
+  expect tool_in_hand(tab) == "Send coaches" and not tab.is_visible("Morning report")
+}
+
+test "the next evening comes 30 seconds into the morning, and a card that was left open stays so" {
+  set_time_limit(120s)
+  tab = open_page()
+  tab.click("Let other romantics join in")
+  tab.click(css(".roster button", showing: "Kerrow → Skarne"))
+  go_to(tab, 7, 50)
+  tab.click("Play")
+  expect becomes_true(10s, () => tab.texts(css(".clock")) == ["08:00"])
+  wait(29s)
+  expect tab.is_visible("Night 1")
+  wait(2s)
+  expect tab.is_visible("Night 2") and tab.texts(css(".details h2")) == ["Kerrow → Skarne"]
+}
+
+test "the next evening waits for a card that was opened from the report" {
+  set_time_limit(120s)
+  tab = open_page()
+  tab.click("Let other romantics join in")
+  go_to(tab, 8, 0)
+  tab.click("Play")
+  tab.click(css(".roster button", showing: "Kerrow → Skarne"))
+  wait(2m)
+  expect tab.is_visible("Night 1") and tab.texts(css(".clock")) == ["08:00"]
+}
+
+test "the report takes the form's place by itself, and gives it back with its entries" {
+  tab = open_page()
+  tab.type("From", "Halvik")
+  tab.type("To", "Belisar")
+  go_to(tab, 8, 0)
+  expect tab.is_visible("Good morning") and not tab.is_visible("Morning report")
+  tab.click("Next evening")
+  expect entries(tab) == ["halvik", "belisar"]
 }

@@ -27,6 +27,16 @@ pub fn on_map(tab: BrowserTab, place: Vec2) -> (F64, F64) {
 // The coaches that sleep through, are woken and stay home, and then the moves.
 pub fn forecast(tab: BrowserTab) -> List<Text> { tab.texts(css(".forecast dd")) }
 
+pub fn tool_in_hand(tab: BrowserTab) -> Text {
+  tab.texts(css("[role=tab][aria-selected=true]"))[0]
+}
+
+// The cities in the form: From, To and then any stops.
+pub fn entries(tab: BrowserTab) -> List<Text> {
+  [tab.value("From"), tab.value("To")]
+    + List.filled_by(tab.count(css(".stops select")), k => tab.value("Stop {k + 1}"))
+}
+
 pub fn add_by_name(tab: BrowserTab, from: Str, to: Str) {
   tab.type("From", from)
   tab.type("To", to)
