@@ -1,4 +1,6 @@
-import test_tabs { becomes_true, css, wait }
+import sim { always }
+import test_tabs { BrowserTab, becomes_true, css, wait }
+import ./desk { Tool }
 import ./visiting { begin_drag, entries, go_to, open_page, tool_in_hand }
 
 with test_tabs
@@ -100,4 +102,43 @@ test "the report takes the form's place by itself, and gives it back with its en
   expect tab.is_visible("Good morning") and not tab.is_visible("Morning report")
   tab.click("Next evening")
   expect entries(tab) == ["halvik", "belisar"]
+}
+
+// The tool, and the title of any card.
+fn in_hand(tab: BrowserTab) -> (Text, List<Text>) {
+  (tool_in_hand(tab), tab.texts(css(".details:not(.report) h2")))
+}
+
+// The romantics are let in, so the timetable changes each evening.
+test "whatever was left open, nights come and go without changing the tool, the card or the form" {
+  set_time_limit(240s)
+  (tool, has_card) = (each(Tool.all), each(false, true))
+  tab = open_page()
+  tab.click("Draw trains")
+  tab.click("By way of…")
+  for (label, city) in [("From", "Skarne"), ("To", "Marisola"), ("Stop 1", "Orlenne")] {
+    tab.type(label, city)
+  }
+
+  if tool == :coaches { tab.click("Send coaches") }
+  if has_card { tab.click(css(".roster li:first-child button")) }
+  left = in_hand(tab)
+  tab.click("Play")
+  always(
+    () => in_hand(tab) == left,
+    () => {
+      for night in 1..=2 {
+        for hour in [8, 3, 8] { go_to(tab, hour, 0) }
+        expect tab.is_visible("Good morning") == (tool == :coaches and not has_card)
+        expect tab.is_visible("Morning report") != tab.is_visible("Good morning")
+        wait(29s)
+        expect tab.is_visible("Night {night}")
+        wait(2s)
+        expect tab.is_visible("Night {night + 1}") and not tab.is_visible("Morning report")
+      }
+    },
+  )
+
+  tab.click("Draw trains")
+  expect entries(tab) == ["skarne", "marisola", "orlenne"]
 }
