@@ -13,7 +13,6 @@ The spec doesn't settle these.
 - **Should the engine count toward a platform's length?** It doesn't, so a full train's engine stands beyond the end.
 - **How hard should the planner try?** It takes a coach's six best chains, and a city's jobs as they come up. So "no time" means that it found none. In timetables that the romantics had added to, another chain would have served about one in 250 of the coaches that didn't sleep through.
 - **Which reason should a coach that's left behind be given?** It's told what stops it going all the way, which may be a distant junction. It isn't told why it couldn't go even part of the way, which may be a full train.
-- **Should morning interrupt?** It closes the open card and picks up Send coaches, even while you're drawing trains. The report could wait until it's asked for.
 
 ## What you can do
 - **Send a coach** by dragging from one city to another. The program finds it a chain of trains.
@@ -21,6 +20,8 @@ The spec doesn't settle these.
 - **Put a train's cars in your own order,** or switch the program's arranging off, and see who's woken. On the first night, arranging saves 11 moves and lets four more coaches sleep through.
 - **Withdraw a train or a coach,** clear the map or start over. Undo is offered for ten seconds, and goes back through several of these in a row.
 - **Tap a city** to watch its station, or a coach to follow it. Zoom the map, and pause, hurry or scrub the clock.
+
+The clock alone never changes your tool, closes your card or empties the form, which keeps its entries until they're added. Morning's report appears by itself in Send coaches if no card is open, and otherwise "Morning report" opens it. The next evening comes after 30 seconds, whatever was left open. It waits while the clock is paused, or while you have a card or Draw trains that you opened after morning came.
 
 Each evening other romantics ask for a new coach, and draw a train for one that was left at home, unless you switch them off. The browser keeps your timetable and that switch, and a change in one tab is made in the others too.
 

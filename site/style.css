@@ -145,6 +145,8 @@ aside > footer { display: grid; gap: 4px; padding: 7px 14px; border-top: 1px sol
 .details h3 { margin: 4px 0 0; font: 500 13px/1.2 var(--font-sans); }
 .details p { margin: 0; }
 .details .link { justify-self: start; }
+/* This shows in the map's corner, so that morning moves and covers nothing in the panel. */
+.to-report { position: absolute; grid-area: atlas; top: 8px; right: 10px; }
 .report { padding-top: 6px; }
 .report .roster { margin: -4px -6px 0; }
 .whereabouts { font-style: italic; }

@@ -24,6 +24,11 @@ pub var tool = Tool.coaches
 // The number of the coach or the train that's being looked at.
 pub var chosen: Car? = none
 
+// Whether the tool and the card were opened since the latest morning came, or were only left open.
+var is_tool_new = false
+var is_card_new = false
+live is_looking = (@tool == :trains and @is_tool_new) or (@chosen is not none and @is_card_new)
+
 data Undo { notice: Text, earlier: Railway }
 
 // The removals since the last change of any other kind, from the oldest.
@@ -35,14 +40,14 @@ pub var night_number = 1
 live company = storage.slot("company", true)
 pub live has_company = @company.value
 
-// The report is left up for a while, and for longer if someone is looking into it.
-task greet_morning {
+// Morning lasts for a while, and for longer if someone is looking into the night.
+task wait_for_evening {
   run while playback.is_morning
 
-  pick_up(:coaches)
+  (@is_tool_new, @is_card_new) = (false, false)
   loop {
     await sleep(30s)
-    if not playback.is_paused and @tool == :coaches and @chosen is none { return next_evening() }
+    if not playback.is_paused and not @is_looking { return next_evening() }
   }
 }
 
@@ -68,14 +73,19 @@ fn let_others_in() {
 
 pub fn set_company(is_on: Bool) { @company.set(is_on) }
 
-pub fn pick_up(picked: Tool) { (@tool, @chosen) = (picked, none) }
+pub fn pick_up(picked: Tool) { (@tool, @chosen, @is_tool_new) = (picked, none, true) }
 
 // A car that's been withdrawn can still be tapped while the night winds back, and is ignored.
 pub fn choose(number: Car?) {
   @chosen = none
   car = number else return
-  if @plan.train_numbered(car) is not none { (@tool, @chosen) = (:trains, car) }
-  if @plan.journey_of(car) is not none { (@tool, @chosen) = (:coaches, car) }
+  if @plan.train_numbered(car) is not none { open_card(:trains, car) }
+  if @plan.journey_of(car) is not none { open_card(:coaches, car) }
+}
+
+fn open_card(its_tool: Tool, car: Car) {
+  if @tool != its_tool { pick_up(its_tool) }
+  (@chosen, @is_card_new) = (car, true)
 }
 
 pub fn send_coach(from: City, to: City) {

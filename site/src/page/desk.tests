@@ -44,6 +44,7 @@ test "a cleared map has a quiet night, and clearing can be undone until the next
   wait(2s)
   expect forecast(tab) == ["0", "0", "0", "0"] and tab.is_visible("There are no trains yet.")
   go_to(tab, 8, 0)
+  tab.click("Morning report")
   expect tab.is_visible("No through coach ran last night.")
   tab.click("Undo")
   wait(2s)

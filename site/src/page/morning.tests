@@ -139,6 +139,48 @@ test "whatever was left open, nights come and go without changing the tool, the 
     },
   )
 
+  if has_card { tab.click("Back") }
   tab.click("Draw trains")
   expect entries(tab) == ["skarne", "marisola", "orlenne"]
+}
+
+type Press = draw_trains | first_row | its_train | back | report
+
+fn press(tab: BrowserTab, button: Press) {
+  match button {
+    :draw_trains => tab.click("Draw trains")
+    :first_row => tab.click(css(".roster:first-of-type li:first-child button"))
+    :its_train => tab.click(css(".itinerary li:first-child button"))
+    :back => tab.click("Back")
+    :report => tab.click("Morning report")
+  }
+}
+
+// The presses in the night, those in the morning, and whether the evening then waits.
+const visits: List<(List<Press>, List<Press>, Bool)> = [
+  ([], [:draw_trains], true),
+  ([], [:first_row, :back], false),
+  ([:draw_trains], [:first_row], true),
+  ([:draw_trains], [:first_row, :back], false),
+  ([:draw_trains], [:report, :draw_trains], true),
+  ([:draw_trains, :first_row], [:report], false),
+  ([:first_row], [:back, :first_row], true),
+  ([:first_row], [:its_train, :back], true),
+]
+
+test "the next evening waits for just what was opened after morning came, and is still open" {
+  set_time_limit(240s)
+  (at_night, in_morning, waits) = visits[each(0..visits.size)]
+  tab = open_page()
+  for button in at_night { press(tab, button) }
+  go_to(tab, 8, 0)
+  tab.click("Play")
+  for button in in_morning { press(tab, button) }
+  wait(31s)
+  expect tab.is_visible(if waits { "Night 1" } else { "Night 2" })
+
+  // By another morning, it has only been left open.
+  for hour in [3, 8] { go_to(tab, hour, 0) }
+  wait(31s)
+  expect tab.is_visible(if waits { "Night 2" } else { "Night 3" })
 }

@@ -10,6 +10,13 @@ import ./morning { Report }
 import ./playback
 import ./train_panel { TrainCard, TrainList }
 
+data Entries { from: City = :kerrow, to: City = :ophira, stops: List<City> = [] }
+
+// The form's entries are kept here, so that they last while the report or a card is in its place.
+var entries = Entries {}
+
+live shows_report = playback.is_morning and desk.tool == :coaches and desk.chosen is none
+
 pub view Panel() {
   <tabs.Tabs
     id="tools"
@@ -30,7 +37,7 @@ pub view Panel() {
   <tabs.Panel id="tools" class="sheet">
     if desk.chosen is some(number) {
       <Card number={number} key={number}/>
-    } else if playback.is_morning and desk.tool == :coaches {
+    } else if @shows_report {
       <Report/>
     } else {
       if desk.tool == :coaches { <CoachList/> } else { <TrainList/> }
@@ -39,6 +46,9 @@ pub view Panel() {
         <button class="ghost small" on.click={desk.clear()}>"Clear the map"</button>
         <button class="ghost small" on.click={desk.start_over()}>"Start over"</button>
       </p>
+    }
+    if playback.is_morning and not @shows_report {
+      <button class="primary small to-report" on.click={desk.pick_up(:coaches)}>"Morning report"</button>
     }
   </tabs.Panel>
   <footer>
@@ -91,14 +101,16 @@ view Card(number: Car) {
 
 // This does what a drag on the map does, for someone who has only a keyboard.
 view AddByName() {
-  var from = City.kerrow
-  var to = City.ophira
-  var stops: List<City> = []
-
   fn add() {
-    if desk.tool == :coaches { return desk.send_coach(@from, @to) }
-    var route: List<City> = [@from]
-    for city in @stops + [@to] {
+    if desk.tool == :coaches { desk.send_coach(@entries.from, @entries.to) } else { draw_train() }
+
+    // Its card opens unless it was refused.
+    if desk.chosen is not none { @entries = Entries {} }
+  }
+
+  fn draw_train() {
+    var route: List<City> = [@entries.from]
+    for city in @entries.stops + [@entries.to] {
       route = continent.extended(route, city)
         else return toasts.show("That train would pass a city twice to reach {city.title}.")
     }
@@ -107,19 +119,23 @@ view AddByName() {
   }
 
   <form class="by-name" on.submit={add()}>
-    <CityPicker label="From" city={edit @from}/>
-    <CityPicker label="To" city={edit @to}/>
+    <CityPicker label="From" city={edit @entries.from}/>
+    <CityPicker label="To" city={edit @entries.to}/>
     <button>"Add"</button>
     if desk.tool == :trains {
       <div class="stops" tabindex="-1">
-        for k, _ in @stops key k {
-          <CityPicker label="Stop {k + 1}" city={edit @stops[k]}/>
+        for k, _ in @entries.stops key k {
+          <CityPicker label="Stop {k + 1}" city={edit @entries.stops[k]}/>
         }
-        <button type="button" class="ghost small" on.click={@stops.push(@stops.last() else @from)}>
+        <button
+          type="button"
+          class="ghost small"
+          on.click={@entries.stops.push(@entries.stops.last() else @entries.from)}
+        >
           "By way of…"
         </button>
-        if not @stops.is_empty() {
-          <button type="button" class="ghost small" on.click={_ = @stops.pop()}>
+        if not @entries.stops.is_empty() {
+          <button type="button" class="ghost small" on.click={_ = @entries.stops.pop()}>
             "One stop fewer"
           </button>
         }

@@ -1,7 +1,7 @@
 import random
 import test_tabs { css, wait }
 import ../rules/continent { City }
-import ./visiting { add_by_name, forecast, open_page }
+import ./visiting { add_by_name, entries, forecast, open_page }
 
 with test_tabs
 
@@ -107,4 +107,17 @@ test "a stop that a train would have to turn back from gets a sentence, and can 
   tab.click("One stop fewer")
   tab.click("Add")
   expect tab.texts(css(".calls span")) == ["Brisolle", "Orlenne"]
+}
+
+test "the form keeps its entries behind a card, and starts afresh once they've been added" {
+  tab = open_page()
+  tab.click("Draw trains")
+  tab.click("By way of…")
+  tab.type("Stop 1", "Halvik")
+  tab.click(css(".roster button", showing: "Blue Heron"))
+  tab.click("Back")
+  expect entries(tab) == ["kerrow", "ophira", "halvik"]
+  add_by_name(tab, "Brisolle", "Skarne")
+  tab.click("Back")
+  expect entries(tab) == ["kerrow", "ophira"]
 }
