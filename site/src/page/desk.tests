@@ -84,6 +84,17 @@ test "a tab that's left to play doesn't throw away a coach that was sent in anot
   expect used.is_visible("Skarne → Marisola")
 }
 
+test "a tab that's left to play doesn't close a card that's open in another" {
+  set_time_limit(120s)
+  (used, idle) = (open_page(), open_page())
+  used.click(css(".roster button", showing: "Kerrow → Skarne"))
+  go_to(idle, 8, 0)
+  idle.click("Play")
+  wait(35s)
+  expect idle.is_visible("Night 2")
+  expect used.texts(css(".details h2")) == ["Kerrow → Skarne"]
+}
+
 type Step = send_coach | withdraw_oldest | next_evening | reload
 
 // These coaches go between neighbors, which no romantic asks for. Tabs are slow to open, so there
