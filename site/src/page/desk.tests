@@ -95,6 +95,24 @@ test "a tab that's left to play doesn't close a card that's open in another" {
   expect used.texts(css(".details h2")) == ["Kerrow → Skarne"]
 }
 
+// The cars are numbered afresh as another tab's timetable is read.
+test "any card stays on its own coach or train, as the evenings of another tab add to them" {
+  set_time_limit(240s)
+  (label, row) = (each("Send coaches", "Draw trains"), each("first-child", "last-child"))
+  (used, idle) = (open_page(), open_page())
+  used.click(label)
+  for _ in 0..2 {
+    used.click(css(".roster li:{row} button"))
+    title = used.texts(css(".details h2"))
+    go_to(idle, 8, 0)
+    idle.click("Next evening")
+    wait(2s)
+    expect forecast(used) == forecast(idle) and forecast(used) != ["20", "2", "1", "61"]
+    expect used.texts(css(".details h2")) == title and visiting.tool_in_hand(used) == label
+    used.click("Back")
+  }
+}
+
 type Step = send_coach | withdraw_oldest | next_evening | reload
 
 // These coaches go between neighbors, which no romantic asks for. Tabs are slow to open, so there
