@@ -155,11 +155,11 @@ fn change(make: fn(edit Railway) fails Refusal) {
   playback.wind_back_for(@plan)
 }
 
-// Every tab has the same timetable, or one's next save would throw away another's work. Its cars
-// are numbered afresh as it's read, so the choice is dropped.
+// Every tab has the same timetable, or one's next save would throw away another's work. A card
+// stays open if the timetable has only grown, as it does by itself each evening.
 fn follow_other_tab() {
   asked = @kept.value?.restore() else return
-  @chosen = none
+  if @chosen is some(car) { @chosen = keepsake.renumber(car, @plan.railway, asked) }
   replan(asked)
   playback.wind_back_for(@plan)
   toasts.show("The timetable was changed in another tab.")

@@ -70,3 +70,17 @@ pub fn Keepsake.restore(self) -> Railway? {
 
   asked
 }
+
+// Cars are numbered afresh as a railway is read back. This finds a car's new number, so long as the
+// later railway is the earlier one with nothing changed but trains or coaches added.
+pub fn renumber(car: Car, earlier: Railway, later: Railway) -> Car? {
+  var shared = Keepsake.of(later)
+  shared.trains.truncate(earlier.services.size)
+  shared.coaches.truncate(earlier.coaches.size)
+  if shared != Keepsake.of(earlier) { return none }
+  if earlier.coaches.find_where(coach => coach.number == car) is some(k) {
+    return later.coaches[k].number
+  }
+
+  later.services[try earlier.services.find_where(it => it.train.number == car)].train.number
+}

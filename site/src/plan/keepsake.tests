@@ -68,3 +68,16 @@ test "coaches that were saved with no siding, or a wrong one, are spread over th
   restored = json.decode<Keepsake>(text).restore() else panic("refused")
   expect restored.coaches.map(it => it.siding).sorted() == [0, 0, 1, 1, 2, 2, 3, 3]
 }
+
+test "a car is found again in a railway that has grown, but not in one that has lost another" {
+  var asked = Railway()
+  train = asked.add_train([:brisolle, :orlenne], 60)
+  (first, second) = (asked.add_coach(:brisolle, :orlenne), asked.add_coach(:kerrow, :halvik))
+  earlier = copy asked
+  asked.add_coach(:skarne, :dravna)
+  grown = Keepsake.of(asked).restore() else panic("it's within the limits")
+  expect [train, first, second].map(car => renumber(car, earlier, grown)) == [4, 1, 2]
+
+  asked.withdraw(first)
+  expect [train, first, second].all(car => renumber(car, earlier, asked) is none)
+}
