@@ -48,7 +48,9 @@ pub view Panel() {
       </p>
     }
     if playback.is_morning and not @shows_report {
-      <button class="primary small to-report" on.click={desk.pick_up(:coaches)}>"Morning report"</button>
+      <button class="primary small to-report" on.click={desk.pick_up(:coaches)}>
+        "Morning report"
+      </button>
     }
   </tabs.Panel>
   <footer>

@@ -121,3 +121,31 @@ test "the form keeps its entries behind a card, and starts afresh once they've b
   tab.click("Back")
   expect entries(tab) == ["kerrow", "ophira"]
 }
+
+test "a coach that's left behind is told why it can't leave, and then what stops its whole trip" {
+  tab = open_page()
+  add_by_name(tab, "Zarakand", "Halvik")
+  expect tab.texts(css(".verdict")) == [
+    "It's left behind in Zarakand. With this coach, the Wild Rose would outgrow a platform. "
+      + "It couldn't make the whole trip either. "
+      + "There's no time for the shunting that it would need in Dravna.",
+  ]
+  expect forecast(tab) == ["20", "2", "2", "62"]
+}
+
+test "a coach that's left behind by two full trains is told of both, in that order" {
+  tab = open_page()
+  add_by_name(tab, "Zarakand", "Sarazan")
+  expect tab.texts(css(".verdict")) == [
+    "It's left behind in Zarakand. With this coach, the Wild Rose would outgrow a platform. "
+      + "It couldn't make the whole trip either. "
+      + "With this coach, the Blue Heron would outgrow a platform.",
+  ]
+}
+
+test "a coach that's left behind is told just once, if one thing stops its first ride and its trip" {
+  tab = open_page()
+  add_by_name(tab, "Kerrow", "Tolmyr")
+  expect tab.texts(css(".verdict"))
+    == ["It's left behind in Kerrow. With this coach, the Violet Hour would outgrow a platform."]
+}
