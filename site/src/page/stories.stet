@@ -12,7 +12,7 @@ pub fn outlook(plan: Plan, trip: Journey) -> Text {
   if trip.waking(plan.night.trains) is some((city, _)) { return "woken at {city.title}" }
   match trip.fate {
     :no_connection => "no trains"
-    :turned_away(_) => "left behind"
+    :turned_away(_, _) => "left behind"
     else => if trip.chain.size == 1 {
       "direct"
     } else {
@@ -30,7 +30,7 @@ pub fn verdict(plan: Plan, trip: Journey) -> Text {
       purpose = if rides == trip.chain.size { "to get off" } else { "to change" }
       "Its passengers are woken {purpose} in {city.title} at {clock.show(minute)}. {reason(plan, snag)}"
     }
-    :turned_away(snag) => "It's left behind in {from}. {reason(plan, snag)}"
+    :turned_away(_, snag) => "It's left behind in {from}. {reason(plan, snag)}"
     :no_connection => "No chain of trains leads from {from} to {to} in one night. Draw one."
   }
 }

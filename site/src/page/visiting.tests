@@ -27,9 +27,7 @@ pub fn on_map(tab: BrowserTab, place: Vec2) -> (F64, F64) {
 // The coaches that sleep through, are woken and stay home, and then the moves.
 pub fn forecast(tab: BrowserTab) -> List<Text> { tab.texts(css(".forecast dd")) }
 
-pub fn tool_in_hand(tab: BrowserTab) -> Text {
-  tab.texts(css("[role=tab][aria-selected=true]"))[0]
-}
+pub fn tool_in_hand(tab: BrowserTab) -> Text { tab.texts(css("[role=tab][aria-selected=true]"))[0] }
 
 // The cities in the form: From, To and then any stops.
 pub fn entries(tab: BrowserTab) -> List<Text> {

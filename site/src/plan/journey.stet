@@ -7,8 +7,13 @@ import ./railway { Coach }
 import ./shunting { Snag }
 
 // Passengers who are woken leave their coach at the end of the first `rides` of their chain, and
-// sit up in the seated cars for the rest. A snag says why the coach couldn't go all the way.
-pub type Fate = sleeps_through | woken(rides: Int, snag: Snag) | turned_away(Snag) | no_connection
+// sit up in the seated cars for the rest. A snag says why the coach couldn't go all the way. One
+// that's turned away has another too, for why it couldn't make even its first ride.
+pub type Fate =
+  | sleeps_through
+  | woken(rides: Int, snag: Snag)
+  | turned_away(first_ride: Snag, whole_trip: Snag)
+  | no_connection
 
 // `chain` is the passengers' way, and `booking` is their coach's.
 pub data Journey { coach: Coach, chain: Chain, booking: Booking, fate: Fate }
@@ -20,7 +25,7 @@ pub spec fn Journey.is_true(self, trains: [Train]) -> Bool {
   @booking.home == @coach.from and match @fate {
     :sleeps_through => has_a_way and @booking.rides == @chain
     :woken(kept, _) => has_a_way and parts_after(@booking.rides, @chain, kept)
-    :turned_away(_) | :no_connection => @chain.is_empty() and @booking.rides.is_empty()
+    :turned_away(_, _) | :no_connection => @chain.is_empty() and @booking.rides.is_empty()
   }
 }
 

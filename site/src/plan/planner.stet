@@ -52,14 +52,16 @@ pub fn plan(railway: Railway) -> Plan {
   formations = List.filled(trains.size, Formation {})
   at_dusk = stable_stock(railway, trains)
   var draft = Draft { railway, trains, at_dusk, formations }
-  var journeys = List<Journey>()
-  for coach in railway.coaches { journeys.push(draft.book_through(coach)) }
+  var tries = List<FirstTry>()
+  for coach in railway.coaches { tries.push(draft.book_through(coach)) }
 
   // A coach that can only go part of the way mustn't take the place of one that can go all of it.
-  for edit journey in journeys {
-    if journey.fate is :turned_away(_) {
-      journey = draft.book_part_way(journey.coach) else continue
-    }
+  var journeys = List<Journey>()
+  for k, coach in railway.coaches {
+    journeys.push(match tries[k] {
+      :settled(journey) => journey
+      :snagged(whole_trip) => draft.book_part_way(coach, whole_trip)
+    })
   }
 
   bookings = journeys.map(journey => journey.booking)
@@ -87,13 +89,20 @@ fn stable_stock(railway: Railway, trains: [Train]) -> Yard {
   stage
 }
 
-fn Draft.book_through(edit self, coach: Coach) -> Journey {
-  spec found = chains.find(old @trains, coach.from, coach.to)
-  claim result.coach == coach and result.is_true(@trains) and @trains == old @trains
-  claim (result.fate == :no_connection) == found.is_empty()
+// A coach is settled if it's booked all the way, or has no trains to try.
+type FirstTry = settled(Journey) | snagged(Snag)
 
-  // A coach is only turned away if none of its chains will do, and it's told what stops the best.
-  claim if result.fate is :turned_away(snag) {
+fn Draft.book_through(edit self, coach: Coach) -> FirstTry {
+  spec found = chains.find(old @trains, coach.from, coach.to)
+  claim @trains == old @trains and (not found.is_empty() or result is :settled(_))
+  claim if result is :settled(trip) {
+    trip.coach == coach
+      and trip.is_true(@trains)
+      and trip.fate == (if found.is_empty() { :no_connection } else { :sleeps_through })
+  }
+
+  // A coach is only put off if none of its chains will do, and it's told what stops the best.
+  claim if result is :snagged(snag) {
     (old self).snag_in(coach, found[0]) == snag
       and every chain in found { (old self).snag_in(coach, chain) is not none }
   }
@@ -105,23 +114,33 @@ fn Draft.book_through(edit self, coach: Coach) -> Journey {
     invariant every j in 0..k { @snag_in(coach, found[j]) is not none }
 
     journey = Journey.setting_out(@trains, coach, chain, chain, :sleeps_through)
-    snag = @try_to_book(journey.booking) else return journey
+    snag = @try_to_book(journey.booking) else return :settled(journey)
     if first_snag is none { first_snag = snag }
   }
 
-  Journey.at_home(coach, if first_snag is some(snag) { :turned_away(snag) } else { :no_connection })
+  :snagged(first_snag else return :settled(Journey.at_home(coach, :no_connection)))
 }
 
 // Takes the passengers as far as it can before waking them. Their empty coach stays in its train to
 // the end of the line if there's room, since that needs no shunting, and is otherwise set down.
-fn Draft.book_part_way(edit self, coach: Coach) -> Journey? {
-  claim if result is some(trip) { trip.coach == coach and trip.is_true(@trains) }
+fn Draft.book_part_way(edit self, coach: Coach, whole_trip: Snag) -> Journey {
+  proved require not chains.find(@trains, coach.from, coach.to).is_empty()
+  spec found = chains.find(old @trains, coach.from, coach.to)
+  claim result.coach == coach and result.is_true(@trains) and result.fate != :no_connection
   claim @trains == old @trains
+
+  // A coach is only left behind if it can't make the first ride of any chain. It's told what stops
+  // that ride of the best one, as well as what stopped its whole trip.
+  claim if result.fate is :turned_away(first_ride, told) {
+    (old self).snag_in(coach, found[0][..1]) == first_ride
+      and told == whole_trip
+      and every chain in found { (old self).snag_in(coach, chain[..1]) is not none }
+  }
 
   // Passengers are only woken if their coach can't be taken one ride further, or be left in the
   // city that they wanted. They're told what stops that.
-  claim if result is some(trip) and trip.fate is :woken(kept, snag) {
-    (old self).snag_in(coach, trip.chain[..min(kept + 1, trip.chain.size)]) == snag
+  claim if result.fate is :woken(kept, snag) {
+    (old self).snag_in(coach, result.chain[..min(kept + 1, result.chain.size)]) == snag
   }
 
   for chain in chains.find(@trains, coach.from, coach.to) {
@@ -148,7 +167,7 @@ fn Draft.book_part_way(edit self, coach: Coach) -> Journey? {
     }
   }
 
-  none
+  Journey.at_home(coach, :turned_away(whole_trip, whole_trip))
 }
 
 // Returns what stood in the way, or none if the booking was made.

@@ -55,11 +55,11 @@ test "the order at departure decides who's woken" {
   expect fates(asked) == [:sleeps_through, :sleeps_through]
 
   asked.set_order(0, [1, changing, staying])
-  expect fates(asked) == [:sleeps_through, :turned_away(:no_time(:orlenne))]
+  expect fates(asked) == [:sleeps_through, :turned_away(:no_time(:orlenne), :no_time(:orlenne))]
 
   asked.set_order(0, [])
   asked.arranges_cars = false
-  expect fates(asked) == [:sleeps_through, :turned_away(:no_time(:orlenne))]
+  expect fates(asked) == [:sleeps_through, :turned_away(:no_time(:orlenne), :no_time(:orlenne))]
 }
 
 test "coaches are turned away once a train is as long as its shortest platform" {
@@ -67,7 +67,7 @@ test "coaches are turned away once a train is as long as its shortest platform" 
   asked.add_train([:marisola, :calvetta], 120)
   for _ in 0..5 { asked.add_coach(:marisola, :calvetta) }
   expect fates(asked)[..4].all(fate => fate == :sleeps_through)
-  expect fates(asked)[4] == :turned_away(:train_full(0))
+  expect fates(asked)[4] == :turned_away(:train_full(0), :train_full(0))
 }
 
 // There are just two chains. One train leaves too soon after dusk for a coach to be coupled to it,
@@ -78,10 +78,10 @@ test "a coach that's turned away is told what stops its best chain, and not its 
   asked.add_train([:orlenne, :calvetta, :ardenz, :dravna], 60)
   for _ in 0..5 { asked.add_coach(:orlenne, :dravna) }
   expect chains.find(asked.trains(), :orlenne, :dravna).size == 2
-  expect fates(asked)[4] == :turned_away(:train_full(1))
+  expect fates(asked)[4] == :turned_away(:train_full(1), :train_full(1))
 
   asked.retime(0, 7, 32)
-  expect fates(asked)[4] == :turned_away(:no_time(:orlenne))
+  expect fates(asked)[4] == :turned_away(:no_time(:orlenne), :no_time(:orlenne))
 }
 
 // The second train is filled at Calvetta, so the last coach gets no further than that. The change
@@ -105,7 +105,7 @@ test "a coach that can only go part of the way gives way to a later one that can
   expect fates(asked)[0] == :woken(1, :no_time(:calvetta))
 
   asked.add_coach(:marisola, :calvetta)
-  expect fates(asked)[0] == :turned_away(:no_time(:calvetta))
+  expect fates(asked)[0] == :turned_away(:train_full(0), :no_time(:calvetta))
   expect fates(asked)[1..].all(fate => fate == :sleeps_through)
 }
 
@@ -142,7 +142,7 @@ test "any railway gets an approved night, in which those who sleep wake in the r
   expect at_morning.tracks.flat_map(track => track.cars).sorted() == numbers.sorted()
   for trip in planned.journeys {
     if trip.fate == :sleeps_through { expect trip.booking.ends_in == trip.coach.to }
-    expect trip.chain.is_empty() == (trip.fate is :no_connection | :turned_away(_))
+    expect trip.chain.is_empty() == (trip.fate is :no_connection | :turned_away(_, _))
   }
 }
 
