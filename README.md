@@ -12,7 +12,6 @@ The spec doesn't settle these.
 - **Should the way home be shown?** A new evening fades in with every coach back in its own siding, with no moves. The other way is to begin each night where the last one ended.
 - **Should the engine count toward a platform's length?** It doesn't, so a full train's engine stands beyond the end.
 - **How hard should the planner try?** It takes a coach's six best chains, and a city's jobs as they come up. So "no time" means that it found none. In timetables that the romantics had added to, another chain would have served about one in 250 of the coaches that didn't sleep through.
-- **Which reason should a coach that's left behind be given?** It's told what stops it going all the way, which may be a distant junction. It isn't told why it couldn't go even part of the way, which may be a full train.
 
 ## What you can do
 - **Send a coach** by dragging from one city to another. The program finds it a chain of trains.
@@ -28,7 +27,7 @@ Each evening other romantics ask for a new coach, and draw a train for one that 
 ## How a night works
 A move takes eight minutes. In it, an engine draws some cars off one end of a track, and pushes them onto the same end of another. A coach at the end of its train comes off in one move, and a buried one takes three. A city makes one move at a time, trains keep to their timetable, and every handover goes by way of a siding. A train is made up shortly before it leaves, or from dusk if its city would otherwise be short of time or room. Its one seated car never leaves it, and counts toward its length. The engine doesn't count.
 
-Coaches are booked in the order that they were asked for. If there's no time or room to take one all the way, its passengers are woken and go on in the seated cars. If it can't even set out, it stays at home.
+Coaches are booked in the order that they were asked for. If there's no time or room to take one all the way, its passengers are woken and go on in the seated cars. If it can't even set out, it stays at home. Its card then says what stops the first ride of its best chain, and what stops the whole trip, or says it once if they're the same.
 
 Any change to the timetable winds the night back to dusk, when every coach is in its own siding of its home city. So even a train's order at departure is made by moves that you can watch. A new evening starts from those sidings too: the coaches' way home by day isn't shown. Nor are there signals, so trains may overlap on the map, and at a station's points.
 
@@ -43,7 +42,7 @@ These are proved of every night that the page can show:
 
 No code can lose or double a car, overfill a track or reorder one but by a move. The rest of the first five rules are **checked on every plan**: the planner only proposes, and `night.approve` rehearses the proposal. For those, what's proved is that no night can exist without passing that check, and that the promises above follow from it. That each coach begins in its own siding, and that its chain and fate agree with its booking, is proved of the planner itself.
 
-The planner's reasons are proved as far as this. A coach is turned away only if each chain that was found for it ran into a snag, and it's given the best chain's. Passengers are woken only if taking their coach one ride further ran into a snag, or leaving it in their own city did, and they're given that one. Both go by the bookings that had been made by then. That the shunting names its snags rightly is only tested.
+The planner's reasons are proved as far as this. A coach is left behind only if each chain that was found for it ran into a snag, both as a whole and, once every coach had been tried for its whole trip, on its first ride alone. It's given both of the best chain's snags. Passengers are woken only if taking their coach one ride further ran into a snag, or leaving it in their own city did, and they're given that one. Each snag goes by the bookings that had been made when it was met. That the shunting names its snags rightly is only tested.
 
 **An edit makes no coach jump to another track, or past another coach.** Apart from the siding at dusk, this isn't proved. The compiler checks that just two functions ready a plan for the stage: one for the page's opening, and `begin_night`. That one checks on every call that it's dusk or morning, and tests follow each kind of edit back to dusk. That coaches keep their order in a siding is only tested. As a new plan takes over at dusk, a row that has gained or lost a coach is centered again, and a train may stand elsewhere along its first line.
 

@@ -30,7 +30,11 @@ pub fn verdict(plan: Plan, trip: Journey) -> Text {
       purpose = if rides == trip.chain.size { "to get off" } else { "to change" }
       "Its passengers are woken {purpose} in {city.title} at {clock.show(minute)}. {reason(plan, snag)}"
     }
-    :turned_away(_, snag) => "It's left behind in {from}. {reason(plan, snag)}"
+    :turned_away(first_ride, whole_trip) => {
+      opening = "It's left behind in {from}. {reason(plan, first_ride)}"
+      if whole_trip == first_ride { return opening }
+      "{opening} It couldn't make the whole trip either. {reason(plan, whole_trip)}"
+    }
     :no_connection => "No chain of trains leads from {from} to {to} in one night. Draw one."
   }
 }

@@ -131,9 +131,9 @@ fn Draft.book_part_way(edit self, coach: Coach, whole_trip: Snag) -> Journey {
 
   // A coach is only left behind if it can't make the first ride of any chain. It's told what stops
   // that ride of the best one, as well as what stopped its whole trip.
-  claim if result.fate is :turned_away(first_ride, told) {
-    (old self).snag_in(coach, found[0][..1]) == first_ride
-      and told == whole_trip
+  claim if result.fate is :turned_away(at_outset, overall) {
+    (old self).snag_in(coach, found[0][..1]) == at_outset
+      and overall == whole_trip
       and every chain in found { (old self).snag_in(coach, chain[..1]) is not none }
   }
 
@@ -143,8 +143,11 @@ fn Draft.book_part_way(edit self, coach: Coach, whole_trip: Snag) -> Journey {
     (old self).snag_in(coach, result.chain[..min(kept + 1, result.chain.size)]) == snag
   }
 
-  for chain in chains.find(@trains, coach.from, coach.to) {
-    invariant identical(self, old self)
+  var first_ride: Snag? = none
+  for k, chain in chains.find(@trains, coach.from, coach.to) {
+    invariant identical(self, old self) and (first_ride is none) == (k == 0)
+    invariant k == 0 or first_ride == @snag_in(coach, found[0][..1])
+    invariant every j in 0..k { @snag_in(coach, found[j][..1]) is not none }
 
     whole = Journey.setting_out(@trains, coach, chain, chain, :sleeps_through)
     var snag = @try_to_book(whole.booking) else return whole
@@ -165,9 +168,12 @@ fn Draft.book_part_way(edit self, coach: Coach, whole_trip: Snag) -> Journey {
         snag = @try_to_book(shorter.booking) else return shorter
       }
     }
+
+    // The last thing that was tried was the chain's first ride alone.
+    if first_ride is none { first_ride = snag }
   }
 
-  Journey.at_home(coach, :turned_away(whole_trip, whole_trip))
+  Journey.at_home(coach, :turned_away(first_ride else panic("it has a chain"), whole_trip))
 }
 
 // Returns what stood in the way, or none if the booking was made.
