@@ -11,8 +11,9 @@ pub type Kind = sleeper | seated | engine
 // `lamps` is how bright the windows are, and `drowsy` is the share that show only a night light.
 pub data Look { kind: Kind, paint: Rgb, lamps: F32 = 1, drowsy: F32 = 0, number: i32 = 0 }
 
-// Both ends are on the rail, and `up` reaches from there to the top.
-pub data Vehicle { rear: Vec2, front: Vec2, up: Vec2, look: Look }
+// Both ends are on the rail, and `up` reaches from there to the top. In a station, a vehicle passes
+// over any that's on a lower `level`.
+pub data Vehicle { rear: Vec2, front: Vec2, up: Vec2, look: Look, level: i32 = 0 }
 
 pub fn Vehicle.middle(self) -> Vec2 { @rear.mix(@front, 0.5) + @up / 2 }
 

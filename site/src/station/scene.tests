@@ -27,6 +27,43 @@ test "a running train may cross a cut at the points, since there are no signals"
   expect_smooth_moves(planner.plan(busy_railway(568046104)), trains_may_cross: true)
 }
 
+test "the Violet Hour doesn't pass through the Skarne coach or its engine in Ulmenau" {
+  plan = first_night(false)
+  station = Layout(plan.night, :ulmenau)
+  for step in 50 * clock.at(2, 34)..=50 * clock.at(2, 45) {
+    expect_no_collision(Scene.at(plan, station, F32(step) / 50))
+  }
+}
+
+fn expect_no_collision(scene: Scene) {
+  all = scene.cars.map(it => it.1) + scene.engines
+  for k, one in all {
+    for other in all[..k] {
+      if overlap(one, other) { expect one.level != other.level }
+    }
+  }
+}
+
+fn corners(it: Vehicle) -> [Vec2; 4] { [it.rear, it.front, it.front + it.up, it.rear + it.up] }
+
+// Two outlines overlap unless one of their sides parts them. Those that are coupled may touch.
+fn overlap(a: Vehicle, b: Vehicle) -> Bool {
+  [a.up, a.front - a.rear, b.up, b.front - b.rear].all(side => {
+    across = side.perpendicular().normalize_or_zero()
+    reach_past(a, b, across) > 0.5 and reach_past(b, a, across) > 0.5
+  })
+}
+
+// How far the first's furthest corner is beyond the second's nearest, in this direction.
+fn reach_past(a: Vehicle, b: Vehicle, direction: Vec2) -> F32 {
+  var most = F32(-10_000)
+  for furthest in corners(a) {
+    for nearest in corners(b) { most = max(most, (furthest - nearest).dot(direction)) }
+  }
+
+  most
+}
+
 // A step is a fiftieth of a minute, in which the quickest engine goes less than half a car's
 // length.
 fn expect_smooth_moves(plan: Plan, trains_may_cross: Bool = false) {
