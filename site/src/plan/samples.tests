@@ -41,3 +41,20 @@ pub fn busy_railway(seed: u32) -> Railway {
   asked.arranges_cars = rng.chance(0.7)
   asked
 }
+
+// The trains come into Orlenne within an hour or so, and its shunters work while others run.
+pub fn crowded_junction(seed: u32) -> Railway {
+  var rng = random.new(seed), asked = Railway()
+  neighbors = City.all.filter(city => continent.are_joined(city, :orlenne))
+  for _ in 0..rng.between(6, railway.most_trains) {
+    ends = rng.sample(neighbors, 2)
+    asked.add_train([ends[0], :orlenne, ends[1]], rng.between(100, 160), rng.between(4, 8) * 8)
+  }
+
+  for _ in 0..20 {
+    ends = rng.sample(neighbors + [City.orlenne], 2)
+    _ = asked.add_coach(ends[0], ends[1]) catch _ { continue }
+  }
+
+  asked
+}

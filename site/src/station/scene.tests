@@ -12,19 +12,31 @@ fn middle_of(scene: Scene, car: Car) -> Vec2? {
   scene.cars.first_where(it => it.0 == car)?.1.middle()
 }
 
-test "in every move, each car rolls to its new place without jumping or passing through another" {
+test "in every move, each vehicle rolls to its place without jumping or passing through another" {
   set_time_limit(120s)
   expect_smooth_moves(first_night(each(true, false)))
 }
 
-test "cars roll through every move like that, whatever the timetable" (seed: u32) {
+test "vehicles roll through every move like that, whatever the timetable" (seed: u32) {
   set_time_limit(240s)
-  expect_smooth_moves(planner.plan(busy_railway(seed)), trains_may_cross: true)
+  expect_smooth_moves(planner.plan(busy_railway(seed)))
 }
 
-// Here, a train comes into Ileska while a coach is being pushed over the points.
-test "a running train may cross a cut at the points, since there are no signals" {
-  expect_smooth_moves(planner.plan(busy_railway(568046104)), trains_may_cross: true)
+test "a train misses a coach that's being pushed over Ileska's points as it comes in" {
+  expect_smooth_moves(planner.plan(busy_railway(568046104)))
+}
+
+// Orlenne has up to twelve platforms here, so its curves are the steepest that there can be.
+test "no vehicle passes through another at any hour, in a junction that every train calls at" (
+  seed: u32,
+) {
+  set_time_limit(240s)
+  plan = planner.plan(samples.crowded_junction(seed))
+  station = Layout(plan.night, :orlenne)
+  for step in 0..=10 * clock.morning {
+    if step % 10 != 0 and plan.night.moves_under_way(step / 10).is_empty() { continue }
+    expect_no_collision(Scene.at(plan, station, F32(step) / 10))
+  }
 }
 
 test "the Violet Hour doesn't pass through the Skarne coach or its engine in Ulmenau" {
@@ -73,31 +85,23 @@ fn expect_smooth_moves(plan: Plan, trains_may_cross: Bool = false) {
     for step in 0..=50 * clock.move_minutes {
       minute = F32(move.starts) + F32(step) / 50
       now = Scene.at(plan, station, minute)
+      expect_no_collision(now)
       for (car, vehicle) in earlier.cars {
         if vehicle.front.x.abs() > 600 { continue }
         place = middle_of(now, car) else panic("car {car} has vanished")
         expect (place - vehicle.middle()).length() < car_length / 2
-        level = now.cars.filter(it => is_level(it.1.middle(), place))
-        running = level.count(it => is_running(plan, station, it.0, minute))
-        expect level.size == 1
-          or (trains_may_cross and 0 < running < level.size and place.x.abs() > layout.points_begin)
+      }
+
+      for engine in earlier.engines {
+        if engine.front.x.abs() > 600 { continue }
+        expect now.engines.any(
+          it => it.look == engine.look and (it.middle() - engine.middle()).length() < car_length / 2
+        )
       }
 
       earlier = now
     }
   }
-}
-
-// Whether the car is in a train that's coming into the station, or leaving it.
-fn is_running(plan: Plan, station: Layout, car: Car, minute: F32) -> Bool {
-  station.visits.any(
-    visit => not (F32(visit.call.arrives) <= minute <= F32(visit.call.departs))
-      and plan.night.cars_of(visit.train, clock.whole(minute)).has(car)
-  )
-}
-
-fn is_level(a: Vec2, b: Vec2) -> Bool {
-  (a.y - b.y).abs() < 0.01 and (a.x - b.x).abs() < car_length - 0.1
 }
 
 test "a train leaves with its engine in front, and its cars drawn in the yard's order" (seed: u32) {
