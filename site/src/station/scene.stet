@@ -109,26 +109,45 @@ fn Work.left_standing(self, track: Int) -> (List<Car>, F32) {
 fn Scene.add_work(edit self, plan: Plan, station: Layout, work: Work, minute: F32) {
   (y, coupling) = (station.track_y(work.pose.track), work.pose.coupling)
   look = if work.side > 0 { cast.engine(plan, work.move.train) } else { station_engine }
-  @engines.push(on_spur_road(station, y, work.side, coupling, look))
   progress = (minute - F32(work.move.starts)) / F32(clock.move_minutes)
   @focus = work.side * 240 * shading.smoothstep(0.5, 0.2, (progress - 0.5).abs())
-  if work.pose.phase is :fetching | :leaving { return }
 
-  cut = work.earlier.cut(work.move.shunt)
-  for k, car in if work.side > 0 { cut.list() } else { cut.reversed() } {
+  // Both of these lists run inward from the engine.
+  cut = work.cars_in_hand()
+  var coupled: List<Vehicle> = [on_spur_road(station, y, work.side, coupling, look)]
+  for k, car in cut {
     inner_end = coupling - F32(k + 1) * car_length
-    vehicle = on_spur_road(station, y, work.side, inner_end, cast.car(plan, car, minute))
+    var vehicle = on_spur_road(station, y, work.side, inner_end, cast.car(plan, car, minute))
+    keep_roofs_apart(edit vehicle, edit coupled[k])
+    coupled.push(vehicle)
+  }
+
+  @engines.push(coupled[0])
+  for k, car in cut {
+    it = coupled[k + 1]
     @cars.push(
-      (
-        car,
-        if work.side > 0 {
-          vehicle
-        } else {
-          Vehicle { ..vehicle, rear: vehicle.front, front: vehicle.rear }
-        },
-      )
+      (car, if work.side > 0 { it } else { Vehicle { ..it, rear: it.front, front: it.rear } })
     )
   }
+}
+
+fn Work.cars_in_hand(self) -> List<Car> {
+  if @pose.phase is :fetching | :leaving { return [] }
+  cut = @earlier.cut(@move.shunt)
+  if @side > 0 { cut.list() } else { cut.reversed() }
+}
+
+// At the foot of a curve, two coupled vehicles lean toward each other. Each is then drawn back from
+// the coupling, until its roof is on its own side of the line between them.
+fn keep_roofs_apart(edit inner: Vehicle, edit outer: Vehicle) {
+  across = (inner.up + outer.up).perpendicular()
+  inner.front = inner.front.mix(inner.rear, max(overhang(inner, across), 0))
+  outer.rear = outer.rear.mix(outer.front, max(-overhang(outer, across), 0))
+}
+
+// How far a vehicle's roof is ahead of its wheels in this direction, as a share of its length.
+fn overhang(it: Vehicle, direction: Vec2) -> F32 {
+  it.up.dot(direction) / (it.front - it.rear).dot(direction)
 }
 
 // A vehicle that faces outward, on the way between a track and a spur.
