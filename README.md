@@ -8,7 +8,6 @@ Night trains cross an invented continent, and sleeping cars are handed from one 
 
 ## Open questions
 The spec doesn't settle these.
-- **Should there be signals?** A running train can be drawn through an engine or its cut at a station's points. That happens in no move of the first night, and in two of its 72 with arranging off. Holding the shunting for each train would cost time, and wake more people.
 - **Should the way home be shown?** A new evening fades in with every coach back in its own siding, with no moves. The other way is to begin each night where the last one ended.
 - **Should the engine count toward a platform's length?** It doesn't, so a full train's engine stands beyond the end.
 - **How hard should the planner try?** It takes a coach's six best chains, and a city's jobs as they come up. So "no time" means that it found none. In timetables that the romantics had added to, another chain would have served about one in 250 of the coaches that didn't sleep through.
@@ -29,7 +28,9 @@ A move takes eight minutes. In it, an engine draws some cars off one end of a tr
 
 Coaches are booked in the order that they were asked for. If there's no time or room to take one all the way, its passengers are woken and go on in the seated cars. If it can't even set out, it stays at home. Its card then says what stops the first ride of its best chain, and what stops the whole trip, or says it once if they're the same.
 
-Any change to the timetable winds the night back to dusk, when every coach is in its own siding of its home city. So even a train's order at departure is made by moves that you can watch. A new evening starts from those sidings too: the coaches' way home by day isn't shown. Nor are there signals, so trains may overlap on the map, and at a station's points.
+Any change to the timetable winds the night back to dusk, when every coach is in its own siding of its home city. So even a train's order at departure is made by moves that you can watch. A new evening starts from those sidings too: the coaches' way home by day isn't shown.
+
+There are no signals, so trains may overlap on the map. In a station, the platforms' lines cross the shunting on bridges, so an engine and its cut pass under any train that's coming or going, and nobody waits.
 
 ## The rules, and what's proved
 These are proved of every night that the page can show:
@@ -49,7 +50,8 @@ The planner's reasons are proved as far as this. A coach is left behind only if 
 These are only tested:
 - That the planner's proposals pass the check. If one didn't, the change would be dropped with an error.
 - That a chain is found whenever there is one, that the best comes first, that arranging saves moves, and that an order chosen by hand is kept. The planner tries only a coach's six best chains and doesn't try every order, so it may wake people whom a cleverer plan would let sleep.
-- That the moves are visible, and that every edit reaches the stage. Tests follow every car through the first night and through generated timetables, on the map and in the stations. None jumps, and each train is drawn in its true order. Others look in the drawn pictures for the land, trains, coaches, an engine, woken passengers and the penciled marks. Steam, clouds and lamps were only checked by eye.
+- That the moves are visible, and that every edit reaches the stage. Tests follow every car through the first night and through generated timetables, on the map and in the stations. None jumps, and each train is drawn in its true order. Others look in the drawn pictures for the land, trains, coaches, an engine, a bridge, woken passengers and the penciled marks. Steam, clouds and lamps were only checked by eye.
+- That no vehicle passes through another in a station. Tests compare the outlines of every two cars or engines, with up to twelve platforms. They may only overlap where one is on a bridge and the other is below it.
 - The woken passengers' way on foot, the page's words and counts, and the saving.
 
 It has only been drawn by Chromium's software GPU, so its frame rate on a real one hasn't been measured.

@@ -66,8 +66,9 @@ test "a train shows as lit windows, with a thread of its color behind it" {
 
 fn in_station(tab: BrowserTab, city: City, place: Vec2) -> Vec2 {
   box = tab.bounding_box(css("#station"))
-  (size, night) =
-    (vec2(F32(box.width), F32(box.height)), planner.plan(romantics.first_railway()).night)
+  var asked = romantics.first_railway()
+  asked.arranges_cars = tab.is_checked("Arrange the cars to save shunting")
+  (size, night) = (vec2(F32(box.width), F32(box.height)), planner.plan(asked).night)
   camera = station_picture.camera(Layout(night, city), 0, size.x, size.y)
   (place - camera.top_left) * size / camera.size
 }
@@ -103,6 +104,28 @@ test "the station shows a train, its engine, and a coach that's been moved to a 
   wait(300ms)
   expect is_blue(station_color(tab, :ulmenau, vec2(0, siding)))
   expect not is_blue(station_color(tab, :ulmenau, vec2(-112, platform)))
+}
+
+// At 02:39 the Violet Hour is on the third platform's western bridge. The Skarne coach, which is
+// turquoise, is below its Tolmyr coach, and the station's gray engine is below the girder.
+test "a train crosses a bridge, while a coach and its engine pass under it" {
+  set_time_limit(480s)
+  tab = open_world()
+  tab.set_gpu_drawing(false)
+  tab.click("Arrange the cars to save shunting")
+  wait(2s)
+  tab.type("Station to watch", "Ulmenau")
+  go_to(tab, 2, 39)
+  wait(750ms)
+  tab.set_gpu_drawing(true)
+  wait(500ms)
+  line = layout.platform_y(2)
+  over_coach = station_color(tab, :ulmenau, vec2(-258, line - 5))
+  expect over_coach.b > 120 and over_coach.r > over_coach.g
+  for x in [-336, -288, -272, -204] {
+    girder = station_color(tab, :ulmenau, vec2(F32(x), line + 4.5))
+    expect girder.r > 90 and girder.r > girder.g + 25 and girder.g < 90
+  }
 }
 
 test "a chosen coach's way, and a route or a coach that's being dragged, are penciled on the map" {

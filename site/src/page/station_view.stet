@@ -62,7 +62,7 @@ pub view StationView() {
   ></canvas>
   for (car, vehicle) in @now.cars key car {
     coach = @plan.journey_of(car)?.coach else continue
-    at = on_screen(vehicle.middle() - vec2(0, 8))
+    at = on_screen(@now.tag_place(vehicle) else continue)
     <span class="tag" style.left="{at.x}px" style.top="{at.y}px">{coach.to.code}</span>
   }
   for visit in @station.visits key visit.train {

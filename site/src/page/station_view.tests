@@ -1,4 +1,4 @@
-import test_tabs { css }
+import test_tabs { css, wait }
 import ./visiting { go_to, open_page }
 
 with test_tabs
@@ -17,4 +17,16 @@ test "the station tells of a coach that's woken" {
   tab = open_page()
   go_to(tab, 22, 18)
   expect tab.texts(css(".work")) == ["Everyone out of the Port Avel coach!"]
+}
+
+// The Violet Hour has a Skarne coach of its own.
+test "a coach's tag is put away while a train passes over it" {
+  tab = open_page()
+  tab.click("Arrange the cars to save shunting")
+  wait(2s)
+  tab.type("Station to watch", "Ulmenau")
+  for (minute, tags) in [(38, 2), (39, 1), (40, 2)] {
+    go_to(tab, 2, minute)
+    expect tab.count(css(".tag", text: "SKA")) == tags
+  }
 }

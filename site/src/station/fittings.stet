@@ -1,9 +1,9 @@
-// A station's rails, platforms and lamps, and its engines' steam.
+// A station's rails, bridges, platforms and lamps, and its engines' steam.
 import shading { Rgb, Vec2, random, rgb, vec2 }
 import ../art/marks { Mark }
 import ../art/sky { Sky, lamplight }
 import ../art/vehicles { Vehicle }
-import ./layout { Layout, car_length, platform_y, points_begin, points_end, spur_end }
+import ./layout { Layout, bridge_end, car_length, platform_y, points_begin, points_end, spur_end }
 
 const sides: [F32; 2] = [-1, 1]
 
@@ -24,6 +24,10 @@ pub fn rails(station: Layout, above: Sky) -> List<Mark> {
     paths.push([vec2(side * points_end, station.spur_y()), vec2(side * spur_end, station.spur_y())])
   }
 
+  lay(paths, above) + sides.flat_map(side => buffer_stop(vec2(side * spur_end, station.spur_y())))
+}
+
+fn lay(paths: [List<Vec2>], above: Sky) -> List<Mark> {
   var all = List<Mark>()
   for path in paths {
     add_ties(edit all, path, rgb(0.002, 0.002, 0.003).mix(rgb(0.03, 0.018, 0.012), above.day))
@@ -37,7 +41,7 @@ pub fn rails(station: Layout, above: Sky) -> List<Mark> {
     marks.add_path(edit all, path, 1, rgb(0.1, 0.125, 0.18) * (1 + above.day * 2))
   }
 
-  all + sides.flat_map(side => buffer_stop(vec2(side * spur_end, station.spur_y())))
+  all
 }
 
 fn add_ties(edit all: List<Mark>, path: [Vec2], color: Rgb) {
@@ -65,6 +69,43 @@ fn buffer_stop(at: Vec2) -> List<Mark> {
   ]
 }
 
+// The bridges that carry a platform's line over the curves from those behind it. They hide what's
+// on a lower level, so they're drawn after that.
+pub fn bridges(station: Layout, platform: Int, above: Sky) -> List<Mark> {
+  if platform == 0 { return [] }
+  y = platform_y(platform)
+  var all = List<Mark>()
+  for side in sides {
+    (from, to) = (vec2(side * points_begin, y), vec2(side * bridge_end, y))
+    all.append(bridge(from, to, above))
+
+    // The line's own curve leaves it in front of the girder.
+    all.append(lay([[from, to], points(station, y, side).filter(at => at.y < y + 11)], above))
+  }
+
+  all
+}
+
+// A girder that hangs from a bow, and rests on a pier at each end.
+fn bridge(from: Vec2, to: Vec2, above: Sky) -> List<Mark> {
+  iron = rgb(0.17, 0.05, 0.03).mix(rgb(0.34, 0.08, 0.04), above.day)
+  girder = List.filled_by(11, k => from.mix(to, F32(k) / 10) + vec2(0, 3.5))
+  bow = List.filled_by(11, k => girder[k] - vec2(0, F32(k * (10 - k)) + 2))
+
+  // Whatever passes below is in its shade, which is light enough to watch a move through.
+  shade = marks.beam(from.mix(to, 0.1), from.mix(to, 0.9), 44, shading.black.with_alpha(0.5))
+  var all: List<Mark> = [shade, marks.line(girder[0], girder[10], 7, iron.opaque())]
+  marks.add_path(edit all, bow, 2.2, iron)
+  for k, foot in girder { all.push(marks.line(foot, bow[k], 0.9, iron.opaque())) }
+  all + [from, to].map(
+    end => marks.line(end + vec2(0, 4), end + vec2(0, 8), 8, masonry(above).opaque())
+  )
+}
+
+fn masonry(above: Sky) -> Rgb {
+  rgb(0.085, 0.07, 0.055).mix(rgb(0.36, 0.32, 0.27), above.day)
+}
+
 // A platform is drawn at its real length, so a train that fills it can be seen to.
 fn platform_ends(station: Layout) -> List<Vec2> {
   half = F32(station.city.platform) * car_length / 2
@@ -73,7 +114,7 @@ fn platform_ends(station: Layout) -> List<Vec2> {
 
 pub fn platforms(station: Layout, above: Sky) -> List<Mark> {
   var all = List<Mark>()
-  stone = rgb(0.085, 0.07, 0.055).mix(rgb(0.36, 0.32, 0.27), above.day)
+  stone = masonry(above)
   for ends in platform_ends(station).chunks(2) {
     all.push(marks.line(ends[0], ends[1], 6, stone.opaque()))
     all.push(

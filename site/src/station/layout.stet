@@ -3,7 +3,7 @@
 //
 // The platforms' lines run straight through. Below them are the sidings, the first of which goes on
 // at each end as a spur. A cut of cars is drawn out onto a spur, and pushed back onto another
-// track.
+// track. On its way it passes under the lines of the nearer platforms, which cross on bridges.
 import shading { Vec2, smoothstep, vec2 }
 import ../rules/continent { City }
 import ../rules/night { Night }
@@ -15,6 +15,7 @@ pub const car_length: F32 = 40
 // The tracks curve toward the spurs between these distances from the middle.
 pub const points_begin: F32 = 180
 pub const points_end: F32 = 335
+pub const bridge_end: F32 = 350
 pub const spur_end: F32 = 548
 
 // A train is in sight for this long before it stops, and after it starts.
@@ -74,9 +75,16 @@ pub fn Layout.visit_of(self, train: Int) -> Visit? {
   @visits.first_where(visit => visit.train == train)
 }
 
+// Each platform's line, with its curves to the spurs, is a level above the one behind it. Nothing
+// crosses the sidings, so they're on the lowest.
+pub fn Layout.level_of(self, track: Int) -> Int {
+  train = tracks.train_on(track) else return 0
+  @visit_of(train)?.platform else panic("that train calls here")
+}
+
 pub fn Layout.track_y(self, track: Int) -> F32 {
-  train = tracks.train_on(track) else return @spur_y() + F32(track - @sidings[0]) * siding_pitch
-  platform_y(@visit_of(train)?.platform else panic("that train calls here"))
+  if tracks.train_on(track) is not none { return platform_y(@level_of(track)) }
+  @spur_y() + F32(track - @sidings[0]) * siding_pitch
 }
 
 // A point on the way between the track at `y` and the spurs.

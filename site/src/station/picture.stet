@@ -48,8 +48,7 @@ pub fn draw(
     pixel_size,
   }
 
-  // What's lower in the picture is nearer.
-  stock = (now.cars.map(it => it.1) + now.engines).sorted_by(it => it.middle().y.to_int_clamped())
+  stock = now.stock()
   people = passengers.on_foot(plan, station, minute).flat_map(person => person.marks())
   frame.render_to_screen(shading.black, (edit pass) => {
     pass.camera = view
@@ -61,7 +60,12 @@ pub fn draw(
       pixel_size,
     )
     marks.draw(edit pass, fittings.lights(station, stock, above), :add, pixel_size)
-    vehicles.draw(edit pass, stock, above.light_on_paint() * 0.8, pixel_size)
+    for level in 0..station.platform_count {
+      marks.draw(edit pass, fittings.bridges(station, level, above), :alpha, pixel_size)
+      on_level = stock.filter(it => it.level == level)
+      vehicles.draw(edit pass, on_level, above.light_on_paint() * 0.8, pixel_size)
+    }
+
     marks.draw(edit pass, people + steam(plan, station, minute, above), :alpha, pixel_size)
   })
 }

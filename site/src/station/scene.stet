@@ -38,15 +38,29 @@ pub fn Scene.at(plan: Plan, station: Layout, minute: F32) -> Scene {
       front: vec2(front + car_length, y),
       up,
       look,
+      level: i32(station.level_of(track)),
     })
   }
 
   if work is some(it) { scene.add_work(plan, station, it, minute) }
   if work?.side != -1 {
-    scene.engines.push(on_spur_road(station, station.spur_y(), -1, strokes.clear, station_engine))
+    scene.engines.push(on_spur_road(station, station.sidings[0], -1, strokes.clear, station_engine))
   }
 
   scene
+}
+
+pub fn Scene.stock(self) -> List<Vehicle> { @cars.map(it => it.1) + @engines }
+
+// Where a car's tag goes. It has none while that would be on a train that's passing over it.
+pub fn Scene.tag_place(self, car: Vehicle) -> Vec2? {
+  place = car.middle() - vec2(0, 8)
+  is_covered = @stock().any(it => {
+    gap = (it.middle() - place).abs()
+    it.level > car.level and gap.x < 0.75 * car_length and gap.y < 15
+  })
+
+  if is_covered { none } else { place }
 }
 
 fn work_at(plan: Plan, station: Layout, minute: F32) -> Work? {
@@ -84,10 +98,11 @@ fn Scene.add_row(
   }
 
   (front, y) = (end_of_row(cars.size) + offset + nudge, station.track_y(track))
+  level = i32(station.level_of(track))
   for k, car in cars {
     x = front - F32(k) * car_length
     look = cast.car(plan, car, minute)
-    @cars.push((car, Vehicle { rear: vec2(x - car_length, y), front: vec2(x, y), up, look }))
+    @cars.push((car, Vehicle { rear: vec2(x - car_length, y), front: vec2(x, y), up, look, level }))
   }
 
   front
@@ -107,17 +122,17 @@ fn Work.left_standing(self, track: Int) -> (List<Car>, F32) {
 
 // Adds the engine that's at work, and the cars that it has hold of.
 fn Scene.add_work(edit self, plan: Plan, station: Layout, work: Work, minute: F32) {
-  (y, coupling) = (station.track_y(work.pose.track), work.pose.coupling)
+  (track, coupling) = (work.pose.track, work.pose.coupling)
   look = if work.side > 0 { cast.engine(plan, work.move.train) } else { station_engine }
   progress = (minute - F32(work.move.starts)) / F32(clock.move_minutes)
   @focus = work.side * 240 * shading.smoothstep(0.5, 0.2, (progress - 0.5).abs())
 
   // Both of these lists run inward from the engine.
   cut = work.cars_in_hand()
-  var coupled: List<Vehicle> = [on_spur_road(station, y, work.side, coupling, look)]
+  var coupled: List<Vehicle> = [on_spur_road(station, track, work.side, coupling, look)]
   for k, car in cut {
     inner_end = coupling - F32(k + 1) * car_length
-    var vehicle = on_spur_road(station, y, work.side, inner_end, cast.car(plan, car, minute))
+    var vehicle = on_spur_road(station, track, work.side, inner_end, cast.car(plan, car, minute))
     keep_roofs_apart(edit vehicle, edit coupled[k])
     coupled.push(vehicle)
   }
@@ -151,9 +166,10 @@ fn overhang(it: Vehicle, direction: Vec2) -> F32 {
 }
 
 // A vehicle that faces outward, on the way between a track and a spur.
-fn on_spur_road(station: Layout, y: F32, side: F32, inner_end: F32, look: Look) -> Vehicle {
+fn on_spur_road(station: Layout, track: Int, side: F32, inner_end: F32, look: Look) -> Vehicle {
+  y = station.track_y(track)
   rear = station.toward_spur(y, side * inner_end)
   front = station.toward_spur(y, side * (inner_end + car_length))
   tilted = (front - rear).normalize_or_zero().perpendicular() * (up.y * side)
-  Vehicle { rear, front, up: up.mix(tilted, 0.8), look }
+  Vehicle { rear, front, up: up.mix(tilted, 0.8), look, level: i32(station.level_of(track)) }
 }

@@ -47,13 +47,28 @@ test "the Violet Hour doesn't pass through the Skarne coach or its engine in Ulm
   }
 }
 
+// Two vehicles may only be drawn in one place if one is on a bridge, and the other is below it.
 fn expect_no_collision(scene: Scene) {
-  all = scene.cars.map(it => it.1) + scene.engines
+  all = scene.stock()
   for k, one in all {
     for other in all[..k] {
-      if overlap(one, other) { expect one.level != other.level }
+      if not overlap(one, other) { continue }
+      expect one.level != other.level
+      (upper, lower) = if one.level > other.level { (one, other) } else { (other, one) }
+      line = layout.platform_y(upper.level)
+      expect upper.level > 0 and upper.rear.y == line and upper.front.y == line
+      expect not parts_off_bridges(upper).any(part => overlap(part, lower))
     }
   }
+}
+
+fn parts_off_bridges(it: Vehicle) -> List<Vehicle> {
+  (near, far) = (layout.points_begin, layout.bridge_end)
+  [(-2 * far_off, -far), (-near, near), (far, 2 * far_off)].filter_map(((from, to)) => {
+    (rear, front) = (max(it.rear.x, from), min(it.front.x, to))
+    if rear >= front { return none }
+    Vehicle { ..it, rear: vec2(rear, it.rear.y), front: vec2(front, it.front.y) }
+  })
 }
 
 fn corners(it: Vehicle) -> [Vec2; 4] { [it.rear, it.front, it.front + it.up, it.rear + it.up] }
