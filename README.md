@@ -6,12 +6,6 @@ Night trains cross an invented continent, and sleeping cars are handed from one 
     stet test    # some tests draw in Chromium, in software, and take a minute or two
     stet prove
 
-## Open questions
-The spec doesn't settle these.
-- **Should the way home be shown?** A new evening fades in with every coach back in its own siding, with no moves. The other way is to begin each night where the last one ended.
-- **Should the engine count toward a platform's length?** It doesn't, so a full train's engine stands beyond the end.
-- **How hard should the planner try?** It takes a coach's six best chains, and a city's jobs as they come up. So "no time" means that it found none. In timetables that the romantics had added to, another chain would have served about one in 250 of the coaches that didn't sleep through.
-
 ## What you can do
 - **Send a coach** by dragging from one city to another. The program finds it a chain of trains.
 - **Draw a train** by dragging from city to city, or by naming its ends and any stops on the way. It's given a departure that suits the coaches that are waiting. On its card you can change that, and the length of its stops.
@@ -24,11 +18,11 @@ The clock alone never changes your tool, closes your card or empties the form, w
 Each evening other romantics ask for a new coach, and draw a train for one that was left at home, unless you switch them off. The browser keeps your timetable and that switch, and a change in one tab is made in the others too. It closes their cards, unless it only adds trains or coaches.
 
 ## How a night works
-A move takes eight minutes. In it, an engine draws some cars off one end of a track, and pushes them onto the same end of another. A coach at the end of its train comes off in one move, and a buried one takes three. A city makes one move at a time, trains keep to their timetable, and every handover goes by way of a siding. A train is made up shortly before it leaves, or from dusk if its city would otherwise be short of time or room. Its one seated car never leaves it, and counts toward its length. The engine doesn't count.
+A move takes eight minutes. In it, an engine draws some cars off one end of a track, and pushes them onto the same end of another. A coach at the end of its train comes off in one move, and a buried one takes three. A city makes one move at a time, trains keep to their timetable, and every handover goes by way of a siding. A train is made up shortly before it leaves, or from dusk if its city would otherwise be short of time or room. Its one seated car never leaves it, and counts toward its length. The engine doesn't count, so a full train's engine stands beyond the end of the platform.
 
-Coaches are booked in the order that they were asked for. If there's no time or room to take one all the way, its passengers are woken and go on in the seated cars. If it can't even set out, it stays at home. Its card then says what stops the first ride of its best chain, and what stops the whole trip, or says it once if they're the same.
+Coaches are booked in the order that they were asked for. The planner tries a coach's six best chains, and takes a city's jobs as they come up, so "no time" means that it found none. If there's no time or room to take one all the way, its passengers are woken and go on in the seated cars. If it can't even set out, it stays at home. Its card then says what stops the first ride of its best chain, and what stops the whole trip, or says it once if they're the same.
 
-Any change to the timetable winds the night back to dusk, when every coach is in its own siding of its home city. So even a train's order at departure is made by moves that you can watch. A new evening starts from those sidings too: the coaches' way home by day isn't shown.
+Any change to the timetable winds the night back to dusk, when every coach is in its own siding of its home city. So even a train's order at departure is made by moves that you can watch. A new evening fades in with the coaches in those sidings too: their way home by day isn't shown.
 
 There are no signals, so trains may overlap on the map. In a station, the platforms' lines cross the shunting on bridges, so an engine and its cut pass under any train that's coming or going, and nobody waits.
 
@@ -43,7 +37,7 @@ These are proved of every night that the page can show:
 
 No code can lose or double a car, overfill a track or reorder one but by a move. The rest of the first five rules are **checked on every plan**: the planner only proposes, and `night.approve` rehearses the proposal. For those, what's proved is that no night can exist without passing that check, and that the promises above follow from it. That each coach begins in its own siding, and that its chain and fate agree with its booking, is proved of the planner itself.
 
-The planner's reasons are proved as far as this. A coach is left behind only if each chain that was found for it ran into a snag, both as a whole and, once every coach had been tried for its whole trip, on its first ride alone. It's given both of the best chain's snags. Passengers are woken only if taking their coach one ride further ran into a snag, or leaving it in their own city did, and they're given that one. Each snag goes by the bookings that had been made when it was met. That the shunting names its snags rightly is only tested.
+The planner's reasons are proved as far as this. A coach is left behind only if each chain that was found for it ran into a snag, both as a whole and on its first ride alone. It's given both of the best chain's snags. Passengers are woken only if taking their coach one ride further ran into a snag, or leaving it in their own city did, and they're given that one. Each snag goes by the bookings that had been made when it was met. That the shunting names its snags rightly is only tested. So is the step between a coach's two tries, which waits until every coach has been tried for its whole trip, and passes that snag on.
 
 **An edit makes no coach jump to another track, or past another coach.** Apart from the siding at dusk, this isn't proved. The compiler checks that just two functions ready a plan for the stage: one for the page's opening, and `begin_night`. That one checks on every call that it's dusk or morning, and tests follow each kind of edit back to dusk. That coaches keep their order in a siding is only tested. As a new plan takes over at dusk, a row that has gained or lost a coach is centered again, and a train may stand elsewhere along its first line.
 
@@ -52,6 +46,7 @@ These are only tested:
 - That a chain is found whenever there is one, that the best comes first, that arranging saves moves, and that an order chosen by hand is kept. The planner tries only a coach's six best chains and doesn't try every order, so it may wake people whom a cleverer plan would let sleep.
 - That the moves are visible, and that every edit reaches the stage. Tests follow every car through the first night and through generated timetables, on the map and in the stations. None jumps, and each train is drawn in its true order. Others look in the drawn pictures for the land, trains, coaches, an engine, a bridge, woken passengers and the penciled marks. Steam, clouds and lamps were only checked by eye.
 - That no vehicle passes through another in a station. Tests compare the outlines of every two cars or engines, with up to twelve platforms. They may only overlap where one is on a bridge and the other is below it.
+- That the clock leaves your tool, your card and the form alone, and when the next evening comes.
 - The woken passengers' way on foot, the page's words and counts, and the saving.
 
 It has only been drawn by Chromium's software GPU, so its frame rate on a real one hasn't been measured.
