@@ -8,14 +8,26 @@ Night trains cross an invented continent, and sleeping cars are handed from one 
 
 ## What you can do
 - **Send a coach** by dragging from one city to another. The program finds it a chain of trains.
-- **Draw a train** by dragging from city to city, or by naming its ends and any stops on the way. It's given a departure that suits the coaches that are waiting. On its card you can change that, and the length of its stops.
+- **Draw a train** by dragging from city to city, or by naming its ends and any stops on the way. It's given a departure that suits the coaches that are waiting. On its card you can change that, and set each stop to 8, 16 and so on up to 96 minutes. "Each stop" sets them all, and reads "Varies" when they differ. A new departure keeps the stops, and a train that wouldn't be in by morning is refused.
+- **Find a way** for a coach that's woken or stays home, from its card.
 - **Put a train's cars in your own order,** or switch the program's arranging off, and see who's woken. On the first night, arranging saves 11 moves and lets four more coaches sleep through.
-- **Withdraw a train or a coach,** clear the map or start over. Undo is offered for ten seconds, and goes back through several of these in a row.
+- **Withdraw a train or a coach,** clear the map or start over.
+- **See whom you've hurt.** If an edit or a withdrawal of yours leaves coaches worse off, a notice names the first three in booking order, says what now happens to each, and counts the rest. Sleeping through is better than being woken, which is better than staying home. Clear the map, Start over, Undo, the romantics and other tabs give no such notice.
+- **Undo** a withdrawal, Clear the map, Start over, an edit that hurt someone or an offer that you took. It's offered for ten seconds, and goes back through several of these in a row. Any other change ends the row.
 - **Tap a city** to watch its station, or a coach to follow it. Zoom the map, and pause, hurry or scrub the clock.
 
 The clock alone never changes your tool, closes your card or empties the form, which keeps its entries until they're added. Morning's report appears by itself in Send coaches if no card is open, and otherwise "Morning report" opens it. The next evening comes after 30 seconds, whatever was left open. It waits while the clock is paused, or while you have a card or Draw trains that you opened after morning came.
 
 Each evening other romantics ask for a new coach, and draw a train for one that was left at home, unless you switch them off. The browser keeps your timetable and that switch, and a change in one tab is made in the others too. It closes their cards, unless it only adds trains or coaches.
+
+## Finding a way
+"Find a way" considers each of these changes alone:
+- Retiming any one train: another departure that its card allows, another length for one stop, or minutes moved between two neighboring stops.
+- A new train, if an engine is free: by the shortest way between the coach's cities, with 32-minute stops, at any departure that its card would allow.
+
+A change will do only if the coach then sleeps through and no coach is worse off. The arranging switch, orders chosen by hand and the order of booking stay as they are. The card offers the best retiming, and then the best new train. Best means that most sleep through, then that fewest stay home, and then the fewest minutes changed or moved, or for a new train the departure nearest 20:30.
+
+An offer gives the night's four new counts and names the other coaches that it helps. While you point at it or focus it, the map pencils in the coach's new way. Nothing is changed, saved or wound back until you press "Do it", which leaves the card open. The night runs on during a search. Closing the card, or any change to the timetable from anywhere, ends the search and takes its offers away.
 
 ## How a night works
 A move takes eight minutes. In it, an engine draws some cars off one end of a track, and pushes them onto the same end of another. A coach at the end of its train comes off in one move, and a buried one takes three. A city makes one move at a time, trains keep to their timetable, and every handover goes by way of a siding. A train is made up shortly before it leaves, or from dusk if its city would otherwise be short of time or room. Its one seated car never leaves it, and counts toward its length. The engine doesn't count, so a full train's engine stands beyond the end of the platform.
