@@ -1,7 +1,6 @@
 // A train or a coach that's being dragged across the map.
 import shading { Vec2 }
 import ../plan/departures
-import ../plan/railway
 import ../rules/continent { City }
 
 // A coach's `cities` are its home and the one that it's over, if any. A train's are its route.
@@ -32,5 +31,5 @@ pub fn Sketch.drag(edit self, pointer: Vec2, over: City?) {
 // The route fills in any cities that the pointer skipped, and stops at what one night allows.
 fn Sketch.extend_route(edit self, to: City) {
   longer = continent.extended(@cities, to) else return
-  if departures.latest(longer, railway.usual_stop) is not none { @cities = longer }
+  if not departures.for_new_train(longer).is_empty() { @cities = longer }
 }

@@ -1,3 +1,5 @@
+import ../plan/railway
+
 fn dragged(is_train: Bool, over: [City?]) -> List<City> {
   var it = Sketch(:kerrow, Vec2.zero(), is_train)
   for city in over { it.drag(Vec2.zero(), city) }

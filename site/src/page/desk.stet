@@ -96,8 +96,12 @@ pub fn draw_train(route: [City]) {
   change((edit asked) => @chosen = asked.add_train(route, departures.suggest(asked, route)))
 }
 
-pub fn retime(train: Int, leaves: Int, stop_minutes: Int) {
-  change((edit asked) => asked.retime(train, leaves, stop_minutes))
+pub fn retime(train: Int, leaves: Int, stops: [Int]) {
+  change((edit asked) => asked.retime(train, leaves, stops))
+}
+
+pub fn set_every_stop(train: Int, minutes: Int) {
+  change((edit asked) => asked.set_every_stop(train, minutes))
 }
 
 pub fn set_order(train: Int, order: [Car]) { change((edit asked) => asked.set_order(train, order)) }

@@ -2,6 +2,7 @@
 import extra/sortable { Sortable }
 import ../art/cast
 import ../plan/departures
+import ../plan/railway
 import ../rules/clock { move_minutes }
 import ../rules/train { Train }
 import ../rules/yard { Car }
@@ -36,36 +37,59 @@ pub view TrainCard(k: Int) {
   <Order k={k}/>
   <ol class="calls">
     for call, stop in it.calls key call {
-      <li><span>{stop.city.title}</span><small>{words.call_times(desk.plan, k, call)}</small></li>
+      <li>
+        <span>{stop.city.title}</span>
+        <small>{words.call_times(desk.plan, k, call)}</small>
+        if 0 < call < it.last_call() { <StopLength k={k} train={it} call={call}/> }
+      </li>
     }
   </ol>
 }
 
 view Times(k: Int) {
   service = desk.plan.railway.services.get(k) else return
-  (leaves, stop_minutes) = (service.train.calls[0].departs, service.stop_minutes)
-  latest = departures.latest(service.train.route(), stop_minutes) else leaves
+  (leaves, stops) = (service.train.calls[0].departs, service.train.stops())
 
   <div class="times">
     <label>
       "Leaves at"
-      <select value={leaves} on.change={desk.retime(k, value, stop_minutes)}>
-        for minute in departures.earliest..=latest by departures.step {
+      <select value={leaves} on.change={desk.retime(k, value, stops)}>
+        for minute in departures.allowed(service.train.route(), stops) {
           <option value={minute}>{clock.show(minute)}</option>
         }
       </select>
     </label>
     <label>
       "Each stop"
-      <select value={stop_minutes} on.change={desk.retime(k, leaves, value)}>
-        for moves in 1..=8 {
-          <option value={moves * move_minutes}>
-            "{moves * move_minutes} min, {moves.with_noun("move", "moves")}"
+      <select
+        value={service.each_stop()}
+        on.change={if value is some(minutes) { desk.set_every_stop(k, minutes) }}
+      >
+        if service.each_stop() is none { <option value="" disabled>"Varies"</option> }
+        for minutes in railway.stop_lengths {
+          <option value={minutes}>
+            "{minutes} min, {(minutes / move_minutes).with_noun("move", "moves")}"
           </option>
         }
       </select>
     </label>
   </div>
+}
+
+view StopLength(k: Int, train: Train, call: Int) {
+  fn set_length(minutes: Int) {
+    var stops = train.stops()
+    stops[call - 1] = minutes
+    desk.retime(k, train.calls[0].departs, stops)
+  }
+
+  <select
+    aria-label="Stop in {train.calls[call].city.title}"
+    value={train.stops()[call - 1]}
+    on.change={set_length(value)}
+  >
+    for minutes in railway.stop_lengths { <option value={minutes}>"{minutes} min"</option> }
+  </select>
 }
 
 view Order(k: Int) {

@@ -41,6 +41,15 @@ pub fn add_by_name(tab: BrowserTab, from: Str, to: Str) {
   tab.click("Add")
 }
 
+pub fn open_coach(tab: BrowserTab, title: Str) {
+  tab.click(css(".roster button", showing: title))
+}
+
+pub fn open_train(tab: BrowserTab, name: Str) {
+  tab.click("Draw trains")
+  tab.click(css(".roster button", showing: name))
+}
+
 pub fn point_to(tab: BrowserTab, place: Vec2) {
   (x, y) = on_map(tab, place)
   tab.point_at(css("#map"), x, y)

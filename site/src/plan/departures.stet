@@ -1,19 +1,29 @@
 // Chooses when a newly drawn train should leave.
 import ../rules/clock
 import ../rules/continent { City }
-import ../rules/train { Train }
+import ../rules/train { Train, even_stops }
 import ./chains
 import ./railway { Coach, Railway }
 
-pub const earliest = clock.at(19, 30)
-pub const step = 10
+const earliest = clock.at(19, 30)
+const step = 10
 
 const customary = clock.at(20, 30)
 
 // The latest that a train can leave and still finish this route by morning, if it can at all.
-pub fn latest(route: [City], stop_minutes: Int) -> Int? {
-  train = try Train(0, route, earliest, stop_minutes)
+fn latest(route: [City], stops: [Int]) -> Int? {
+  train = try Train.stopping(0, route, earliest, stops)
   earliest + (clock.morning - train.calls[train.last_call()].arrives) / step * step
+}
+
+// The departures that a train's card allows, from the earliest.
+pub fn allowed(route: [City], stops: [Int]) -> List<Int> {
+  last = latest(route, stops) else return []
+  List.filled_by((last - earliest) / step + 1, k => earliest + k * step)
+}
+
+pub fn for_new_train(route: [City]) -> List<Int> {
+  allowed(route, even_stops(route, railway.usual_stop))
 }
 
 // The time that gives the most coaches an unhurried chain of trains, and is otherwise nearest to
@@ -21,12 +31,11 @@ pub fn latest(route: [City], stop_minutes: Int) -> Int? {
 pub fn suggest(asked: Railway, route: [City]) -> Int {
   others = asked.trains()
   waiting = asked.coaches.filter(coach => not chains.has_unhurried(others, coach.from, coach.to))
-  last = latest(route, railway.usual_stop) else earliest
-  times = List.filled_by((last - earliest) / step + 1, k => earliest + k * step)
-  scored = times.map(
-    leaves => (-served(waiting, others, route, leaves), (leaves - customary).abs(), leaves)
-  )
-  (scored.min() else panic("there's at least the earliest")).2
+  scored = for_new_train(route)
+    .map(leaves => (-served(waiting, others, route, leaves), (leaves - customary).abs(), leaves))
+
+  // A route that's too long for one night is refused when it's added.
+  (scored.min() else return earliest).2
 }
 
 fn served(waiting: [Coach], others: [Train], route: [City], leaves: Int) -> Int {

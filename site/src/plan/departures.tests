@@ -9,4 +9,4 @@ test "a new train waits for the coach that needs it" {
 }
 
 // The line takes 46 minutes, and morning is at 780.
-expect latest([:brisolle, :orlenne], 32) == 730
+expect latest([:brisolle, :orlenne], []) == 730

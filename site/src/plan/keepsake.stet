@@ -6,12 +6,14 @@ import ../rules/yard { Car }
 import ./railway { Railway }
 
 // In `order`, a coach is its position in the list of coaches, and none is the seated car.
+// Older saves have no `stops`, and each of their stops is `stop_minutes` long.
 pub data KeptTrain {
   route: List<Text>,
   leaves: u16,
   stop_minutes: u8,
   livery: u8,
   order: List<Int?>,
+  stops: List<u8>? = none,
 }
 
 KeptTrain is Json
@@ -29,6 +31,7 @@ pub fn Keepsake.of(asked: Railway) -> Keepsake {
     stop_minutes: u8(service.stop_minutes),
     livery: u8(service.livery),
     order: service.order.map(car => asked.coaches.find_where(coach => coach.number == car)),
+    stops: service.train.stops().map(minutes => u8(minutes)),
   })
 
   coaches = asked.coaches.map(coach => KeptCoach {
@@ -52,11 +55,14 @@ pub fn Keepsake.restore(self) -> Railway? {
   for k, train in @trains {
     route = train.route.filter_map(name => City.from_name(name))
     if route.size < train.route.size { return none }
+    stops = train.stops.map(lengths => lengths.map(minutes => Int(minutes)))
+    if stops is some(lengths) and lengths.size != route.size - 2 { return none }
     seated = asked.add_train(
       route,
       train.leaves,
       train.stop_minutes,
       livery: Int(train.livery),
+      stops: stops,
     ) catch _ {
       return none
     }

@@ -81,3 +81,23 @@ test "a car is found again in a railway that has grown, but not in one that has 
   asked.withdraw(first)
   expect [train, first, second].all(car => renumber(car, earlier, asked) is none)
 }
+
+test "a save from before each stop had its own length opens with them all alike" {
+  text = `{"trains":[{"route":["kerrow","brisolle","halvik","ulmenau"],"leaves":90,`
+    + `"stop_minutes":24,"livery":0,"order":[]}],"coaches":[],"arranges_cars":true}`
+  restored = json.decode<Keepsake>(text).restore() else panic("refused")
+  expect restored.trains()[0].stops() == [24, 24]
+}
+
+test "a train comes back though only its shortened stops get it in by morning" {
+  var asked = romantics.first_railway()
+  asked.retime(3, 400, [8, 8, 16, 8, 8])
+  expect Keepsake.of(asked).restore()?.trains()[3].calls == asked.trains()[3].calls
+}
+
+test "a keepsake with too few stops, too many, or some that outlast the night is refused" {
+  var kept = Keepsake.of(romantics.first_railway())
+  (count, minutes) = each((0, 32), (4, 32), (6, 32), (5, 255))
+  kept.trains[3].stops = List.filled(count, u8(minutes))
+  expect kept.restore() is none
+}

@@ -80,7 +80,7 @@ test "a coach that's turned away is told what stops its best chain, and not its 
   expect chains.find(asked.trains(), :orlenne, :dravna).size == 2
   expect fates(asked)[4] == :turned_away(:train_full(1), :train_full(1))
 
-  asked.retime(0, 7, 32)
+  asked.retime(0, 7, [32])
   expect fates(asked)[4] == :turned_away(:no_time(:orlenne), :no_time(:orlenne))
 }
 

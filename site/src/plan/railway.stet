@@ -2,7 +2,7 @@
 import ../rules/clock
 import ../rules/continent { City }
 import ../rules/tracks { sidings_per_city }
-import ../rules/train { Train }
+import ../rules/train { Train, even_stops }
 import ../rules/yard { Car }
 
 pub const most_trains = 12
@@ -13,13 +13,24 @@ pub const most_coaches_from_a_city = 8
 
 pub const usual_stop = 4 * clock.move_minutes
 
+// The lengths that a stop can be given.
+pub const stop_lengths: List<Int> = List.filled_by(12, k => (k + 1) * clock.move_minutes)
+
 // `siding` is the one of its home city's that it stands in at dusk, for as long as it runs.
 pub data Coach { number: Car, from: City, to: City, siding: Int }
   where from != to and 0 <= siding < sidings_per_city
 
 // `order` is the order of the cars at departure if someone has chosen it, and is otherwise empty.
-// `livery` chooses the train's name and color.
+// `livery` chooses the train's name and color. `stop_minutes` is the length that its stops were
+// last given all at once, and the train has the length that each has now.
 pub data Service { train: Train, livery: Int, stop_minutes: Int, order: List<Car> = [] }
+
+// The length that all of its stops have, or none if they differ.
+pub fn Service.each_stop(self) -> Int? {
+  stops = @train.stops()
+  first = stops.first() else return @stop_minutes
+  if stops.all(minutes => minutes == first) { first } else { none }
+}
 
 pub type Refusal =
   | too_many_trains
@@ -40,18 +51,21 @@ pub fn Railway.new() -> Railway { Railway {} }
 
 pub fn Railway.trains(self) -> List<Train> { @services.map(service => service.train) }
 
-// The train gets the livery that's asked for if it's free, and otherwise the first that is.
+// The train gets the livery that's asked for if it's free, and otherwise the first that is. Its
+// stops are `stop_minutes` long, unless `stops` gives each its own length.
 pub fn Railway.add_train(
   edit self,
   route: [City],
   leaves: Int,
   stop_minutes: Int = usual_stop,
   livery: Int = 0,
+  stops: List<Int>? = none,
 ) -> ignorable Car {
   if route.size < 2 { fail Refusal.going_nowhere }
   free = List.filled_by(most_trains, k => k).filter(k => not @services.any(it => it.livery == k))
   first_free = free.first() else fail Refusal.too_many_trains
-  train = Train(@next_number, route, leaves, stop_minutes) else fail Refusal.not_by_morning
+  lengths = stops else even_stops(route, stop_minutes)
+  train = Train.stopping(@next_number, route, leaves, lengths) else fail Refusal.not_by_morning
   @services.push(Service {
     train,
     livery: if free.has(livery) { livery } else { first_free },
@@ -62,11 +76,16 @@ pub fn Railway.add_train(
   @next_number - 1
 }
 
-pub fn Railway.retime(edit self, train: Int, leaves: Int, stop_minutes: Int) {
+pub fn Railway.retime(edit self, train: Int, leaves: Int, stops: [Int]) {
   edit service = @services[train]
-  service.train = Train(service.train.number, service.train.route(), leaves, stop_minutes)
+  service.train = Train.stopping(service.train.number, service.train.route(), leaves, stops)
     else fail Refusal.not_by_morning
-  service.stop_minutes = stop_minutes
+}
+
+pub fn Railway.set_every_stop(edit self, train: Int, minutes: Int) {
+  it = @services[train].train
+  @retime(train, it.calls[0].departs, it.stops().map(_ => minutes))
+  @services[train].stop_minutes = minutes
 }
 
 // A car that's listed twice keeps its first place.

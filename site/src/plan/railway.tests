@@ -6,7 +6,7 @@ test "a train that can't run is refused, and changes nothing" {
 
   asked.add_train([:orlenne, :ulmenau], 60)
   earlier = asked
-  expect asked.retime(0, 770, 32) fails Refusal.not_by_morning
+  expect asked.retime(0, 770, []) fails Refusal.not_by_morning
   expect asked == earlier
 }
 

@@ -17,6 +17,7 @@ pub fn woken_at_second_change() -> Railway {
 
 // The trains run between a few cities, so that they meet often and fill up. Some leave at dusk,
 // stop for no time or just too little, or have their cars in an order that was chosen by hand.
+// Some have stops of different lengths.
 pub fn busy_railway(seed: u32) -> Railway {
   var rng = random.new(seed), asked = Railway()
   cities = rng.sample(City.all, 6)
@@ -39,6 +40,13 @@ pub fn busy_railway(seed: u32) -> Railway {
   }
 
   asked.arranges_cars = rng.chance(0.7)
+  for k, train in asked.trains() {
+    stops = train.stops().map(_ => rng.between(1, 12) * 8)
+    if rng.chance(0.3) {
+      asked.retime(k, train.calls[0].departs, stops) catch _ { continue }
+    }
+  }
+
   asked
 }
 

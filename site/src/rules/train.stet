@@ -20,14 +20,26 @@ pub fn are_in_order(calls: [Call]) -> Bool {
   }
 }
 
-// It's none unless the route follows the lines, visits no city twice, and ends by morning.
+// A train whose stops are all as long as each other.
 pub fn Train.new(number: Car, route: [City], leaves: Int, stop_minutes: Int) -> Train? {
+  Train.stopping(number, route, leaves, even_stops(route, stop_minutes))
+}
+
+pub fn even_stops(route: [City], minutes: Int) -> List<Int> {
+  List.filled(max(route.size - 2, 0), minutes)
+}
+
+// `stops` has the minutes that it stands in each city between its ends. It's none unless the route
+// follows the lines, visits no city twice, and ends by morning.
+pub fn Train.stopping(number: Car, route: [City], leaves: Int, stops: [Int]) -> Train? {
+  require stops.size == max(route.size - 2, 0)
+
   if Set.of(route).size < route.size { return none }
   var calls = [Call { city: try route.first(), arrives: clock.dusk, departs: leaves }].list()
   for k in 1..route.size {
     if not continent.are_joined(route[k - 1], route[k]) { return none }
     arrives = calls[k - 1].departs + continent.running_minutes(route[k - 1], route[k])
-    departs = if k == route.size - 1 { clock.morning } else { arrives + stop_minutes }
+    departs = if k == route.size - 1 { clock.morning } else { arrives + stops[k - 1] }
     calls.push(Call { city: route[k], arrives, departs })
   }
 
@@ -38,6 +50,10 @@ pub fn Train.new(number: Car, route: [City], leaves: Int, stop_minutes: Int) -> 
 pub fn Train.last_call(self) -> Int { @calls.size - 1 }
 
 pub fn Train.route(self) -> List<City> { @calls.map(call => call.city) }
+
+pub fn Train.stops(self) -> List<Int> {
+  @calls[1..@last_call()].map(call => call.departs - call.arrives)
+}
 
 pub fn Train.call_at(self, city: City) -> Int? { @calls.find_where(call => call.city == city) }
 

@@ -22,3 +22,13 @@ test "a route has to follow the lines, pass no city twice and end by morning" {
   expect Train(1, [:brisolle, :orlenne], clock.morning - 46, 32) is not none
   expect Train(1, [:brisolle, :orlenne], clock.morning - 45, 32) is none
 }
+
+test "each stop has its own length, and later times follow from it" {
+  route: List<City> = [:brisolle, :orlenne, :ulmenau, :dravna]
+  train = Train.stopping(1, route, 60, [8, 96]) else panic("refused")
+  expect train.calls.map(call => (call.arrives, call.departs))
+    == [(0, 60), (106, 114), (164, 260), (316, 780)]
+  expect train.stops() == [8, 96]
+  expect Train.stopping(1, route, 524, [8, 96]) is not none
+  expect Train.stopping(1, route, 525, [8, 96]) is none
+}
