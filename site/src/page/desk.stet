@@ -4,6 +4,7 @@ import storage
 import widgets/toasts
 import ../plan/departures
 import ../plan/keepsake { Keepsake }
+import ../plan/outcomes
 import ../plan/planner
 import ../plan/railway { Railway, Refusal }
 import ../plan/romantics
@@ -29,9 +30,10 @@ var is_tool_new = false
 var is_card_new = false
 live is_looking = (@tool == :trains and @is_tool_new) or (@chosen is not none and @is_card_new)
 
-data Undo { notice: Text, earlier: Railway }
+// Undoing an edit leaves a card open, and undoing a removal closes it.
+data Undo { notice: Text, earlier: Railway, keeps_card: Bool }
 
-// The removals since the last change of any other kind, from the oldest.
+// The changes that can be undone, from the oldest. They go back to the last one that can't.
 var undoable: List<Undo> = []
 
 pub var night_number = 1
@@ -109,9 +111,8 @@ pub fn set_order(train: Int, order: [Car]) { change((edit asked) => asked.set_or
 pub fn set_arranging(is_on: Bool) { change((edit asked) => asked.arranges_cars = is_on) }
 
 pub fn withdraw(number: Car) {
-  var without = copy @plan.railway
-  without.withdraw(number)
-  replace_with(without, "It's withdrawn.")
+  @chosen = none
+  change((edit asked) => asked.withdraw(number), news: ["It's withdrawn."], keeps_card: false)
 }
 
 pub fn clear() {
@@ -125,8 +126,9 @@ pub fn start_over() {
 
 fn replace_with(other: Railway, notice: Str) {
   if other == @plan.railway { return }
-  longer = @undoable + [Undo { notice, earlier: @plan.railway }]
-  replace_quietly(other)
+  longer = @undoable + [Undo { notice, earlier: @plan.railway, keeps_card: false }]
+  @chosen = none
+  put_into_effect(other)
   @undoable = longer
 }
 
@@ -137,24 +139,36 @@ task offer_undo {
   var rest = copy @undoable
   newest = rest.pop() else return
   is_taken = await toasts.show_with_button(newest.notice, "Undo")
-  if is_taken { replace_quietly(newest.earlier) }
+  if is_taken { undo(newest) }
   @undoable = if is_taken { rest } else { [] }
 }
 
-fn replace_quietly(other: Railway) {
-  @chosen = none
-  change((edit asked) => asked = other)
+fn undo(step: Undo) {
+  put_into_effect(step.earlier)
+  car = @chosen else return
+  is_gone = @plan.train_numbered(car) is none and @plan.journey_of(car) is none
+  if is_gone or not step.keeps_card { @chosen = none }
 }
 
-// Every change plans the whole night afresh, and winds it back to dusk. Otherwise coaches would
-// have to jump to their new places.
-fn change(make: fn(edit Railway) fails Refusal) {
+// An edit gets a notice, with an Undo, if there's news of it or it leaves any coach worse off.
+fn change(make: fn(edit Railway) fails Refusal, news: [Text] = [], keeps_card: Bool = true) {
   var asked = copy @plan.railway
   make(edit asked) catch refusal {
     toasts.show(explain(refusal), kind: :info)
     return
   }
 
+  (earlier, row) = (copy @plan, copy @undoable)
+  put_into_effect(asked)
+  notice = (news + stories.harm(outcomes.hurt(earlier, @plan))).join(" ")
+  if notice != "" {
+    @undoable = row + [Undo { notice, earlier: earlier.railway, keeps_card }]
+  }
+}
+
+// Every change plans the whole night afresh, and winds it back to dusk. Otherwise coaches would
+// have to jump to their new places.
+fn put_into_effect(asked: Railway) {
   adopt(asked)
   playback.wind_back_for(@plan)
 }

@@ -1,7 +1,7 @@
 import random
 import test_tabs { css, wait }
 import ../rules/continent
-import ./visiting { add_by_name, forecast, go_to, open_page }
+import ./visiting { add_by_name, forecast, go_to, open_coach, open_page, open_train, undo_notice }
 
 with test_tabs
 
@@ -238,4 +238,80 @@ test "a saved timetable that can't be run is set aside, and isn't written over" 
   go_to(tab, 8, 0)
   tab.click("Next evening")
   expect tab.stored(:local, "railway.unread") == saved
+}
+
+test "an edit says whom it has woken, and the next, which hurts nobody, says nothing" {
+  tab = open_page()
+  open_train(tab, "Violet Hour")
+  tab.type("Stop in Halvik", "16")
+  expect undo_notice(tab) == "Sarazan → Tolmyr is now woken."
+  tab.type("Stop in Ulmenau", "48")
+  expect tab.count(css("[data-kind]")) == 0
+}
+
+// Five coaches are worse off, though one is better off and so only four fewer sleep through.
+test "a notice names the first three that are worse off, and counts the others" {
+  tab = open_page()
+  tab.click("Arrange the cars to save shunting")
+  expect undo_notice(tab)
+    == "Ezmerin → Orlenne now stays home. Tolmyr → Brisolle is now woken. "
+      + "Zarakand → Skarne is now woken. 2 other coaches are worse off too."
+  wait(9s)
+  expect tab.is_visible("Undo")
+  wait(2s)
+  expect not tab.is_visible("Undo")
+}
+
+test "a withdrawal says whom it has hurt in its usual notice, but not what was withdrawn" {
+  tab = open_page()
+  open_coach(tab, "Zarakand → Marisola")
+  tab.click("Withdraw")
+  expect undo_notice(tab) == "It's withdrawn."
+  open_train(tab, "Wild Rose")
+  tab.click("Withdraw")
+  expect undo_notice(tab)
+    == "It's withdrawn. Zarakand → Ulmenau now stays home. "
+      + "Zarakand → Skarne now stays home. Tolmyr → Halvik is now woken. "
+      + "1 other coach is worse off too."
+}
+
+test "a new coach that takes another's place is undone, and its card goes with it" {
+  tab = open_page()
+  add_by_name(tab, "Zarakand", "Dravna")
+  expect undo_notice(tab) == "Zarakand → Port Avel now stays home."
+  tab.click("Undo")
+  expect forecast(tab) == ["20", "2", "1", "61"] and tab.count(css(".roster li")) == 23
+}
+
+test "edits that hurt and removals are undone in one row, which a refusal doesn't end" {
+  tab = open_page()
+  open_coach(tab, "Kerrow → Zarakand")
+  tab.click("Withdraw")
+  open_train(tab, "Violet Hour")
+  tab.type("Stop in Halvik", "16")
+  tab.click("Arrange the cars to save shunting")
+  tab.type("Each stop", "96")
+  tab.click("Undo")
+  expect forecast(tab) == ["20", "2", "0", "58"]
+  expect undo_notice(tab) == "Sarazan → Tolmyr is now woken."
+  tab.click("Undo")
+  expect tab.value("Stop in Halvik") == "32" and undo_notice(tab) == "It's withdrawn."
+  tab.click("Undo")
+  expect undo_notice(tab) is none and not tab.is_visible("Back")
+  tab.reload()
+  expect forecast(tab) == ["20", "2", "1", "61"]
+}
+
+test "Clear the map, Start over, Undo and other tabs don't say who's worse off" {
+  (tab, other) = (open_page(), open_page())
+  tab.click("Arrange the cars to save shunting")
+  expect other.texts(css("[data-kind]")) == ["The timetable was changed in another tab. ×"]
+
+  // Zarakand → Port Avel only sleeps through while the cars aren't arranged.
+  tab.click("Start over")
+  expect undo_notice(tab) == "The first timetable is back."
+  for _ in 0..2 { tab.click("Undo") }
+  expect forecast(tab) == ["20", "2", "1", "61"] and tab.count(css("[data-kind]")) == 0
+  tab.click("Clear the map")
+  expect undo_notice(tab) == "The map is clear. Draw a train to begin."
 }

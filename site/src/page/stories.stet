@@ -1,9 +1,13 @@
 // The sentences in which the page tells of one coach's night.
 import ../plan/journey { Journey }
+import ../plan/outcomes
 import ../plan/planner { Plan }
 import ../plan/shunting { Snag }
 import ../rules/clock
 import ./words { train_name }
+
+// A notice names this many coaches, and counts any others.
+const most_named = 3
 
 pub fn title(trip: Journey) -> Text { "{trip.coach.from.title} → {trip.coach.to.title}" }
 
@@ -87,6 +91,20 @@ pub fn epilogue(plan: Plan, trip: Journey) -> Text {
   } else {
     outlook(plan, trip)
   }
+}
+
+// What now happens to the coaches that an edit has left worse off, in a sentence each.
+pub fn harm(hurt: [Journey]) -> List<Text> {
+  named = hurt[..min(hurt.size, most_named)]
+  sentences = named.map(trip => match outcomes.of(trip.fate) {
+    :woken => "{title(trip)} is now woken."
+    :stays_home => "{title(trip)} now stays home."
+    :sleeps_through => panic("nothing is better than sleeping through")
+  })
+
+  others = hurt.size - named.size
+  if others == 0 { return sentences }
+  sentences + ["{others.with_noun("other coach is", "other coaches are")} worse off too."]
 }
 
 pub fn headline(asleep: Int, coaches: Int) -> Text {

@@ -27,6 +27,13 @@ pub fn on_map(tab: BrowserTab, place: Vec2) -> (F64, F64) {
 // The coaches that sleep through, are woken and stay home, and then the moves.
 pub fn forecast(tab: BrowserTab) -> List<Text> { tab.texts(css(".forecast dd")) }
 
+// What the notice that offers Undo says, if there is one.
+pub fn undo_notice(tab: BrowserTab) -> Text? {
+  notices = tab.texts(css("[data-kind]")).filter(text => text.ends_with(" Undo ×"))
+  expect notices.size <= 1
+  (try notices.first()).replace(" Undo ×", "")
+}
+
 pub fn tool_in_hand(tab: BrowserTab) -> Text { tab.texts(css("[role=tab][aria-selected=true]"))[0] }
 
 // The cities in the form: From, To and then any stops.
@@ -41,9 +48,7 @@ pub fn add_by_name(tab: BrowserTab, from: Str, to: Str) {
   tab.click("Add")
 }
 
-pub fn open_coach(tab: BrowserTab, title: Str) {
-  tab.click(css(".roster button", showing: title))
-}
+pub fn open_coach(tab: BrowserTab, title: Str) { tab.click(css(".roster button", showing: title)) }
 
 pub fn open_train(tab: BrowserTab, name: Str) {
   tab.click("Draw trains")

@@ -1,0 +1,22 @@
+// How well a night goes for each coach, and who's better or worse off in another night.
+import ./journey { Fate, Journey }
+import ./planner { Plan }
+
+// These go from the worst to the best.
+pub type Outcome = stays_home | woken | sleeps_through
+
+pub table of(fate: Fate) -> Outcome {
+  :sleeps_through => :sleeps_through
+  :woken(_, _)    => :woken
+  else            => :stays_home
+}
+
+fn is_worse(trip: Journey, than: Journey) -> Bool { Int(of(trip.fate)) < Int(of(than.fate)) }
+
+// The later journeys of the coaches that are worse off, in the order of booking. A coach that's in
+// just one of the plans is neither better nor worse off.
+pub fn hurt(earlier: Plan, later: Plan) -> List<Journey> {
+  later.journeys.filter(
+    now => earlier.journey_of(now.coach.number) is some(then) and is_worse(now, then)
+  )
+}
