@@ -8,7 +8,7 @@ import ./railway { Coach, Railway }
 const earliest = clock.at(19, 30)
 const step = 10
 
-const customary = clock.at(20, 30)
+pub const customary = clock.at(20, 30)
 
 // The latest that a train can leave and still finish this route by morning, if it can at all.
 fn latest(route: [City], stops: [Int]) -> Int? {

@@ -51,6 +51,8 @@ pub fn Railway.new() -> Railway { Railway {} }
 
 pub fn Railway.trains(self) -> List<Train> { @services.map(service => service.train) }
 
+pub fn Railway.has_free_engine(self) -> Bool { @services.size < most_trains }
+
 // The train gets the livery that's asked for if it's free, and otherwise the first that is. Its
 // stops are `stop_minutes` long, unless `stops` gives each its own length.
 pub fn Railway.add_train(
