@@ -108,7 +108,10 @@ pub fn arrival(trains: [Train], chain: [Ride]) -> Int {
 
 // Whether some chain leaves time for a handover at each of its changes.
 pub fn has_unhurried(trains: [Train], from: City, to: City) -> Bool {
-  chain = find(trains, from, to).first() else return false
+  find(trains, from, to).any(chain => is_unhurried(trains, chain))
+}
+
+pub fn is_unhurried(trains: [Train], chain: [Ride]) -> Bool {
   every k in 1..chain.size {
     trains[chain[k].train].calls[chain[k].joins].departs - arrival(trains, chain[..k])
       >= handover_minutes

@@ -20,3 +20,20 @@ pub fn hurt(earlier: Plan, later: Plan) -> List<Journey> {
     now => earlier.journey_of(now.coach.number) is some(then) and is_worse(now, then)
   )
 }
+
+pub fn helped(earlier: Plan, later: Plan) -> List<Journey> {
+  later.journeys.filter(
+    now => earlier.journey_of(now.coach.number) is some(then) and is_worse(then, now)
+  )
+}
+
+pub data Counts { asleep: Int, woken: Int, at_home: Int, moves: Int }
+
+pub fn count(plan: Plan) -> Counts {
+  Counts {
+    asleep: plan.journeys.count(trip => of(trip.fate) == :sleeps_through),
+    woken: plan.journeys.count(trip => of(trip.fate) == :woken),
+    at_home: plan.journeys.count(trip => of(trip.fate) == :stays_home),
+    moves: plan.night.moves.size,
+  }
+}
