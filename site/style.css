@@ -150,6 +150,11 @@ aside > footer { display: grid; gap: 4px; padding: 7px 14px; border-top: 1px sol
 .report { padding-top: 6px; }
 .report .roster { margin: -4px -6px 0; }
 .whereabouts { font-style: italic; }
+.find-a-way { display: grid; gap: 6px; outline: none; }
+.find-a-way > p:empty { margin-top: -6px; }
+.offer { display: flex; align-items: center; gap: 8px; padding: 6px 8px; border: 1px solid var(--rule); border-radius: var(--radius); }
+.offer > div { flex: 1; display: grid; gap: 2px; }
+.offer button { flex: none; }
 .itinerary li { display: grid; margin: 0; padding: 2px 0 2px 10px; border-left: 3px solid; }
 .itinerary .link { margin-left: 40px; }
 .itinerary time { display: inline-block; width: 37px; color: #aab2c8; }

@@ -4,6 +4,7 @@ import ../plan/journey { Journey }
 import ../rules/clock
 import ../rules/night { Ride }
 import ./desk
+import ./offer_panel { FindAWay }
 import ./playback
 import ./stories
 import ./words
@@ -42,6 +43,7 @@ pub view CoachCard(trip: Journey) {
   <h2>{stories.title(trip)}</h2>
   <p class="whereabouts">{stories.whereabouts(desk.plan, trip, playback.whole_minute)}</p>
   <p class="verdict {tone(trip)}">{stories.verdict(desk.plan, trip)}</p>
+  if trip.fate != :sleeps_through { <FindAWay trip={trip}/> }
   <ol class="itinerary">
     for k, ride in trip.chain key k {
       <Leg ride={ride}/>

@@ -2,7 +2,9 @@
 import json
 import storage
 import widgets/toasts
+import ../plan/changes { Change }
 import ../plan/departures
+import ../plan/journey { Journey }
 import ../plan/keepsake { Keepsake }
 import ../plan/outcomes
 import ../plan/planner
@@ -109,6 +111,10 @@ pub fn set_every_stop(train: Int, minutes: Int) {
 pub fn set_order(train: Int, order: [Car]) { change((edit asked) => asked.set_order(train, order)) }
 
 pub fn set_arranging(is_on: Bool) { change((edit asked) => asked.arranges_cars = is_on) }
+
+pub fn take_offer(trip: Journey, offered: Change) {
+  change((edit asked) => offered.make(edit asked), news: ["{stories.title(trip)} now sleeps through."])
+}
 
 pub fn withdraw(number: Car) {
   @chosen = none

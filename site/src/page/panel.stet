@@ -2,6 +2,7 @@
 import icons { Icon }
 import widgets/tabs
 import widgets/toasts
+import ../plan/outcomes
 import ../rules/continent { City }
 import ../rules/yard { Car }
 import ./coach_panel { CoachCard, CoachList }
@@ -76,15 +77,13 @@ pub view Panel() {
 }
 
 view Forecast() {
-  live trips = desk.plan.journeys
-  live asleep = @trips.count(trip => trip.fate == :sleeps_through)
-  live woken = @trips.count(trip => trip.fate is :woken(_, _))
+  live counts = outcomes.count(desk.plan)
 
   <dl class="forecast" aria-label="Tonight's plan">
-    <div class="asleep"><dt>"sleep through"</dt><dd>{@asleep}</dd></div>
-    <div class="woken"><dt>"woken"</dt><dd>{@woken}</dd></div>
-    <div class="stranded"><dt>"stay home"</dt><dd>{@trips.size - @asleep - @woken}</dd></div>
-    <div><dt>"moves"</dt><dd>{desk.plan.night.moves.size}</dd></div>
+    <div class="asleep"><dt>"sleep through"</dt><dd>{@counts.asleep}</dd></div>
+    <div class="woken"><dt>"woken"</dt><dd>{@counts.woken}</dd></div>
+    <div class="stranded"><dt>"stay home"</dt><dd>{@counts.at_home}</dd></div>
+    <div><dt>"moves"</dt><dd>{@counts.moves}</dd></div>
   </dl>
 }
 

@@ -1,6 +1,6 @@
 // The steps that the page's tests share.
 import shading { Vec2 }
-import test_tabs { BrowserTab, css, open_tab }
+import test_tabs { BrowserTab, becomes_true, css, open_tab }
 import ../map/lens { Lens }
 import ../map/rails
 import ../rules/clock
@@ -53,6 +53,12 @@ pub fn open_coach(tab: BrowserTab, title: Str) { tab.click(css(".roster button",
 pub fn open_train(tab: BrowserTab, name: Str) {
   tab.click("Draw trains")
   tab.click(css(".roster button", showing: name))
+}
+
+pub fn find_a_way(tab: BrowserTab) {
+  tab.click("Find a way")
+  expect tab.is_visible("Looking for a way…")
+  expect becomes_true(10s, () => not tab.is_visible("Looking for a way…"))
 }
 
 pub fn point_to(tab: BrowserTab, place: Vec2) {
