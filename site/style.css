@@ -153,6 +153,7 @@ aside > footer { display: grid; gap: 4px; padding: 7px 14px; border-top: 1px sol
 .find-a-way { display: grid; gap: 6px; outline: none; }
 .find-a-way > p:empty { margin-top: -6px; }
 .offer { display: flex; align-items: center; gap: 8px; padding: 6px 8px; border: 1px solid var(--rule); border-radius: var(--radius); }
+.offer:hover, .offer:focus-within { border-color: var(--cream); outline: none; }
 .offer > div { flex: 1; display: grid; gap: 2px; }
 .offer button { flex: none; }
 .itinerary li { display: grid; margin: 0; padding: 2px 0 2px 10px; border-left: 3px solid; }

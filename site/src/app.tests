@@ -210,3 +210,34 @@ test "the night is drawn again, at the same minute, after the GPU has been away"
   wait(300ms)
   expect map_color(tab, rails.place_of(:skarne)).r > 220 and tab.texts(css(".clock")) == ["22:48"]
 }
+
+// No train runs from Ezmerin to Belisar once the map is clear, but the one that's offered would.
+test "an offer's way is penciled while it has the pointer or the focus, and goes with the offer" {
+  set_time_limit(480s)
+  tab = open_world()
+  tab.set_gpu_drawing(false)
+  tab.click("Clear the map")
+  tab.click("Send coaches")
+  visiting.add_by_name(tab, "Zarakand", "Ardenz")
+  visiting.find_a_way(tab)
+  wait(2s)
+  tab.hover(css(".offer"))
+  expect is_offer_penciled(tab)
+  tab.hover("Back")
+  expect not is_offer_penciled(tab)
+  tab.focus("Do it")
+  tab.hover(css(".offer"))
+  tab.hover("Back")
+  expect is_offer_penciled(tab)
+  tab.hover(css(".offer"))
+  tab.press_in("Arrange the cars to save shunting", "space")
+  expect not is_offer_penciled(tab)
+}
+
+fn is_offer_penciled(tab: BrowserTab) -> Bool {
+  tab.set_gpu_drawing(true)
+  wait(300ms)
+  color = map_color(tab, rails.point_on(:ezmerin, :belisar, 0.5))
+  tab.set_gpu_drawing(false)
+  color.r > 230 and color.g > 200
+}

@@ -16,8 +16,8 @@ const cream: Rgb = rgb(1, 0.88, 0.62)
 const stranded: Rgb = rgb(1, 0.22, 0.22)
 const woken: Rgb = rgb(1, 0.42, 0.06)
 
-// `seconds` keeps the dots marching.
-pub data Notes { watched: City, hovered: City?, chosen: Car?, drawing: Sketch?, seconds: F32 }
+// `offered` is a new way for the chosen coach. `seconds` keeps the dots marching.
+pub data Notes { watched: City, hovered: City?, chosen: Car?, drawing: Sketch?, offered: List<City>?, seconds: F32 }
 
 pub fn Notes.marks(self, traffic: Traffic, minute: F32) -> List<Mark> {
   var all: List<Mark> = [marks.ring(place_of(@watched), 19, 1.6, cream.with_alpha(0.8))]
@@ -86,6 +86,9 @@ fn Notes.highlight(self, traffic: Traffic, number: Car, minute: F32) -> List<Mar
       4.5,
       cast.livery_of(traffic.plan, train).color(),
     )
+  } else if @offered is some(way) {
+    // This takes the place of its present way, which may run along the same lines.
+    all = pencil_route(way)
   } else {
     add_journey(edit all, traffic, traffic.plan.journey_of(number) else return all)
   }
@@ -114,16 +117,20 @@ fn add_journey(edit all: List<Mark>, traffic: Traffic, trip: Journey) {
 
 fn Notes.pencil(self, drawing: Sketch) -> List<Mark> {
   cities = drawing.cities
-  var all = cities.map(city => halo(city, cream))
   last = place_of(cities[cities.size - 1])
   if not drawing.is_train {
     end = if cities.size > 1 { last } else { drawing.pointer }
-    return all + @arc(place_of(cities[0]), end, cream.opaque())
+    return cities.map(city => halo(city, cream)) + @arc(place_of(cities[0]), end, cream.opaque())
   }
 
+  pencil_route(cities) + [marks.line(last, drawing.pointer, 2, cream.with_alpha(0.5))]
+}
+
+fn pencil_route(cities: [City]) -> List<Mark> {
+  var all = cities.map(city => halo(city, cream))
   for k in 1..cities.size {
     marks.add_path(edit all, rails.curve(cities[k - 1], cities[k]), 5, cream)
   }
 
-  all + [marks.line(last, drawing.pointer, 2, cream.with_alpha(0.5))]
+  all
 }

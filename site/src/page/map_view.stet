@@ -13,6 +13,7 @@ import ../rules/continent { City }
 import ./desk
 import ./morning { Tally }
 import ./playback
+import ./search
 import ./station_view
 
 // How near the pointer has to be, in the page's pixels.
@@ -34,6 +35,7 @@ pub fn draw(atlas: Atlas) {
     hovered: @hovered,
     chosen: desk.chosen,
     drawing: @drawing,
+    offered: search.penciled_way,
     seconds: F32(playback.seconds),
   }
 

@@ -36,7 +36,14 @@ fn status() -> Text {
 }
 
 view OfferCard(trip: Journey, offer: Offer, k: Int) {
-  <div class="offer">
+  <div
+    class="offer"
+    tabindex="-1"
+    on.pointerenter={search.attend(:pointer, k)}
+    on.pointerleave={search.attend(:pointer, none)}
+    on.focusin={search.attend(:focus, k)}
+    on.focusout={search.attend(:focus, none)}
+  >
     <div id="offer-{k}">
       <p>{proposal(desk.plan, offer.change)}</p>
       <p class="muted">{promise(offer.counts)}</p>

@@ -182,3 +182,16 @@ test "a longer stop, minutes moved earlier and a train between neighbors are put
   expect proposal(plan, :new_train([:marisola, :calvetta], 90))
     == "Run a new train from Marisola to Calvetta at 20:30."
 }
+
+test "an offer and a train's stops fit a phone" {
+  set_time_limit(240s)
+  tab = open_bare_page()
+  tab.resize(320, 640)
+  find_a_way(tab)
+  expect not tab.overflows_horizontally(css(".sheet")) and tab.is_visible("Do it")
+  tab.click("Do it")
+  tab.click("Dismiss")
+  tab.click("Crimson Arrow")
+  expect not tab.overflows_horizontally(css(".sheet")) and tab.is_visible("Stop in Brisolle")
+  expect not tab.overflows_horizontally(css("main"))
+}

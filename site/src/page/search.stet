@@ -3,6 +3,7 @@ import tasks
 import worker
 import ../plan/offers { Offer }
 import ../plan/railway { Coach, Railway }
+import ../rules/continent { City }
 import ./desk
 
 // How many changes a worker is given at a time.
@@ -21,7 +22,21 @@ live is_current =
 // An answer only holds for the card and the timetable that it was asked of.
 pub live progress = if @is_current { @answer } else { Progress.not_asked }
 
+pub type Attention = pointer | focus
+
+// The positions of the offers that have the pointer or the focus, with the latest last.
+var attended: List<(Attention, Int)> = []
+
+pub live penciled_way: List<City>? =
+  if @progress is :found(best) and @attended.last() is some((_, k)) { best[k].way } else { none }
+
+pub fn attend(means: Attention, offer: Int?) {
+  @attended.retain(it => it.0 != means)
+  if offer is some(k) { @attended.push((means, k)) }
+}
+
 pub fn begin(coach: Coach) {
+  @attended = []
   (@question, @answer) = (Question { coach, railway: desk.plan.railway }, :looking)
 }
 
