@@ -162,7 +162,7 @@ aside > footer { display: grid; gap: 4px; padding: 7px 14px; border-top: 1px sol
 .itinerary .change { padding-block: 6px; border-left: 3px dotted #566; color: #aab2c8; font-size: 12px; }
 .times { display: grid; grid-template-columns: 2fr 3fr; gap: 8px; }
 .calls li { display: flex; align-items: center; gap: 6px; margin: 0; padding: 2px 0; border-top: 1px solid #ffffff10; }
-.calls small { flex: 1; text-align: right; }
+.calls small { flex: 1; text-align: right; text-wrap: balance; }
 .calls select { flex: none; width: auto; min-height: 26px; height: 26px; padding-block: 0; font-size: 12px; }
 .consist { display: flex; align-items: center; gap: 4px; }
 .consist ul { display: flex; flex: 1; gap: 2px; margin: 0; padding: 0; }

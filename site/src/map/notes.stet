@@ -17,7 +17,14 @@ const stranded: Rgb = rgb(1, 0.22, 0.22)
 const woken: Rgb = rgb(1, 0.42, 0.06)
 
 // `offered` is a new way for the chosen coach. `seconds` keeps the dots marching.
-pub data Notes { watched: City, hovered: City?, chosen: Car?, drawing: Sketch?, offered: List<City>?, seconds: F32 }
+pub data Notes {
+  watched: City,
+  hovered: City?,
+  chosen: Car?,
+  drawing: Sketch?,
+  offered: List<City>?,
+  seconds: F32,
+}
 
 pub fn Notes.marks(self, traffic: Traffic, minute: F32) -> List<Mark> {
   var all: List<Mark> = [marks.ring(place_of(@watched), 19, 1.6, cream.with_alpha(0.8))]

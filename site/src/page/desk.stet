@@ -113,7 +113,9 @@ pub fn set_order(train: Int, order: [Car]) { change((edit asked) => asked.set_or
 pub fn set_arranging(is_on: Bool) { change((edit asked) => asked.arranges_cars = is_on) }
 
 pub fn take_offer(trip: Journey, offered: Change) {
-  change((edit asked) => offered.make(edit asked), news: ["{stories.title(trip)} now sleeps through."])
+  change((edit asked) => offered.make(edit asked), news: [
+    "{stories.title(trip)} now sleeps through.",
+  ])
 }
 
 pub fn withdraw(number: Car) {

@@ -27,8 +27,12 @@ pub type Attention = pointer | focus
 // The positions of the offers that have the pointer or the focus, with the latest last.
 var attended: List<(Attention, Int)> = []
 
-pub live penciled_way: List<City>? =
-  if @progress is :found(best) and @attended.last() is some((_, k)) { best[k].way } else { none }
+pub live penciled_way: List<City>? = if @progress is :found(best)
+    and @attended.last() is some((_, k)) {
+  best[k].way
+} else {
+  none
+}
 
 pub fn attend(means: Attention, offer: Int?) {
   @attended.retain(it => it.0 != means)
