@@ -13,7 +13,7 @@ Night trains cross an invented continent, and sleeping cars are handed from one 
 - **Put a train's cars in your own order,** or switch the program's arranging off, and see who's woken. On the first night, arranging saves 11 moves and lets four more coaches sleep through.
 - **Withdraw a train or a coach,** clear the map or start over.
 - **See whom you've hurt.** If an edit or a withdrawal of yours leaves coaches worse off, a notice names the first three in booking order, says what now happens to each, and counts the rest. Sleeping through is better than being woken, which is better than staying home. Clear the map, Start over, Undo, the romantics and other tabs give no such notice.
-- **Undo** a withdrawal, Clear the map, Start over, an edit that hurt someone or an offer that you took. It's offered for ten seconds, and goes back through several of these in a row. Any other change ends the row.
+- **Undo** a withdrawal, Clear the map, Start over, an edit that hurt someone or an offer that you took. It's offered for ten seconds, and goes back through several of these in a row. Any other change ends the row. Undoing an edit or an offer leaves your card open.
 - **Tap a city** to watch its station, or a coach to follow it. Zoom the map, and pause, hurry or scrub the clock.
 
 The clock alone never changes your tool, closes your card or empties the form, which keeps its entries until they're added. Morning's report appears by itself in Send coaches if no card is open, and otherwise "Morning report" opens it. The next evening comes after 30 seconds, whatever was left open. It waits while the clock is paused, or while you have a card or Draw trains that you opened after morning came.
@@ -25,9 +25,11 @@ Each evening other romantics ask for a new coach, and draw a train for one that 
 - Retiming any one train: another departure that its card allows, another length for one stop, or minutes moved between two neighboring stops.
 - A new train, if an engine is free: by the shortest way between the coach's cities, with 32-minute stops, at any departure that its card would allow.
 
-A change will do only if the coach then sleeps through and no coach is worse off. The arranging switch, orders chosen by hand and the order of booking stay as they are. The card offers the best retiming, and then the best new train. Best means that most sleep through, then that fewest stay home, and then the fewest minutes changed or moved, or for a new train the departure nearest 20:30.
+A change will do only if the coach then sleeps through and no coach is worse off. The arranging switch, orders chosen by hand and the order of booking stay as they are. The card offers the best retiming, and then the best new train. Best means that most sleep through, then that fewest stay home, and then the fewest minutes changed or moved, or for a new train the departure nearest 20:30. Any other tie goes to the train that was drawn first, then to its departure before its stops, and then to the earlier time or stop.
 
-An offer gives the night's four new counts and names the other coaches that it helps. While you point at it or focus it, the map pencils in the coach's new way. Nothing is changed, saved or wound back until you press "Do it", which leaves the card open. The night runs on during a search. Closing the card, or any change to the timetable from anywhere, ends the search and takes its offers away.
+An offer gives the night's four new counts and names the other coaches that it helps. While you point at it or focus it, the map pencils in the coach's new way. Nothing is changed, saved or wound back until you press "Do it", which leaves the card open. The night runs on during a search. Closing the card, or any change to the timetable from anywhere, ends the search and takes its offers away. A search that breaks off says so, and can be tried again.
+
+Workers plan the night after each change. On four cores that took from half a second to three on the first timetable, and about 70 seconds with 12 trains and 40 coaches on one long route.
 
 ## How a night works
 A move takes eight minutes. In it, an engine draws some cars off one end of a track, and pushes them onto the same end of another. A coach at the end of its train comes off in one move, and a buried one takes three. A city makes one move at a time, trains keep to their timetable, and every handover goes by way of a siding. A train is made up shortly before it leaves, or from dusk if its city would otherwise be short of time or room. Its one seated car never leaves it, and counts toward its length. The engine doesn't count, so a full train's engine stands beyond the end of the platform.
@@ -59,6 +61,8 @@ These are only tested:
 - That the moves are visible, and that every edit reaches the stage. Tests follow every car through the first night and through generated timetables, on the map and in the stations. None jumps, and each train is drawn in its true order. Others look in the drawn pictures for the land, trains, coaches, an engine, a bridge, woken passengers and the penciled marks. Steam, clouds and lamps were only checked by eye.
 - That no vehicle passes through another in a station. Tests compare the outlines of every two cars or engines, with up to twelve platforms. They may only overlap where one is on a bridge and the other is below it.
 - That the clock leaves your tool, your card and the form alone, and when the next evening comes.
+- That "Find a way" considers just the changes listed above, measures their minutes rightly and names the coaches that are helped, which are compared with a slow model. Sharing the changes among the workers, ending a search, the penciled way, and that looking changes and saves nothing.
+- The notice of whom you've hurt, and Undo.
 - The woken passengers' way on foot, the page's words and counts, and the saving.
 
 It has only been drawn by Chromium's software GPU, so its frame rate on a real one hasn't been measured.
@@ -69,7 +73,7 @@ It's all in site/src.
 | Folder | What's in it |
 |-|-|
 | rules | The yard, the trains and the approved night, with their claims. Start with yard.stet, night.stet and promises.stet |
-| plan | Finding chains, arranging cars, working out the shunting and booking the coaches. assurances.stet has what's proved for the passengers |
+| plan | Finding chains, arranging cars, working out the shunting and booking the coaches. assurances.stet has what's proved for the passengers, and offers.stet finds a way for a coach |
 | art | The light, the vehicles and the marks, which both pictures use |
 | map, station | The two pictures. Each is worked out from the plan and the minute, so the clock can run backward |
 | page | The state and the views |
