@@ -53,6 +53,12 @@ No code can lose or double a car, overfill a track or reorder one but by a move.
 
 The planner's reasons are proved as far as this. A coach is left behind only if each chain that was found for it ran into a snag, both as a whole and on its first ride alone. It's given both of the best chain's snags. Passengers are woken only if taking their coach one ride further ran into a snag, or leaving it in their own city did, and they're given that one. Each snag goes by the bookings that had been made when it was met. That the shunting names its snags rightly is only tested. So is the step between a coach's two tries, which waits until every coach has been tried for its whole trip, and passes that snag on.
 
+These are proved of "Find a way", for whichever changes it's given to try:
+- **An offer tells the truth.** In the night that's planned after its change, its coach sleeps through and no coach is worse off, and the offer's counts are taken from that night. The change leaves the coaches, the arranging switch and the orders chosen by hand alone.
+- **No change that will do is passed over,** even though a night isn't planned if the coach has no chain with time for its handovers. If any retiming will do, one is offered that no other beats, and likewise for new trains.
+
+It's also proved that a train is built with just the route, the departure and the stops that it's given, and that a refused retiming leaves the timetable as it was.
+
 **An edit makes no coach jump to another track, or past another coach.** Apart from the siding at dusk, this isn't proved. The compiler checks that just two functions ready a plan for the stage: one for the page's opening, and `begin_night`. That one checks on every call that it's dusk or morning, and tests follow each kind of edit back to dusk. That coaches keep their order in a siding is only tested. As a new plan takes over at dusk, a row that has gained or lost a coach is centered again, and a train may stand elsewhere along its first line.
 
 These are only tested:

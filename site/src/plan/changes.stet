@@ -13,6 +13,10 @@ pub type Change =
 
 // This makes the edit that a person would, and is refused as theirs would be.
 pub fn Change.make(self, edit asked: Railway) {
+  // The order of booking, the arranging switch and the orders chosen by hand stay as they are.
+  claim asked.coaches == old asked.coaches and asked.arranges_cars == old asked.arranges_cars
+  claim every k, service in old asked.services { asked.services.get(k)?.order == service.order }
+
   match self {
     :departure(k, leaves) => asked.retime(k, leaves, asked.services[k].train.stops())
     :stop_length(k, stop, minutes) => {

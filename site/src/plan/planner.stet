@@ -24,6 +24,17 @@ pub type Plan {
   // Whatever else is in the timetable, a coach begins the night in its own siding.
   claim every coach in @railway.coaches { is_in_its_siding(coach, @night.yards[0]) }
 
+// Passengers only sleep through on one of the chains that are found for them.
+pub spec fn Plan.keeps_to_found_chains(self) -> Bool {
+  every trip in @journeys {
+    trip.fate != :sleeps_through or was_found(trip, @night.trains)
+  }
+}
+
+spec fn was_found(trip: Journey, trains: [Train]) -> Bool {
+  chains.find(trains, trip.coach.from, trip.coach.to).has(trip.chain)
+}
+
 spec fn is_in_its_siding(coach: Coach, stage: Yard) -> Bool {
   stage.tracks.get(tracks.of_siding(coach.from, coach.siding)) is some(track)
     and track.cars.has(coach.number)
@@ -48,16 +59,26 @@ type Draft {
 }
 
 pub fn plan(railway: Railway) -> Plan {
+  claim result.railway == railway and result.keeps_to_found_chains()
+
   trains = railway.trains()
   formations = List.filled(trains.size, Formation {})
   at_dusk = stable_stock(railway, trains)
   var draft = Draft { railway, trains, at_dusk, formations }
   var tries = List<FirstTry>()
-  for coach in railway.coaches { tries.push(draft.book_through(coach)) }
+  for done, coach in railway.coaches {
+    invariant draft.trains == trains and tries.size == done
+    invariant every k, it in tries { it.is_for(railway.coaches[k], trains) }
+
+    tries.push(draft.book_through(coach))
+  }
 
   // A coach that can only go part of the way mustn't take the place of one that can go all of it.
   var journeys = List<Journey>()
   for k, coach in railway.coaches {
+    invariant draft.trains == trains and journeys.size == k
+    invariant every j, trip in journeys { is_sound(trip, railway.coaches[j], trains) }
+
     journeys.push(match tries[k] {
       :settled(journey) => journey
       :snagged(whole_trip) => draft.book_part_way(coach, whole_trip)
@@ -92,12 +113,26 @@ fn stable_stock(railway: Railway, trains: [Train]) -> Yard {
 // A coach is settled if it's booked all the way, or has no trains to try.
 type FirstTry = settled(Journey) | snagged(Snag)
 
+spec fn FirstTry.is_for(self, coach: Coach, trains: [Train]) -> Bool {
+  match self {
+    :settled(trip) => is_sound(trip, coach, trains)
+    :snagged(_) => not chains.find(trains, coach.from, coach.to).is_empty()
+  }
+}
+
+spec fn is_sound(trip: Journey, coach: Coach, trains: [Train]) -> Bool {
+  trip.coach == coach
+    and trip.is_true(trains)
+    and (trip.fate != :sleeps_through or was_found(trip, trains))
+}
+
 fn Draft.book_through(edit self, coach: Coach) -> FirstTry {
   spec found = chains.find(old @trains, coach.from, coach.to)
   claim @trains == old @trains and (not found.is_empty() or result is :settled(_))
   claim if result is :settled(trip) {
     trip.coach == coach
       and trip.is_true(@trains)
+      and (found.is_empty() or was_found(trip, @trains))
       and trip.fate == (if found.is_empty() { :no_connection } else { :sleeps_through })
   }
 
@@ -127,7 +162,7 @@ fn Draft.book_part_way(edit self, coach: Coach, whole_trip: Snag) -> Journey {
   proved require not chains.find(@trains, coach.from, coach.to).is_empty()
   spec found = chains.find(old @trains, coach.from, coach.to)
   claim result.coach == coach and result.is_true(@trains) and result.fate != :no_connection
-  claim @trains == old @trains
+  claim @trains == old @trains and (result.fate != :sleeps_through or was_found(result, @trains))
 
   // A coach is only left behind if it can't make the first ride of any chain. It's told what stops
   // that ride of the best one, as well as what stopped its whole trip.

@@ -79,6 +79,8 @@ pub fn Railway.add_train(
 }
 
 pub fn Railway.retime(edit self, train: Int, leaves: Int, stops: [Int]) {
+  claim if fails { identical(self, old self) }
+
   edit service = @services[train]
   service.train = Train.stopping(service.train.number, service.train.route(), leaves, stops)
     else fail Refusal.not_by_morning

@@ -33,6 +33,9 @@ pub fn even_stops(route: [City], minutes: Int) -> List<Int> {
 // follows the lines, visits no city twice, and ends by morning.
 pub fn Train.stopping(number: Car, route: [City], leaves: Int, stops: [Int]) -> Train? {
   require stops.size == max(route.size - 2, 0)
+  claim if result is some(train) {
+    train.route() == route and train.calls[0].departs == leaves and train.stops() == stops
+  }
 
   if Set.of(route).size < route.size { return none }
   var calls = [Call { city: try route.first(), arrives: clock.dusk, departs: leaves }].list()
