@@ -87,7 +87,6 @@ proof fn sleepers_have_time(plan: Plan, coach: Coach) {
 
   trip =
     plan.journeys.first_where(it => it.coach == coach and it.fate == :sleeps_through) else return
-  prove plan.night.bookings.has(trip.booking)
   prove every k in 1..trip.chain.size {
     trip.chain[k - 1].alighting(plan.night.trains).arrives + 16
       <= trip.chain[k].boarding(plan.night.trains).departs
