@@ -20,6 +20,15 @@ The clock alone never changes your tool, closes your card or empties the form, w
 
 Each evening other romantics ask for a new coach, and draw a train for one that was left at home, unless you switch them off. The browser keeps your timetable and that switch, and a change in one tab is made in the others too. It closes their cards, unless it only adds trains or coaches.
 
+## Keeping your place
+The night goes on from the minute that you were watching after you retime a train, order its cars, switch the arranging, withdraw something, take an offer or Undo, and after any change in another tab. Each tab keeps its own minute. The clock stays paused or keeps its speed, and a station that you chose stays in view.
+
+**No coach may jump, and that comes before leaving the clock alone.** The new night takes over at once if the two nights *agree* at that minute: each car that's in both is in the same train or siding, in the same order among the others, and just as far through the same move if it's being moved. Otherwise the clock winds back to the last minute at which they agree, and hurries through the new night to your place. That takes up to about a second each way, and the station in view stays meanwhile. Another such change on the way keeps the same place, and moving the clock chooses a new one.
+
+A coach or a train that's in only one of the nights just appears or goes. A retimed train is shown where its new times put it, with its cars, and a station's trains may take other platforms.
+
+The night winds back to dusk and begins there when you send a coach or draw a train in this tab, clear the map or start over, and after any change while the clock shows morning. A change that's made on the way back leaves it bound for dusk.
+
 ## Finding a way
 "Find a way" considers each of these changes alone:
 - Retiming any one train: another departure that its card allows, another length for one stop, or minutes moved between two neighboring stops.
@@ -27,7 +36,7 @@ Each evening other romantics ask for a new coach, and draw a train for one that 
 
 A change will do only if the coach then sleeps through and no coach is worse off. The arranging switch, orders chosen by hand and the order of booking stay as they are. The card offers the best retiming, and then the best new train. Best means that most sleep through, then that fewest stay home, and then the fewest minutes changed or moved, or for a new train the departure nearest 20:30. Any other tie goes to the train that was drawn first, then to its departure before its stops, and then to the earlier time or stop.
 
-An offer gives the night's four new counts and names the other coaches that it helps. While you point at it or focus it, the map pencils in the coach's new way. Nothing is changed, saved or wound back until you press "Do it", which leaves the card open. The night runs on during a search. Closing the card, or any change to the timetable from anywhere, ends the search and takes its offers away. A search that breaks off says so, and can be tried again.
+An offer gives the night's four new counts and names the other coaches that it helps. While you point at it or focus it, the map pencils in the coach's new way. Nothing is changed or saved until you press "Do it", which leaves the card open. The night runs on during a search. Closing the card, or any change to the timetable from anywhere, ends the search and takes its offers away. A search that breaks off says so, and can be tried again.
 
 Workers plan the night after each change. On four cores that took from half a second to three on the first timetable, and about 70 seconds with 12 trains and 40 coaches on one long route.
 
@@ -36,7 +45,7 @@ A move takes eight minutes. In it, an engine draws some cars off one end of a tr
 
 Coaches are booked in the order that they were asked for. The planner tries a coach's six best chains, and takes a city's jobs as they come up, so "no time" means that it found none. If there's no time or room to take one all the way, its passengers are woken and go on in the seated cars. If it can't even set out, it stays at home. Its card then says what stops the first ride of its best chain, and what stops the whole trip, or says it once if they're the same.
 
-Any change to the timetable winds the night back to dusk, when every coach is in its own siding of its home city. So even a train's order at departure is made by moves that you can watch. A new evening fades in with the coaches in those sidings too: their way home by day isn't shown.
+At dusk every coach is in its own siding of its home city, so even a train's order at departure is made by moves that you can watch. A new evening fades in with the coaches in those sidings too: their way home by day isn't shown.
 
 There are no signals, so trains may overlap on the map. In a station, the platforms' lines cross the shunting on bridges, so an engine and its cut pass under any train that's coming or going, and nobody waits.
 
