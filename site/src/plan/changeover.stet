@@ -1,0 +1,99 @@
+// The minutes at which one plan can take another's place on stage, and make no coach jump.
+import ../rules/clock
+import ../rules/night { Move, Night }
+import ../rules/tracks
+import ../rules/yard { Car }
+import ./planner { Plan }
+import ./railway { Coach, Railway, Service }
+
+// Whether, as this minute begins, each car that's in both nights is on the same track, in the same
+// order among the others, and just as far through the same move.
+pub fn agree(shown: Plan, next: Plan, minute: Int) -> Bool {
+  cars_agree(shown, next, same_cars(shown.railway, next.railway), minute)
+}
+
+// Any night can begin at dusk, when every coach is in its own siding.
+pub fn last_agreed(shown: Plan, next: Plan, latest: Int) -> Int {
+  require latest >= clock.dusk
+  claim clock.dusk <= result <= latest and (result == clock.dusk or agree(shown, next, result))
+  claim every minute in result + 1..=latest { not agree(shown, next, minute) }
+
+  cars = same_cars(shown.railway, next.railway)
+  for minute in reverse clock.dusk + 1..latest + 1 {
+    if cars_agree(shown, next, cars, minute) { return minute }
+  }
+
+  clock.dusk
+}
+
+// The two numbers of each car that's in both timetables. They may differ, since cars are numbered
+// afresh when another tab's timetable is read, and by Start over.
+fn same_cars(shown: Railway, next: Railway) -> List<(Car, Car)> {
+  var cars = List<(Car, Car)>()
+  for service in shown.services {
+    same = next.services.first_where(it => is_same_train(service, it)) else continue
+    cars.push((service.train.number, same.train.number))
+  }
+
+  // If a twin has come or gone, a save doesn't say which, so the other is taken for both.
+  for coach in shown.coaches {
+    (twins, next_twins) = (coaches_like(coach, shown), coaches_like(coach, next))
+    for k, car in next_twins {
+      if twins.size != next_twins.size or twins[k] == coach.number {
+        cars.push((coach.number, car))
+      }
+    }
+  }
+
+  cars
+}
+
+fn is_same_train(a: Service, b: Service) -> Bool {
+  a.livery == b.livery and a.train.route() == b.train.route()
+}
+
+fn coaches_like(coach: Coach, asked: Railway) -> List<Car> {
+  asked.coaches
+    .filter(it => it.from == coach.from and it.to == coach.to and it.siding == coach.siding)
+    .map(it => it.number)
+}
+
+fn cars_agree(shown: Plan, next: Plan, cars: [(Car, Car)], minute: Int) -> Bool {
+  spots = cars.map(it => (spot_of(shown.night, it.0, minute), spot_of(next.night, it.1, minute)))
+  spots.all(it => is_same_spot(shown.railway, it.0, next.railway, it.1))
+    and spots.all(a => spots.all(b => not (is_ahead(a.0, b.0) and is_ahead(b.1, a.1))))
+}
+
+// `position` counts from the front. A car that's part way through a move counts where it came from.
+data Spot { track: Int, position: Int, move: Move? }
+
+fn spot_of(night: Night, car: Car, minute: Int) -> Spot {
+  stage = night.yard_at(minute)
+  track = stage.track_of(car) else panic("every car is on a track")
+  position = stage.tracks[track].cars.find(car) else panic("it was found there")
+  moving = night.moves_under_way(minute).first_where(
+    k => night.moves[k].starts < minute and night.yards[k].cut(night.moves[k].shunt).has(car)
+  )
+
+  Spot { track, position, move: moving.map(k => night.moves[k]) }
+}
+
+fn is_ahead(a: Spot, b: Spot) -> Bool { a.track == b.track and a.position < b.position }
+
+fn is_same_spot(shown: Railway, a: Spot, next: Railway, b: Spot) -> Bool {
+  is_same_track(shown, a.track, next, b.track) and match (a.move, b.move) {
+    (none, none) => true
+    (some(one), some(other)) => one.starts == other.starts
+      and one.shunt.end == other.shunt.end
+      and is_same_track(shown, one.shunt.to, next, other.shunt.to)
+    else => false
+  }
+}
+
+// A train's track has another number once an earlier train has been withdrawn.
+fn is_same_track(shown: Railway, a: Int, next: Railway, b: Int) -> Bool {
+  match (tracks.train_on(a), tracks.train_on(b)) {
+    (some(one), some(other)) => is_same_train(shown.services[one], next.services[other])
+    else => a == b
+  }
+}
