@@ -12,8 +12,8 @@ import ./page/playback
 import ./page/station_view { StationView }
 import ./rules/clock
 
-// Once the page is open, a plan goes on stage by `begin_night`, which refuses it in mid-night.
-claim never uses traffic.Traffic.new except [playback.begin_night, playback.opening_night]
+// Once the page is open, a plan goes on stage by `put_on_stage`, which lets no coach jump.
+claim never uses traffic.Traffic.new except [playback.put_on_stage, playback.opening_night]
 
 var has_gpu: Bool? = none
 

@@ -93,11 +93,14 @@ fn open_card(its_tool: Tool, car: Car) {
 }
 
 pub fn send_coach(from: City, to: City) {
-  change((edit asked) => @chosen = asked.add_coach(from, to))
+  change((edit asked) => @chosen = asked.add_coach(from, to), keeps_place: false)
 }
 
 pub fn draw_train(route: [City]) {
-  change((edit asked) => @chosen = asked.add_train(route, departures.suggest(asked, route)))
+  change(
+    (edit asked) => @chosen = asked.add_train(route, departures.suggest(asked, route)),
+    keeps_place: false,
+  )
 }
 
 pub fn retime(train: Int, leaves: Int, stops: [Int]) {
@@ -136,7 +139,7 @@ fn replace_with(other: Railway, notice: Str) {
   if other == @plan.railway { return }
   longer = @undoable + [Undo { notice, earlier: @plan.railway, keeps_card: false }]
   @chosen = none
-  put_into_effect(other)
+  put_into_effect(other, keeps_place: false)
   @undoable = longer
 }
 
@@ -159,7 +162,12 @@ fn undo(step: Undo) {
 }
 
 // An edit gets a notice, with an Undo, if there's news of it or it leaves any coach worse off.
-fn change(make: fn(edit Railway) fails Refusal, news: [Text] = [], keeps_card: Bool = true) {
+fn change(
+  make: fn(edit Railway) fails Refusal,
+  news: [Text] = [],
+  keeps_card: Bool = true,
+  keeps_place: Bool = true,
+) {
   var asked = copy @plan.railway
   make(edit asked) catch refusal {
     toasts.show(explain(refusal), kind: :info)
@@ -167,18 +175,17 @@ fn change(make: fn(edit Railway) fails Refusal, news: [Text] = [], keeps_card: B
   }
 
   (earlier, row) = (copy @plan, copy @undoable)
-  put_into_effect(asked)
+  put_into_effect(asked, keeps_place: keeps_place)
   notice = (news + stories.harm(outcomes.hurt(earlier, @plan))).join(" ")
   if notice != "" {
     @undoable = row + [Undo { notice, earlier: earlier.railway, keeps_card }]
   }
 }
 
-// Every change plans the whole night afresh, and winds it back to dusk. Otherwise coaches would
-// have to jump to their new places.
-fn put_into_effect(asked: Railway) {
+// Every change plans the whole night afresh. It goes on from the viewer's place, or else from dusk.
+fn put_into_effect(asked: Railway, keeps_place: Bool = true) {
   adopt(asked)
-  playback.wind_back_for(@plan)
+  if keeps_place { playback.keep_place_for(@plan) } else { playback.wind_back_for(@plan) }
 }
 
 // Every tab has the same timetable, or one's next save would throw away another's work. A card
@@ -187,7 +194,7 @@ fn follow_other_tab() {
   asked = @kept.value?.restore() else return
   if @chosen is some(car) { @chosen = keepsake.renumber(car, @plan.railway, asked) }
   replan(asked)
-  playback.wind_back_for(@plan)
+  playback.keep_place_for(@plan)
   toasts.show("The timetable was changed in another tab.")
 }
 

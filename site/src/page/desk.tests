@@ -55,7 +55,7 @@ test "a cleared map has a quiet night, and clearing can be undone until the next
   expect not tab.is_visible("Undo")
 }
 
-test "a change in another tab closes the card, withdraws the Undo and winds the night back" {
+test "a change in another tab closes the card, withdraws the Undo and keeps the minute" {
   (first, second) = (open_page(), open_page())
   add_by_name(first, "Skarne", "Marisola")
   first.click("Withdraw")
@@ -69,7 +69,7 @@ test "a change in another tab closes the card, withdraws the Undo and winds the 
   expect not first.is_visible("Undo") and not first.is_visible("Withdraw")
   expect first.texts(css(".clock")) == ["00:18"] and first.count(css(".timeline i")) == 61
   wait(2s)
-  expect first.texts(css(".clock")) == ["19:00"] and first.count(css(".timeline i")) == 72
+  expect first.texts(css(".clock")) == ["00:18"] and first.count(css(".timeline i")) == 72
 }
 
 test "a tab that's left to play doesn't throw away a coach that was sent in another" {

@@ -1,3 +1,4 @@
+import sim { always }
 import test_tabs { BrowserTab, css, wait }
 import ../plan/romantics
 import ./visiting { add_by_name, find_a_way, forecast, go_to, open_coach, open_page, undo_notice }
@@ -33,14 +34,22 @@ test "a retiming and a train are offered, nothing changes until one is taken, an
   expect forecast(tab) == ["20", "2", "1", "61"] and tab.texts(css(".clock")) == ["22:48"]
   expect tab.stored(:local, "railway") is none
 
-  tab.click(css("#offer-0 + button"))
+  stays_put = css(".clock", text: "22:48")
+  always(() => tab.is_visible(stays_put), () => tab.click(css("#offer-0 + button")))
   expect forecast(tab) == ["21", "1", "1", "62"] and not tab.is_visible("Find a way")
   expect tab.texts(css(".verdict"))[0].starts_with("Its passengers sleep all the way")
   expect undo_notice(tab) == "Kerrow → Skarne now sleeps through."
-  wait(2s)
-  expect tab.texts(css(".clock")) == ["19:00"] and tab.count(css(".timeline i")) == 62
-  tab.click("Undo")
-  expect forecast(tab) == ["20", "2", "1", "61"]
+  expect visiting.moves_on_stage(tab) == 62
+  always(
+    () => tab.is_visible(stays_put),
+    () => {
+      wait(2s)
+      tab.click("Undo")
+      wait(2s)
+    },
+  )
+
+  expect forecast(tab) == ["20", "2", "1", "61"] and visiting.moves_on_stage(tab) == 61
   expect tab.is_visible("Find a way") and offered(tab).is_empty()
 }
 
@@ -56,6 +65,8 @@ test "only a train is offered if each retiming that would help hurts another, an
   ]
   tab.click("Do it")
   expect tab.texts(css(".details h2")) == ["Zarakand → Port Avel"]
+  wait(2s)
+  expect visiting.shown_time(tab) == "22:48" and visiting.moves_on_stage(tab) == 64
   tab.reload()
   expect forecast(tab) == ["21", "1", "1", "64"]
 }

@@ -1,6 +1,6 @@
 import sim { always }
 import test_tabs { BrowserTab, css, wait }
-import ./visiting { add_by_name, forecast, open_page }
+import ./visiting { add_by_name, forecast, moves_on_stage, open_page, open_train, shown_time }
 
 with test_tabs
 
@@ -38,18 +38,32 @@ fn make(tab: BrowserTab, change: Edit) {
   }
 }
 
-// The slider has a tick for each move of the night that's on stage.
-fn moves_on_stage(tab: BrowserTab) -> Int { tab.count(css(".timeline i")) }
-
 fn is_dusk(tab: BrowserTab) -> Bool { tab.texts(css(".clock")) == ["19:00"] }
 
+// The time on the clock and the count of moves on stage, now and at each frame of three seconds.
+fn film(tab: BrowserTab) -> List<(Text, Int)> {
+  tab.set_frame_rate(10)
+  List.filled_by(30, k => {
+    if k > 0 { wait(100ms) }
+    (shown_time(tab), moves_on_stage(tab))
+  })
+}
+
+// For an edit at 00:18, the minute at which its night goes on stage, and where the clock ends up.
+table course_of(change: Edit) -> (Str, Str) {
+  :send_coach or :draw_train or :clear or :start_over => ("19:00", "19:00")
+  :stop_arranging or :undo => ("19:00", "00:18")
+  :withdraw                => ("19:08", "00:18")
+  :retime                  => ("19:10", "00:18")
+}
+
 test "an edit moves no coach until the night has been wound back, and is then put on stage" {
-  set_time_limit(120s)
+  set_time_limit(240s)
   change = each(Edit.all)
   tab = open_page()
   prepare(tab, change)
   visiting.go_to(tab, 0, 18)
-  tab.type("Station to watch", "Ulmenau")
+  visiting.watch(tab, "Ulmenau")
   (coaches, moves) = (tab.texts(css(".tag")), moves_on_stage(tab))
   expect not coaches.is_empty()
 
@@ -57,9 +71,13 @@ test "an edit moves no coach until the night has been wound back, and is then pu
   expect tab.texts(css(".clock")) == ["00:18"] and tab.texts(css(".tag")) == coaches
   expect forecast(tab)[3] != "{moves}"
 
-  tab.set_frame_rate(30)
-  always(() => is_dusk(tab) or moves_on_stage(tab) == moves, () => wait(2s))
-  expect is_dusk(tab) and forecast(tab)[3] == "{moves_on_stage(tab)}"
+  (turns_at, ends_at) = course_of(change)
+  frames = film(tab)
+  expect frames.first_where(frame => frame.1 != moves)?.0 == turns_at
+  expect turns_at == "19:00" or not frames.any(frame => frame.0 == "19:00")
+  expect shown_time(tab) == ends_at and forecast(tab)[3] == "{moves_on_stage(tab)}"
+  expect tab.is_visible("Play")
+  if ends_at != "19:00" { expect tab.texts(css(".station h2")) == ["Ulmenau"] }
 }
 
 test "scrubbing or editing again while the night winds back stages just the last edit, at dusk" {
@@ -79,4 +97,102 @@ test "scrubbing or editing again while the night winds back stages just the last
   )
 
   expect is_dusk(tab) and moves_on_stage(tab) == 72
+}
+
+// Opens the Violet Hour's card, with the clock paused at this time.
+fn open_violet_hour(hour: Int, minute: Int) -> BrowserTab {
+  tab = open_page()
+  visiting.go_to(tab, hour, minute)
+  open_train(tab, "Violet Hour")
+  tab
+}
+
+fn arrival(tab: BrowserTab) -> Text { tab.texts(css(".calls small"))[6] }
+
+fn expect_clock_to_stay(tab: BrowserTab, time: Str, steps: fn()) {
+  always(
+    () => shown_time(tab) == time,
+    () => {
+      steps()
+      wait(2s)
+    },
+  )
+}
+
+test "a longer stop leaves the clock paused where it is, and the station has the new times" {
+  tab = open_violet_hour(22, 48)
+  expect_clock_to_stay(tab, "22:48", () => tab.type("Stop in Verezh", "40"))
+  expect tab.is_visible("Play")
+  visiting.go_to(tab, 6, 15)
+  visiting.watch(tab, "Verezh")
+  expect tab.texts(css(".board")) == ["Violet Hour 05:40–06:20, shunting 16 min"]
+}
+
+test "two changes at once leave the clock and the chosen station alone" {
+  tab = open_violet_hour(2, 30)
+  visiting.watch(tab, "Ulmenau")
+  expect_clock_to_stay(tab, "02:30", () => {
+    for minutes in ["24", "16"] { tab.type("Stop in Ileska", minutes) }
+  })
+
+  expect tab.texts(css(".station h2")) == ["Ulmenau"] and arrival(tab) == "arrives 06:47"
+}
+
+// Three seconds at 3× are at least 18 minutes, and at 1× at most 14.
+test "a running clock runs on at its speed, and never goes backward" {
+  tab = open_violet_hour(2, 30)
+  tab.click("3×")
+  wait(each(0ms, 250ms))
+  earlier = shown_time(tab)
+  tab.type("Stop in Ileska", "16")
+  times = [earlier] + film(tab).map(frame => frame.0)
+  expect times == times.sorted() and "02:46" < shown_time(tab) < "03:15"
+  expect tab.is_visible("Pause") and tab.attribute("3×", "aria-pressed") == "true"
+}
+
+test "another departure leaves the clock where it is" {
+  tab = open_violet_hour(20, 0)
+  expect_clock_to_stay(tab, "20:00", () => tab.type("Leaves at", "22:50"))
+  expect arrival(tab) == "arrives 06:53"
+}
+
+test "each tab keeps its own minute" {
+  (first, second) = (open_page(), open_violet_hour(22, 48))
+  visiting.go_to(first, 2, 30)
+  expect_clock_to_stay(first, "02:30", () => {
+    expect_clock_to_stay(second, "22:48", () => second.type("Stop in Verezh", "40"))
+  })
+
+  expect first.is_visible("The timetable was changed in another tab.")
+  open_train(first, "Violet Hour")
+  expect arrival(first) == "arrives 07:11" and arrival(second) == "arrives 07:11"
+}
+
+test "a new coach and Start over wind the night back to dusk, and leave it paused" {
+  tab = open_page()
+  add_by_name(tab, "Tolmyr", "Marisola")
+  wait(2s)
+  expect_clock_to_stay(tab, "19:00", () => tab.click("Back"))
+  visiting.go_to(tab, 2, 30)
+  tab.click("Start over")
+  wait(2s)
+  expect is_dusk(tab) and tab.is_visible("Play")
+}
+
+test "a change in the morning winds the night back to dusk, from this tab or another" {
+  (tab, other) = (open_violet_hour(8, 0), open_page())
+  visiting.go_to(other, 8, 0)
+  tab.type("Stop in Verezh", "40")
+  wait(4s)
+  expect is_dusk(tab) and is_dusk(other) and tab.is_visible("Play")
+}
+
+test "a withdrawal that moves no other coach leaves the clock alone, and so does its Undo later" {
+  tab = open_page()
+  visiting.open_coach(tab, "Ezmerin → Sarazan")
+  expect_clock_to_stay(tab, "22:48", () => tab.click("Withdraw"))
+  expect forecast(tab)[3] == "{moves_on_stage(tab)}" and moves_on_stage(tab) != 61
+  visiting.go_to(tab, 2, 30)
+  expect_clock_to_stay(tab, "02:30", () => tab.click("Undo"))
+  expect moves_on_stage(tab) == 61
 }

@@ -18,6 +18,17 @@ pub fn go_to(tab: BrowserTab, hour: Int, minute: Int) {
   tab.type("Time of night", "{clock.at(hour, minute)}")
 }
 
+pub fn shown_time(tab: BrowserTab) -> Text { tab.texts(css(".clock"))[0] }
+
+// The slider has a tick for each move of the night that's on stage.
+pub fn moves_on_stage(tab: BrowserTab) -> Int { tab.count(css(".timeline i")) }
+
+// A list doesn't report the choice that it already shows, so this goes by way of another city.
+pub fn watch(tab: BrowserTab, city: Str) {
+  for choice in ["Kerrow", city] { tab.type("Station to watch", choice) }
+  expect tab.is_visible("Follow the shunting")
+}
+
 pub fn on_map(tab: BrowserTab, place: Vec2) -> (F64, F64) {
   box = tab.bounding_box(css("#map"))
   at = Lens { width: box.width, height: box.height }.on_screen(place)
