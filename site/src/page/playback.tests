@@ -1,5 +1,5 @@
 import sim { always }
-import test_tabs { BrowserTab, css, wait }
+import test_tabs { BrowserTab, becomes_true, css, wait }
 import ./visiting { add_by_name, forecast, moves_on_stage, open_page, open_train, shown_time }
 
 with test_tabs
@@ -40,11 +40,11 @@ fn make(tab: BrowserTab, change: Edit) {
 
 fn is_dusk(tab: BrowserTab) -> Bool { tab.texts(css(".clock")) == ["19:00"] }
 
-// The time on the clock and the count of moves on stage, now and at each frame of three seconds.
+// The time on the clock and the count of moves on stage, now and for three seconds. It looks twice
+// in each frame, so that it misses none.
 fn film(tab: BrowserTab) -> List<(Text, Int)> {
-  tab.set_frame_rate(10)
-  List.filled_by(30, k => {
-    if k > 0 { wait(100ms) }
+  List.filled_by(25, k => {
+    if k > 0 { wait(125ms) }
     (shown_time(tab), moves_on_stage(tab))
   })
 }
@@ -195,4 +195,110 @@ test "a withdrawal that moves no other coach leaves the clock alone, and so does
   visiting.go_to(tab, 2, 30)
   expect_clock_to_stay(tab, "02:30", () => tab.click("Undo"))
   expect moves_on_stage(tab) == 61
+}
+
+fn switch_arranging(tab: BrowserTab) { tab.click("Arrange the cars to save shunting") }
+
+// Without its arranging, the first night is different from dusk on. At four frames a second, the
+// clock is on its way back after a quarter of a second, and on its way forward after one.
+const moments_on_the_way = [0ms, 250ms, 1s]
+
+fn begin_winding(moment: Int) -> BrowserTab {
+  tab = open_violet_hour(2, 30)
+  switch_arranging(tab)
+  wait(moments_on_the_way[moment])
+  expect (shown_time(tab) == "02:30") == (moment == 0)
+  expect moves_on_stage(tab) == if moment < 2 { 61 } else { 72 }
+  tab
+}
+
+type Sequel = undo | retime | withdraw | other_tab
+
+test "another change while the clock is winding keeps the same place" {
+  set_time_limit(240s)
+  (moment, sequel) = (each(0..3), each(Sequel.all))
+  other = open_page()
+  tab = begin_winding(moment)
+  match sequel {
+    :undo => tab.click("Undo")
+    :retime => tab.type("Stop in Halvik", "8")
+    :withdraw => tab.click("Withdraw")
+    :other_tab => other.click("Clear the map")
+  }
+
+  wait(3s)
+  expect shown_time(tab) == "02:30" and tab.is_visible("Play")
+  expect forecast(tab)[3] == "{moves_on_stage(tab)}"
+}
+
+test "a time that's chosen while the clock is winding stands, and has the new night" {
+  set_time_limit(240s)
+  (moment, hour) = (each(0..3), each(19, 21, 5, 8))
+  tab = begin_winding(moment)
+  visiting.go_to(tab, hour, 0)
+  frames = film(tab)
+  expect shown_time(tab) == "{hour.zero_pad(2)}:00" and moves_on_stage(tab) == 72
+  if moment < 2 {
+    expect frames.first_where(frame => frame.1 == 72)?.0 == "19:00"
+  }
+}
+
+test "a running clock that has had to wind back runs on from its place" {
+  tab = open_violet_hour(2, 30)
+  tab.click("3×")
+  switch_arranging(tab)
+  expect becomes_true(2s, () => is_dusk(tab))
+  expect becomes_true(2s, () => shown_time(tab) == "02:30")
+  wait(3s)
+  expect "02:46" < shown_time(tab) < "03:15" and moves_on_stage(tab) == 72
+}
+
+test "a new coach begins at dusk, whatever change comes just before or after it" {
+  set_time_limit(120s)
+  tab = begin_winding(each(0..3))
+  tab.click("Send coaches")
+  add_by_name(tab, "Tolmyr", "Marisola")
+  wait(250ms)
+  switch_arranging(tab)
+  wait(3s)
+  expect is_dusk(tab) and forecast(tab)[3] == "{moves_on_stage(tab)}"
+}
+
+test "a new evening begins at dusk, though a place was being kept" {
+  tab = begin_winding(0)
+  tab.click("Send coaches")
+  visiting.go_to(tab, 8, 0)
+  tab.click("Next evening")
+  expect_clock_to_stay(tab, "19:00", () => {})
+}
+
+test "putting a train's cars in another order keeps the place" {
+  set_time_limit(120s)
+  tab = open_page()
+  open_train(tab, "Crimson Arrow")
+  for key in ["space", "right", "space"] { tab.press_in("Move Ophira coach", key) }
+  expect tab.texts(css(".car")) == ["seats", "SKA", "OPH", "TOL", "VER"]
+  expect film(tab).first_where(frame => frame.1 != 61)?.0 == "19:00"
+  expect shown_time(tab) == "22:48" and forecast(tab)[3] == "{moves_on_stage(tab)}"
+}
+
+// What two stations show at some hours, with the tallies on the map and the count of moves.
+fn look_through_night(tab: BrowserTab) -> List<Text> {
+  var seen: List<Text> = ["{moves_on_stage(tab)}"]
+  for (city, hour) in [("Dravna", 23), ("Ulmenau", 2), ("Ulmenau", 3), ("Dravna", 8)] {
+    visiting.watch(tab, city)
+    visiting.go_to(tab, hour, 0)
+    seen.append(tab.texts(css(".tag, .board, .work, .tally b")))
+  }
+
+  seen
+}
+
+test "a timetable has the night that it has when it's first opened, at whatever hour it was made" {
+  set_time_limit(120s)
+  tab = open_violet_hour(each(19, 23, 3, 8), 0)
+  tab.type("Stop in Halvik", "16")
+  switch_arranging(tab)
+  wait(3s)
+  expect look_through_night(tab) == look_through_night(open_page())
 }
