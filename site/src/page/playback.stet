@@ -20,6 +20,7 @@ var turning_point = 0.0
 
 // The minute that the viewer was watching, while the clock is away from it.
 var place: F64? = none
+pub live is_keeping_place = @place is not none
 
 // No change to the timetable is left off the stage.
 tested claim (@waiting?.railway else @staged.plan.railway) == desk.plan.railway

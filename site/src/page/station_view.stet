@@ -30,15 +30,23 @@ pub live is_shunting =
 
 pub fn pin(city: City) { (@watched, @is_pinned) = (city, true) }
 
+// The chosen car's position in the timetable. Its number may change when another tab adds to that.
+live choice = desk.chosen.map(
+  car => (
+    desk.plan.train_numbered(car),
+    desk.plan.railway.coaches.find_where(it => it.number == car),
+  )
+)
+
 // Choosing a coach or a train means wanting to follow it.
 task unpin_for_choice {
-  restart on desk.chosen
+  restart on @choice
 
   if desk.chosen is not none { @is_pinned = false }
 }
 
 task direct {
-  run while not @is_pinned
+  run while not @is_pinned and not playback.is_keeping_place
   restart on playback.whole_minute, desk.chosen, @plan.railway
 
   @watched = director.choose(@plan, playback.whole_minute, @watched, followed: desk.chosen)

@@ -1,3 +1,4 @@
+import sim { always }
 import test_tabs { css, wait }
 import ./visiting { go_to, open_page }
 
@@ -29,4 +30,38 @@ test "a coach's tag is put away while a train passes over it" {
     go_to(tab, 2, minute)
     expect tab.count(css(".tag", text: "SKA")) == tags
   }
+}
+
+// The cars are numbered afresh as another tab's timetable is read, so an open card's number
+// changes.
+test "a chosen station stays in view through another tab's change, until another card is opened" {
+  set_time_limit(120s)
+  (tab, other) = (open_page(), open_page())
+  tab.click(each("Send coaches", "Draw trains"))
+  tab.click(css(".roster li:first-child button"))
+  visiting.watch(tab, "Ophira")
+  visiting.add_by_name(other, "Halvik", "Belisar")
+  wait(3s)
+  expect tab.is_visible("Back") and tab.is_visible("Follow the shunting")
+  expect tab.texts(css(".station h2")) == ["Ophira"]
+
+  tab.click("Back")
+  tab.click(css(".roster li:first-child button"))
+  expect not tab.is_visible("Follow the shunting")
+}
+
+test "the station that's in view stays while the clock winds back and returns" {
+  tab = open_page()
+  go_to(tab, 0, 18)
+  always(
+    () => tab.texts(css(".station h2")) == ["Ulmenau"],
+    () => {
+      tab.click("Arrange the cars to save shunting")
+      wait(3s)
+    },
+  )
+
+  // It then follows the new night's shunting.
+  go_to(tab, 22, 18)
+  expect tab.texts(css(".station h2")) == ["Calvetta"]
 }
