@@ -2,7 +2,7 @@
 import ../rules/clock
 import ../rules/night { Move, Night }
 import ../rules/tracks
-import ../rules/yard { Car }
+import ../rules/yard { Car, Yard }
 import ./planner { Plan }
 import ./railway { Coach, Railway, Service }
 
@@ -30,10 +30,6 @@ pub fn last_agreed(shown: Plan, next: Plan, latest: Int) -> Int {
 // afresh when another tab's timetable is read, and by Start over.
 fn same_cars(shown: Railway, next: Railway) -> List<(Car, Car)> {
   var cars = List<(Car, Car)>()
-  for service in shown.services {
-    same = next.services.first_where(it => is_same_train(service, it)) else continue
-    cars.push((service.train.number, same.train.number))
-  }
 
   // If a twin has come or gone, a save doesn't say which, so the other is taken for both.
   for coach in shown.coaches {
@@ -43,6 +39,11 @@ fn same_cars(shown: Railway, next: Railway) -> List<(Car, Car)> {
         cars.push((coach.number, car))
       }
     }
+  }
+
+  for service in shown.services {
+    same = next.services.first_where(it => is_same_train(service, it)) else continue
+    cars.push((service.train.number, same.train.number))
   }
 
   cars
@@ -59,23 +60,41 @@ fn coaches_like(coach: Coach, asked: Railway) -> List<Car> {
 }
 
 fn cars_agree(shown: Plan, next: Plan, cars: [(Car, Car)], minute: Int) -> Bool {
-  spots = cars.map(it => (spot_of(shown.night, it.0, minute), spot_of(next.night, it.1, minute)))
-  spots.all(it => is_same_spot(shown.railway, it.0, next.railway, it.1))
-    and spots.all(a => spots.all(b => not (is_ahead(a.0, b.0) and is_ahead(b.1, a.1))))
+  (then, now) = (Snapshot(shown.night, minute), Snapshot(next.night, minute))
+  var spots = List<(Spot, Spot)>()
+  for (car, same) in cars {
+    (here, there) = (then.spot_of(car), now.spot_of(same))
+    if not is_same_spot(shown.railway, here, next.railway, there) { return false }
+    if spots.any(other => have_passed(other, (here, there))) { return false }
+    spots.push((here, there))
+  }
+
+  true
 }
 
 // `position` counts from the front. A car that's part way through a move counts where it came from.
 data Spot { track: Int, position: Int, move: Move? }
 
-fn spot_of(night: Night, car: Car, minute: Int) -> Spot {
-  stage = night.yard_at(minute)
-  track = stage.track_of(car) else panic("every car is on a track")
-  position = stage.tracks[track].cars.find(car) else panic("it was found there")
-  moving = night.moves_under_way(minute).first_where(
-    k => night.moves[k].starts < minute and night.yards[k].cut(night.moves[k].shunt).has(car)
-  )
+// A night as a minute begins. `moving` has each car that's part way through a move.
+type Snapshot { stage: read Yard, moving: List<(Car, Move)> }
 
-  Spot { track, position, move: moving.map(k => night.moves[k]) }
+fn Snapshot.new(night: Night, minute: Int) -> Snapshot {
+  begun = night.moves_under_way(minute).filter(k => night.moves[k].starts < minute)
+  moving =
+    begun.flat_map(k => night.yards[k].cut(night.moves[k].shunt).map(car => (car, night.moves[k])))
+
+  Snapshot { stage: night.yard_at(minute), moving }
+}
+
+fn Snapshot.spot_of(self, car: Car) -> Spot {
+  track = @stage.track_of(car) else panic("every car is on a track")
+  position = @stage.tracks[track].cars.find(car) else panic("it was found there")
+  Spot { track, position, move: @moving.first_where(it => it.0 == car)?.1 }
+}
+
+// Each of two cars has its spot in both nights.
+fn have_passed(a: (Spot, Spot), b: (Spot, Spot)) -> Bool {
+  is_ahead(a.0, b.0) and is_ahead(b.1, a.1) or is_ahead(b.0, a.0) and is_ahead(a.1, b.1)
 }
 
 fn is_ahead(a: Spot, b: Spot) -> Bool { a.track == b.track and a.position < b.position }
