@@ -60,9 +60,36 @@ fn coaches_like(coach: Coach, asked: Railway) -> List<Car> {
 }
 
 fn cars_agree(shown: Plan, next: Plan, cars: [(Car, Car)], minute: Int) -> Bool {
+  spec earlier = shown.night.yard_at(minute)
+  spec later = next.night.yard_at(minute)
+
+  // No car would jump to another track, or past another car.
+  claim if result {
+    every it in cars {
+      earlier.track_of(it.0) is some(here)
+        and later.track_of(it.1) is some(there)
+        and is_same_track(shown.railway, here, next.railway, there)
+    }
+  }
+
+  claim if result {
+    every a in cars {
+      every b in cars {
+        not (stands_ahead(earlier, a.0, b.0) and stands_ahead(later, b.1, a.1))
+      }
+    }
+  }
+
   (then, now) = (Snapshot(shown.night, minute), Snapshot(next.night, minute))
   var spots = List<(Spot, Spot)>()
-  for (car, same) in cars {
+  for done, (car, same) in cars {
+    invariant spots.size == done
+    invariant every k, it in spots { it == (then.spot_of(cars[k].0), now.spot_of(cars[k].1)) }
+    invariant every it in spots { is_same_spot(shown.railway, it.0, next.railway, it.1) }
+    invariant every a in spots {
+      every b in spots { not have_passed(a, b) }
+    }
+
     (here, there) = (then.spot_of(car), now.spot_of(same))
     if not is_same_spot(shown.railway, here, next.railway, there) { return false }
     if spots.any(other => have_passed(other, (here, there))) { return false }
@@ -70,6 +97,15 @@ fn cars_agree(shown: Plan, next: Plan, cars: [(Car, Car)], minute: Int) -> Bool 
   }
 
   true
+}
+
+spec fn stands_ahead(stage: Yard, car: Car, other: Car) -> Bool {
+  track = stage.track_of(car) else return false
+  row = stage.tracks[track].cars
+  stage.track_of(other) == track
+    and row.find(car) is some(k)
+    and row.find(other) is some(j)
+    and k < j
 }
 
 // `position` counts from the front. A car that's part way through a move counts where it came from.
