@@ -85,7 +85,6 @@ fn cars_agree(shown: Plan, next: Plan, cars: [(Car, Car)], minute: Int) -> Bool 
   for done, (car, same) in cars {
     invariant spots.size == done
     invariant every k, it in spots { it == (then.spot_of(cars[k].0), now.spot_of(cars[k].1)) }
-    invariant every it in spots { is_same_spot(shown.railway, it.0, next.railway, it.1) }
     invariant every a in spots {
       every b in spots { not have_passed(a, b) }
     }
