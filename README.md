@@ -25,9 +25,9 @@ The night goes on from the minute that you were watching after you retime a trai
 
 **No coach may jump, and that comes before leaving the clock alone.** The new night takes over at once if the two nights *agree* at that minute: each car that's in both is in the same train or siding, in the same order among the others, and just as far through the same move if it's being moved. Otherwise the clock winds back to the last minute at which they agree, and hurries through the new night to your place. That takes up to about a second each way, and the station in view stays meanwhile. Another such change on the way keeps the same place, and moving the clock chooses a new one.
 
-A coach or a train that's in only one of the nights just appears or goes. A retimed train is shown where its new times put it, with its cars, and a station's trains may take other platforms.
+A coach or a train that's in only one of the nights just appears or goes. A retimed train is shown where its new times put it, with its cars, and a station's trains may take other platforms. If two coaches have the same cities and siding and one comes or goes, the other has to agree with both, so the clock may wind back further than it need.
 
-The night winds back to dusk and begins there when you send a coach or draw a train in this tab, clear the map or start over, and after any change while the clock shows morning. A change that's made on the way back leaves it bound for dusk.
+The night winds back to dusk and begins there when you send a coach or draw a train in this tab, clear the map or start over, and after any change while the clock shows morning. A change that's made on the way back leaves it bound for dusk, and so does moving the clock, unless that follows a change that keeps your place.
 
 ## Finding a way
 "Find a way" considers each of these changes alone:
@@ -68,13 +68,14 @@ These are proved of "Find a way", for whichever changes it's given to try:
 
 It's also proved that a train is built with just the route, the departure and the stops that it's given, and that a refused retiming leaves the timetable as it was.
 
-**An edit makes no coach jump to another track, or past another coach.** Apart from the siding at dusk, this isn't proved. The compiler checks that just two functions ready a plan for the stage: one for the page's opening, and `begin_night`. That one checks on every call that it's dusk or morning, and tests follow each kind of edit back to dusk. That coaches keep their order in a siding is only tested. As a new plan takes over at dusk, a row that has gained or lost a coach is centered again, and a train may stand elsewhere along its first line.
+**An edit makes no coach jump to another track, or past another coach.** This is **checked on every change**. The compiler checks that just two functions ready a plan for the stage: one for the page's opening, and `put_on_stage`. That one checks on every call that it's dusk, or that the two nights agree at that moment. It's proved that when they agree, no car that was matched between them is on another track or has passed another, and that the minute that's found for the changeover is the last at which they agree, or else dusk. Matching the cars and the trains, comparing the moves that are under way, and that nights agree whenever they should are only tested, against a slow model. At dusk, it's proved that each coach is in its own siding, and only tested that coaches keep their order there. As a new plan takes over, a row that has gained or lost a coach is centered again.
 
 These are only tested:
 - That the planner's proposals pass the check. If one didn't, the change would be dropped with an error.
 - That a chain is found whenever there is one, that the best comes first, that arranging saves moves, and that an order chosen by hand is kept. The planner tries only a coach's six best chains and doesn't try every order, so it may wake people whom a cleverer plan would let sleep.
 - That the moves are visible, and that every edit reaches the stage. Tests follow every car through the first night and through generated timetables, on the map and in the stations. None jumps, and each train is drawn in its true order. Others look in the drawn pictures for the land, trains, coaches, an engine, a bridge, woken passengers and the penciled marks. Steam, clouds and lamps were only checked by eye.
 - That no vehicle passes through another in a station. Tests compare the outlines of every two cars or engines, with up to twelve platforms. They may only overlap where one is on a bridge and the other is below it.
+- That each kind of change keeps your place or begins at dusk, alone or on top of another, that your station stays in view, and that a timetable has the same night whenever it was made.
 - That the clock leaves your tool, your card and the form alone, and when the next evening comes.
 - That "Find a way" considers just the changes listed above, measures their minutes rightly and names the coaches that are helped, which are compared with a slow model. Sharing the changes among the workers, ending a search, the penciled way, and that looking changes and saves nothing.
 - The notice of whom you've hurt, and Undo.
@@ -88,7 +89,7 @@ It's all in site/src.
 | Folder | What's in it |
 |-|-|
 | rules | The yard, the trains and the approved night, with their claims. Start with yard.stet, night.stet and promises.stet |
-| plan | Finding chains, arranging cars, working out the shunting and booking the coaches. assurances.stet has what's proved for the passengers, and offers.stet finds a way for a coach |
+| plan | Finding chains, arranging cars, working out the shunting and booking the coaches. assurances.stet has what's proved for the passengers, offers.stet finds a way for a coach, and changeover.stet finds when one night can take another's place |
 | art | The light, the vehicles and the marks, which both pictures use |
 | map, station | The two pictures. Each is worked out from the plan and the minute, so the clock can run backward |
 | page | The state and the views |

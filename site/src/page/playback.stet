@@ -100,8 +100,7 @@ pub fn toggle_pause() { @is_paused = not @is_paused }
 
 pub fn set_speed(chosen: Int) { (@speed, @is_paused) = (chosen, false) }
 
-// This takes the place of the minute that was being kept. A night that's bound for dusk goes on
-// there.
+// A chosen minute replaces one that's being kept, but doesn't stop a night from beginning at dusk.
 pub fn go_to(chosen: Int) {
   @minute = F64(chosen.clamp(clock.dusk, clock.morning))
   if @place.take() is not none and @waiting.take() is some(plan) { head_for(plan, @minute) }

@@ -31,7 +31,8 @@ pub fn last_agreed(shown: Plan, next: Plan, latest: Int) -> Int {
 fn same_cars(shown: Railway, next: Railway) -> List<(Car, Car)> {
   var cars = List<(Car, Car)>()
 
-  // If a twin has come or gone, a save doesn't say which, so the other is taken for both.
+  // Twins have the same cities and siding. If one has come or gone, a save doesn't say which, so
+  // the other is taken for both.
   for coach in shown.coaches {
     (twins, next_twins) = (coaches_like(coach, shown), coaches_like(coach, next))
     for k, car in next_twins {
