@@ -55,20 +55,32 @@ These are proved of every night that the page can show:
 - **No train outgrows its platform.** It never has more cars than any platform on its route holds.
 - **Coaches change order only through moves.** Between one state and the next, one cut has gone from an end of one track to that end of another, and nothing else has changed. Nothing changes in a train while it's running. Each move has a siding at one end, and is made for a train that's standing in its city. No seated car leaves its train.
 - **A handover is booked only when there's time for all its shunting.** Each move has its full eight minutes with both of its tracks standing in its city, and no two moves overlap in a city or on a track. So no handover takes less than sixteen minutes.
-- **Each booking is kept, with just those moves.** A coach's rides join up, from its home to the city where it is in the morning. It's aboard whenever its train is running on one of those rides, and is in no running train at any other time.
-- **A coach's passengers are told what happens to it.** Their chain of trains joins up, from their home to the city that they asked for, and their coach is in each of those trains for as long as they're in bed. If they sleep through, it's in that city when they're said to arrive, and in the morning. If they're woken, it has just brought them to the city that's named, and goes on in no other train. If they stay at home, so does it.
+- **Each booking is kept.** A coach's rides join up, from its home to the city where it is in the morning. It's aboard for each of those rides, whenever the train is running, and is in no running train at any other time.
+- **A coach's passengers are told what happens to it.** Their chain of trains joins up, from their home to their destination. While they're in bed and their train is running, their coach is in it. At a stop it may wait in a siding. If they sleep through, it's at their destination when they're said to arrive, and in the morning. If they're woken, it has just brought them to the city that's named, and goes on in no other train. If they stay at home, so does it.
 
-No code can lose or double a car, overfill a track or reorder one but by a move. The rest of the first five rules are **checked on every plan**: the planner only proposes, and `night.approve` rehearses the proposal. For those, what's proved is that no night can exist without passing that check, and that the promises above follow from it. That each coach begins in its own siding, and that its chain and fate agree with its booking, is proved of the planner itself.
+No code can lose or double a car, overfill a track or reorder one but by a move. It's proved of the planner that each coach begins in its own siding, and that what its passengers are told agrees with its booking. The rest is **checked on every plan**: the planner only proposes, and `night.approve` rehearses the proposal. It's proved that no night can exist without passing that check, and that the rules above follow from it.
 
-The planner's reasons are proved as far as this. A coach is left behind only if each chain that was found for it ran into a snag, both as a whole and on its first ride alone. It's given both of the best chain's snags. Passengers are woken only if taking their coach one ride further ran into a snag, or leaving it in their own city did, and they're given that one. Each snag goes by the bookings that had been made when it was met. That the shunting names its snags rightly is only tested. So is the step between a coach's two tries, which waits until every coach has been tried for its whole trip, and passes that snag on.
+**Nothing proves that a coach travels when it could.** A planner that left every coach at home would keep all of these rules.
+
+It's proved that the planner tries before it gives up. A try fails for lack of time, or of room in a train or a siding, given the bookings made so far.
+- **A coach is left behind only if every chain that was found for it failed,** both as a whole and on its first ride alone. It's given the best chain's two reasons.
+- **Passengers are woken only if taking their coach one ride further failed,** or leaving it at their destination did. They're given that reason.
+
+Whether a try was right to fail, and gave the right reason, isn't proved. Tests cover some cases, but a reason can name a city that the coach never passes (see REVIEWS.md). Every coach is tried for its whole trip before any is tried for a part, and passing the reason from the one try to the other is only tested.
 
 These are proved of "Find a way", for whichever changes it's given to try:
-- **An offer tells the truth.** In the night that's planned after its change, its coach sleeps through and no coach is worse off, and the offer's counts are taken from that night. The change leaves the coaches, the arranging switch and the orders chosen by hand alone.
-- **No change that will do is passed over,** even though a night isn't planned if the coach has no chain with time for its handovers. If any retiming will do, one is offered that no other beats, and likewise for new trains.
+- **An offer's change does what it promises.** In the night that's planned after it, its coach sleeps through and no coach is worse off. The offer's counts are taken from that night, though the counting itself is only tested. The change leaves the coaches, the arranging switch and the orders chosen by hand alone.
+- **No change that will do is passed over.** If any retiming will do, one is offered that no other beats, and likewise for new trains.
 
 It's also proved that a train is built with just the route, the departure and the stops that it's given, and that a refused retiming leaves the timetable as it was.
 
-**An edit makes no coach jump to another track, or past another coach.** This is **checked on every change**. The compiler checks that just two functions ready a plan for the stage: one for the page's opening, and `put_on_stage`. That one checks on every call that it's dusk, or that the two nights agree at that moment. It's proved that when they agree, no car that was matched between them is on another track or has passed another, and that the minute that's found for the changeover is the last at which they agree, or else dusk. Matching the cars and the trains, comparing the moves that are under way, and that nights agree whenever they should are only tested, against a slow model. At dusk, it's proved that each coach is in its own siding, and only tested that coaches keep their order there. As a new plan takes over, a row that has gained or lost a coach is centered again.
+**An edit makes no coach jump to another track, or past another coach.** A track is a train or a siding, so a retimed train can still leap across the map with its coaches aboard.
+- It's **checked on every change** that a new night takes over only at dusk, or when the two nights agree. The compiler sees to it that no change gets around that check, which is in `put_on_stage`.
+- It's proved that when they agree, no car that was matched between the two timetables is on another track or has passed another. It's also proved that the minute found for the changeover is the last at which they agree, or else dusk.
+- Matching the cars and the trains, comparing the moves that are under way, and that nights agree whenever they should are only tested, against a slow model.
+- At dusk, it's proved that each coach is in its own siding, and only tested that coaches keep their order there.
+
+As a new night takes over, a row of cars that has gained or lost a coach is centered again.
 
 These are only tested:
 - That the planner's proposals pass the check. If one didn't, the change would be dropped with an error.
