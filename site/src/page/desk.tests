@@ -95,6 +95,34 @@ test "a tab that's left to play doesn't close a card that's open in another" {
   expect used.texts(css(".details h2")) == ["Kerrow → Skarne"]
 }
 
+test "a tab that's hidden at 08:00 leaves another's Undo alone, and has no evening" {
+  set_time_limit(120s)
+  hidden = open_page()
+  go_to(hidden, 8, 0)
+  hidden.click("Play")
+  used = open_page()
+  hidden.hide()
+  wait(25s)
+  used.click("Clear the map")
+  wait(9s)
+  expect forecast(used)[..3] == ["0", "0", "0"]
+  used.click("Undo")
+  expect forecast(used)[..3] == ["20", "2", "1"] and used.count(css(".roster li")) == 7
+  wait(1m)
+  used.click("Send coaches")
+  expect hidden.is_visible("Night 1") and used.count(css(".roster li")) == 23
+
+  // Once it's shown, it goes back to dusk, and has its evening after the next morning.
+  hidden.show()
+  wait(2s)
+  expect visiting.shown_time(hidden).starts_with("19:")
+  go_to(hidden, 8, 0)
+  wait(29s)
+  expect hidden.is_visible("Night 1")
+  wait(2s)
+  expect hidden.is_visible("Night 2")
+}
+
 // The cars are numbered afresh as another tab's timetable is read.
 test "any card stays on its own coach or train, as the evenings of another tab add to them" {
   set_time_limit(240s)
