@@ -1,5 +1,6 @@
 import random
-import test_tabs { css, wait }
+import sim { always }
+import test_tabs { BrowserTab, css, wait }
 import ../rules/continent
 import ./visiting { add_by_name, forecast, go_to, open_coach, open_page, open_train, undo_notice }
 
@@ -121,6 +122,40 @@ test "a tab that's hidden at 08:00 leaves another's Undo alone, and has no eveni
   expect hidden.is_visible("Night 1")
   wait(2s)
   expect hidden.is_visible("Night 2")
+}
+
+type Undoable = withdraw | hurt | clear | start_over
+type Idler = shown | hidden | itself_hidden
+
+// Start over is pressed on the first timetable as it's read back, which removes nothing.
+fn make_undoable(tab: BrowserTab, change: Undoable) {
+  match change {
+    :withdraw => tab.click("Withdraw")
+    :hurt => tab.click("Arrange the cars to save shunting")
+    :clear => tab.click("Clear the map")
+    :start_over => tab.click("Start over")
+  }
+}
+
+// The evening is due five seconds after the change, in the tab that makes it or in another.
+test "no evening that comes by itself, in any tab, cuts an Undo short" {
+  set_time_limit(480s)
+  (change, idler) = (each(Undoable.all), each(Idler.all))
+  used = open_page()
+  for label in ["Clear the map", "Undo"] { used.click(label) }
+  used.reload()
+  if change == :withdraw { open_coach(used, "Kerrow → Skarne") } else { used.click("Draw trains") }
+  used.click("Pause")
+  idle = if idler == :itself_hidden { used } else { open_page() }
+  go_to(idle, 8, 0)
+  idle.click("Play")
+  if idler == :hidden { idle.hide() }
+  wait(25s)
+  make_undoable(used, change)
+  if idler == :itself_hidden { used.hide() }
+  offered = undo_notice(used)
+  expect offered is not none or change == :start_over
+  always(() => undo_notice(used) == offered, () => wait(9900ms))
 }
 
 // The cars are numbered afresh as another tab's timetable is read.
