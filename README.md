@@ -13,10 +13,10 @@ Night trains cross an invented continent, and sleeping cars are handed from one 
 - **Put a train's cars in your own order,** or switch the program's arranging off, and see who's woken. On the first night, arranging saves 11 moves and lets four more coaches sleep through.
 - **Withdraw a train or a coach,** clear the map or start over.
 - **See whom you've hurt.** If an edit or a withdrawal of yours leaves coaches worse off, a notice names the first three in booking order, says what now happens to each, and counts the rest. Sleeping through is better than being woken, which is better than staying home. Clear the map, Start over, Undo, the romantics and other tabs give no such notice.
-- **Undo** a withdrawal, Clear the map, Start over, an edit that hurt someone or an offer that you took. It's offered for ten seconds, and goes back through several of these in a row. Any other change ends the row. Undoing an edit or an offer leaves your card open.
+- **Undo** a withdrawal, Clear the map, Start over, an edit that hurt someone or an offer that you took. It's offered for ten seconds, and goes back through several of these in a row. Any other change ends the row, and a Clear the map or Start over that removes nothing isn't counted. Undoing an edit or an offer leaves your card open.
 - **Tap a city** to watch its station, or a coach to follow it. Zoom the map, and pause, hurry or scrub the clock.
 
-The clock alone never changes your tool, closes your card or empties the form, which keeps its entries until they're added. Morning's report appears by itself in Send coaches if no card is open, and otherwise "Morning report" opens it. The next evening comes after 30 seconds, whatever was left open. It waits while the clock is paused, or while you have a card or Draw trains that you opened after morning came.
+The clock alone never changes your tool, closes your card or empties the form, which keeps its entries until they're added. Morning's report appears by itself in Send coaches if no card is open, and otherwise "Morning report" opens it. The next evening comes after 30 seconds, whatever was left open. It waits while the clock is paused, or while you have a card or Draw trains that you opened after morning came. A change to the timetable ends the morning in every tab, even a hidden one, and a tab's next evening only comes after it has reached morning again. So no evening that comes by itself cuts an Undo short.
 
 Each evening other romantics ask for a new coach, and draw a train for one that was left at home, unless you switch them off. The browser keeps your timetable and that switch, and a change in one tab is made in the others too. It closes their cards, unless it only adds trains or coaches.
 
@@ -90,7 +90,7 @@ These are only tested:
 - That each kind of change keeps your place or begins at dusk, alone or on top of another, that your station stays in view, and that a timetable has the same night whenever it was made.
 - That the clock leaves your tool, your card and the form alone, and when the next evening comes.
 - That "Find a way" considers just the changes listed above, measures their minutes rightly and names the coaches that are helped, which are compared with a slow model. Sharing the changes among the workers, ending a search, the penciled way, and that looking changes and saves nothing.
-- The notice of whom you've hurt, and Undo.
+- The notice of whom you've hurt, Undo, and that no tab's evening cuts it short.
 - The woken passengers' way on foot, the page's words and counts, and the saving.
 
 It has only been drawn by Chromium's software GPU, so its frame rate on a real one hasn't been measured.

@@ -46,7 +46,7 @@ pub live has_company = @company.value
 
 // Morning lasts for a while, and for longer if someone is looking into the night.
 task wait_for_evening {
-  run while playback.is_morning
+  run while playback.is_night_over
 
   (@is_tool_new, @is_card_new) = (false, false)
   loop {
@@ -135,12 +135,18 @@ pub fn start_over() {
   replace_with(romantics.first_railway(), "The first timetable is back.")
 }
 
+// If only the cars' numbers change, there's nothing to undo. Other tabs wouldn't hear of it either,
+// and so wouldn't put off their evenings.
 fn replace_with(other: Railway, notice: Str) {
   if other == @plan.railway { return }
-  longer = @undoable + [Undo { notice, earlier: @plan.railway, keeps_card: false }]
+  var row = copy @undoable
+  if Keepsake.of(other) != Keepsake.of(@plan.railway) {
+    row.push(Undo { notice, earlier: @plan.railway, keeps_card: false })
+  }
+
   @chosen = none
   put_into_effect(other, keeps_place: false)
-  @undoable = longer
+  @undoable = row
 }
 
 // Each Undo that's taken leads to the one before it. They all lapse if the newest does.

@@ -31,6 +31,9 @@ pub live whole_minute = clock.whole(F32(@minute))
 
 pub live is_morning = @whole_minute == clock.morning
 
+// A change ends a morning at once, though a hidden tab has no frames in which to wind back from it.
+pub live is_night_over = @is_morning and @waiting is none
+
 // How long the page has been open, which moves the waves and the clouds.
 pub var seconds = 0.0
 
