@@ -60,10 +60,10 @@ fn scroll(tab: BrowserTab, means: Means, down: F64) {
 }
 
 fn bring_into_sight(tab: BrowserTab, means: Means, target: Str) {
-  for _ in 0..20 {
+  for _ in 0..40 {
     box = tab.bounding_box(target)
     if is_within(box, window(tab)) { return }
-    scroll(tab, means, if box.y < 0.0 { -120.0 } else { 120.0 })
+    scroll(tab, means, if box.y < 0.0 { -60.0 } else { 120.0 })
   }
 
   panic("{target} can't be reached")
@@ -115,4 +115,44 @@ test "on a phone that's held sideways, a coach is sent, and its card and the rep
   expect shown_time(tab) == "08:00"
   press(tab, means, css(".report .roster:last-of-type li:last-child button"))
   expect tab.texts(css(".whereabouts"))[0].starts_with("Arrived in")
+}
+
+fn expect_apart(boxes: [BoundingBox]) {
+  for k, box in boxes {
+    for other in boxes[..k] {
+      (across, down) = shared(box, other)
+      expect across < 0.5 or down < 0.5
+    }
+  }
+}
+
+// The sheet stands for whatever list or card is in it.
+const controls = ".controls button, .timeline, .camera > *, [role=tab], .sheet, footer label"
+
+// These are the phones' sizes, and some on each side of every point where the layout changes.
+const widths = [360, 480, 568, 639, 640, 760, 761, 830, 831, 932, 961, 1151, 1920]
+const heights = [320, 375, 400, 499, 500, 601, 800]
+
+test "in any window the cities can be read, every part is reached and no control covers another" {
+  set_time_limit(480s)
+  width = widths[each(0..widths.size)]
+  tab = open_window(width, heights[0])
+  tab.click("Pause")
+  visiting.watch(tab, "Ophira")
+  for k, height in heights {
+    tab.resize(width, height)
+    wait(500ms)
+    means = Means.all[k % 2]
+    bring_into_sight(tab, means, css("#map"))
+    expect_cities_in_sight(tab)
+    expect_apart(tab.bounding_boxes(css(".city, .masthead > *, .hint")))
+    expect_apart(tab.bounding_boxes(css(controls)))
+    expect tab.bounding_box(css(".sheet")).height >= 150.0
+    expect not tab.overflows_horizontally(css("main"))
+    for part in [".controls", "#station", "[role=tablist]", "footer"] {
+      bring_into_sight(tab, means, css(part))
+    }
+
+    expect_apart(tab.bounding_boxes(css(controls)))
+  }
 }
