@@ -20,6 +20,11 @@ The clock alone never changes your tool, closes your card or empties the form, w
 
 Each evening other romantics ask for a new coach, and draw a train for one that was left at home, unless you switch them off. The browser keeps your timetable and that switch, and a change in one tab is made in the others too. It closes their cards, unless it only adds trains or coaches.
 
+## Small windows
+In any window from 320 pixels high, all twenty cities can be in sight at once, and a list or a card gets at least 150 pixels. A small map has a phone's small names, and the smallest leaves out the title.
+
+A low window, such as a phone that's held sideways, keeps the map and the clock's controls in sight, and scrolls the station and the panel beside them. Notices appear over the map there, and elsewhere they float in the bottom corner until they go. A narrow window stacks the parts and scrolls. The map takes swipes and the wheel for itself, so it never fills the window.
+
 ## Keeping your place
 The night goes on from the minute that you were watching after you retime a train, order its cars, switch the arranging, withdraw something, take an offer or Undo, and after any change in another tab. Each tab keeps its own minute. The clock stays paused or keeps its speed, and a station that you chose stays in view.
 
@@ -91,6 +96,7 @@ These are only tested:
 - That the clock leaves your tool, your card and the form alone, and when the next evening comes.
 - That "Find a way" considers just the changes listed above, measures their minutes rightly and names the coaches that are helped, which are compared with a slow model. Sharing the changes among the workers, ending a search, the penciled way, and that looking changes and saves nothing.
 - The notice of whom you've hurt, Undo, and that no tab's evening cuts it short.
+- The layout, in 168 sizes of window from 360 by 320 up, with a mouse and with emulated touch.
 - The woken passengers' way on foot, the page's words and counts, and the saving.
 
 It has only been drawn by Chromium's software GPU, so its frame rate on a real one hasn't been measured.

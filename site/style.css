@@ -32,6 +32,7 @@ main {
   color: var(--cream);
   background: var(--ink);
 }
+.station-and-panel { display: contents; }
 canvas { position: absolute; inset: 0; width: 100%; height: 100%; touch-action: none; }
 
 /* The map */
@@ -61,6 +62,7 @@ canvas { position: absolute; inset: 0; width: 100%; height: 100%; touch-action: 
 @keyframes arrive { from { scale: 2.2; opacity: 0; } }
 .night { margin: 0; font: italic 13px/1.2 var(--font-heading); }
 .masthead { position: absolute; top: 14px; left: 18px; text-shadow: var(--halo); pointer-events: none; }
+.masthead > * { width: fit-content; }
 .masthead h1 { margin: 0; font: italic 500 19px/1.2 var(--font-heading); color: var(--brass); }
 .clock { margin: 0; font: 500 34px/1.1 var(--font-heading); font-variant-numeric: tabular-nums lining-nums; }
 .hint { position: absolute; inset: auto 12px 6px; width: fit-content; margin: 0 auto; padding: 2px 12px; border-radius: 12px; font: italic 14px/1.25 var(--font-heading); text-align: center; background: var(--scrim); pointer-events: none; }
@@ -178,21 +180,57 @@ aside > footer { display: grid; gap: 4px; padding: 7px 14px; border-top: 1px sol
   .clock { font-size: 24px; }
 }
 
-/* A narrow window stacks the parts, and scrolls. */
+/* A small map has small names, so that they don't run together. */
 
-@media (max-width: 760px) {
-  main {
-    grid-template: "atlas" 84vw "controls" auto "station" 220px "panel" auto / minmax(0, 1fr);
-    overflow: auto;
-  }
-  aside { border-left: 0; border-top: 1px solid var(--rule); }
-  .sheet { flex: none; }
+@media (max-width: 830px), (max-height: 399px), (max-width: 960px) and (max-height: 600px) {
   .masthead { top: 6px; left: 10px; }
   .masthead h1 { font-size: 14px; }
   .clock { font-size: 22px; }
   .city { translate: -50% -17px; font-size: 9px; }
-  .hint, .work, .board, .night { font-size: 11px; }
+  .hint, .night { font-size: 11px; }
   .tally { scale: 0.75; transform-origin: bottom left; }
+}
+
+/* The smallest has no room for the title, which is left to screen readers. */
+
+@media (max-width: 830px) and (max-height: 374px) {
+  .masthead { display: flex; align-items: baseline; gap: 6px; }
+  .masthead h1 { position: absolute; top: -10px; width: 1px; height: 1px; overflow: hidden; }
+}
+
+/* A window that's narrow or low has to scroll. A touch screen's controls take more height. */
+
+@media (max-width: 760px), (max-height: 499px), (max-height: 549px) and (pointer: coarse) {
+  .sheet { flex: none; }
+  .work, .board { font-size: 11px; }
   .board span { display: none; }
   #station { touch-action: pan-y; }
+}
+
+/* A narrow one stacks the parts. The map takes every swipe, so it never fills the window. */
+
+@media (max-width: 760px) {
+  main {
+    grid-template: "atlas" min(84vw, 100dvh - 90px) "controls" auto "station" 220px "panel" auto / minmax(0, 1fr);
+    overflow: auto;
+  }
+  aside { border-left: 0; border-top: 1px solid var(--rule); }
+}
+
+/* A low one keeps the map and the clock in sight, and scrolls the rest beside them. */
+
+@media (min-width: 640px) and (max-height: 499px),
+  (min-width: 640px) and (max-height: 549px) and (pointer: coarse) {
+  main {
+    --side: clamp(300px, 38vw, 400px);
+    grid-template: "atlas side" minmax(0, 1fr) "controls side" auto / minmax(0, 1fr) var(--side);
+  }
+  .station-and-panel { grid-area: side; display: block; overflow: auto; border-left: 1px solid var(--rule); }
+  .station { height: 170px; }
+  .station > header { max-width: calc(100% - 115px); }
+  .station:has(.camera button) > header { max-width: calc(100% - 160px); }
+  .camera { flex-direction: column-reverse; align-items: end; }
+  aside { border-left: 0; border-top: 1px solid var(--rule); }
+  .toasts { --toasts-inset: auto auto 56px 8px; max-width: calc(100vw - var(--side) - 16px); }
+  .toast { font-size: 13px; }
 }

@@ -67,8 +67,10 @@ view Page() {
       }
     </section>
     <Controls/>
-    <section class="station" aria-label="Station"><StationView/></section>
-    <aside aria-label="Timetable"><Panel/></aside>
+    <div class="station-and-panel">
+      <section class="station" aria-label="Station"><StationView/></section>
+      <aside aria-label="Timetable"><Panel/></aside>
+    </div>
     <toasts.ToastList/>
   </main>
 }

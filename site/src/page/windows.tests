@@ -2,7 +2,6 @@
 // so nothing here is scrolled into view by a step.
 import test_tabs { BoundingBox, BrowserTab, css, open_blank_tab, wait }
 import ../map/rails
-import ../rules/continent { City }
 import ./visiting { forecast, on_map, shown_time }
 
 with test_tabs
@@ -10,10 +9,10 @@ with test_tabs
 type Means = touch | wheel
 
 // The map is measured on each frame only if there's a GPU, but nothing has to be drawn.
-fn open_window(width: Int, height: Int) -> BrowserTab {
+fn open_window(width: Int, height: Int, means: Means) -> BrowserTab {
   tab = open_blank_tab()
   tab.add_gpu()
-  tab.add_touch_screen()
+  if means == :touch { tab.add_touch_screen() }
   tab.set_gpu_drawing(false)
   tab.set_frame_rate(4)
   tab.resize(width, height)
@@ -43,30 +42,34 @@ fn expect_cities_in_sight(tab: BrowserTab) {
   expect names.all(name => is_within(name, map) and name.height >= 9.0)
 }
 
-// This scrolls from the window's bottom right corner, and goes back up if `down` is negative.
-fn scroll(tab: BrowserTab, means: Means, down: F64) {
-  (x, y) = (window(tab).width - 6.0, window(tab).height - 20.0 + min(down, 0.0))
+// This keeps off the map, which takes swipes and the wheel for itself.
+fn scroll(tab: BrowserTab, means: Means, frame: BoundingBox, down: F64) {
+  (x, y) = (frame.width - 6.0, frame.height - 10.0)
   match means {
     :touch => {
-      tab.finger_down(css("main"), x, y)
-      tab.finger_move(css("main"), x, y - down)
+      map = tab.bounding_box(css("#map"))
+      top = max(y - down.abs(), if map.width > x { map.y + map.height } else { 0.0 }) + 5.0
+      tab.finger_down(css("main"), x, if down > 0.0 { y } else { top })
+      tab.finger_move(css("main"), x, if down > 0.0 { top } else { y })
       tab.finger_up()
     }
     :wheel => {
-      tab.point_at(css("main"), x, y)
-      tab.scroll_by(css("main"), 0.0, down)
+      shows_panel = tab.bounding_box(css("aside")).y < y
+      tab.scroll_by(css(if shows_panel { "aside" } else { ".station" }), 0.0, down)
     }
   }
 }
 
 fn bring_into_sight(tab: BrowserTab, means: Means, target: Str) {
-  for _ in 0..40 {
+  frame = window(tab)
+  for _ in 0..8 {
     box = tab.bounding_box(target)
-    if is_within(box, window(tab)) { return }
-    scroll(tab, means, if box.y < 0.0 { -60.0 } else { 120.0 })
+    if is_within(box, frame) { break }
+    off_center = box.y + (box.height - frame.height) / 2.0
+    scroll(tab, means, frame, off_center.clamp(-300.0, 300.0))
   }
 
-  panic("{target} can't be reached")
+  expect is_within(tab.bounding_box(target), frame)
 }
 
 fn press(tab: BrowserTab, means: Means, target: Str) {
@@ -74,17 +77,21 @@ fn press(tab: BrowserTab, means: Means, target: Str) {
   if means == :touch { tab.tap(target) } else { tab.click(target) }
 }
 
-fn drag(tab: BrowserTab, means: Means, from: City, to: City) {
-  bring_into_sight(tab, means, css("#map"))
-  if means == :wheel {
-    visiting.begin_drag(tab, [from, to])
-    return tab.pointer_up()
+fn drag(tab: BrowserTab, means: Means, target: Str, from: (F64, F64), to: (F64, F64)) {
+  bring_into_sight(tab, means, target)
+  match means {
+    :touch => {
+      tab.finger_down(target, from.0, from.1)
+      tab.finger_move(target, to.0, to.1)
+      tab.finger_up()
+    }
+    :wheel => {
+      tab.point_at(target, from.0, from.1)
+      tab.pointer_down()
+      tab.point_at(target, to.0, to.1)
+      tab.pointer_up()
+    }
   }
-
-  (start, end) = (on_map(tab, rails.place_of(from)), on_map(tab, rails.place_of(to)))
-  tab.finger_down(css("#map"), start.0, start.1)
-  tab.finger_move(css("#map"), end.0, end.1)
-  tab.finger_up()
 }
 
 const sideways: List<(Int, Int, Means)> = [
@@ -95,23 +102,23 @@ const sideways: List<(Int, Int, Means)> = [
 test "on a phone that's held sideways, a coach is sent, and its card and the report are read" {
   set_time_limit(480s)
   (width, height, means) = sideways[each(0..sideways.size)]
-  tab = open_window(width, height)
+  tab = open_window(width, height, means)
   expect_cities_in_sight(tab)
   press(tab, means, "Pause")
-  drag(tab, means, :skarne, :marisola)
+  (skarne, marisola) = (rails.place_of(:skarne), rails.place_of(:marisola))
+  drag(tab, means, css("#map"), on_map(tab, skarne), on_map(tab, marisola))
   expect tab.texts(css(".details h2")) == ["Skarne → Marisola"]
   bring_into_sight(tab, means, css(".verdict"))
   bring_into_sight(tab, means, "Find a way")
   press(tab, means, "Back")
   press(tab, means, "Arrange the cars to save shunting")
   expect forecast(tab)[..3] == ["16", "4", "4"]
+  expect is_within(tab.bounding_box(css(".toast")), tab.bounding_box(css("#map")))
   bring_into_sight(tab, means, css("#station"))
 
   wait(2s)
-  bring_into_sight(tab, means, "Time of night")
   slider = tab.bounding_box("Time of night")
-  tab.finger_down("Time of night", slider.width - 1.0, slider.height / 2.0)
-  tab.finger_up()
+  drag(tab, means, "Time of night", (slider.width / 2.0, 13.0), (slider.width + 20.0, 13.0))
   expect shown_time(tab) == "08:00"
   press(tab, means, css(".report .roster:last-of-type li:last-child button"))
   expect tab.texts(css(".whereabouts"))[0].starts_with("Arrived in")
@@ -129,30 +136,35 @@ fn expect_apart(boxes: [BoundingBox]) {
 // The sheet stands for whatever list or card is in it.
 const controls = ".controls button, .timeline, .camera > *, [role=tab], .sheet, footer label"
 
-// These are the phones' sizes, and some on each side of every point where the layout changes.
-const widths = [360, 480, 568, 639, 640, 760, 761, 830, 831, 932, 961, 1151, 1920]
-const heights = [320, 375, 400, 499, 500, 601, 800]
+// These are phones' sizes, and those on each side of every point where the layout changes.
+const widths = [360, 480, 568, 639, 640, 760, 761, 830, 831, 932, 960, 961, 1151, 1920]
+const heights = [320, 374, 375, 399, 400, 499, 500, 549, 550, 600, 601, 800]
 
-test "in any window the cities can be read, every part is reached and no control covers another" {
+test "in any window the cities can be read, the panel has room and no control covers another" {
   set_time_limit(480s)
-  width = widths[each(0..widths.size)]
-  tab = open_window(width, heights[0])
+  tab = open_window(1280, 800, each(Means.all))
   tab.click("Pause")
   visiting.watch(tab, "Ophira")
-  for k, height in heights {
-    tab.resize(width, height)
-    wait(500ms)
-    means = Means.all[k % 2]
-    bring_into_sight(tab, means, css("#map"))
-    expect_cities_in_sight(tab)
-    expect_apart(tab.bounding_boxes(css(".city, .masthead > *, .hint")))
-    expect_apart(tab.bounding_boxes(css(controls)))
-    expect tab.bounding_box(css(".sheet")).height >= 150.0
-    expect not tab.overflows_horizontally(css("main"))
-    for part in [".controls", "#station", "[role=tablist]", "footer"] {
-      bring_into_sight(tab, means, css(part))
+  for width in widths {
+    for height in heights {
+      tab.resize(width, height)
+      wait(250ms)
+      expect_cities_in_sight(tab)
+      expect_apart(tab.bounding_boxes(css(".city, .masthead > *, .hint")))
+      expect_apart(tab.bounding_boxes(css(controls)))
+      expect tab.bounding_box(css(".sheet")).height >= 150.0
+      expect not tab.overflows_horizontally(css("main"))
     }
+  }
+}
 
-    expect_apart(tab.bounding_boxes(css(controls)))
+const scrolling = [(360, 320), (568, 320), (640, 320), (760, 550), (1920, 499)]
+
+test "in a window that scrolls, each part is reached by a swipe or the wheel, and then the map again" {
+  set_time_limit(480s)
+  ((width, height), means) = (scrolling[each(0..scrolling.size)], each(Means.all))
+  tab = open_window(width, height, means)
+  for part in [".controls", "#station", "[role=tablist]", "footer", "#map"] {
+    bring_into_sight(tab, means, css(part))
   }
 }
