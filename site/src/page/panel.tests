@@ -1,5 +1,5 @@
 import random
-import test_tabs { css, wait }
+import test_tabs { BrowserTab, css, wait }
 import ../rules/continent { City }
 import ./visiting { add_by_name, entries, forecast, open_page }
 
@@ -148,4 +148,53 @@ test "a coach that's left behind is told just once, if one thing stops its first
   add_by_name(tab, "Kerrow", "Tolmyr")
   expect tab.texts(css(".verdict"))
     == ["It's left behind in Kerrow. With this coach, the Violet Hour would outgrow a platform."]
+}
+
+fn add_train(tab: BrowserTab, from: Str, to: Str, leaves: Str) {
+  tab.click("Draw trains")
+  add_by_name(tab, from, to)
+  tab.type("Leaves at", leaves)
+  tab.click("Send coaches")
+}
+
+fn send(tab: BrowserTab, from: Str, to: Str) {
+  add_by_name(tab, from, to)
+  tab.click("Back")
+}
+
+// The first train is in Halvik at 01:13, which leaves time for one handover and nothing more.
+fn open_tight_change() -> BrowserTab {
+  tab = open_page()
+  tab.click("Clear the map")
+  add_train(tab, "Kerrow", "Halvik", "23:00")
+  add_train(tab, "Halvik", "Skarne", "01:30")
+  tab
+}
+
+test "coaches that have been in a city since dusk don't wait for one that comes in late" {
+  set_time_limit(120s)
+  tab = open_tight_change()
+  for from in ["Kerrow", "Halvik"] { send(tab, from, "Skarne") }
+  expect forecast(tab)[..3] == ["2", "0", "0"]
+  for _ in 0..2 { send(tab, "Halvik", "Skarne") }
+  expect forecast(tab)[..3] == ["4", "0", "0"]
+}
+
+test "nor does one that gets off sooner, whichever is sent first" {
+  set_time_limit(120s)
+  tab = open_tight_change()
+  trips = [("Kerrow", "Skarne"), ("Halvik", "Ulmenau")]
+  first = each(0, 1)
+  for k in [first, 1 - first] { send(tab, trips[k].0, trips[k].1) }
+  expect forecast(tab)[..3] == ["2", "0", "0"]
+}
+
+test "a train that's drawn for a coach takes it, as well as one that's handed over late" {
+  set_time_limit(120s)
+  tab = open_page()
+  send(tab, "Halvik", "Skarne")
+  add_train(tab, "Halvik", "Skarne", "01:30")
+  expect tab.texts(css(".roster button", showing: "Halvik → Skarne")) == ["Halvik → Skarne direct"]
+  expect tab.texts(css(".roster button", showing: "Kerrow → Skarne"))
+    == ["Kerrow → Skarne 1 handover"]
 }
