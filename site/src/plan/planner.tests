@@ -275,3 +275,52 @@ test "no edit takes a coach out of its siding at dusk, or past another in it" (s
     expect standing_in_both(asked, earlier) == standing_in_both(earlier, asked)
   }
 }
+
+// Up to three trains bring coaches to Orlenne, shortly before another takes them on. That one
+// begins there, or stops for 40 minutes. Each trip has the minute at which its coach turns up.
+fn tight_junction(edit rng: random.Rng) -> (Railway, List<(Int, City, City)>) {
+  var asked = Railway(), origins: List<(Int, City)> = [(clock.dusk, :orlenne)]
+  for from in rng.sample([City.brisolle, City.lunedoc, City.calvetta], rng.between(1, 3)) {
+    arrives = 300 - rng.between(16, 60)
+    asked.add_train([from, :orlenne], arrives - continent.running_minutes(from, :orlenne))
+    origins.push((arrives, from))
+  }
+
+  (onward, stop) = ([City.ulmenau, City.dravna, City.ezmerin], rng.between(1, 4) * 8)
+  if rng.chance(0.5) {
+    asked.add_train([City.orlenne] + onward, 300, stop)
+  } else {
+    leaves = 260 - continent.running_minutes(:calvetta, :orlenne)
+    asked.add_train([City.calvetta, City.orlenne] + onward, leaves, stops: [40, stop, stop])
+  }
+
+  var trips = List<(Int, City, City)>()
+  for _ in 0..rng.between(2, 5) {
+    (turns_up, from) = origins[rng.below(origins.size)]
+    trips.push((turns_up, from, onward[rng.below(3)]))
+  }
+
+  (asked, trips)
+}
+
+fn all_sleep(trains: Railway, trips: [(Int, City, City)], arranges_cars: Bool) -> Bool {
+  var asked = copy trains
+  asked.arranges_cars = arranges_cars
+  for (_, from, to) in trips { asked.add_coach(from, to) }
+  fates(asked).all(fate => fate == :sleeps_through)
+}
+
+// With the arranging off, coaches are coupled in the order of booking. So to book them as they turn
+// up is to couple them so.
+test "all sleep through, in any order of booking, if they would when coupled as they turn up" {
+  set_time_limit(240s)
+  var rng = random.new(1), possible = 0
+  for _ in 0..1500 {
+    (trains, trips) = tight_junction(edit rng)
+    if not all_sleep(trains, trips.sorted_by(trip => trip.0), false) { continue }
+    possible += 1
+    expect all_sleep(trains, trips, true)
+  }
+
+  expect possible > 500
+}
