@@ -50,6 +50,12 @@ A move takes eight minutes. In it, an engine draws some cars off one end of a tr
 
 Coaches are booked in the order that they were asked for. The planner tries a coach's six best chains, and takes a city's jobs as they come up, so "no time" means that it found none. If there's no time or room to take one all the way, its passengers are woken and go on in the seated cars. If it can't even set out, it stays at home. Its card then says what stops the first ride of its best chain, and what stops the whole trip, or says it once if they're the same.
 
+With the arranging on, the cars usually go in the order that saves most moves on the way. A train is built from the inside, so that can leave a coach waiting for one that comes in late. If none of a coach's chains will do, and a city is short of time, the coaches that join its trains there are **coupled in the order in which they turn up**: at whichever ends save most moves, or else all at the rear, or else all at the front. The coach's own trains are tried so first, and then the city's others. These limits remain:
+- It tries no other choice of ends, and makes the same choice in every city that's short of time.
+- Coaches that turn up together aren't tried in every order. If all that join a train at one of its stops turn up together, they keep the usual order.
+- An order that you chose is kept, and other coaches go outside it. So late coaches that you put at both ends hold up the rest.
+- A coach that's booked keeps its chain and its place, even if that leaves no time or room for a later one.
+
 At dusk every coach is in its own siding of its home city, so even a train's order at departure is made by moves that you can watch. A new evening fades in with the coaches in those sidings too: their way home by day isn't shown.
 
 There are no signals, so trains may overlap on the map. In a station, the platforms' lines cross the shunting on bridges, so an engine and its cut pass under any train that's coming or going, and nobody waits.
@@ -90,6 +96,7 @@ As a new night takes over, a row of cars that has gained or lost a coach is cent
 These are only tested:
 - That the planner's proposals pass the check. If one didn't, the change would be dropped with an error.
 - That a chain is found whenever there is one, that the best comes first, that arranging saves moves, and that an order chosen by hand is kept. The planner tries only a coach's six best chains and doesn't try every order, so it may wake people whom a cleverer plan would let sleep.
+- That coaches are coupled as they turn up when that lets them sleep through. In generated junctions, all have to sleep through in any order of booking if they would with the arranging off, booked as they turn up.
 - That the moves are visible, and that every edit reaches the stage. Tests follow every car through the first night and through generated timetables, on the map and in the stations. None jumps, and each train is drawn in its true order. Others look in the drawn pictures for the land, trains, coaches, an engine, a bridge, woken passengers and the penciled marks. Steam, clouds and lamps were only checked by eye.
 - That no vehicle passes through another in a station. Tests compare the outlines of every two cars or engines, with up to twelve platforms. They may only overlap where one is on a bridge and the other is below it.
 - That each kind of change keeps your place or begins at dusk, alone or on top of another, that your station stays in view, and that a timetable has the same night whenever it was made.

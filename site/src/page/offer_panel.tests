@@ -87,7 +87,7 @@ test "another departure is offered, for a coach that has just been sent" {
 test "the card says so if nothing will do" {
   set_time_limit(480s)
   tab = open_page()
-  add_by_name(tab, "Tolmyr", "Kerrow")
+  add_by_name(tab, "Sarazan", "Ileska")
   find_a_way(tab)
   expect tab.is_visible(nothing) and offered(tab).is_empty()
 }

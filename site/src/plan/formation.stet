@@ -2,6 +2,7 @@
 // one ahead of it and one behind. A coach that has to leave from deep in a stack costs two more
 // moves than one at the end: those outside it have to be set aside, and then brought back.
 import ../rules/clock
+import ../rules/continent { City }
 import ../rules/train { Train }
 import ../rules/yard { Car, End }
 
@@ -9,8 +10,15 @@ import ../rules/yard { Car, End }
 const orders_kept = 16
 
 // A coach's stay in one train. `leaves` is none if it isn't uncoupled at all. `feeder` and `onward`
-// are the trains that it comes from and goes on by.
-pub data Rider { car: Car, joins: Int, leaves: Int?, feeder: Int? = none, onward: Int? = none }
+// are the trains that it comes from and goes on by, and `turns_up` is when the feeder brings it.
+pub data Rider {
+  car: Car,
+  joins: Int,
+  leaves: Int?,
+  feeder: Int? = none,
+  onward: Int? = none,
+  turns_up: Int = clock.dusk,
+}
 
 pub fn Rider.arrives_at(self, call: Int) -> Bool { @joins < call <= (@leaves else call) }
 
@@ -30,6 +38,16 @@ pub data Formation { front: List<Rider> = [], rear: List<Rider> = [] }
 
 pub fn Formation.stack(self, end: End) -> [Rider] {
   if end == :front { @front } else { @rear }
+}
+
+// Whether it could help to couple the coaches that join at this call as they turn up. They have to
+// fit, and to turn up at different times. The seated car counts at the first call, since the usual
+// order takes no account of the moves before departure.
+pub fn Formation.has_turns(self, train: Train, call: Int) -> Bool {
+  aboard = (@front + @rear).filter(rider => rider.departs_from(call))
+  var minutes = Set.of(aboard.filter(rider => rider.joins == call).map(rider => rider.turns_up))
+  if call == 0 { minutes.add(clock.dusk) }
+  aboard.size < train.room and minutes.size > 1
 }
 
 fn Formation.adding(self, rider: Rider, end: End) -> Formation {
@@ -79,21 +97,46 @@ fn Formation.cost(self, train: Train) -> (Int, Int) {
   (too_many, total)
 }
 
+// The ends at which coaches may be coupled. One end alone may take fewer moves to fetch them to.
+pub table Coupling | ends: [End] {
+  at_either_end    | [:rear, :front]
+  at_the_rear      | [:rear]
+  at_the_front     | [:front]
+}
+
+// The coaches that join a train in these cities are coupled in the order in which they turn up. A
+// stack is built from the inside, so otherwise each has to wait for any late one that's inside it.
+pub data InTurn { cities: List<City> = [], coupling: Coupling = :at_either_end }
+
+fn InTurn.coupling_of(self, train: Train, rider: Rider) -> Coupling? {
+  if @cities.has(train.calls[rider.joins].city) { @coupling } else { none }
+}
+
+// Of the coaches that join together, the lowest goes innermost. That's the one that stays longest,
+// unless they go in turn. Then at the rear a tie goes by booking, as it does in `as_booked`.
+fn InTurn.rank(self, train: Train, rider: Rider) -> (Int, Int, Int) {
+  (stay, onward) = (rider.leaves else train.calls.size, rider.onward else -1)
+  coupling = @coupling_of(train, rider) else return (clock.dusk, -stay, onward)
+  if coupling == :at_the_rear { (rider.turns_up, 0, 0) } else { (rider.turns_up, -stay, onward) }
+}
+
 // Finds an order that needs little shunting. `pinned` is an order for departure that someone chose
 // by hand, from front to rear. Those cars keep it, and any others go outside them.
-pub fn arrange(train: Train, riders: [Rider], pinned: [Car] = []) -> Formation {
+pub fn arrange(
+  train: Train,
+  riders: [Rider],
+  pinned: [Car] = [],
+  in_turn: InTurn = InTurn {},
+) -> Formation {
   by_hand = pin(train, riders, pinned)
   var others = by_hand.leaves_out(riders)
-
-  // Of those that join together, the one that stays longest belongs innermost.
-  others.sort_by(
-    rider => (rider.joins, -(rider.leaves else train.calls.size), rider.onward else -1)
-  )
+  others.sort_by(rider => (rider.joins, in_turn.rank(train, rider)))
   var best: List<Formation> = [by_hand]
   for rider in others {
+    coupling = in_turn.coupling_of(train, rider) else :at_either_end
     var scored = List<((Int, Int), Formation)>()
     for formation in best {
-      for end in [End.rear, End.front] {
+      for end in coupling.ends {
         longer = formation.adding(rider, end)
         scored.push((longer.cost(train), longer))
       }

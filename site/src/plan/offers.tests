@@ -31,6 +31,12 @@ test "a train from Tolmyr to Kerrow isn't offered, since another coach would be 
   expect_spoiled(first_with(:tolmyr, :kerrow), 23, change, (:ezmerin, :sarazan))
 }
 
+test "a later one is, since Ulmenau then has time if it couples its coaches as they turn up" {
+  asked = first_with(:tolmyr, :kerrow)
+  route = continent.shortest_way(:tolmyr, :kerrow) else panic("they're joined")
+  expect sift(asked, asked.coaches[23], [Change.new_train(route, clock.at(22, 30))]).size == 1
+}
+
 test "of two retimings that do as well, the one that changes fewer minutes is offered" {
   asked = first_with(:tolmyr, :marisola)
   (longer_stop, later) = (Change.stop_length(6, 0, 56), Change.departure(6, clock.at(20, 10)))

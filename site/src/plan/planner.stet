@@ -1,11 +1,12 @@
 // Books the coaches one at a time. Each is tried with all the shunting of the whole night, so it's
 // only booked if there's time for its own moves and it spoils nobody else's.
+import ../rules/clock
 import ../rules/night { Booking, Move, Night, Ride }
 import ../rules/tracks
 import ../rules/train { Train }
 import ../rules/yard { Car, Yard }
 import ./chains
-import ./formation { Formation, Rider }
+import ./formation { Coupling, Formation, InTurn, Rider }
 import ./journey { Journey }
 import ./railway { Coach, Railway }
 import ./shunting { Snag }
@@ -142,8 +143,17 @@ fn Draft.book_through(edit self, coach: Coach) -> FirstTry {
       and every chain in found { (old self).snag_in(coach, chain) is not none }
   }
 
+  // Any chain that will do with the cars in their usual order comes before one that won't.
+  candidates = chains.find(@trains, coach.from, coach.to)
+  for chain in candidates {
+    invariant identical(self, old self)
+
+    journey = Journey.setting_out(@trains, coach, chain, chain, :sleeps_through)
+    if @try_to_book(journey.booking, may_couple_in_turn: false) is none { return :settled(journey) }
+  }
+
   var first_snag: Snag? = none
-  for k, chain in chains.find(@trains, coach.from, coach.to) {
+  for k, chain in candidates {
     invariant identical(self, old self) and (first_snag is none) == (k == 0)
     invariant k == 0 or first_snag == @snag_in(coach, found[0])
     invariant every j in 0..k { @snag_in(coach, found[j]) is not none }
@@ -212,15 +222,15 @@ fn Draft.book_part_way(edit self, coach: Coach, whole_trip: Snag) -> Journey {
 }
 
 // Returns what stood in the way, or none if the booking was made.
-fn Draft.try_to_book(edit self, booking: Booking) -> Snag? {
-  claim match (old self).try_out(booking) {
+fn Draft.try_to_book(edit self, booking: Booking, may_couple_in_turn: Bool = true) -> Snag? {
+  claim match (old self).try_out(booking, may_couple_in_turn) {
     :snagged(snag) => result == snag
     :served(_, _) => result is none
   }
 
   claim @trains == old @trains and (result is none or identical(self, old self))
 
-  match @try_out(booking) {
+  match @try_out(booking, may_couple_in_turn) {
     :snagged(snag) => return snag
     :served(formations, moves) => (@formations, @moves) = (formations, moves)
   }
@@ -231,10 +241,55 @@ fn Draft.try_to_book(edit self, booking: Booking) -> Snag? {
 
 type Trial = served(List<Formation>, List<Move>) | snagged(Snag)
 
-fn Draft.try_out(self, booking: Booking) -> Trial {
+fn Draft.try_out(self, booking: Booking, may_couple_in_turn: Bool) -> Trial {
   bookings = @bookings + [booking]
   var formations = @formations
   for ride in booking.rides { formations[ride.train] = @form(ride.train, bookings) }
+  usual = @work_out(formations)
+  if not (may_couple_in_turn and @railway.arranges_cars) { return usual }
+
+  // The freest coupling gives the reason, so a city isn't blamed once it has been found time.
+  freest = @couple_in_turn(bookings, formations, usual, :at_either_end)
+  if freest is :served(_, _) { return freest }
+  for coupling in [Coupling.at_the_rear, Coupling.at_the_front] {
+    trial = @couple_in_turn(bookings, formations, usual, coupling)
+    if trial is :served(_, _) { return trial }
+  }
+
+  freest
+}
+
+// Wherever time runs short, the trains couple that city's coaches in the order in which they turn
+// up. The newest booking's own trains go first, and then any others.
+fn Draft.couple_in_turn(
+  self,
+  bookings: [Booking],
+  take formations: List<Formation>,
+  take trial: Trial,
+  coupling: Coupling,
+) -> Trial {
+  own = bookings[bookings.size - 1].rides.map(ride => ride.train)
+  var in_turn = List.filled(@trains.size, InTurn { coupling })
+  while trial is :snagged(:no_time(city)) {
+    left = List.filled_by(@trains.size, k => k).filter(k => {
+      call = @trains[k].call_at(city) else return false
+      formations[k].has_turns(@trains[k], call) and not in_turn[k].cities.has(city)
+    })
+
+    if left.is_empty() { break }
+    earlier = copy formations
+    for k in if left.any(it => own.has(it)) { left.filter(it => own.has(it)) } else { left } {
+      in_turn[k].cities.push(city)
+      formations[k] = @form(k, bookings, in_turn: in_turn[k])
+    }
+
+    if formations != earlier { trial = @work_out(formations) }
+  }
+
+  trial
+}
+
+fn Draft.work_out(self, formations: [Formation]) -> Trial {
   moves = shunting.work_out(@trains, formations, @at_dusk) catch snag { return :snagged(snag) }
   :served(formations, moves)
 }
@@ -248,14 +303,14 @@ spec fn Draft.snag_in(self, coach: Coach, rides: [Ride]) -> Snag? {
     ends_in: rides[rides.size - 1].alighting(@trains).city,
   }
 
-  if @try_out(booking) is :snagged(snag) { snag } else { none }
+  if @try_out(booking, true) is :snagged(snag) { snag } else { none }
 }
 
-fn Draft.form(self, train: Int, bookings: [Booking]) -> Formation {
+fn Draft.form(self, train: Int, bookings: [Booking], in_turn: InTurn = InTurn {}) -> Formation {
   riders = bookings.filter_map(booking => @rider_in(train, booking))
   pinned = @railway.services[train].order
   if not @railway.arranges_cars { return formation.as_booked(@trains[train], riders, pinned) }
-  formation.arrange(@trains[train], riders, pinned)
+  formation.arrange(@trains[train], riders, pinned, in_turn: in_turn)
 }
 
 fn Draft.rider_in(self, train: Int, booking: Booking) -> Rider? {
@@ -268,5 +323,6 @@ fn Draft.rider_in(self, train: Int, booking: Booking) -> Rider? {
     leaves: if stays_on { none } else { ride.leaves },
     feeder: booking.rides.get(k - 1)?.train,
     onward,
+    turns_up: if k == 0 { clock.dusk } else { booking.rides[k - 1].alighting(@trains).arrives },
   }
 }

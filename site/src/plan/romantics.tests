@@ -9,6 +9,13 @@ test "the first night has handovers, someone woken and someone with no train" {
   expect journeys.any(trip => trip.fate == :no_connection)
 }
 
+test "on the first night all but the last three sleep through, and just the last stays home" {
+  journeys = planner.plan(first_railway()).journeys
+  expect journeys[..20].all(trip => trip.fate == :sleeps_through)
+  expect journeys[20..].map(trip => trip.fate)
+    == [:woken(1, :no_time(:ulmenau)), :woken(1, :no_time(:dravna)), :no_connection]
+}
+
 test "arranging the cars saves shunting on the first night, and lets more people sleep" {
   var careless = first_railway()
   careless.arranges_cars = false

@@ -24,7 +24,7 @@ type Shift { yard: Yard, moves: List<Move> = [], free_at: List<Int> }
 pub fn work_out(trains: [Train], formations: [Formation], at_dusk: Yard) -> List<Move> {
   var early = List<City>()
   loop {
-    return do_jobs(list_jobs(trains, formations, early), trains, formations, at_dusk) catch snag {
+    return do_jobs(list_jobs(trains, formations, early), formations, at_dusk) catch snag {
       :no_time(city) | :sidings_full(city) = snag else fail snag
       if early.has(city) or not trains.any(train => train.calls[0].city == city) { fail snag }
       early.push(city)
@@ -33,13 +33,13 @@ pub fn work_out(trains: [Train], formations: [Formation], at_dusk: Yard) -> List
   }
 }
 
-fn do_jobs(jobs: [Job], trains: [Train], formations: [Formation], at_dusk: Yard) -> List<Move> {
+fn do_jobs(jobs: [Job], formations: [Formation], at_dusk: Yard) -> List<Move> {
   var shift = Shift { yard: at_dusk, free_at: List.filled(City.all.size, clock.dusk) }
   for job in jobs {
     stack = formations[job.train].stack(job.end)
     match job.work {
       :set_down => shift.set_down(job, stack)
-      :pick_up => shift.pick_up(job, stack, trains)
+      :pick_up => shift.pick_up(job, stack)
     }
   }
 
@@ -55,7 +55,7 @@ fn list_jobs(trains: [Train], formations: [Formation], early: [City]) -> List<Jo
       for end in End.all {
         setting_down = Job { train, call: k, end, work: :set_down, city, ready, deadline }
         jobs.push(setting_down)
-        jobs.append(picking_up(trains, setting_down, formation.stack(end), early.has(city)))
+        jobs.append(picking_up(setting_down, formation.stack(end), early.has(city)))
       }
     }
   }
@@ -64,19 +64,13 @@ fn list_jobs(trains: [Train], formations: [Formation], early: [City]) -> List<Jo
 }
 
 // There's one job for the coaches that are there already, and one more as each feeder comes in.
-fn picking_up(trains: [Train], setting_down: Job, stack: [Rider], starts_early: Bool) -> List<Job> {
+fn picking_up(setting_down: Job, stack: [Rider], starts_early: Bool) -> List<Job> {
   joining = stack.filter(rider => rider.joins == setting_down.call)
   in_good_time = setting_down.deadline - (2 * joining.size + 4) * move_minutes
   can_wait = setting_down.call == 0 and not starts_early
   ready = if can_wait { max(in_good_time, clock.dusk) } else { setting_down.ready }
-  later = joining.map(rider => turns_up(trains, rider, setting_down.city)).filter(it => it > ready)
+  later = joining.map(rider => rider.turns_up).filter(it => it > ready)
   ([ready] + later).map(minute => Job { ..setting_down, work: :pick_up, ready: minute })
-}
-
-// When the train that brings a coach gets to the city where it's handed over.
-fn turns_up(trains: [Train], rider: Rider, city: City) -> Int {
-  feeder = trains[rider.feeder else return clock.dusk]
-  feeder.calls[feeder.call_at(city) else panic("a feeder calls where it hands over")].arrives
 }
 
 // Strips the stack down to the innermost coach that leaves here. Any that were only in the way wait
@@ -96,11 +90,11 @@ fn Shift.set_down(edit self, job: Job, stack: [Rider]) {
 }
 
 // Builds the stack up from the inside, as far as the first coach that hasn't come in yet.
-fn Shift.pick_up(edit self, job: Job, stack: [Rider], trains: [Train]) {
+fn Shift.pick_up(edit self, job: Job, stack: [Rider]) {
   train = tracks.of_train(job.train)
   var wanted = List<Car>()
   for rider in stack {
-    if rider.joins == job.call and turns_up(trains, rider, job.city) > job.ready { break }
+    if rider.joins == job.call and rider.turns_up > job.ready { break }
     is_aboard = @yard.tracks[train].cars.has(rider.car)
     if rider.departs_from(job.call) and not is_aboard { wanted.push(rider.car) }
   }
