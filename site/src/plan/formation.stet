@@ -57,14 +57,19 @@ fn Formation.adding(self, rider: Rider, end: End) -> Formation {
   }
 }
 
+pub fn is_shunted_at(stack: [Rider], call: Int) -> Bool {
+  stack.any(rider => rider.joins == call or rider.leaves == call)
+}
+
 // The coaches that have to come off a stack at this call, from the innermost.
 pub fn uncoupled_at(stack: [Rider], call: Int) -> List<Rider> {
-  aboard = stack.filter(rider => rider.arrives_at(call))
-  aboard[(aboard.find_where(rider => rider.leaves == call) else aboard.size)..]
+  innermost = stack.find_where(rider => rider.leaves == call) else return []
+  stack[innermost..].filter(rider => rider.arrives_at(call))
 }
 
 // The moves that a stack needs at a call, if nothing in the sidings is in the way.
 fn moves_at(stack: [Rider], call: Int) -> Int {
+  if not is_shunted_at(stack, call) { return 0 }
   off = uncoupled_at(stack, call)
   joining = stack.filter(rider => rider.joins == call)
   setting_down = count_cuts(off, (a, b) => a.parts_with(b, call))

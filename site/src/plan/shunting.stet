@@ -49,13 +49,14 @@ fn do_jobs(jobs: [Job], formations: [Formation], at_dusk: Yard) -> List<Move> {
 // Each city takes its jobs in the order that they become possible, and then the most urgent first.
 fn list_jobs(trains: [Train], formations: [Formation], early: [City]) -> List<Job> {
   var jobs = List<Job>()
-  for train, formation in formations {
+  for train, it in formations {
     for k, call in trains[train].calls {
       (city, ready, deadline) = (call.city, call.arrives, call.departs)
       for end in End.all {
+        if not formation.is_shunted_at(it.stack(end), k) { continue }
         setting_down = Job { train, call: k, end, work: :set_down, city, ready, deadline }
         jobs.push(setting_down)
-        jobs.append(picking_up(setting_down, formation.stack(end), early.has(city)))
+        jobs.append(picking_up(setting_down, it.stack(end), early.has(city)))
       }
     }
   }
