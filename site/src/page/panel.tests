@@ -198,3 +198,42 @@ test "a train that's drawn for a coach takes it, as well as one that's handed ov
   expect tab.texts(css(".roster button", showing: "Kerrow → Skarne"))
     == ["Kerrow → Skarne 1 handover"]
 }
+
+// The verdict on one coach, once these have been sent on the first timetable.
+fn verdict_after(trips: [(Str, Str)], title: Str) -> Text {
+  tab = open_page()
+  tab.click("Start over")
+  for (from, to) in trips { send(tab, from, to) }
+  visiting.open_coach(tab, title)
+  tab.texts(css(".verdict"))[0]
+}
+
+// Both would ride the Copper Moon, which calls at Dravna before Ileska and Brisolle after Ulmenau.
+test "a coach isn't said to need shunting in a city that it never goes to" {
+  set_time_limit(120s)
+  before_it: List<(Str, Str)> = [
+    ("Ulmenau", "Port Avel"), ("Ulmenau", "Ezmerin"), ("Ileska", "Port Avel"),
+    ("Ulmenau", "Ophira"),
+  ]
+  expect verdict_after(before_it, "Ileska → Port Avel")
+    == "It's left behind in Ileska. Taking it would leave no time to shunt other coaches in Dravna."
+  after_it: List<(Str, Str)> = [
+    ("Dravna", "Verezh"), ("Kerrow", "Port Avel"), ("Dravna", "Verezh"), ("Ileska", "Ulmenau"),
+  ]
+  expect verdict_after(after_it, "Ileska → Ulmenau")
+    == "Its passengers are woken to get off in Ulmenau at 01:54. "
+      + "Taking it would leave no time to shunt other coaches in Brisolle."
+}
+
+test "a coach that changes in a city still is" {
+  expect verdict_after([], "Zarakand → Port Avel")
+    .ends_with("There's no time for the shunting that it would need in Dravna.")
+}
+
+test "coaches that don't pass Dravna sleep through, once it couples others as they turn up" {
+  set_time_limit(120s)
+  first: List<(Str, Str)> = [("Dravna", "Verezh"), ("Dravna", "Verezh"), ("Ileska", "Ulmenau")]
+  second: List<(Str, Str)> = [("Dravna", "Belisar"), ("Orlenne", "Halvik"), ("Dravna", "Tolmyr")]
+  expect verdict_after(first, "Ileska → Ulmenau").starts_with("Its passengers sleep all the way")
+  expect verdict_after(second, "Orlenne → Halvik").starts_with("Its passengers sleep all the way")
+}
