@@ -1,6 +1,9 @@
+import ../plan/chains
+import ../plan/journey { Fate }
 import ../plan/planner
 import ../plan/railway { Railway }
 import ../plan/samples
+import ../rules/continent { City }
 
 // The first train is in Orlenne at 20:46, and the second takes 48 minutes to Calvetta.
 fn with_connection_at(minute: Int) -> Plan {
@@ -82,6 +85,51 @@ test "the story of a coach with no trains" {
   expect whereabouts(plan, plan.journeys[0], 700) == "Still in Brisolle"
   expect verdict(plan, plan.journeys[0])
     == "No chain of trains leads from Brisolle to Calvetta in one night. Draw one."
+}
+
+// A coach that's left behind is told about its best chain.
+fn would_pass(plan: Plan, trip: Journey, city: City) -> Bool {
+  (trains, coach) = (plan.night.trains, trip.coach)
+  chain = if trip.chain.is_empty() {
+    chains.find(trains, coach.from, coach.to)[0]
+  } else {
+    trip.chain
+  }
+
+  chain.any(
+    ride => trains[ride.train].call_at(city) is some(call) and ride.joins <= call <= ride.leaves
+  )
+}
+
+// Few nights have a reason that's off a coach's way, so each coach is given every reason in turn.
+test "a card speaks of its own shunting just in the cities on its way, and elsewhere of others'" {
+  set_time_limit(240s)
+  plan = planner.plan(samples.busy_railway(u32(each(0..40))))
+  for trip in plan.journeys.filter(it => it.fate != :no_connection) {
+    for city in City.all {
+      (time, room) = if would_pass(plan, trip, city) {
+        (
+          "There's no time for the shunting that it would need in {city.title}.",
+          "The sidings of {city.title} have no room to shunt it.",
+        )
+      } else {
+        (
+          "Taking it would leave no time to shunt other coaches in {city.title}.",
+          "Taking it would leave no room to shunt other coaches in {city.title}.",
+        )
+      }
+
+      if trip.chain.is_empty() {
+        fate = Fate.turned_away(:no_time(city), :sidings_full(city))
+        expect verdict(plan, Journey { ..trip, fate })
+          .ends_with(". {time} It couldn't make the whole trip either. {room}")
+      } else {
+        expect verdict(plan, Journey { ..trip, fate: :woken(1, :no_time(city)) }).ends_with(time)
+        expect verdict(plan, Journey { ..trip, fate: :woken(1, :sidings_full(city)) })
+          .ends_with(room)
+      }
+    }
+  }
 }
 
 expect headline(0, 0) == "No through coach ran last night."
