@@ -48,7 +48,7 @@ Workers plan the night after each change. On four cores that took from half a se
 ## How a night works
 A move takes eight minutes. In it, an engine draws some cars off one end of a track, and pushes them onto the same end of another. A coach at the end of its train comes off in one move, and a buried one takes three. A city makes one move at a time, trains keep to their timetable, and every handover goes by way of a siding. A train is made up shortly before it leaves, or from dusk if its city would otherwise be short of time or room. Its one seated car never leaves it, and counts toward its length. The engine doesn't count, so a full train's engine stands beyond the end of the platform.
 
-Coaches are booked in the order that they were asked for. The planner tries a coach's six best chains, and takes a city's jobs as they come up, so "no time" means that it found none. If there's no time or room to take one all the way, its passengers are woken and go on in the seated cars. If it can't even set out, it stays at home. Its card then says what stops the first ride of its best chain, and what stops the whole trip, or says it once if they're the same.
+Coaches are booked in the order that they were asked for. The planner tries a coach's six best chains, and takes a city's jobs as they come up, so "no time" means that it found none. If there's no time or room to take one all the way, its passengers are woken and go on in the seated cars. If it can't even set out, it stays at home. Its card then says what stops the first ride of its best chain, and what stops the whole trip, or says it once if they're the same. A reason only speaks of the coach's own shunting in a city on that chain, from its home to its destination. For any other city it says that taking the coach would leave no time, or no room, to shunt other coaches there.
 
 With the arranging on, the cars usually go in the order that saves most moves on the way. A train is built from the inside, so that can leave a coach waiting for one that comes in late. If none of a coach's chains will do, and a city is short of time, the coaches that join its trains there are **coupled in the order in which they turn up**: at whichever ends save most moves, or else all at the rear, or else all at the front. The coach's own trains are tried so first, and then the city's others. These limits remain:
 - It tries no other choice of ends, and makes the same choice in every city that's short of time.
@@ -77,7 +77,7 @@ It's proved that the planner tries before it gives up. A try fails for lack of t
 - **A coach is left behind only if every chain that was found for it failed,** both as a whole and on its first ride alone. It's given the best chain's two reasons.
 - **Passengers are woken only if taking their coach one ride further failed,** or leaving it at their destination did. They're given that reason.
 
-Whether a try was right to fail, and gave the right reason, isn't proved. Tests cover some cases, but a reason can name a city that the coach never passes (see REVIEWS.md). Every coach is tried for its whole trip before any is tried for a part, and passing the reason from the one try to the other is only tested.
+Whether a try was right to fail, and gave the right reason, isn't proved. Tests cover some cases, and that a card never says that its coach needs shunting in a city off its way. Every coach is tried for its whole trip before any is tried for a part, and passing the reason from the one try to the other is only tested.
 
 These are proved of "Find a way", for whichever changes it's given to try:
 - **An offer's change does what it promises.** In the night that's planned after it, its coach sleeps through and no coach is worse off. The offer's counts are taken from that night, though the counting itself is only tested. The change leaves the coaches, the arranging switch and the orders chosen by hand alone.

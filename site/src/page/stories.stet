@@ -32,19 +32,25 @@ pub fn verdict(plan: Plan, trip: Journey) -> Text {
     :woken(rides, snag) => {
       (city, minute) = trip.waking(plan.night.trains) else panic("they're woken")
       purpose = if rides == trip.chain.size { "to get off" } else { "to change" }
-      "Its passengers are woken {purpose} in {city.title} at {clock.show(minute)}. {reason(plan, snag)}"
+      "Its passengers are woken {purpose} in {city.title} at {clock.show(minute)}. {reason(plan, trip, snag)}"
     }
     :turned_away(first_ride, whole_trip) => {
-      opening = "It's left behind in {from}. {reason(plan, first_ride)}"
+      opening = "It's left behind in {from}. {reason(plan, trip, first_ride)}"
       if whole_trip == first_ride { return opening }
-      "{opening} It couldn't make the whole trip either. {reason(plan, whole_trip)}"
+      "{opening} It couldn't make the whole trip either. {reason(plan, trip, whole_trip)}"
     }
     :no_connection => "No chain of trains leads from {from} to {to} in one night. Draw one."
   }
 }
 
-fn reason(plan: Plan, snag: Snag) -> Text {
+// A coach has its whole train put in order again, so it can hinder others where it never goes.
+fn reason(plan: Plan, trip: Journey, snag: Snag) -> Text {
+  way = trip.way(plan.night.trains)
   match snag {
+    :no_time(city) if not way.has(city) =>
+      "Taking it would leave no time to shunt other coaches in {city.title}."
+    :sidings_full(city) if not way.has(city) =>
+      "Taking it would leave no room to shunt other coaches in {city.title}."
     :no_time(city) => "There's no time for the shunting that it would need in {city.title}."
     :train_full(train) => "With this coach, the {train_name(plan, train)} would outgrow a platform."
     :sidings_full(city) => "The sidings of {city.title} have no room to shunt it."

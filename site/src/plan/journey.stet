@@ -62,6 +62,15 @@ pub fn Journey.setting_out(
   Journey { coach, chain, booking, fate }
 }
 
+// The cities that its chain passes, with both of its ends. A coach that's turned away would have
+// taken its best chain, which is the one that its snags are about.
+pub fn Journey.way(self, trains: [Train]) -> List<City> {
+  is_turned_away = @fate is :turned_away(_, _)
+  chain = if is_turned_away { chains.find(trains, @coach.from, @coach.to)[0] } else { @chain }
+  [@coach.from]
+    + chain.flat_map(ride => trains[ride.train].route()[ride.joins + 1..ride.leaves + 1].list())
+}
+
 // Where and when the passengers are turned out of bed, if they are.
 pub fn Journey.waking(self, trains: [Train]) -> (City, Int)? {
   :woken(rides, _) = @fate else return none

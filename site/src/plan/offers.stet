@@ -76,7 +76,7 @@ fn try_out(now: Plan, coach: Coach, change: Change) -> Offer? {
     change,
     counts: outcomes.count(plan),
     helped: outcomes.helped(now, plan).filter(it => it.coach != coach),
-    way: cities_passed(plan, trip),
+    way: trip.way(plan.night.trains),
   }
 }
 
@@ -102,12 +102,6 @@ fn after(asked: Railway, change: Change) -> Railway? {
   var changed = copy asked
   change.make(edit changed) catch _ { return none }
   changed
-}
-
-fn cities_passed(plan: Plan, trip: Journey) -> List<City> {
-  [trip.coach.from] + trip.chain.flat_map(
-    ride => plan.night.trains[ride.train].route()[ride.joins + 1..ride.leaves + 1].list()
-  )
 }
 
 // The best retiming, and then the best new train. A tie goes to the one that was considered first.
