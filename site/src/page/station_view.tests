@@ -1,6 +1,6 @@
 import sim { always }
-import test_tabs { css, wait }
-import ./visiting { go_to, open_page }
+import test_tabs { BrowserTab, css, wait }
+import ./visiting { go_to, open_coach, open_page }
 
 with test_tabs
 
@@ -64,4 +64,25 @@ test "the station that's in view stays while the clock winds back and returns" {
   // It then follows the new night's shunting.
   go_to(tab, 22, 18)
   expect tab.texts(css(".station h2")) == ["Calvetta"]
+}
+
+fn in_view(tab: BrowserTab) -> Text { tab.texts(css(".station h2"))[0] }
+
+test "the station follows a coach that has arrived, asleep or not, until another is chosen" {
+  tab = open_page()
+  go_to(tab, 7, 30)
+  open_coach(tab, "Orlenne → Ophira")
+  expect tab.is_visible("Arrived in Ophira") and in_view(tab) == "Ophira"
+  tab.click("Back")
+  go_to(tab, 8, 0)
+  open_coach(tab, "Zarakand → Port Avel")
+  expect in_view(tab) == "Port Avel"
+  visiting.watch(tab, "Halvik")
+  wait(1s)
+  expect in_view(tab) == "Halvik"
+  tab.click("Follow the shunting")
+  expect in_view(tab) == "Port Avel"
+  tab.click("Back")
+  open_coach(tab, "Kerrow → Zarakand")
+  expect in_view(tab) == "Kerrow"
 }
