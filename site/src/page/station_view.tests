@@ -86,3 +86,49 @@ test "the station follows a coach that has arrived, asleep or not, until another
   open_coach(tab, "Kerrow → Zarakand")
   expect in_view(tab) == "Kerrow"
 }
+
+fn shows_any_arrival(tab: BrowserTab) -> Bool {
+  tab.texts(css(".whereabouts"))
+    .all(it => not it.starts_with("Arrived in") or it == "Arrived in {in_view(tab)}")
+}
+
+// Without the arranging, more are woken, and their empty coaches are shunted elsewhere.
+test "whenever a followed coach's card says where it has arrived, the station is that one" {
+  set_time_limit(240s)
+  tab = open_page()
+  if each(false, true) { tab.click("Arrange the cars to save shunting") }
+  wait(2s)
+  always(
+    () => shows_any_arrival(tab),
+    () => {
+      for title in tab.texts(css(".roster .name")) {
+        open_coach(tab, title)
+        for hour in [8, 1, 6, 3, 7] { go_to(tab, hour, 0) }
+        tab.click("Back")
+      }
+    },
+  )
+}
+
+// This coach is left behind until the arranging is switched on, and a new one has yet to be staged.
+test "it's so too while the clock winds for a change" {
+  set_time_limit(120s)
+  tab = open_page()
+  tab.click("Arrange the cars to save shunting")
+  wait(2s)
+  go_to(tab, 7, 30)
+  open_coach(tab, "Ezmerin → Orlenne")
+  expect in_view(tab) == "Ezmerin"
+  always(
+    () => shows_any_arrival(tab),
+    () => {
+      tab.click("Undo")
+      expect tab.is_visible("Arrived in Orlenne")
+      wait(3s)
+      tab.click("Back")
+      visiting.add_by_name(tab, "Marisola", "Calvetta")
+      expect tab.is_visible("Arrived in Calvetta")
+      wait(2s)
+    },
+  )
+}
