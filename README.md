@@ -14,7 +14,7 @@ Night trains cross an invented continent, and sleeping cars are handed from one 
 - **Withdraw a train or a coach,** clear the map or start over.
 - **See whom you've hurt.** If an edit or a withdrawal of yours leaves coaches worse off, a notice names the first three in booking order, says what now happens to each, and counts the rest. Sleeping through is better than being woken, which is better than staying home. Clear the map, Start over, Undo, the romantics and other tabs give no such notice.
 - **Undo** a withdrawal, Clear the map, Start over, an edit that hurt someone or an offer that you took. It's offered for ten seconds, and goes back through several of these in a row. Any other change ends the row, and a Clear the map or Start over that removes nothing isn't counted. Undoing an edit or an offer leaves your card open.
-- **Tap a city** to watch its station, or a coach to follow it. Zoom the map, and pause, hurry or scrub the clock.
+- **Tap a city** to watch its station, or a coach to follow it. Once its card says "Arrived in" a city, the station is that one, whether or not its passengers were woken, until you choose another. Zoom the map, and pause, hurry or scrub the clock.
 
 The clock alone never changes your tool, closes your card or empties the form, which keeps its entries until they're added. Morning's report appears by itself in Send coaches if no card is open, and otherwise "Morning report" opens it. The next evening comes after 30 seconds, whatever was left open. It waits while the clock is paused, or while you have a card or Draw trains that you opened after morning came. A change to the timetable ends the morning in every tab, even a hidden one, and a tab's next evening only comes after it has reached morning again. So no evening that comes by itself cuts an Undo short.
 
@@ -28,7 +28,7 @@ A low window, such as a phone that's held sideways, keeps the map and the clock'
 ## Keeping your place
 The night goes on from the minute that you were watching after you retime a train, order its cars, switch the arranging, withdraw something, take an offer or Undo, and after any change in another tab. Each tab keeps its own minute. The clock stays paused or keeps its speed, and a station that you chose stays in view.
 
-**No coach may jump, and that comes before leaving the clock alone.** The new night takes over at once if the two nights *agree* at that minute: each car that's in both is in the same train or siding, in the same order among the others, and just as far through the same move if it's being moved. Otherwise the clock winds back to the last minute at which they agree, and hurries through the new night to your place. That takes up to about a second each way, and the station in view stays meanwhile. Another such change on the way keeps the same place, and moving the clock chooses a new one.
+**No coach may jump, and that comes before leaving the clock alone.** The new night takes over at once if the two nights *agree* at that minute: each car that's in both is in the same train or siding, in the same order among the others, and just as far through the same move if it's being moved. Otherwise the clock winds back to the last minute at which they agree, and hurries through the new night to your place. That takes up to about a second each way, and the station in view stays meanwhile, unless a coach that you're following has arrived elsewhere. Another such change on the way keeps the same place, and moving the clock chooses a new one.
 
 A coach or a train that's in only one of the nights just appears or goes. A retimed train is shown where its new times put it, with its cars, and a station's trains may take other platforms. If two coaches have the same cities and siding and one comes or goes, the other has to agree with both, so the clock may wind back further than it need.
 
@@ -100,6 +100,7 @@ These are only tested:
 - That the moves are visible, and that every edit reaches the stage. Tests follow every car through the first night and through generated timetables, on the map and in the stations. None jumps, and each train is drawn in its true order. Others look in the drawn pictures for the land, trains, coaches, an engine, a bridge, woken passengers and the penciled marks. Steam, clouds and lamps were only checked by eye.
 - That no vehicle passes through another in a station. Tests compare the outlines of every two cars or engines, with up to twelve platforms. They may only overlap where one is on a bridge and the other is below it.
 - That each kind of change keeps your place or begins at dusk, alone or on top of another, that your station stays in view, and that a timetable has the same night whenever it was made.
+- That the station is the one where a followed coach has arrived.
 - That the clock leaves your tool, your card and the form alone, and when the next evening comes.
 - That "Find a way" considers just the changes listed above, measures their minutes rightly and names the coaches that are helped, which are compared with a slow model. Sharing the changes among the workers, ending a search, the penciled way, and that looking changes and saves nothing.
 - The notice of whom you've hurt, Undo, and that no tab's evening cuts it short.

@@ -45,11 +45,23 @@ task unpin_for_choice {
   if desk.chosen is not none { @is_pinned = false }
 }
 
-task direct {
-  run while not @is_pinned and not playback.is_keeping_place
-  restart on playback.whole_minute, desk.chosen, @plan.railway
+// Where the chosen coach's card says that it has arrived. The card tells of the newest plan, which
+// may not be on stage yet.
+live arrived_in: City? = if desk.chosen is some(car)
+    and desk.plan.journey_of(car) is some(trip)
+    and trip.arrival(desk.plan.night.trains) is some(minute)
+    and minute <= playback.whole_minute {
+  trip.coach.to
+} else {
+  none
+}
 
-  @watched = director.choose(@plan, playback.whole_minute, @watched, followed: desk.chosen)
+task direct {
+  run while not @is_pinned and (@arrived_in is not none or not playback.is_keeping_place)
+  restart on playback.whole_minute, desk.chosen, @plan.railway, @arrived_in
+
+  @watched =
+    @arrived_in else director.choose(@plan, playback.whole_minute, @watched, followed: desk.chosen)
 }
 
 pub fn draw() {
