@@ -23,7 +23,7 @@ Each evening other romantics ask for a new coach, and draw a train for one that 
 ## Small windows
 In any window from 320 pixels high, all twenty cities can be in sight at once, and a list or a card gets at least 150 pixels. A small map has a phone's small names, and the smallest leaves out the title.
 
-A low window, such as a phone that's held sideways, keeps the map and the clock's controls in sight, and scrolls the station and the panel beside them. Notices appear over the map there, and elsewhere they float in the bottom corner until they go. A narrow window stacks the parts and scrolls. The map takes swipes and the wheel for itself, so it never fills the window.
+A low window, such as a phone that's held sideways, keeps the map and the clock's controls in sight, and scrolls the station and the panel beside them. A narrow window stacks the parts and scrolls. The map takes swipes and the wheel for itself, so it never fills the window. Notices float over the page until they go: in the map's part of a low window, and otherwise in the bottom corner.
 
 ## Keeping your place
 The night goes on from the minute that you were watching after you retime a train, order its cars, switch the arranging, withdraw something, take an offer or Undo, and after any change in another tab. Each tab keeps its own minute. The clock stays paused or keeps its speed, and a station that you chose stays in view.

@@ -191,7 +191,13 @@ aside > footer { display: grid; gap: 4px; padding: 7px 14px; border-top: 1px sol
   .tally { scale: 0.75; transform-origin: bottom left; }
 }
 
-/* The smallest has no room for the title, which is left to screen readers. */
+/* On a low map, the full button would cover Tolmyr's name. */
+
+@media (max-height: 499px), (min-width: 761px) and (max-height: 600px) {
+  .to-report { top: 2px; min-height: 24px; height: 24px; padding-block: 0; }
+}
+
+/* The smallest map has no room for the title, which is left to screen readers. */
 
 @media (max-width: 830px) and (max-height: 374px) {
   .masthead { display: flex; align-items: baseline; gap: 6px; }
@@ -217,7 +223,13 @@ aside > footer { display: grid; gap: 4px; padding: 7px 14px; border-top: 1px sol
   aside { border-left: 0; border-top: 1px solid var(--rule); }
 }
 
-/* A low one keeps the map and the clock in sight, and scrolls the rest beside them. */
+/* One that's low as well has its clock at the bottom, so its notices go at the top. */
+
+@media (max-width: 639px) and (max-height: 499px) and (orientation: landscape) {
+  .toasts { --toasts-inset: 8px 8px auto auto; }
+}
+
+/* A wider low one keeps the map and the clock in sight, and scrolls the rest beside them. */
 
 @media (min-width: 640px) and (max-height: 499px),
   (min-width: 640px) and (max-height: 549px) and (pointer: coarse) {

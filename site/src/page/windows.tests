@@ -145,12 +145,14 @@ test "in any window the cities can be read, the panel has room and no control co
   tab = open_window(1280, 800, each(Means.all))
   tab.click("Pause")
   visiting.watch(tab, "Ophira")
+  visiting.go_to(tab, 8, 0)
+  tab.click("Draw trains")
   for width in widths {
     for height in heights {
       tab.resize(width, height)
       wait(250ms)
       expect_cities_in_sight(tab)
-      expect_apart(tab.bounding_boxes(css(".city, .masthead > *, .hint")))
+      expect_apart(tab.bounding_boxes(css(".city, .masthead > *, .hint, .to-report")))
       expect_apart(tab.bounding_boxes(css(controls)))
       expect tab.bounding_box(css(".sheet")).height >= 150.0
       expect not tab.overflows_horizontally(css("main"))
@@ -166,5 +168,16 @@ test "in a window that scrolls, each part is reached by a swipe or the wheel, an
   tab = open_window(width, height, means)
   for part in [".controls", "#station", "[role=tablist]", "footer", "#map"] {
     bring_into_sight(tab, means, css(part))
+  }
+}
+
+test "a long notice leaves the clock's controls clear, on any phone that's held sideways" {
+  set_time_limit(240s)
+  tab = open_window(568, 320, :touch)
+  tab.click("Arrange the cars to save shunting")
+  tab.hover(css("#map"))
+  for width in [568, 640, 932] {
+    tab.resize(width, 320)
+    expect is_within(tab.bounding_box(css(".toast")), tab.bounding_box(css("#map")))
   }
 }
