@@ -6,6 +6,8 @@ Night trains cross an invented continent, and sleeping cars are handed from one 
     stet test    # some tests draw in Chromium, in software, and take a minute or two
     stet prove
 
+**An open question for the owner:** should coaches that all come in on one train be coupled just as they stand, when another train's stop is short of time? They have no order of turning up, so today they aren't. It would let a few more sleep through, as Sarazan → Tolmyr would when the Violet Hour stops 16 minutes in Halvik, but it would change the answers to earlier tickets' cases.
+
 ## What you can do
 - **Send a coach** by dragging from one city to another. The program finds it a chain of trains.
 - **Draw a train** by dragging from city to city, or by naming its ends and any stops on the way. It's given a departure that suits the coaches that are waiting. On its card you can change that, and set each stop to 8, 16 and so on up to 96 minutes. "Each stop" sets them all, and reads "Varies" when they differ. A new departure keeps the stops, and a train that wouldn't be in by morning is refused.
@@ -54,7 +56,7 @@ With the arranging on, the cars usually go in the order that saves most moves on
 - It tries no other choice of ends, and makes the same choice in every city that's short of time.
 - Coaches that turn up together aren't tried in every order. If all that join a train at one of its stops turn up together, they keep the usual order.
 - An order that you chose is kept, and other coaches go outside it. So late coaches that you put at both ends hold up the rest.
-- A coach that's booked keeps its chain and its place, even if that leaves no time or room for a later one.
+- A coach that's booked keeps its chain and its place, even if that leaves no time or room for a later one. So one that's saved in this way can take a later one's place.
 
 At dusk every coach is in its own siding of its home city, so even a train's order at departure is made by moves that you can watch. A new evening fades in with the coaches in those sidings too: their way home by day isn't shown.
 
