@@ -68,6 +68,13 @@ test "an edit moves no coach until the night has been wound back, and is then pu
   expect not coaches.is_empty()
 
   make(tab, change)
+
+  // The new coach would be in by now, so the station follows it.
+  if change == :send_coach {
+    expect tab.is_visible("Arrived in Calvetta") and tab.texts(css(".station h2")) == ["Calvetta"]
+    visiting.watch(tab, "Ulmenau")
+  }
+
   expect tab.texts(css(".clock")) == ["00:18"] and tab.texts(css(".tag")) == coaches
   expect forecast(tab)[3] != "{moves}"
 
