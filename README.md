@@ -6,8 +6,6 @@ Night trains cross an invented continent, and sleeping cars are handed from one 
     stet test    # some tests draw in Chromium, in software, and take a minute or two
     stet prove
 
-**An open question for the owner:** should coaches that all come in on one train be coupled just as they stand, when another train's stop is short of time? They have no order of turning up, so today they aren't. It would let a few more sleep through, as Sarazan → Tolmyr would when the Violet Hour stops 16 minutes in Halvik, but it would change the answers to earlier tickets' cases.
-
 ## What you can do
 - **Send a coach** by dragging from one city to another. The program finds it a chain of trains.
 - **Draw a train** by dragging from city to city, or by naming its ends and any stops on the way. It's given a departure that suits the coaches that are waiting. On its card you can change that, and set each stop to 8, 16 and so on up to 96 minutes. "Each stop" sets them all, and reads "Varies" when they differ. A new departure keeps the stops, and a train that wouldn't be in by morning is refused.
@@ -32,7 +30,7 @@ The night goes on from the minute that you were watching after you retime a trai
 
 **No coach may jump, and that comes before leaving the clock alone.** The new night takes over at once if the two nights *agree* at that minute: each car that's in both is in the same train or siding, in the same order among the others, and just as far through the same move if it's being moved. Otherwise the clock winds back to the last minute at which they agree, and hurries through the new night to your place. That takes up to about a second each way, and the station in view stays meanwhile, unless a coach that you're following has arrived elsewhere. Another such change on the way keeps the same place, and moving the clock chooses a new one.
 
-A coach or a train that's in only one of the nights just appears or goes. A retimed train is shown where its new times put it, with its cars, and a station's trains may take other platforms. If two coaches have the same cities and siding and one comes or goes, the other has to agree with both, so the clock may wind back further than it need.
+A coach or a train that's in only one of the nights just appears or goes. A retimed train is shown where its new times put it, with its cars, and a station's trains may take other platforms.
 
 The night winds back to dusk and begins there when you send a coach or draw a train in this tab, clear the map or start over, and after any change while the clock shows morning. A change that's made on the way back leaves it bound for dusk, and so does moving the clock, unless that follows a change that keeps your place.
 
@@ -45,22 +43,16 @@ A change will do only if the coach then sleeps through and no coach is worse off
 
 An offer gives the night's four new counts and names the other coaches that it helps. While you point at it or focus it, the map pencils in the coach's new way. Nothing is changed or saved until you press "Do it", which leaves the card open. The night runs on during a search. Closing the card, or any change to the timetable from anywhere, ends the search and takes its offers away. A search that breaks off says so, and can be tried again.
 
-Workers plan the night after each change. On four cores that took from half a second to three on the first timetable, and about 70 seconds with 12 trains and 40 coaches on one long route.
-
 ## How a night works
 A move takes eight minutes. In it, an engine draws some cars off one end of a track, and pushes them onto the same end of another. A coach at the end of its train comes off in one move, and a buried one takes three. A city makes one move at a time, trains keep to their timetable, and every handover goes by way of a siding. A train is made up shortly before it leaves, or from dusk if its city would otherwise be short of time or room. Its one seated car never leaves it, and counts toward its length. The engine doesn't count, so a full train's engine stands beyond the end of the platform.
 
-Coaches are booked in the order that they were asked for. The planner tries a coach's six best chains, and takes a city's jobs as they come up, so "no time" means that it found none. If there's no time or room to take one all the way, its passengers are woken and go on in the seated cars. If it can't even set out, it stays at home. Its card then says what stops the first ride of its best chain, and what stops the whole trip, or says it once if they're the same. A reason only speaks of the coach's own shunting in a city on that chain, from its home to its destination. For any other city it says that taking the coach would leave no time, or no room, to shunt other coaches there.
+Coaches are booked in the order that they were asked for. If there's no time or room to take one all the way, its passengers are woken and go on in the seated cars. If it can't even set out, it stays at home. Its card then says what stops the first ride of its best chain, and what stops the whole trip, or says it once if they're the same. A reason only speaks of the coach's own shunting in a city on that chain, from its home to its destination. For any other city it says that taking the coach would leave no time, or no room, to shunt other coaches there.
 
-With the arranging on, the cars usually go in the order that saves most moves on the way. A train is built from the inside, so that can leave a coach waiting for one that comes in late. If none of a coach's chains will do, and a city is short of time, the coaches that join its trains there are **coupled in the order in which they turn up**: at whichever ends save most moves, or else all at the rear, or else all at the front. The coach's own trains are tried so first, and then the city's others. These limits remain:
-- It tries no other choice of ends, and makes the same choice in every city that's short of time.
-- Coaches that turn up together aren't tried in every order. If all that join a train at one of its stops turn up together, they keep the usual order.
-- An order that you chose is kept, and other coaches go outside it. So late coaches that you put at both ends hold up the rest.
-- A coach that's booked keeps its chain and its place, even if that leaves no time or room for a later one. So one that's saved in this way can take a later one's place.
+With the arranging on, the cars usually go in the order that saves most moves on the way. A train is built from the inside, so that can leave a coach waiting for one that comes in late. If none of a coach's chains will do, and a city is short of time, the coaches that join its trains there are **coupled in the order in which they turn up**: at whichever ends save most moves, or else all at the rear, or else all at the front. The coach's own trains are tried so first, and then the city's others.
 
-At dusk every coach is in its own siding of its home city, so even a train's order at departure is made by moves that you can watch. A new evening fades in with the coaches in those sidings too: their way home by day isn't shown.
+At dusk every coach is in its own siding of its home city, so even a train's order at departure is made by moves that you can watch.
 
-There are no signals, so trains may overlap on the map. In a station, the platforms' lines cross the shunting on bridges, so an engine and its cut pass under any train that's coming or going, and nobody waits.
+In a station, the platforms' lines cross the shunting on bridges, so an engine and its cut pass under any train that's coming or going, and nobody waits.
 
 ## The rules, and what's proved
 These are proved of every night that the page can show:
@@ -97,7 +89,7 @@ As a new night takes over, a row of cars that has gained or lost a coach is cent
 
 These are only tested:
 - That the planner's proposals pass the check. If one didn't, the change would be dropped with an error.
-- That a chain is found whenever there is one, that the best comes first, that arranging saves moves, and that an order chosen by hand is kept. The planner tries only a coach's six best chains and doesn't try every order, so it may wake people whom a cleverer plan would let sleep.
+- That a chain is found whenever there is one, that the best comes first, that arranging saves moves, and that an order chosen by hand is kept.
 - That coaches are coupled as they turn up when that lets them sleep through. In generated junctions, all have to sleep through in any order of booking if they would with the arranging off, booked as they turn up.
 - That the moves are visible, and that every edit reaches the stage. Tests follow every car through the first night and through generated timetables, on the map and in the stations. None jumps, and each train is drawn in its true order. Others look in the drawn pictures for the land, trains, coaches, an engine, a bridge, woken passengers and the penciled marks. Steam, clouds and lamps were only checked by eye.
 - That no vehicle passes through another in a station. Tests compare the outlines of every two cars or engines, with up to twelve platforms. They may only overlap where one is on a bridge and the other is below it.
@@ -109,7 +101,24 @@ These are only tested:
 - The layout, in 168 sizes of window from 360 by 320 up, with a mouse and with emulated touch.
 - The woken passengers' way on foot, the page's words and counts, and the saving.
 
-It has only been drawn by Chromium's software GPU, so its frame rate on a real one hasn't been measured.
+## Known limits
+The planner may wake people whom a cleverer plan would let sleep.
+- It tries only a coach's six best chains, doesn't try every order of the cars, and takes a city's jobs as they come up. So "no time" means that it found none.
+- When it couples coaches in turn, it tries only its three choices of ends, and makes the same choice in every city that's short of time.
+- Coaches that turn up together aren't tried in every order. If those that join a train at one of its stops all turn up together, as when they come in on one train, they keep the usual order.
+- Other coaches go outside an order that you chose, so late coaches that you put at both ends hold up the rest.
+- A coach that's booked keeps its chain and its place, even if that leaves no time or room for a later one. So one that's saved by coupling in turn can take a later one's place.
+- Now and then, more would sleep through with the arranging off.
+
+The page has these limits.
+- The romantics can leave a coach worse off, without a notice.
+- Picking the station that's already showing doesn't keep it in view, and tapping a coach whose card is open doesn't follow it again.
+- A small or full station's names and tags can overlap, and on an upright phone a card scrolls the map away.
+- A long search for a way shows no progress. On four cores, a search took from half a second to three seconds on the first timetable, and about 70 seconds with 12 trains and 40 coaches on one long route.
+- If two coaches have the same cities and siding and one comes or goes, the other has to agree with both, so the clock may wind back further than it needs to.
+- There are no signals, so trains may overlap on the map.
+- The coaches' way home by day isn't shown. A new evening fades in with them in their own sidings.
+- It has only been drawn by Chromium's software GPU, so its frame rate on a real one hasn't been measured.
 
 ## The code
 It's all in site/src.
