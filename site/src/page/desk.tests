@@ -378,3 +378,41 @@ test "Clear the map, Start over, Undo and other tabs don't say who's worse off" 
   tab.click("Clear the map")
   expect undo_notice(tab) == "The map is clear. Draw a train to begin."
 }
+
+test "Clear the map switches the arranging on, and Undo switches it off again" {
+  tab = open_page()
+  tab.click("Arrange the cars to save shunting")
+  tab.click("Clear the map")
+  expect tab.is_checked("Arrange the cars to save shunting")
+  tab.click("Undo")
+  expect not tab.is_checked("Arrange the cars to save shunting")
+  expect forecast(tab) == ["16", "4", "3", "72"]
+  tab.click("Undo")
+  expect forecast(tab) == ["20", "2", "1", "61"] and undo_notice(tab) is none
+}
+
+// A timetable that's read back has its cars numbered afresh.
+test "Start over does nothing on a first visit, and only goes to dusk after a reload" {
+  tab = open_page()
+  tab.click("Start over")
+  wait(2s)
+  expect tab.texts(css(".clock")) == ["22:48"] and tab.count(css("[data-kind]")) == 0
+  for label in ["Clear the map", "Undo"] { tab.click(label) }
+  tab.reload()
+  for label in ["Pause", "Start over"] { tab.click(label) }
+  wait(2s)
+  expect tab.texts(css(".clock")) == ["19:00"] and tab.count(css("[data-kind]")) == 0
+}
+
+test "a Start over that removes nothing leaves an earlier Undo, with the time that it has left" {
+  tab = open_page()
+  for label in ["Clear the map", "Undo"] { tab.click(label) }
+  tab.reload()
+  for _ in 0..2 { tab.click("Arrange the cars to save shunting") }
+  wait(6s)
+  tab.click("Start over")
+  wait(3s)
+  expect undo_notice(tab) == "Zarakand → Port Avel is now woken."
+  wait(2s)
+  expect undo_notice(tab) is none
+}

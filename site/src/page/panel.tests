@@ -1,7 +1,7 @@
 import random
 import test_tabs { BrowserTab, css, wait }
 import ../rules/continent { City }
-import ./visiting { add_by_name, entries, forecast, open_page }
+import ./visiting { add_by_name, add_train, entries, forecast, open_page, send }
 
 with test_tabs
 
@@ -64,6 +64,30 @@ test "a coach to where it already is gets a sentence, and changes nothing" {
   tab = open_page()
   add_by_name(tab, "Kerrow", "Kerrow")
   expect tab.is_visible("Choose two different cities.") and forecast(tab) == ["20", "2", "1", "61"]
+}
+
+test "a ninth coach from one city is refused, and the form keeps its entries" {
+  set_time_limit(120s)
+  tab = open_page()
+  for _ in 0..8 { send(tab, "Skarne", "Marisola") }
+  expect forecast(tab) == ["20", "2", "9", "61"]
+  add_by_name(tab, "Skarne", "Ophira")
+  expect tab.is_visible("The sidings of Skarne can't take another coach.")
+  expect forecast(tab) == ["20", "2", "9", "61"] and entries(tab) == ["skarne", "ophira"]
+}
+
+test "a thirteenth train is refused" {
+  set_time_limit(120s)
+  tab = open_page()
+  tab.click("Draw trains")
+  for _ in 0..5 {
+    add_by_name(tab, "Marisola", "Calvetta")
+    tab.click("Back")
+  }
+
+  add_by_name(tab, "Marisola", "Calvetta")
+  expect tab.is_visible("There are only 12 engines. Withdraw a train first.")
+  expect tab.count(css(".roster li")) == 12
 }
 
 test "a train can be sent the long way round without a pointer" {
@@ -148,18 +172,6 @@ test "a coach that's left behind is told just once, if one thing stops its first
   add_by_name(tab, "Kerrow", "Tolmyr")
   expect tab.texts(css(".verdict"))
     == ["It's left behind in Kerrow. With this coach, the Violet Hour would outgrow a platform."]
-}
-
-fn add_train(tab: BrowserTab, from: Str, to: Str, leaves: Str) {
-  tab.click("Draw trains")
-  add_by_name(tab, from, to)
-  tab.type("Leaves at", leaves)
-  tab.click("Send coaches")
-}
-
-fn send(tab: BrowserTab, from: Str, to: Str) {
-  add_by_name(tab, from, to)
-  tab.click("Back")
 }
 
 // The first train is in Halvik at 01:13, which leaves time for one handover and nothing more.

@@ -132,3 +132,14 @@ test "it's so too while the clock winds for a change" {
     },
   )
 }
+
+test "woken passengers arrive at one minute on the card and in the station, but aren't counted" {
+  tab = open_page()
+  open_coach(tab, "Kerrow → Skarne")
+  go_to(tab, 3, 29)
+  expect tab.texts(css(".whereabouts")) == ["Sitting up on the Kingfisher"]
+  expect tab.count(css(".tally [data-city=skarne]")) == 0
+  go_to(tab, 3, 30)
+  expect tab.texts(css(".whereabouts")) == ["Arrived in Skarne"] and in_view(tab) == "Skarne"
+  expect tab.texts(css(".tally [data-city=skarne]")) == ["3"]
+}

@@ -57,11 +57,14 @@ test "a new departure keeps the stops, and Each stop sets them all" {
   expect violet_stops(tab) == ["80", "80", "80", "80", "80"] and tab.value("Each stop") == "80"
 }
 
-test "a train between neighbors has no stop to set" {
+test "a train between neighbors has no stop to set, but keeps its Each stop through a reload" {
   tab = open_page()
   tab.click("Draw trains")
   add_by_name(tab, "Marisola", "Calvetta")
   expect tab.count(css(".calls select")) == 0 and tab.value("Each stop") == "32"
   tab.type("Each stop", "96")
+  expect tab.value("Each stop") == "96"
+  tab.reload()
+  open_train(tab, "Golden Oriole")
   expect tab.value("Each stop") == "96"
 }

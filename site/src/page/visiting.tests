@@ -59,6 +59,21 @@ pub fn add_by_name(tab: BrowserTab, from: Str, to: Str) {
   tab.click("Add")
 }
 
+// This leaves the list of coaches showing.
+pub fn send(tab: BrowserTab, from: Str, to: Str) {
+  add_by_name(tab, from, to)
+  tab.click("Back")
+}
+
+// This leaves the list of coaches showing too.
+pub fn add_train(tab: BrowserTab, from: Str, to: Str, leaves: Str, each_stop: Int? = none) {
+  tab.click("Draw trains")
+  add_by_name(tab, from, to)
+  tab.type("Leaves at", leaves)
+  if each_stop is some(minutes) { tab.type("Each stop", "{minutes}") }
+  tab.click("Send coaches")
+}
+
 pub fn open_coach(tab: BrowserTab, title: Str) { tab.click(css(".roster button", showing: title)) }
 
 pub fn open_train(tab: BrowserTab, name: Str) {
