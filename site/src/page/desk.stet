@@ -103,12 +103,16 @@ pub fn draw_train(route: [City]) {
   )
 }
 
-pub fn retime(train: Int, leaves: Int, stops: [Int]) {
-  change((edit asked) => asked.retime(train, leaves, stops))
+pub fn set_departure(train: Int, leaves: Int) {
+  change((edit asked) => asked.set_departure(train, leaves))
 }
 
-pub fn set_every_stop(train: Int, minutes: Int) {
-  change((edit asked) => asked.set_every_stop(train, minutes))
+pub fn set_stop(train: Int, stop: Int, minutes: Int) {
+  change((edit asked) => asked.set_stop(train, stop, minutes))
+}
+
+pub fn set_each_stop(train: Int, minutes: Int) {
+  change((edit asked) => asked.set_each_stop(train, minutes))
 }
 
 pub fn set_order(train: Int, order: [Car]) { change((edit asked) => asked.set_order(train, order)) }

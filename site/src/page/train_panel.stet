@@ -48,13 +48,12 @@ pub view TrainCard(k: Int) {
 
 view Times(k: Int) {
   service = desk.plan.railway.services.get(k) else return
-  (leaves, stops) = (service.train.calls[0].departs, service.train.stops())
 
   <div class="times">
     <label>
       "Leaves at"
-      <select value={leaves} on.change={desk.retime(k, value, stops)}>
-        for minute in departures.allowed(service.train.route(), stops) {
+      <select value={service.train.calls[0].departs} on.change={desk.set_departure(k, value)}>
+        for minute in departures.allowed(service.train.route(), service.train.stops()) {
           <option value={minute}>{clock.show(minute)}</option>
         }
       </select>
@@ -63,7 +62,7 @@ view Times(k: Int) {
       "Each stop"
       <select
         value={service.each_stop()}
-        on.change={if value is some(minutes) { desk.set_every_stop(k, minutes) }}
+        on.change={if value is some(minutes) { desk.set_each_stop(k, minutes) }}
       >
         if service.each_stop() is none { <option value="" disabled>"Varies"</option> }
         for minutes in railway.stop_lengths {
@@ -77,16 +76,10 @@ view Times(k: Int) {
 }
 
 view StopLength(k: Int, train: Train, call: Int) {
-  fn set_length(minutes: Int) {
-    var stops = train.stops()
-    stops[call - 1] = minutes
-    desk.retime(k, train.calls[0].departs, stops)
-  }
-
   <select
     aria-label="Stop in {train.calls[call].city.title}"
     value={train.stops()[call - 1]}
-    on.change={set_length(value)}
+    on.change={desk.set_stop(k, call - 1, value)}
   >
     for minutes in railway.stop_lengths { <option value={minutes}>"{minutes} min"</option> }
   </select>

@@ -18,12 +18,8 @@ pub fn Change.make(self, edit asked: Railway) {
   claim every k, service in old asked.services { asked.services.get(k)?.order == service.order }
 
   match self {
-    :departure(k, leaves) => asked.retime(k, leaves, asked.services[k].train.stops())
-    :stop_length(k, stop, minutes) => {
-      var stops = asked.services[k].train.stops()
-      stops[stop] = minutes
-      asked.retime(k, asked.services[k].train.calls[0].departs, stops)
-    }
+    :departure(k, leaves) => asked.set_departure(k, leaves)
+    :stop_length(k, stop, minutes) => asked.set_stop(k, stop, minutes)
     :minutes_moved(k, from, to, minutes) => {
       var stops = asked.services[k].train.stops()
       stops[from] -= minutes

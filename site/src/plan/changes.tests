@@ -3,7 +3,7 @@ import ../rules/clock
 // It runs for 152 minutes, and stops in Orlenne and Ulmenau.
 fn one_train(stops: List<Int>) -> Railway {
   var asked = Railway()
-  asked.add_train([:brisolle, :orlenne, :ulmenau, :dravna], 60, stops: stops)
+  asked.add_train_stopping([:brisolle, :orlenne, :ulmenau, :dravna], 60, stops)
   asked
 }
 

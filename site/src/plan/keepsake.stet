@@ -2,11 +2,12 @@
 // again, so nothing that's saved can get past the railway's limits.
 import json { Json }
 import ../rules/continent { City }
+import ../rules/train { even_stops }
 import ../rules/yard { Car }
 import ./railway { Railway }
 
 // In `order`, a coach is its position in the list of coaches, and none is the seated car.
-// Older saves have no `stops`, and each of their stops is `stop_minutes` long.
+// `stop_minutes` is the service's `last_each_stop`, under the name that saves have for it.
 pub data KeptTrain {
   route: List<Text>,
   leaves: u16,
@@ -18,6 +19,12 @@ pub data KeptTrain {
 
 KeptTrain is Json
 
+// Older saves have no `stops`, and each of their stops is `stop_minutes` long.
+fn KeptTrain.stops_along(self, route: [City]) -> List<Int> {
+  stops = @stops else return even_stops(route, @stop_minutes)
+  stops.map(minutes => Int(minutes))
+}
+
 pub data KeptCoach { from: Text, to: Text, siding: Int? = none }
 KeptCoach is Json
 
@@ -28,7 +35,7 @@ pub fn Keepsake.of(asked: Railway) -> Keepsake {
   trains = asked.services.map(service => KeptTrain {
     route: service.train.route().map(city => Text(city.name)),
     leaves: u16(service.train.calls[0].departs),
-    stop_minutes: u8(service.stop_minutes),
+    stop_minutes: u8(service.last_each_stop),
     livery: u8(service.livery),
     order: service.order.map(car => asked.coaches.find_where(coach => coach.number == car)),
     stops: service.train.stops().map(minutes => u8(minutes)),
@@ -55,18 +62,13 @@ pub fn Keepsake.restore(self) -> Railway? {
   for k, train in @trains {
     route = train.route.filter_map(name => City.from_name(name))
     if route.size < train.route.size { return none }
-    stops = train.stops.map(lengths => lengths.map(minutes => Int(minutes)))
-    if stops is some(lengths) and lengths.size != route.size - 2 { return none }
-    seated = asked.add_train(
-      route,
-      train.leaves,
-      train.stop_minutes,
-      livery: Int(train.livery),
-      stops: stops,
-    ) catch _ {
+    stops = train.stops_along(route)
+    if stops.size != route.size - 2 { return none }
+    seated = asked.add_train_stopping(route, train.leaves, stops, livery: train.livery) catch _ {
       return none
     }
 
+    asked.remember_each_stop(k, train.stop_minutes)
     asked.set_order(k, train.order.filter_map(it => if it is some(position) {
       numbers.get(position)
     } else {

@@ -133,7 +133,7 @@ fn small_railway(seed: Int) -> Railway {
     ends = rng.sample(cities, 2)
     route = continent.shortest_way(ends[0], ends[1]) else panic("they're joined")
     stops = route[2..].map(_ => rng.between(1, 5) * 8)
-    _ = asked.add_train(route, rng.between(3, 20) * 10, stops: stops) catch _ { continue }
+    _ = asked.add_train_stopping(route, rng.between(3, 20) * 10, stops) catch _ { continue }
   }
 
   served = asked.trains().flat_map(train => train.route())

@@ -74,7 +74,7 @@ test "coaches are turned away once a train is as long as its shortest platform" 
 // and the other fills up. The length of the first's stop decides which is in first.
 test "a coach that's turned away is told what stops its best chain, and not its last" {
   var asked = Railway()
-  asked.add_train([:orlenne, :ulmenau, :dravna], 7, stop_minutes: 250)
+  asked.add_train([:orlenne, :ulmenau, :dravna], 7, each_stop: 250)
   asked.add_train([:orlenne, :calvetta, :ardenz, :dravna], 60)
   for _ in 0..5 { asked.add_coach(:orlenne, :dravna) }
   expect chains.find(asked.trains(), :orlenne, :dravna).size == 2
@@ -292,7 +292,7 @@ fn tight_junction(edit rng: random.Rng) -> (Railway, List<(Int, City, City)>) {
     asked.add_train([City.orlenne] + onward, 300, stop)
   } else {
     leaves = 260 - continent.running_minutes(:calvetta, :orlenne)
-    asked.add_train([City.calvetta, City.orlenne] + onward, leaves, stops: [40, stop, stop])
+    asked.add_train_stopping([City.calvetta, City.orlenne] + onward, leaves, [40, stop, stop])
     origins.retain(origin => origin.1 != :calvetta)
   }
 

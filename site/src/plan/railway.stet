@@ -21,14 +21,21 @@ pub data Coach { number: Car, from: City, to: City, siding: Int }
   where from != to and 0 <= siding < sidings_per_city
 
 // `order` is the order of the cars at departure if someone has chosen it, and is otherwise empty.
-// `livery` chooses the train's name and color. `stop_minutes` is the length that its stops were
-// last given all at once, and the train has the length that each has now.
-pub data Service { train: Train, livery: Int, stop_minutes: Int, order: List<Car> = [] }
+// `livery` chooses the train's name and color.
+//
+// Only the train knows how long its stops are. `last_each_stop` is what "Each stop" was last set to
+// on its card. It's kept because a train between neighbors has no stop to read that from.
+pub data Service {
+  train: Train,
+  livery: Int,
+  last_each_stop: Int = usual_stop,
+  order: List<Car> = [],
+}
 
 // The length that all of its stops have, or none if they differ.
 pub fn Service.each_stop(self) -> Int? {
   stops = @train.stops()
-  first = stops.first() else return @stop_minutes
+  first = stops.first() else return @last_each_stop
   if stops.all(minutes => minutes == first) { first } else { none }
 }
 
@@ -53,27 +60,32 @@ pub fn Railway.trains(self) -> List<Train> { @services.map(service => service.tr
 
 pub fn Railway.has_free_engine(self) -> Bool { @services.size < most_trains }
 
-// The train gets the livery that's asked for if it's free, and otherwise the first that is. Its
-// stops are `stop_minutes` long, unless `stops` gives each its own length.
+// Adds a train whose stops are all as long as each other.
 pub fn Railway.add_train(
   edit self,
   route: [City],
   leaves: Int,
-  stop_minutes: Int = usual_stop,
+  each_stop: Int = usual_stop,
+) -> ignorable Car {
+  number = @add_train_stopping(route, leaves, even_stops(route, each_stop))
+  @remember_each_stop(@services.size - 1, each_stop)
+  number
+}
+
+// `stops` has the minutes that it stands in each city between its ends. The train gets the livery
+// that's asked for if it's free, and otherwise the first that is.
+pub fn Railway.add_train_stopping(
+  edit self,
+  route: [City],
+  leaves: Int,
+  stops: [Int],
   livery: Int = 0,
-  stops: List<Int>? = none,
 ) -> ignorable Car {
   if route.size < 2 { fail Refusal.going_nowhere }
   free = List.filled_by(most_trains, k => k).filter(k => not @services.any(it => it.livery == k))
   first_free = free.first() else fail Refusal.too_many_trains
-  lengths = stops else even_stops(route, stop_minutes)
-  train = Train.stopping(@next_number, route, leaves, lengths) else fail Refusal.not_by_morning
-  @services.push(Service {
-    train,
-    livery: if free.has(livery) { livery } else { first_free },
-    stop_minutes,
-  })
-
+  train = Train.stopping(@next_number, route, leaves, stops) else fail Refusal.not_by_morning
+  @services.push(Service { train, livery: if free.has(livery) { livery } else { first_free } })
   @next_number += 1
   @next_number - 1
 }
@@ -86,10 +98,26 @@ pub fn Railway.retime(edit self, train: Int, leaves: Int, stops: [Int]) {
     else fail Refusal.not_by_morning
 }
 
-pub fn Railway.set_every_stop(edit self, train: Int, minutes: Int) {
+pub fn Railway.set_departure(edit self, train: Int, leaves: Int) {
+  @retime(train, leaves, @services[train].train.stops())
+}
+
+// `stop` is a position in the train's stops.
+pub fn Railway.set_stop(edit self, train: Int, stop: Int, minutes: Int) {
+  var stops = @services[train].train.stops()
+  stops[stop] = minutes
+  @retime(train, @services[train].train.calls[0].departs, stops)
+}
+
+pub fn Railway.set_each_stop(edit self, train: Int, minutes: Int) {
   it = @services[train].train
-  @retime(train, it.calls[0].departs, it.stops().map(_ => minutes))
-  @services[train].stop_minutes = minutes
+  @retime(train, it.calls[0].departs, even_stops(it.route(), minutes))
+  @remember_each_stop(train, minutes)
+}
+
+// This changes none of the train's times.
+pub fn Railway.remember_each_stop(edit self, train: Int, minutes: Int) {
+  @services[train].last_each_stop = minutes
 }
 
 // A car that's listed twice keeps its first place.
