@@ -12,7 +12,7 @@
   --brass: #e0b15c;
   --asleep: #9fd6b0;
   --woken: #ffb454;
-  --stranded: #ff8585;
+  --stays-home: #ff8585;
   --toasts-inset: auto auto 35vh 1rem;
   --scrim: #090e1cb0;
   --rule: #e0b15c38;
@@ -119,7 +119,7 @@ aside > footer { display: grid; gap: 4px; padding: 7px 14px; border-top: 1px sol
 .sheet { flex: 1; min-height: 0; margin: 0; padding: 6px 8px 12px; overflow: auto; }
 .asleep { color: var(--asleep); }
 .woken { color: var(--woken); }
-.stranded { color: var(--stranded); }
+.stays_home { color: var(--stays-home); }
 
 .forecast { display: flex; justify-content: space-between; margin: 0; padding: 8px 16px; border-bottom: 1px solid var(--rule); }
 .forecast div { display: flex; flex-direction: column-reverse; align-items: center; }

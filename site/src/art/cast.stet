@@ -31,7 +31,7 @@ pub fn car(plan: Plan, number: Car, minute: F32) -> Look {
   look = Look {
     kind: :sleeper,
     paint: coach_livery(plan, journey)?.color() else unpainted,
-    lamps: if journey.chain.is_empty() { 0 } else { 1 },
+    lamps: if journey.stays_home() { 0 } else { 1 },
     drowsy: 0.4 * smoothstep(200, 360, minute) * smoothstep(720, 640, minute),
     number: i32.wrap(number),
   }

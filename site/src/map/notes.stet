@@ -13,7 +13,7 @@ import ./sketch { Sketch }
 import ./traffic { Traffic }
 
 const cream: Rgb = rgb(1, 0.88, 0.62)
-const stranded: Rgb = rgb(1, 0.22, 0.22)
+const stays_home: Rgb = rgb(1, 0.22, 0.22)
 const woken: Rgb = rgb(1, 0.42, 0.06)
 
 // `offered` is a new way for the chosen coach. `seconds` keeps the dots marching.
@@ -29,8 +29,8 @@ pub data Notes {
 pub fn Notes.marks(self, traffic: Traffic, minute: F32) -> List<Mark> {
   var all: List<Mark> = [marks.ring(place_of(@watched), 19, 1.6, cream.with_alpha(0.8))]
   for trip in traffic.plan.journeys {
-    if not trip.chain.is_empty() { continue }
-    color = stranded.with_alpha(if @chosen == trip.coach.number { 1 } else { 0.45 })
+    if not trip.stays_home() { continue }
+    color = stays_home.with_alpha(if @chosen == trip.coach.number { 1 } else { 0.45 })
     all.append(@arc(place_of(trip.coach.from), place_of(trip.coach.to), color))
   }
 

@@ -11,7 +11,7 @@ import ./words
 
 // Those that need help come first.
 pub view CoachList() {
-  live trips = desk.plan.journeys.sorted_by(trip => trip.fate == :sleeps_through)
+  live trips = desk.plan.journeys.sorted_by(trip => trip.outcome() == :asleep)
 
   if @trips.is_empty() { <p class="muted">"There are no through coaches yet."</p> }
   <ul class="roster">
@@ -23,7 +23,7 @@ pub view CoachList() {
             style.background-color={cast.coach_livery(desk.plan, trip)?.css else "#4a5060"}
           ></i>
           <span class="name">{stories.title(trip)}</span>
-          <small class={tone(trip)}>{stories.outlook(desk.plan, trip)}</small>
+          <small class={trip.outcome().name}>{stories.outlook(desk.plan, trip)}</small>
         </button>
       </li>
     }
@@ -31,19 +31,11 @@ pub view CoachList() {
   <p class="legend">"Each coach wears the color of the train that should bring it in."</p>
 }
 
-pub fn tone(trip: Journey) -> Literal {
-  match trip.fate {
-    :sleeps_through => "asleep"
-    :woken(_, _) => "woken"
-    else => "stranded"
-  }
-}
-
 pub view CoachCard(trip: Journey) {
   <h2>{stories.title(trip)}</h2>
   <p class="whereabouts">{stories.whereabouts(desk.plan, trip, playback.whole_minute)}</p>
-  <p class="verdict {tone(trip)}">{stories.verdict(desk.plan, trip)}</p>
-  if trip.fate != :sleeps_through { <FindAWay trip={trip}/> }
+  <p class="verdict {trip.outcome().name}">{stories.verdict(desk.plan, trip)}</p>
+  if trip.outcome() != :asleep { <FindAWay trip={trip}/> }
   <ol class="itinerary">
     for k, ride in trip.chain key k {
       <Leg ride={ride}/>

@@ -1,7 +1,6 @@
 // What morning shows: who arrived, who was woken, and who never left.
 import icons { Icon }
-import ../plan/journey { Journey }
-import ../rules/clock
+import ../plan/journey { Journey, Outcome }
 import ../rules/continent { City }
 import ./desk
 import ./playback
@@ -9,34 +8,34 @@ import ./stories
 
 live plan = playback.staged.plan
 
+fn trips_with(outcome: Outcome) -> List<Journey> {
+  @plan.journeys.filter(trip => trip.outcome() == outcome)
+}
+
 pub view Report() {
-  live asleep = @plan.journeys.filter(trip => trip.fate == :sleeps_through)
-  live woken = @plan.journeys.filter(trip => trip.fate is :woken(_, _))
-  live stranded = @plan.journeys.filter(trip => trip.chain.is_empty())
+  live asleep = trips_with(:asleep).sorted_by(trip => trip.arrival(@plan.night.trains) else 0)
 
   <article class="details report">
     <h2>"Good morning"</h2>
     <p>{stories.headline(@asleep.size, @plan.journeys.size)}</p>
     <button class="primary" on.click={desk.next_evening()}>"Next evening"</button>
-    <Section title="Woken in the night" tone="woken" trips={@woken}/>
-    <Section title="Never left" tone="stranded" trips={@stranded}/>
-    <Section
-      title="Arrived asleep"
-      tone="asleep"
-      trips={@asleep.sorted_by(trip => trip.arrival(@plan.night.trains) else 0)}
-    />
+    <Section title="Woken in the night" trips={trips_with(:woken)}/>
+    <Section title="Never left" trips={trips_with(:stays_home)}/>
+    <Section title="Arrived asleep" trips={@asleep}/>
   </article>
 }
 
-view Section(title: Str, tone: Literal, trips: [Journey]) {
-  if trips.is_empty() { return }
-  <h3 class={tone}>{title}</h3>
+// Its trips all have the same outcome.
+view Section(title: Str, trips: [Journey]) {
+  outcome = trips.first()?.outcome() else return
+
+  <h3 class={outcome.name}>{title}</h3>
   <ul class="roster">
     for trip in trips key trip.coach.number {
       <li>
         <button class="plain" on.click={desk.choose(trip.coach.number)}>
           <span class="name">{stories.title(trip)}</span>
-          <small class={tone}>{stories.epilogue(@plan, trip)}</small>
+          <small class={outcome.name}>{stories.epilogue(@plan, trip)}</small>
         </button>
       </li>
     }
@@ -46,9 +45,9 @@ view Section(title: Str, tone: Literal, trips: [Journey]) {
 // The coaches that have come in asleep to a city so far, and those that have been woken there.
 pub view Tally(city: City) {
   live asleep = @plan.journeys.count(
-    trip => trip.fate == :sleeps_through
+    trip => trip.outcome() == :asleep
       and trip.coach.to == city
-      and (trip.arrival(@plan.night.trains) else clock.morning) <= playback.whole_minute
+      and trip.has_arrived(@plan.night.trains, playback.whole_minute)
   )
   live woken = @plan.journeys.count(
     trip => trip.waking(@plan.night.trains) is some((place, minute))

@@ -11,7 +11,7 @@ test "morning says who arrived and who was woken, in the panel and on the map" {
   go_to(tab, 8, 0)
   expect tab.is_visible("20 of 23 coaches came in with everyone asleep.")
   expect tab.texts(css(".report small.woken")) == ["Ulmenau, 02:45", "Dravna, 22:16"]
-  expect tab.texts(css(".report small.stranded")) == ["no trains"]
+  expect tab.texts(css(".report small.stays_home")) == ["no trains"]
   expect tab.texts(css(".report .name"))[3] == "Zarakand → Ulmenau"
   expect tab.texts(css(".tally .asleep[data-city=skarne]")) == ["3"]
   expect tab.texts(css(".tally .woken[data-city=dravna]")) == ["1 woken"]
@@ -33,7 +33,7 @@ test "morning lists every coach once, with those that were left behind" {
   go_to(tab, 8, 0)
   expect tab.is_visible("16 of 23 coaches came in with everyone asleep.")
   expect tab.count(css(".report small.asleep")) == 16 and tab.count(css(".report small.woken")) == 4
-  expect tab.texts(css(".report small.stranded")).sorted()
+  expect tab.texts(css(".report small.stays_home")).sorted()
     == ["left behind", "left behind", "no trains"]
 }
 

@@ -95,5 +95,5 @@ fn stop_of(plan: Plan, train: Int, stop: Int) -> (Text, Int) {
 
 fn promise(counts: Counts) -> Text {
   "{counts.asleep.with_noun("sleeps", "sleep")} through, {counts.woken} woken, "
-    + "{counts.at_home.with_noun("stays", "stay")} home, {counts.moves.with_noun("move", "moves")}."
+    + "{counts.stays_home.with_noun("stays", "stay")} home, {counts.moves.with_noun("move", "moves")}."
 }

@@ -82,7 +82,7 @@ view Forecast() {
   <dl class="forecast" aria-label="Tonight's plan">
     <div class="asleep"><dt>"sleep through"</dt><dd>{@counts.asleep}</dd></div>
     <div class="woken"><dt>"woken"</dt><dd>{@counts.woken}</dd></div>
-    <div class="stranded"><dt>"stay home"</dt><dd>{@counts.at_home}</dd></div>
+    <div class="stays_home"><dt>"stay home"</dt><dd>{@counts.stays_home}</dd></div>
     <div><dt>"moves"</dt><dd>{@counts.moves}</dd></div>
   </dl>
 }

@@ -17,7 +17,7 @@ test "a coach's card tells its story, and the station follows it" {
   expect tab.texts(css(".station h2")) == ["Brisolle"]
 }
 
-test "a new train brings a stranded coach in, and the night is wound back for it" {
+test "a new train brings in a coach that stayed home, and the night is wound back for it" {
   tab = open_page()
   tab.click("Draw trains")
   add_by_name(tab, "Kerrow", "Zarakand")

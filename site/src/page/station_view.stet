@@ -49,8 +49,7 @@ task unpin_for_choice {
 // may not be on stage yet.
 live arrived_in: City? = if desk.chosen is some(car)
     and desk.plan.journey_of(car) is some(trip)
-    and trip.arrival(desk.plan.night.trains) is some(minute)
-    and minute <= playback.whole_minute {
+    and trip.has_arrived(desk.plan.night.trains, playback.whole_minute) {
   trip.coach.to
 } else {
   none

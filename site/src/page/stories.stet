@@ -1,6 +1,5 @@
 // The sentences in which the page tells of one coach's night.
 import ../plan/journey { Journey }
-import ../plan/outcomes
 import ../plan/planner { Plan }
 import ../plan/shunting { Snag }
 import ../rules/clock
@@ -69,14 +68,12 @@ pub fn change_after(plan: Plan, trip: Journey, ride: Int) -> Text {
 // Where the passengers are at this minute.
 pub fn whereabouts(plan: Plan, trip: Journey, minute: Int) -> Text {
   trains = plan.night.trains
-  ride = trip.chain.first_where(it => minute < trains[it.train].calls[it.leaves].arrives)
-    else return if trip.chain.is_empty() {
-      "Still in {trip.coach.from.title}"
-    } else {
-      "Arrived in {trip.coach.to.title}"
-    }
+  if trip.stays_home() { return "Still in {trip.coach.from.title}" }
+  if trip.has_arrived(trains, minute) { return "Arrived in {trip.coach.to.title}" }
+  ride = trip.chain.first_where(it => minute < it.alighting(trains).arrives)
+    else panic("the last ride isn't over")
 
-  boarding = trains[ride.train].calls[ride.joins]
+  boarding = ride.boarding(trains)
   state = if trip.is_occupied(trains, minute) { "Asleep" } else { "Sitting up" }
   if minute >= boarding.departs { return "{state} on the {train_name(plan, ride.train)}" }
   if ride == trip.chain[0] {
@@ -102,10 +99,10 @@ pub fn epilogue(plan: Plan, trip: Journey) -> Text {
 // What now happens to the coaches that an edit has left worse off, in a sentence each.
 pub fn harm(hurt: [Journey]) -> List<Text> {
   named = hurt[..min(hurt.size, most_named)]
-  sentences = named.map(trip => match outcomes.of(trip.fate) {
+  sentences = named.map(trip => match trip.outcome() {
     :woken => "{title(trip)} is now woken."
     :stays_home => "{title(trip)} now stays home."
-    :sleeps_through => panic("nothing is better than sleeping through")
+    :asleep => panic("nothing is better than sleeping through")
   })
 
   others = hurt.size - named.size

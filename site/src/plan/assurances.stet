@@ -75,7 +75,7 @@ pub proof fn nobody_is_woken_early(plan: Plan, trip: Journey, train: Int, call: 
 }
 
 // A coach that's said to stay at home is in no train that's running, and is at home in the morning.
-pub proof fn the_stranded_stay_home(plan: Plan, trip: Journey, train: Int, call: Int, minute: Int) {
+pub proof fn stays_home_as_told(plan: Plan, trip: Journey, train: Int, call: Int, minute: Int) {
   require plan.journeys.has(trip) and trip.fate is :turned_away(_, _) | :no_connection
   claim if 0 <= train < plan.night.trains.size
       and is_running(plan.night.trains[train], call, minute) {

@@ -15,6 +15,15 @@ pub type Fate =
   | turned_away(first_ride: Snag, whole_trip: Snag)
   | no_connection
 
+// The three kinds of fate, from the worst to the best. style.css has a class named after each.
+pub type Outcome = stays_home | woken | asleep
+
+table outcome_of(fate: Fate) -> Outcome {
+  :sleeps_through                      => :asleep
+  :woken(_, _)                         => :woken
+  :turned_away(_, _) or :no_connection => :stays_home
+}
+
 // `chain` is the passengers' way, and `booking` is their coach's.
 pub data Journey { coach: Coach, chain: Chain, booking: Booking, fate: Fate }
   where booking.car == coach.number and (fate != :sleeps_through or booking.ends_in == coach.to)
@@ -40,7 +49,7 @@ spec fn parts_after(rides: [Ride], chain: [Ride], kept: Int) -> Bool {
     and made.leaves >= told.leaves
 }
 
-pub fn Journey.at_home(coach: Coach, fate: Fate) -> Journey {
+pub fn Journey.staying_home(coach: Coach, fate: Fate) -> Journey {
   Journey {
     coach,
     chain: [],
@@ -62,6 +71,10 @@ pub fn Journey.setting_out(
   Journey { coach, chain, booking, fate }
 }
 
+pub fn Journey.outcome(self) -> Outcome { outcome_of(@fate) }
+
+pub fn Journey.stays_home(self) -> Bool { @outcome() == :stays_home }
+
 // The cities that its chain passes, with both of its ends. A coach that's turned away would have
 // taken its best chain, which is the one that its snags are about.
 pub fn Journey.way(self, trains: [Train]) -> List<City> {
@@ -80,9 +93,14 @@ pub fn Journey.waking(self, trains: [Train]) -> (City, Int)? {
 
 // When the passengers reach the city that they wanted, if they do.
 pub fn Journey.arrival(self, trains: [Train]) -> Int? {
-  if @chain.is_empty() { none } else { chains.arrival(trains, @chain) }
+  if @stays_home() { none } else { chains.arrival(trains, @chain) }
+}
+
+// Whether the passengers are there by this minute, asleep or not.
+pub fn Journey.has_arrived(self, trains: [Train], minute: Int) -> Bool {
+  @arrival(trains) is some(arrives) and arrives <= minute
 }
 
 pub fn Journey.is_occupied(self, trains: [Train], minute: Int) -> Bool {
-  if @waking(trains) is some((_, woken_at)) { minute < woken_at } else { not @chain.is_empty() }
+  if @waking(trains) is some((_, woken_at)) { minute < woken_at } else { not @stays_home() }
 }

@@ -121,14 +121,17 @@ pub fn best(asked: Railway, sifted: [Offer]) -> List<Offer> {
 
 spec fn Offer.beats(self, other: Offer, asked: Railway) -> Bool {
   if @counts.asleep != other.counts.asleep { return @counts.asleep > other.counts.asleep }
-  if @counts.at_home != other.counts.at_home { return @counts.at_home < other.counts.at_home }
+  if @counts.stays_home != other.counts.stays_home {
+    return @counts.stays_home < other.counts.stays_home
+  }
+
   @change.minutes(asked) < other.change.minutes(asked)
 }
 
 fn best_of_kind(asked: Railway, sifted: [Offer], adds_train: Bool) -> Offer? {
   sifted
     .filter(offer => offer.adds_train() == adds_train)
-    .min_by(offer => (-offer.counts.asleep, offer.counts.at_home, offer.change.minutes(asked)))
+    .min_by(offer => (-offer.counts.asleep, offer.counts.stays_home, offer.change.minutes(asked)))
 }
 
 pub fn Offer.adds_train(self) -> Bool { @change is :new_train(_, _) }

@@ -41,7 +41,7 @@ test "of two retimings that do as well, the one that changes fewer minutes is of
   asked = first_with(:tolmyr, :marisola)
   (longer_stop, later) = (Change.stop_length(6, 0, 56), Change.departure(6, clock.at(20, 10)))
   both = sift(asked, asked.coaches[23], [longer_stop, later])
-  expect both.map(it => (it.counts.asleep, it.counts.at_home)) == [(21, 1), (21, 1)]
+  expect both.map(it => (it.counts.asleep, it.counts.stays_home)) == [(21, 1), (21, 1)]
   expect best(asked, both).map(offer => offer.change) == [later]
   expect both[1].way == [:tolmyr, :verezh, :dravna, :ardenz, :calvetta, :marisola]
 }
@@ -168,7 +168,7 @@ test "the offers are the best that the model finds, and give the nights that the
     changed = after(asked, offer.change) else panic("refused")
     expect wanted[position].has(changed)
     later = scores(changed)
-    expect [offer.counts.at_home, offer.counts.woken, offer.counts.asleep]
+    expect [offer.counts.stays_home, offer.counts.woken, offer.counts.asleep]
       == [0, 1, 2].map(score => later.count(it => it == score))
     expect offer.counts.moves == planner.plan(changed).night.moves.size
     better = List.filled_by(later.size, j => j).filter(j => j != k and later[j] > earlier[j])

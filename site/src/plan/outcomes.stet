@@ -1,17 +1,8 @@
-// How well a night goes for each coach, and who's better or worse off in another night.
-import ./journey { Fate, Journey }
+// How many coaches have each outcome, and who's better or worse off in another night.
+import ./journey { Journey }
 import ./planner { Plan }
 
-// These go from the worst to the best.
-pub type Outcome = stays_home | woken | sleeps_through
-
-pub table of(fate: Fate) -> Outcome {
-  :sleeps_through => :sleeps_through
-  :woken(_, _)    => :woken
-  else            => :stays_home
-}
-
-fn is_worse(trip: Journey, than: Journey) -> Bool { Int(of(trip.fate)) < Int(of(than.fate)) }
+fn is_worse(trip: Journey, than: Journey) -> Bool { Int(trip.outcome()) < Int(than.outcome()) }
 
 // A coach that slept through still does, and one that was woken doesn't stay home.
 pub spec fn is_unharmed(trip: Journey, earlier: Plan) -> Bool {
@@ -40,13 +31,13 @@ pub fn helped(earlier: Plan, later: Plan) -> List<Journey> {
   )
 }
 
-pub data Counts { asleep: Int, woken: Int, at_home: Int, moves: Int }
+pub data Counts { asleep: Int, woken: Int, stays_home: Int, moves: Int }
 
 pub fn count(plan: Plan) -> Counts {
   Counts {
-    asleep: plan.journeys.count(trip => of(trip.fate) == :sleeps_through),
-    woken: plan.journeys.count(trip => of(trip.fate) == :woken),
-    at_home: plan.journeys.count(trip => of(trip.fate) == :stays_home),
+    asleep: plan.journeys.count(trip => trip.outcome() == :asleep),
+    woken: plan.journeys.count(trip => trip.outcome() == :woken),
+    stays_home: plan.journeys.count(trip => trip.outcome() == :stays_home),
     moves: plan.night.moves.size,
   }
 }

@@ -163,7 +163,7 @@ fn Draft.book_through(edit self, coach: Coach) -> FirstTry {
     if first_snag is none { first_snag = snag }
   }
 
-  :snagged(first_snag else return :settled(Journey.at_home(coach, :no_connection)))
+  :snagged(first_snag else return :settled(Journey.staying_home(coach, :no_connection)))
 }
 
 // Takes the passengers as far as it can before waking them. Their empty coach stays in its train to
@@ -218,7 +218,7 @@ fn Draft.book_part_way(edit self, coach: Coach, whole_trip: Snag) -> Journey {
     if first_ride is none { first_ride = snag }
   }
 
-  Journey.at_home(coach, :turned_away(first_ride else panic("it has a chain"), whole_trip))
+  Journey.staying_home(coach, :turned_away(first_ride else panic("it has a chain"), whole_trip))
 }
 
 // Returns what stood in the way, or none if the booking was made.

@@ -67,7 +67,7 @@ pub fn ask_for_a_coach(edit asked: Railway, seed: Int) -> Car? {
 // Someone draws a train for the coach that has been left at home the longest.
 pub fn draw_a_train(edit asked: Railway, last_night: Plan) -> Car? {
   if asked.services.size >= enough_trains { return none }
-  coach = (try last_night.journeys.first_where(trip => trip.chain.is_empty())).coach
+  coach = (try last_night.journeys.first_where(trip => trip.stays_home())).coach
   route = try continent.shortest_way(coach.from, coach.to)
   asked.add_train(route, departures.suggest(asked, route)) catch _ { none }
 }

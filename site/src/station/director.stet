@@ -43,13 +43,12 @@ fn events(plan: Plan, followed: Car?) -> List<Event> {
       all.push(Event { city, from: at, to: at + 14 })
     }
 
-    arrives = journey.arrival(night.trains) else clock.dusk
-    if journey.chain.is_empty() {
-      if followed is not none {
-        all.push(Event { city: journey.coach.from, from: arrives, to: clock.morning })
-      }
-    } else {
+    if journey.arrival(night.trains) is some(arrives) {
       all.push(Event { city: journey.coach.to, from: arrives, to: arrives + 4 })
+    }
+
+    if journey.stays_home() and followed is not none {
+      all.push(Event { city: journey.coach.from, from: clock.dusk, to: clock.morning })
     }
   }
 
