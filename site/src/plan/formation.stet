@@ -2,7 +2,6 @@
 // one ahead of it and one behind. A coach that has to leave from deep in a stack costs two more
 // moves than one at the end: those outside it have to be set aside, and then brought back.
 import ../rules/clock
-import ../rules/continent { City }
 import ../rules/train { Train }
 import ../rules/yard { Car, End }
 
@@ -102,46 +101,57 @@ fn Formation.cost(self, train: Train) -> (Int, Int) {
   (too_many, total)
 }
 
-// The ends at which coaches may be coupled. One end alone may take fewer moves to fetch them to.
-pub table Coupling | ends: [End] {
-  at_either_end    | [:rear, :front]
-  at_the_rear      | [:rear]
-  at_the_front     | [:front]
+// How the coaches that join a train at one call are coupled. A stack is built from the inside, so
+// each has to wait for any late one that's inside it, unless they go in turn.
+//
+// `ends` are those that they may go at. One end alone may take fewer moves to fetch them to. The
+// other columns say which of two goes inside: the first to turn up, and then the one that stays
+// longer. Otherwise it's the one that was booked first, as it is in `as_booked`.
+pub table Coupling     | ends: [End]     | goes_by_turn: Bool | goes_by_stay: Bool {
+  usual                | [:rear, :front] | false              | true
+  in_turn              | [:rear, :front] | true               | true
+  in_turn_at_the_rear  | [:rear]         | true               | false
+  in_turn_at_the_front | [:front]        | true               | true
 }
 
-// The coaches that join a train in these cities are coupled in the order in which they turn up. A
-// stack is built from the inside, so otherwise each has to wait for any late one that's inside it.
-pub data InTurn { cities: List<City> = [], coupling: Coupling = :at_either_end }
-
-fn InTurn.coupling_of(self, train: Train, rider: Rider) -> Coupling? {
-  if @cities.has(train.calls[rider.joins].city) { @coupling } else { none }
+pub fn usual_couplings(train: Train) -> List<Coupling> {
+  List.filled(train.calls.size, Coupling.usual)
 }
 
-// Of the coaches that join together, the lowest goes innermost. That's the one that stays longest,
-// unless they go in turn. Then at the rear a tie goes by booking, as it does in `as_booked`.
-fn InTurn.rank(self, train: Train, rider: Rider) -> (Int, Int, Int) {
-  (stay, onward) = (rider.leaves else train.calls.size, rider.onward else -1)
-  coupling = @coupling_of(train, rider) else return (clock.dusk, -stay, onward)
-  if coupling == :at_the_rear { (rider.turns_up, 0, 0) } else { (rider.turns_up, -stay, onward) }
+fn goes_inside(rider: Rider, other: Rider, couplings: [Coupling]) -> Bool {
+  if rider.joins != other.joins { return rider.joins < other.joins }
+  coupling = couplings[rider.joins]
+  if coupling.goes_by_turn and rider.turns_up != other.turns_up {
+    return rider.turns_up < other.turns_up
+  }
+
+  coupling.goes_by_stay and rider.outstays(other)
 }
 
-// Finds an order that needs little shunting. `pinned` is an order for departure that someone chose
-// by hand, from front to rear. Those cars keep it, and any others go outside them.
+// Coaches that leave together are sorted by their next train, so that they can share a move.
+fn Rider.outstays(self, other: Rider) -> Bool {
+  if @leaves == other.leaves { return (@onward else -1) < (other.onward else -1) }
+  call = @leaves else return true
+  other.leaves is some(sooner) and sooner < call
+}
+
+// Finds an order that needs little shunting, given a coupling for each of the train's calls.
+// `pinned` is an order for departure that someone chose by hand, from front to rear. Those cars
+// keep it, and any others go outside them.
 pub fn arrange(
   train: Train,
   riders: [Rider],
+  couplings: [Coupling],
   pinned: [Car] = [],
-  in_turn: InTurn = InTurn {},
 ) -> Formation {
   by_hand = pin(train, riders, pinned)
   var others = by_hand.leaves_out(riders)
-  others.sort_by(rider => (rider.joins, in_turn.rank(train, rider)))
+  others.sort_with((rider, other) => goes_inside(rider, other, couplings))
   var best: List<Formation> = [by_hand]
   for rider in others {
-    coupling = in_turn.coupling_of(train, rider) else :at_either_end
     var scored = List<((Int, Int), Formation)>()
     for formation in best {
-      for end in coupling.ends {
+      for end in couplings[rider.joins].ends {
         longer = formation.adding(rider, end)
         scored.push((longer.cost(train), longer))
       }

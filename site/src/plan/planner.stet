@@ -6,7 +6,7 @@ import ../rules/tracks
 import ../rules/train { Train }
 import ../rules/yard { Car, Yard }
 import ./chains
-import ./formation { Coupling, Formation, InTurn, Rider }
+import ./formation { Coupling, Formation, Rider }
 import ./journey { Journey }
 import ./railway { Coach, Railway }
 import ./shunting { Snag }
@@ -244,14 +244,18 @@ type Trial = served(List<Formation>, List<Move>) | snagged(Snag)
 fn Draft.try_out(self, booking: Booking, may_couple_in_turn: Bool) -> Trial {
   bookings = @bookings + [booking]
   var formations = @formations
-  for ride in booking.rides { formations[ride.train] = @form(ride.train, bookings) }
+  for ride in booking.rides {
+    formations[ride.train] =
+      @form(ride.train, bookings, formation.usual_couplings(@trains[ride.train]))
+  }
+
   usual = @work_out(formations)
   if not (may_couple_in_turn and @railway.arranges_cars) { return usual }
 
   // The freest coupling gives the reason, so a city isn't blamed once it has been found time.
-  freest = @couple_in_turn(bookings, formations, usual, :at_either_end)
+  freest = @couple_in_turn(bookings, formations, usual, :in_turn)
   if freest is :served(_, _) { return freest }
-  for coupling in [Coupling.at_the_rear, Coupling.at_the_front] {
+  for coupling in [Coupling.in_turn_at_the_rear, Coupling.in_turn_at_the_front] {
     trial = @couple_in_turn(bookings, formations, usual, coupling)
     if trial is :served(_, _) { return trial }
   }
@@ -269,18 +273,18 @@ fn Draft.couple_in_turn(
   coupling: Coupling,
 ) -> Trial {
   own = bookings[bookings.size - 1].rides.map(ride => ride.train)
-  var in_turn = List.filled(@trains.size, InTurn { coupling })
+  var couplings = @trains.map(formation.usual_couplings)
   while trial is :snagged(:no_time(city)) {
     left = List.filled_by(@trains.size, k => k).filter(k => {
       call = @trains[k].call_at(city) else return false
-      formations[k].has_turns(@trains[k], call) and not in_turn[k].cities.has(city)
+      formations[k].has_turns(@trains[k], call) and couplings[k][call] == :usual
     })
 
     if left.is_empty() { break }
     earlier = copy formations
     for k in if left.any(it => own.has(it)) { left.filter(it => own.has(it)) } else { left } {
-      in_turn[k].cities.push(city)
-      formations[k] = @form(k, bookings, in_turn: in_turn[k])
+      couplings[k][@trains[k].call_at(city) else panic("it calls there")] = coupling
+      formations[k] = @form(k, bookings, couplings[k])
     }
 
     if formations != earlier { trial = @work_out(formations) }
@@ -306,11 +310,11 @@ spec fn Draft.snag_in(self, coach: Coach, rides: [Ride]) -> Snag? {
   if @try_out(booking, true) is :snagged(snag) { snag } else { none }
 }
 
-fn Draft.form(self, train: Int, bookings: [Booking], in_turn: InTurn = InTurn {}) -> Formation {
+fn Draft.form(self, train: Int, bookings: [Booking], couplings: [Coupling]) -> Formation {
   riders = bookings.filter_map(booking => @rider_in(train, booking))
   pinned = @railway.services[train].order
   if not @railway.arranges_cars { return formation.as_booked(@trains[train], riders, pinned) }
-  formation.arrange(@trains[train], riders, pinned, in_turn: in_turn)
+  formation.arrange(@trains[train], riders, couplings, pinned)
 }
 
 fn Draft.rider_in(self, train: Int, booking: Booking) -> Rider? {
