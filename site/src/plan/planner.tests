@@ -169,8 +169,7 @@ test "a reason names a train that would be too long, or a city where the coach's
   set_time_limit(120s)
   asked = busy_railway(seed)
   trains = asked.trains()
-  formations = List.filled(trains.size, Formation {})
-  var draft = Draft { railway: asked, trains, at_dusk: stable_stock(asked, trains), formations }
+  var draft = Draft(asked, stable_stock(asked, trains))
   for coach in asked.coaches {
     for chain in chains.find(trains, coach.from, coach.to) {
       booking = Booking { car: coach.number, home: coach.from, rides: chain, ends_in: coach.to }
