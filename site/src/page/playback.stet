@@ -10,20 +10,29 @@ import ./desk
 const usual_pace = 4.5
 const lingering_pace = 2.0
 
+const dusk = F64(clock.dusk)
+
 pub const speeds = [1, 3, 10]
 
 pub var staged = opening_night()
 
-// A plan that's waiting for the one on stage to be wound back to the turning point.
-var waiting: Plan? = none
-var turning_point = 0.0
+// The clock is steady, whether it runs or is paused, until the timetable changes. The `next` plan
+// then waits for the night on stage to be wound back: to dusk, where it begins, or to a turning
+// point, from which the clock hurries on to the `place` that the viewer was watching.
+type Course =
+  | steady
+  | back_to_dusk(next: Plan)
+  | back_to_turn(next: Plan, turning_point: F64, place: F64)
+  | on_to_place(place: F64)
 
-// The minute that the viewer was watching, while the clock is away from it.
-var place: F64? = none
-pub live is_keeping_place = @place is not none
+var course = Course.steady
+pub live is_keeping_place = @course is :back_to_turn(_, _, _) | :on_to_place(_)
 
 // No change to the timetable is left off the stage.
-tested claim (@waiting?.railway else @staged.plan.railway) == desk.plan.railway
+tested claim match @course {
+  :back_to_dusk(next) | :back_to_turn(next, _, _) => next.railway == desk.plan.railway
+  :steady | :on_to_place(_) => @staged.plan.railway == desk.plan.railway
+}
 
 // A visitor comes in with the trains already on their way.
 pub var minute = F64(clock.at(22, 48))
@@ -32,7 +41,7 @@ pub live whole_minute = clock.whole(F32(@minute))
 pub live is_morning = @whole_minute == clock.morning
 
 // A change ends a morning at once, though a hidden tab has no frames in which to wind back from it.
-pub live is_night_over = @is_morning and @waiting is none
+pub live is_night_over = @is_morning and @course is :steady | :on_to_place(_)
 
 // How long the page has been open, which moves the waves and the clouds.
 pub var seconds = 0.0
@@ -43,7 +52,7 @@ var pace = lingering_pace
 
 pub fn advance(elapsed: F64, lingers: Bool) {
   @seconds += elapsed
-  if @waiting is not none or @place is not none { return wind(elapsed) }
+  if @course is not :steady { return wind(elapsed) }
   if @is_paused { return }
   @pace += ((if lingers { lingering_pace } else { usual_pace }) - @pace) * min(elapsed * 2.0, 1.0)
   @minute = min(@minute + elapsed * @pace * F64(@speed), F64(clock.morning))
@@ -53,14 +62,14 @@ pub fn advance(elapsed: F64, lingers: Bool) {
 fn opening_night() -> Traffic { Traffic(desk.plan) }
 
 pub fn begin_night(plan: Plan) {
-  if @minute > 0.0 and not @is_morning { panic("a night begins only at dusk or after another") }
-  (@minute, @place) = (0.0, none)
+  if @minute > dusk and not @is_morning { panic("a night begins only at dusk or after another") }
+  (@minute, @course) = (dusk, :steady)
   put_on_stage(plan)
 }
 
 fn put_on_stage(plan: Plan) {
   if last_chance_for(plan, @minute) != @minute { panic("a coach would jump") }
-  (@staged, @waiting) = (Traffic(plan), none)
+  @staged = Traffic(plan)
 }
 
 // The last moment, up to this one, at which a plan can go on stage. Moves begin and end on the
@@ -75,28 +84,49 @@ fn last_chance_for(plan: Plan, latest: F64) -> F64 {
   }
 }
 
-pub fn wind_back_for(plan: Plan) { (@waiting, @turning_point, @place) = (plan, 0.0, none) }
+pub fn wind_back_for(plan: Plan) { @course = :back_to_dusk(plan) }
 
 // A clock that's still winding keeps the place that it was bound for, which may be dusk.
 pub fn keep_place_for(plan: Plan) {
   if @is_morning { return wind_back_for(plan) }
-  head_for(plan, @place else if @waiting is none { @minute } else { 0.0 })
+  place = match @course {
+    :steady => @minute
+    :back_to_dusk(_) => dusk
+    :back_to_turn(_, _, kept) | :on_to_place(kept) => kept
+  }
+
+  head_for(plan, place)
 }
 
 // The clock only leaves its place if a coach would have to jump, and goes no further than it must.
-fn head_for(plan: Plan, goal: F64) {
-  (@waiting, @turning_point, @place) = (plan, last_chance_for(plan, min(@minute, goal)), goal)
+fn head_for(plan: Plan, place: F64) {
+  @course = :back_to_turn(plan, last_chance_for(plan, min(@minute, place)), place)
   wind(0.0)
 }
 
 // This starts quickly and slows down, so it takes about a second each way from any hour.
 fn wind(elapsed: F64) {
-  goal = if @waiting is none { @place else return } else { @turning_point }
+  goal = match @course {
+    :steady => return
+    :back_to_dusk(_) => dusk
+    :back_to_turn(_, turning_point, _) => turning_point
+    :on_to_place(place) => place
+  }
+
   step = elapsed * ((goal - @minute).abs() * 3.0 + 60.0)
   @minute = goal.clamp(@minute - step, @minute + step)
-  if @minute != goal { return }
-  if @waiting.take() is some(plan) { put_on_stage(plan) }
-  if @place == @minute { @place = none }
+  if @minute == goal { reach_goal() }
+}
+
+fn reach_goal() {
+  match replace(edit @course, :steady) {
+    :back_to_dusk(next) => put_on_stage(next)
+    :back_to_turn(next, _, place) => {
+      put_on_stage(next)
+      if place != @minute { @course = :on_to_place(place) }
+    }
+    :steady | :on_to_place(_) => {}
+  }
 }
 
 pub fn toggle_pause() { @is_paused = not @is_paused }
@@ -106,5 +136,9 @@ pub fn set_speed(chosen: Int) { (@speed, @is_paused) = (chosen, false) }
 // A chosen minute replaces one that's being kept, but doesn't stop a night from beginning at dusk.
 pub fn go_to(chosen: Int) {
   @minute = F64(chosen.clamp(clock.dusk, clock.morning))
-  if @place.take() is not none and @waiting.take() is some(plan) { head_for(plan, @minute) }
+  match @course {
+    :back_to_turn(next, _, _) => head_for(next, @minute)
+    :on_to_place(_) => @course = :steady
+    :steady | :back_to_dusk(_) => {}
+  }
 }
