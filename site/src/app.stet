@@ -5,7 +5,7 @@ import widgets/toasts
 import ./map/picture { Atlas }
 import ./map/traffic
 import ./page/controls { Controls }
-import ./page/desk
+import ./page/evenings
 import ./page/map_view { MapView }
 import ./page/panel { Panel }
 import ./page/playback
@@ -59,9 +59,9 @@ view Page() {
       <header class="masthead">
         <h1>"The Through Coach"</h1>
         <p class="clock">{clock.show(playback.whole_minute)}</p>
-        <p class="night">"Night {desk.night_number}"</p>
+        <p class="night">"Night {evenings.night_number}"</p>
       </header>
-      <div class="curtain slow" key={desk.night_number}></div>
+      <div class="curtain slow" key={evenings.night_number}></div>
       if @has_gpu == false {
         <p class="no-gpu alert">"This page needs WebGPU to draw the night."</p>
       }

@@ -6,6 +6,7 @@ import ../rules/night { Ride }
 import ./desk
 import ./offer_panel { FindAWay }
 import ./playback
+import ./selection
 import ./stories
 import ./words
 
@@ -17,7 +18,7 @@ pub view CoachList() {
   <ul class="roster">
     for trip in @trips key trip.coach.number {
       <li>
-        <button class="plain" on.click={desk.choose(trip.coach.number)}>
+        <button class="plain" on.click={selection.choose(trip.coach.number)}>
           <i
             class="swatch"
             style.background-color={cast.coach_livery(desk.plan, trip)?.css else "#4a5060"}
@@ -53,7 +54,7 @@ view Leg(ride: Ride) {
 
   <li style.border-color={color}>
     <span><time>{clock.show(from.departs)}</time>" {from.city.title}"</span>
-    <button class="link" style.color={color} on.click={desk.choose(train.number)}>
+    <button class="link" style.color={color} on.click={selection.choose(train.number)}>
       {words.train_name(desk.plan, ride.train)}
     </button>
     <span><time>{clock.show(to.arrives)}</time>" {to.city.title}"</span>

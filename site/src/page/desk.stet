@@ -13,24 +13,12 @@ import ../plan/romantics
 import ../rules/continent { City }
 import ../rules/yard { Car }
 import ./playback
+import ./selection
 import ./stories
-import ./words
-
-// What a drag on the map makes, and what the panel lists.
-pub type Tool = coaches | trains
 
 live kept = storage.slot<Keepsake?>("railway", none, on.outside_change: follow_other_tab())
 
 pub var plan = planner.plan(@kept.value?.restore() else romantics.first_railway())
-pub var tool = Tool.coaches
-
-// The number of the coach or the train that's being looked at.
-pub var chosen: Car? = none
-
-// Whether the tool and the card were opened since the latest morning came, or were only left open.
-var is_tool_new = false
-var is_card_new = false
-live is_looking = (@tool == :trains and @is_tool_new) or (@chosen is not none and @is_card_new)
 
 // Undoing an edit leaves a card open, and undoing a removal closes it.
 data Undo { notice: Text, earlier: Railway, keeps_card: Bool }
@@ -38,67 +26,13 @@ data Undo { notice: Text, earlier: Railway, keeps_card: Bool }
 // The changes that can be undone, from the oldest. They go back to the last one that can't.
 var undoable: List<Undo> = []
 
-pub var night_number = 1
-
-// Whether other romantics add to the timetable each evening.
-live company = storage.slot("company", true)
-pub live has_company = @company.value
-
-// Morning lasts for a while, and for longer if someone is looking into the night.
-task wait_for_evening {
-  run while playback.is_night_over
-
-  (@is_tool_new, @is_card_new) = (false, false)
-  loop {
-    await sleep(30s)
-    if not playback.is_paused and not @is_looking { return next_evening() }
-  }
-}
-
-pub fn next_evening() {
-  @night_number += 1
-  if @has_company { let_others_in() }
-  playback.begin_night(@plan)
-}
-
-fn let_others_in() {
-  var asked = copy @plan.railway
-  train = romantics.draw_a_train(edit asked, @plan)
-  coach = romantics.ask_for_a_coach(edit asked, Random.below(1_000_000))
-  adopt(asked)
-  if train is some(number) and @plan.train_numbered(number) is some(k) {
-    toasts.show("A romantic has drawn a new train, the {words.train_name(@plan, k)}.", duration: 9s)
-  }
-
-  if coach is some(number) and @plan.journey_of(number) is some(trip) {
-    toasts.show("A romantic asks for a coach: {stories.title(trip)}.", duration: 9s)
-  }
-}
-
-pub fn set_company(is_on: Bool) { @company.set(is_on) }
-
-pub fn pick_up(picked: Tool) { (@tool, @chosen, @is_tool_new) = (picked, none, true) }
-
-// A car that's been withdrawn can still be tapped while the night winds back, and is ignored.
-pub fn choose(number: Car?) {
-  @chosen = none
-  car = number else return
-  if @plan.train_numbered(car) is not none { open_card(:trains, car) }
-  if @plan.journey_of(car) is not none { open_card(:coaches, car) }
-}
-
-fn open_card(its_tool: Tool, car: Car) {
-  if @tool != its_tool { pick_up(its_tool) }
-  (@chosen, @is_card_new) = (car, true)
-}
-
 pub fn send_coach(from: City, to: City) {
-  change((edit asked) => @chosen = asked.add_coach(from, to), keeps_place: false)
+  change((edit asked) => selection.set_card(asked.add_coach(from, to)), keeps_place: false)
 }
 
 pub fn draw_train(route: [City]) {
   change(
-    (edit asked) => @chosen = asked.add_train(route, departures.suggest(asked, route)),
+    (edit asked) => selection.set_card(asked.add_train(route, departures.suggest(asked, route))),
     keeps_place: false,
   )
 }
@@ -126,13 +60,13 @@ pub fn take_offer(trip: Journey, offered: Change) {
 }
 
 pub fn withdraw(number: Car) {
-  @chosen = none
+  selection.close_card()
   change((edit asked) => asked.withdraw(number), news: ["It's withdrawn."], keeps_card: false)
 }
 
 pub fn clear() {
   replace_with(Railway(), "The map is clear. Draw a train to begin.")
-  @tool = :trains
+  selection.set_tool(:trains)
 }
 
 pub fn start_over() {
@@ -148,7 +82,7 @@ fn replace_with(other: Railway, notice: Str) {
     row.push(Undo { notice, earlier: @plan.railway, keeps_card: false })
   }
 
-  @chosen = none
+  selection.close_card()
   put_into_effect(other, keeps_place: false)
   @undoable = row
 }
@@ -166,10 +100,11 @@ task offer_undo {
 
 fn undo(step: Undo) {
   put_into_effect(step.earlier)
-  car = @chosen else return
-  is_gone = @plan.train_numbered(car) is none and @plan.journey_of(car) is none
-  if is_gone or not step.keeps_card { @chosen = none }
+  if step.keeps_card { selection.close_card_if_gone() } else { selection.close_card() }
 }
+
+// The evening that they come in puts this on stage.
+pub fn take_from_romantics(asked: Railway) { adopt(asked) }
 
 // An edit gets a notice, with an Undo, if there's news of it or it leaves any coach worse off.
 fn change(
@@ -202,7 +137,10 @@ fn put_into_effect(asked: Railway, keeps_place: Bool = true) {
 // stays open if the timetable has only grown, as it does by itself each evening.
 fn follow_other_tab() {
   asked = @kept.value?.restore() else return
-  if @chosen is some(car) { @chosen = keepsake.renumber(car, @plan.railway, asked) }
+  if selection.chosen is some(car) {
+    selection.set_card(keepsake.renumber(car, @plan.railway, asked))
+  }
+
   replan(asked)
   playback.keep_place_for(@plan)
   toasts.show("The timetable was changed in another tab.")

@@ -14,6 +14,7 @@ import ./desk
 import ./morning { Tally }
 import ./playback
 import ./search
+import ./selection
 import ./station_view
 
 // How near the pointer has to be, in the page's pixels.
@@ -33,7 +34,7 @@ pub fn draw(atlas: Atlas) {
   penciled = Notes {
     watched: station_view.watched,
     hovered: @hovered,
-    chosen: desk.chosen,
+    chosen: selection.chosen,
     drawing: @drawing,
     offered: search.penciled_way,
     seconds: F32(playback.seconds),
@@ -65,7 +66,7 @@ fn press(event: PointerEvent) {
   fit()
   @pointers.press(event)
   from = if @pointers.count() == 1 { city_under(event) } else { none }
-  @drawing = from.map(city => Sketch(city, place_of(event), desk.tool == :trains))
+  @drawing = from.map(city => Sketch(city, place_of(event), selection.tool == :trains))
 }
 
 fn move(event: PointerEvent) {
@@ -88,7 +89,7 @@ fn tap(event: PointerEvent) {
   (place, reach) = (place_of(event), kilometers(car_reach))
   car = playback.staged.car_near(place, reach, F32(playback.minute))
   city = if car is none { city_under(event) } else { rails.city_near(place, reach) }
-  if city is some(it) { station_view.pin(it) } else { desk.choose(car) }
+  if city is some(it) { station_view.pin(it) } else { selection.choose(car) }
 }
 
 fn cancel(event: PointerEvent) {
@@ -103,7 +104,7 @@ fn steer(event: KeyEvent) {
 }
 
 fn hint() -> Text {
-  it = @drawing else return match desk.tool {
+  it = @drawing else return match selection.tool {
     :coaches => "Drag from one city to a distant one, to send a through coach."
     :trains => "Drag from city to city, to draw a night train."
   }

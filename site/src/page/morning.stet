@@ -2,8 +2,9 @@
 import icons { Icon }
 import ../plan/journey { Journey, Outcome }
 import ../rules/continent { City }
-import ./desk
+import ./evenings
 import ./playback
+import ./selection
 import ./stories
 
 live plan = playback.staged.plan
@@ -18,7 +19,7 @@ pub view Report() {
   <article class="details report">
     <h2>"Good morning"</h2>
     <p>{stories.headline(@asleep.size, @plan.journeys.size)}</p>
-    <button class="primary" on.click={desk.next_evening()}>"Next evening"</button>
+    <button class="primary" on.click={evenings.begin_next()}>"Next evening"</button>
     <Section title="Woken in the night" trips={trips_with(:woken)}/>
     <Section title="Never left" trips={trips_with(:stays_home)}/>
     <Section title="Arrived asleep" trips={@asleep}/>
@@ -33,7 +34,7 @@ view Section(title: Str, trips: [Journey]) {
   <ul class="roster">
     for trip in trips key trip.coach.number {
       <li>
-        <button class="plain" on.click={desk.choose(trip.coach.number)}>
+        <button class="plain" on.click={selection.choose(trip.coach.number)}>
           <span class="name">{stories.title(trip)}</span>
           <small class={outcome.name}>{stories.epilogue(@plan, trip)}</small>
         </button>

@@ -1,6 +1,6 @@
 import sim { always }
 import test_tabs { BrowserTab, becomes_true, css, wait }
-import ./desk { Tool }
+import ./selection { Tool }
 import ./visiting { begin_drag, entries, go_to, open_page, tool_in_hand }
 
 with test_tabs

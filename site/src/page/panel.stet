@@ -6,9 +6,11 @@ import ../plan/outcomes
 import ../rules/continent { City }
 import ../rules/yard { Car }
 import ./coach_panel { CoachCard, CoachList }
-import ./desk { Tool }
+import ./desk
+import ./evenings
 import ./morning { Report }
 import ./playback
+import ./selection { Tool }
 import ./train_panel { TrainCard, TrainList }
 
 data Entries { from: City = :kerrow, to: City = :ophira, stops: List<City> = [] }
@@ -16,15 +18,15 @@ data Entries { from: City = :kerrow, to: City = :ophira, stops: List<City> = [] 
 // The form's entries are kept here, so that they last while the report or a card is in its place.
 var entries = Entries {}
 
-live shows_report = playback.is_morning and desk.tool == :coaches and desk.chosen is none
+live shows_report = playback.is_morning and selection.tool == :coaches and selection.chosen is none
 
 pub view Panel() {
   <tabs.Tabs
     id="tools"
     aria-label="Tools"
     items={Tool.all}
-    selected={desk.tool}
-    on.select={desk.pick_up(value)}
+    selected={selection.tool}
+    on.select={selection.pick_up(value)}
   >
     view label(tool) {
       if tool == :coaches {
@@ -36,12 +38,12 @@ pub view Panel() {
   </tabs.Tabs>
   <Forecast/>
   <tabs.Panel id="tools" class="sheet">
-    if desk.chosen is some(number) {
+    if selection.chosen is some(number) {
       <Card number={number} key={number}/>
     } else if @shows_report {
       <Report/>
     } else {
-      if desk.tool == :coaches { <CoachList/> } else { <TrainList/> }
+      if selection.tool == :coaches { <CoachList/> } else { <TrainList/> }
       <AddByName/>
       <p class="afresh">
         <button class="ghost small" on.click={desk.clear()}>"Clear the map"</button>
@@ -49,7 +51,7 @@ pub view Panel() {
       </p>
     }
     if playback.is_morning and not @shows_report {
-      <button class="primary small to-report" on.click={desk.pick_up(:coaches)}>
+      <button class="primary small to-report" on.click={selection.pick_up(:coaches)}>
         "Morning report"
       </button>
     }
@@ -68,8 +70,8 @@ pub view Panel() {
       <input
         type="checkbox"
         role="switch"
-        checked={desk.has_company}
-        on.change={desk.set_company(checked)}
+        checked={evenings.has_company}
+        on.change={evenings.set_company(checked)}
       />
       "Let other romantics join in"
     </label>
@@ -90,7 +92,7 @@ view Forecast() {
 view Card(number: Car) {
   <article class="details">
     <nav>
-      <button class="ghost small" autofocus on.click={desk.choose(none)}>
+      <button class="ghost small" autofocus on.click={selection.close_card()}>
         <Icon name={icons.arrow_left}/>"Back"
       </button>
       <button class="ghost small" on.click={desk.withdraw(number)}>"Withdraw"</button>
@@ -103,10 +105,14 @@ view Card(number: Car) {
 // This does what a drag on the map does, for someone who has only a keyboard.
 view AddByName() {
   fn add() {
-    if desk.tool == :coaches { desk.send_coach(@entries.from, @entries.to) } else { draw_train() }
+    if selection.tool == :coaches {
+      desk.send_coach(@entries.from, @entries.to)
+    } else {
+      draw_train()
+    }
 
     // Its card opens unless it was refused.
-    if desk.chosen is not none { @entries = Entries {} }
+    if selection.chosen is not none { @entries = Entries {} }
   }
 
   fn draw_train() {
@@ -123,7 +129,7 @@ view AddByName() {
     <CityPicker label="From" city={edit @entries.from}/>
     <CityPicker label="To" city={edit @entries.to}/>
     <button>"Add"</button>
-    if desk.tool == :trains {
+    if selection.tool == :trains {
       <div class="stops" tabindex="-1">
         for k, _ in @entries.stops key k {
           <CityPicker label="Stop {k + 1}" city={edit @entries.stops[k]}/>

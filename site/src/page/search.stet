@@ -5,6 +5,7 @@ import ../plan/offers { Offer }
 import ../plan/railway { Coach, Railway }
 import ../rules/continent { City }
 import ./desk
+import ./selection
 
 // How many changes a worker is given at a time.
 const batch_size = 40
@@ -17,7 +18,7 @@ var question: Question? = none
 var answer = Progress.not_asked
 
 live is_current =
-  @question is some(it) and it.coach.number == desk.chosen and it.railway == desk.plan.railway
+  @question is some(it) and it.coach.number == selection.chosen and it.railway == desk.plan.railway
 
 // An answer only holds for the card and the timetable that it was asked of.
 pub live progress = if @is_current { @answer } else { Progress.not_asked }

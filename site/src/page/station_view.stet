@@ -10,6 +10,7 @@ import ../station/picture
 import ../station/scene { Scene }
 import ./desk
 import ./playback
+import ./selection
 import ./words
 
 var screen: HTMLCanvasElement? = none
@@ -31,7 +32,7 @@ pub live is_shunting =
 pub fn pin(city: City) { (@watched, @is_pinned) = (city, true) }
 
 // The chosen car's position in the timetable. Its number may change when another tab adds to that.
-live choice = desk.chosen.map(
+live choice = selection.chosen.map(
   car => (
     desk.plan.train_numbered(car),
     desk.plan.railway.coaches.find_where(it => it.number == car),
@@ -42,12 +43,12 @@ live choice = desk.chosen.map(
 task unpin_for_choice {
   restart on @choice
 
-  if desk.chosen is not none { @is_pinned = false }
+  if selection.chosen is not none { @is_pinned = false }
 }
 
 // Where the chosen coach's card says that it has arrived. The card tells of the newest plan, which
 // may not be on stage yet.
-live arrived_in: City? = if desk.chosen is some(car)
+live arrived_in: City? = if selection.chosen is some(car)
     and desk.plan.journey_of(car) is some(trip)
     and trip.has_arrived(desk.plan.night.trains, playback.whole_minute) {
   trip.coach.to
@@ -57,10 +58,10 @@ live arrived_in: City? = if desk.chosen is some(car)
 
 task direct {
   run while not @is_pinned and (@arrived_in is not none or not playback.is_keeping_place)
-  restart on playback.whole_minute, desk.chosen, @plan.railway, @arrived_in
+  restart on playback.whole_minute, selection.chosen, @plan.railway, @arrived_in
 
-  @watched =
-    @arrived_in else director.choose(@plan, playback.whole_minute, @watched, followed: desk.chosen)
+  @watched = @arrived_in
+    else director.choose(@plan, playback.whole_minute, @watched, followed: selection.chosen)
 }
 
 pub fn draw() {

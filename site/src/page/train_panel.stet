@@ -7,6 +7,7 @@ import ../rules/clock { move_minutes }
 import ../rules/train { Train }
 import ../rules/yard { Car }
 import ./desk
+import ./selection
 import ./words
 
 pub view TrainList() {
@@ -14,7 +15,7 @@ pub view TrainList() {
   <ul class="roster">
     for k, it in desk.plan.night.trains key it.number {
       <li>
-        <button class="plain" on.click={desk.choose(it.number)}>
+        <button class="plain" on.click={selection.choose(it.number)}>
           <i class="swatch" style.background-color={cast.livery_of(desk.plan, k).css}></i>
           <span class="name">{words.train_name(desk.plan, k)}<small>{ends(it)}</small></span>
           <small>{clock.show(it.calls[0].departs)}</small>
