@@ -6,7 +6,9 @@ import ../rules/yard { Car }
 import ./livery { Livery }
 import ./vehicles { Look }
 
+// A coach that stays home has no train's color, in the pictures or in the panel.
 const unpainted: Rgb = rgb(0.2, 0.22, 0.26)
+const unpainted_css: Literal = "#4a5060"
 
 pub fn livery_of(plan: Plan, train: Int) -> Livery {
   Livery.all[plan.railway.services[train].livery]
@@ -14,8 +16,12 @@ pub fn livery_of(plan: Plan, train: Int) -> Livery {
 
 // A coach wears the color of the train that should bring it in. So a train starts out in many
 // colors, and ends the night in one.
-pub fn coach_livery(plan: Plan, journey: Journey) -> Livery? {
+fn coach_livery(plan: Plan, journey: Journey) -> Livery? {
   livery_of(plan, (try journey.chain.last()).train)
+}
+
+pub fn coach_css(plan: Plan, journey: Journey) -> Literal {
+  coach_livery(plan, journey)?.css else unpainted_css
 }
 
 pub fn engine(plan: Plan, train: Int) -> Look {

@@ -19,10 +19,7 @@ pub view CoachList() {
     for trip in @trips key trip.coach.number {
       <li>
         <button class="plain" on.click={selection.choose(trip.coach.number)}>
-          <i
-            class="swatch"
-            style.background-color={cast.coach_livery(desk.plan, trip)?.css else "#4a5060"}
-          ></i>
+          <i class="swatch" style.background-color={cast.coach_css(desk.plan, trip)}></i>
           <span class="name">{stories.title(trip)}</span>
           <small class={trip.outcome().name}>{stories.outlook(desk.plan, trip)}</small>
         </button>

@@ -131,5 +131,5 @@ fn code_of(car: Car) -> Text { desk.plan.journey_of(car)?.coach.to.code else "se
 
 fn color_of(car: Car) -> Literal {
   trip = desk.plan.journey_of(car) else return "#f2e6c9"
-  cast.coach_livery(desk.plan, trip)?.css else "#4a5060"
+  cast.coach_css(desk.plan, trip)
 }
