@@ -1,8 +1,11 @@
 // These look at the pictures. The tests of what the page says are beside its views.
 import shading { Vec2, vec2 }
-import test_tabs { BrowserTab, TestColor, becomes_true, css, open_blank_tab, wait }
+import test_tabs { BrowserTab, TestColor, becomes_true, css, wait }
 import ./map/rails
-import ./page/visiting { begin_drag, go_to, on_map, open_page, point_to }
+import ./page/visiting {
+  Device, add_by_name, arranging_switch, begin_drag, find_a_way, go_to, on_map, open_coach,
+  open_page, point_to, shown_time, switch_arranging,
+}
 import ./plan/planner
 import ./plan/romantics
 import ./rules/continent { City }
@@ -11,16 +14,7 @@ import ./station/picture as station_picture
 
 with test_tabs
 
-// The GPU draws in software, so the window is small and the frames are few.
-fn open_world() -> BrowserTab {
-  tab = open_blank_tab()
-  tab.add_gpu()
-  tab.resize(1000, 640)
-  tab.set_frame_rate(4)
-  tab.visit("/")
-  tab.click("Pause")
-  tab
-}
+const small_screen = Device { gpu: :drawing, window: (1000, 640) }
 
 fn map_color(tab: BrowserTab, place: Vec2) -> TestColor {
   (x, y) = on_map(tab, place)
@@ -29,7 +23,7 @@ fn map_color(tab: BrowserTab, place: Vec2) -> TestColor {
 
 test "the map has a dark sea, paler land and lit cities, which are named, and morning lights it" {
   set_time_limit(480s)
-  tab = open_world()
+  tab = open_page(small_screen)
   wait(300ms)
   (sea, land) = (map_color(tab, vec2(900, 860)), map_color(tab, vec2(1120, 640)))
   expect sea.b > sea.r + 15 and sea.g < 60
@@ -54,7 +48,7 @@ fn warmest_near(tab: BrowserTab, place: Vec2) -> TestColor {
 // The Crimson Arrow stands just west of Orlenne from 21:42 to 22:14.
 test "a train shows as lit windows, with a thread of its color behind it" {
   set_time_limit(480s)
-  tab = open_world()
+  tab = open_page(small_screen)
   go_to(tab, 22, 0)
   wait(300ms)
   windows = warmest_near(tab, rails.point_on(:brisolle, :orlenne, 0.72))
@@ -67,7 +61,7 @@ test "a train shows as lit windows, with a thread of its color behind it" {
 fn in_station(tab: BrowserTab, city: City, place: Vec2) -> Vec2 {
   box = tab.bounding_box(css("#station"))
   var asked = romantics.first_railway()
-  asked.arranges_cars = tab.is_checked("Arrange the cars to save shunting")
+  asked.arranges_cars = tab.is_checked(arranging_switch)
   (size, night) = (vec2(F32(box.width), F32(box.height)), planner.plan(asked).night)
   camera = station_picture.camera(Layout(night, city), 0, size.x, size.y)
   (place - camera.top_left) * size / camera.size
@@ -84,7 +78,7 @@ fn is_blue(color: TestColor) -> Bool { color.b > 120 and color.b > color.r + 50 
 // the two before it are copper. Eight minutes later the last is in the first siding.
 test "the station shows a train, its engine, and a coach that's been moved to a siding" {
   set_time_limit(480s)
-  tab = open_world()
+  tab = open_page(small_screen)
   (platform, siding) = (layout.platform_y(0) - 5, layout.platform_y(3) - 5)
   go_to(tab, 0, 17)
   wait(750ms)
@@ -110,9 +104,9 @@ test "the station shows a train, its engine, and a coach that's been moved to a 
 // turquoise, is below its Tolmyr coach, and the station's gray engine is below the girder.
 test "a train crosses a bridge, while a coach and its engine pass under it" {
   set_time_limit(480s)
-  tab = open_world()
+  tab = open_page(small_screen)
   tab.set_gpu_drawing(false)
-  tab.click("Arrange the cars to save shunting")
+  switch_arranging(tab)
   wait(2s)
   tab.type("Station to watch", "Ulmenau")
   go_to(tab, 2, 39)
@@ -130,13 +124,13 @@ test "a train crosses a bridge, while a coach and its engine pass under it" {
 
 test "a chosen coach's way, and a route or a coach that's being dragged, are penciled on the map" {
   set_time_limit(480s)
-  tab = open_world()
+  tab = open_page(small_screen)
   (unused_line, to_halvik) =
     (rails.point_on(:dravna, :belisar, 0.5), rails.point_on(:brisolle, :halvik, 0.5))
   wait(300ms)
   expect warmest_near(tab, unused_line).r < 150 and warmest_near(tab, to_halvik).b < 150
 
-  tab.click(css(".roster button", showing: "Port Avel → Tolmyr"))
+  open_coach(tab, "Port Avel → Tolmyr")
   wait(300ms)
   expect warmest_near(tab, to_halvik).b > 220
 
@@ -169,7 +163,7 @@ fn brightest_on_platform(tab: BrowserTab) -> Int {
 // and the passengers wait on the third platform for the Copper Moon. The Skarne coach stays asleep.
 test "waking rings the map, darkens the coach and puts its people on the platform" {
   set_time_limit(480s)
-  tab = open_world()
+  tab = open_page(small_screen)
   on_ring = rails.place_of(:dravna) + vec2(0, -45.5)
   go_to(tab, 22, 15)
   wait(750ms)
@@ -187,7 +181,7 @@ test "waking rings the map, darkens the coach and puts its people on the platfor
 // train.
 test "the map shows a coach in a siding, and a red bow for one that has no way to go" {
   set_time_limit(480s)
-  tab = open_world()
+  tab = open_page(small_screen)
   wait(300ms)
   expect warmest_near(tab, rails.place_of(:orlenne) + vec2(-2, 35)).g > 170
 
@@ -202,24 +196,24 @@ test "the map shows a coach in a siding, and a red bow for one that has no way t
 
 test "the night is drawn again, at the same minute, after the GPU has been away" {
   set_time_limit(480s)
-  tab = open_world()
+  tab = open_page(small_screen)
   wait(300ms)
   tab.lose_gpu(missing_for: 3s)
   expect becomes_true(3s, () => tab.is_visible("This page needs WebGPU to draw the night."))
   expect becomes_true(5s, () => not tab.is_visible("This page needs WebGPU to draw the night."))
   wait(300ms)
-  expect map_color(tab, rails.place_of(:skarne)).r > 220 and tab.texts(css(".clock")) == ["22:48"]
+  expect map_color(tab, rails.place_of(:skarne)).r > 220 and shown_time(tab) == "22:48"
 }
 
 // No train runs from Ezmerin to Belisar once the map is clear, but the one that's offered would.
 test "an offer's way is penciled while it has the pointer or the focus, and goes with the offer" {
   set_time_limit(480s)
-  tab = open_world()
+  tab = open_page(small_screen)
   tab.set_gpu_drawing(false)
   tab.click("Clear the map")
   tab.click("Send coaches")
-  visiting.add_by_name(tab, "Zarakand", "Ardenz")
-  visiting.find_a_way(tab)
+  add_by_name(tab, "Zarakand", "Ardenz")
+  find_a_way(tab)
   wait(2s)
   tab.hover(css(".offer"))
   expect is_offer_penciled(tab)
@@ -230,7 +224,7 @@ test "an offer's way is penciled while it has the pointer or the focus, and goes
   tab.hover("Back")
   expect is_offer_penciled(tab)
   tab.hover(css(".offer"))
-  tab.press_in("Arrange the cars to save shunting", "space")
+  tab.press_in(arranging_switch, "space")
   expect not is_offer_penciled(tab)
 }
 

@@ -2,7 +2,10 @@ import random
 import sim { always }
 import test_tabs { BrowserTab, css, wait }
 import ../rules/continent
-import ./visiting { add_by_name, forecast, go_to, open_coach, open_page, open_train, undo_notice }
+import ./visiting {
+  add_by_name, arranging_switch, company_switch, forecast, go_to, moves_on_stage, open_coach,
+  open_page, open_train, send, shown_time, switch_arranging, tool_in_hand, undo_notice,
+}
 
 with test_tabs
 
@@ -13,7 +16,7 @@ test "the next evening comes by itself, but not while the clock is paused" {
   expect tab.is_visible("Night 1")
   tab.click("Play")
   wait(22s)
-  expect tab.is_visible("Night 2") and tab.texts(css(".clock"))[0].starts_with("19:")
+  expect tab.is_visible("Night 2") and shown_time(tab).starts_with("19:")
 }
 
 test "other romantics add a train and a coach each evening, if they're let in" {
@@ -23,7 +26,7 @@ test "other romantics add a train and a coach each evening, if they're let in" {
   expect tab.is_visible("A romantic has drawn a new train, the Golden Oriole.")
   expect tab.count(css(".roster li")) == 24
 
-  tab.click("Let other romantics join in")
+  tab.click(company_switch)
   go_to(tab, 8, 0)
   tab.click("Next evening")
   expect tab.is_visible("Night 3") and tab.count(css(".roster li")) == 24
@@ -62,15 +65,15 @@ test "a change in another tab closes the card, withdraws the Undo and keeps the 
   first.click("Withdraw")
   wait(2s)
   go_to(first, 0, 18)
-  first.click(css(".roster button", showing: "Port Avel → Tolmyr"))
+  open_coach(first, "Port Avel → Tolmyr")
   expect first.is_visible("Undo") and first.is_visible("Withdraw")
 
-  second.click("Arrange the cars to save shunting")
+  switch_arranging(second)
   expect first.is_visible("The timetable was changed in another tab.")
   expect not first.is_visible("Undo") and not first.is_visible("Withdraw")
-  expect first.texts(css(".clock")) == ["00:18"] and first.count(css(".timeline i")) == 61
+  expect shown_time(first) == "00:18" and moves_on_stage(first) == 61
   wait(2s)
-  expect first.texts(css(".clock")) == ["00:18"] and first.count(css(".timeline i")) == 72
+  expect shown_time(first) == "00:18" and moves_on_stage(first) == 72
 }
 
 test "a tab that's left to play doesn't throw away a coach that was sent in another" {
@@ -88,7 +91,7 @@ test "a tab that's left to play doesn't throw away a coach that was sent in anot
 test "a tab that's left to play doesn't close a card that's open in another" {
   set_time_limit(120s)
   (used, idle) = (open_page(), open_page())
-  used.click(css(".roster button", showing: "Kerrow → Skarne"))
+  open_coach(used, "Kerrow → Skarne")
   go_to(idle, 8, 0)
   idle.click("Play")
   wait(35s)
@@ -116,7 +119,7 @@ test "a tab that's hidden at 08:00 leaves another's Undo alone, and has no eveni
   // Once it's shown, it goes back to dusk, and has its evening after the next morning.
   hidden.show()
   wait(2s)
-  expect visiting.shown_time(hidden).starts_with("19:")
+  expect shown_time(hidden).starts_with("19:")
   go_to(hidden, 8, 0)
   wait(29s)
   expect hidden.is_visible("Night 1")
@@ -131,7 +134,7 @@ type Idler = shown | hidden | itself_hidden
 fn make_undoable(tab: BrowserTab, change: Undoable) {
   match change {
     :withdraw => tab.click("Withdraw")
-    :hurt => tab.click("Arrange the cars to save shunting")
+    :hurt => switch_arranging(tab)
     :clear => tab.click("Clear the map")
     :start_over => tab.click("Start over")
   }
@@ -171,7 +174,7 @@ test "any card stays on its own coach or train, as the evenings of another tab a
     idle.click("Next evening")
     wait(2s)
     expect forecast(used) == forecast(idle) and forecast(used) != ["20", "2", "1", "61"]
-    expect used.texts(css(".details h2")) == title and visiting.tool_in_hand(used) == label
+    expect used.texts(css(".details h2")) == title and tool_in_hand(used) == label
     used.click("Back")
   }
 }
@@ -193,12 +196,11 @@ test "every tab has just the coaches that were sent and not withdrawn, in whiche
     tab = tabs[rng.below(2)]
     match Step.all[rng.below(Step.all.size)] {
       :send_coach => {
-        add_by_name(tab, continent.lines[k].0.title, continent.lines[k].1.title)
-        tab.click("Back")
+        send(tab, continent.lines[k].0.title, continent.lines[k].1.title)
         sent.push(titles[k])
       }
       :withdraw_oldest => if not sent.is_empty() {
-        tab.click(css(".roster button", showing: sent.remove(0)))
+        open_coach(tab, sent.remove(0))
         tab.click("Withdraw")
       }
       :next_evening => {
@@ -220,8 +222,7 @@ test "every tab has just the coaches that were sent and not withdrawn, in whiche
 
 test "Undo brings a timetable back after Start over is pressed twice" {
   tab = open_page()
-  add_by_name(tab, "Skarne", "Marisola")
-  tab.click("Back")
+  send(tab, "Skarne", "Marisola")
   tab.click("Start over")
   tab.click("Start over")
   tab.click("Undo")
@@ -233,13 +234,12 @@ type Removal = withdraw | clear | start_over
 test "removals in a row are undone one at a time, and one that removes nothing isn't counted" {
   set_time_limit(120s)
   tab = open_page()
-  add_by_name(tab, "Skarne", "Marisola")
-  tab.click("Back")
+  send(tab, "Skarne", "Marisola")
   var lists: List<List<Text>> = [tab.texts(css(".roster .name"))]
   for removal in [each(Removal.all), each(Removal.all), Removal.clear] {
     match removal {
       :withdraw => if lists.last()?.first() is some(title) {
-        tab.click(css(".roster button", showing: title))
+        open_coach(tab, title)
         tab.click("Withdraw")
       }
       :clear => tab.click("Clear the map")
@@ -271,7 +271,7 @@ test "an Undo that has lapsed isn't offered again after the next" {
 
 test "romantics who were switched off leave the timetable alone after a reload" {
   tab = open_page()
-  tab.click("Let other romantics join in")
+  tab.click(company_switch)
   tab.reload()
   go_to(tab, 8, 0)
   tab.click("Next evening")
@@ -315,7 +315,7 @@ test "an edit says whom it has woken, and the next, which hurts nobody, says not
 // Five coaches are worse off, though one is better off and so only four fewer sleep through.
 test "a notice names the first three that are worse off, and counts the others" {
   tab = open_page()
-  tab.click("Arrange the cars to save shunting")
+  switch_arranging(tab)
   expect undo_notice(tab)
     == "Ezmerin → Orlenne now stays home. Tolmyr → Brisolle is now woken. "
       + "Zarakand → Skarne is now woken. 2 other coaches are worse off too."
@@ -352,7 +352,7 @@ test "edits that hurt and removals are undone in one row, which a refusal doesn'
   tab.click("Withdraw")
   open_train(tab, "Violet Hour")
   tab.type("Stop in Halvik", "16")
-  tab.click("Arrange the cars to save shunting")
+  switch_arranging(tab)
   tab.type("Each stop", "96")
   tab.click("Undo")
   expect forecast(tab) == ["20", "2", "0", "58"]
@@ -367,7 +367,7 @@ test "edits that hurt and removals are undone in one row, which a refusal doesn'
 
 test "Clear the map, Start over, Undo and other tabs don't say who's worse off" {
   (tab, other) = (open_page(), open_page())
-  tab.click("Arrange the cars to save shunting")
+  switch_arranging(tab)
   expect other.texts(css("[data-kind]")) == ["The timetable was changed in another tab. ×"]
 
   // Zarakand → Port Avel only sleeps through while the cars aren't arranged.
@@ -381,11 +381,11 @@ test "Clear the map, Start over, Undo and other tabs don't say who's worse off" 
 
 test "Clear the map switches the arranging on, and Undo switches it off again" {
   tab = open_page()
-  tab.click("Arrange the cars to save shunting")
+  switch_arranging(tab)
   tab.click("Clear the map")
-  expect tab.is_checked("Arrange the cars to save shunting")
+  expect tab.is_checked(arranging_switch)
   tab.click("Undo")
-  expect not tab.is_checked("Arrange the cars to save shunting")
+  expect not tab.is_checked(arranging_switch)
   expect forecast(tab) == ["16", "4", "3", "72"]
   tab.click("Undo")
   expect forecast(tab) == ["20", "2", "1", "61"] and undo_notice(tab) is none
@@ -396,19 +396,19 @@ test "Start over does nothing on a first visit, and only goes to dusk after a re
   tab = open_page()
   tab.click("Start over")
   wait(2s)
-  expect tab.texts(css(".clock")) == ["22:48"] and tab.count(css("[data-kind]")) == 0
+  expect shown_time(tab) == "22:48" and tab.count(css("[data-kind]")) == 0
   for label in ["Clear the map", "Undo"] { tab.click(label) }
   tab.reload()
   for label in ["Pause", "Start over"] { tab.click(label) }
   wait(2s)
-  expect tab.texts(css(".clock")) == ["19:00"] and tab.count(css("[data-kind]")) == 0
+  expect shown_time(tab) == "19:00" and tab.count(css("[data-kind]")) == 0
 }
 
 test "a Start over that removes nothing leaves an earlier Undo, with the time that it has left" {
   tab = open_page()
   for label in ["Clear the map", "Undo"] { tab.click(label) }
   tab.reload()
-  for _ in 0..2 { tab.click("Arrange the cars to save shunting") }
+  for _ in 0..2 { switch_arranging(tab) }
   wait(6s)
   tab.click("Start over")
   wait(3s)

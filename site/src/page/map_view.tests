@@ -1,6 +1,6 @@
 import shading { vec2 }
-import test_tabs { BrowserTab, css, open_blank_tab, wait }
-import ./visiting { begin_drag, go_to, on_map, open_page, point_to }
+import test_tabs { BrowserTab, css, wait }
+import ./visiting { Device, begin_drag, go_to, on_map, open_page, point_to, station_in_view }
 
 with test_tabs
 
@@ -38,9 +38,9 @@ test "a tap on a city watches its station, and a tap on a coach opens its card" 
   tab = open_page()
   tap_on(tab, rails.place_of(:halvik))
   go_to(tab, 0, 18)
-  expect tab.texts(css(".station h2")) == ["Halvik"]
+  expect station_in_view(tab) == "Halvik"
   tab.click("Follow the shunting")
-  expect tab.texts(css(".station h2")) == ["Ulmenau"]
+  expect station_in_view(tab) == "Ulmenau"
 
   tap_on(tab, rails.place_of(:orlenne) + vec2(0, 36))
   expect tab.texts(css(".details h2")) == ["Port Avel → Skarne"]
@@ -53,10 +53,7 @@ fn gap_between_names(tab: BrowserTab) -> F64 {
 
 test "the map zooms by the keys and by a pinch, which sends no coach" {
   set_time_limit(120s)
-  tab = open_blank_tab()
-  tab.add_touch_screen()
-  tab.visit("/")
-  tab.click("Pause")
+  tab = open_page(Device { has_touch: true })
   (from, to) = (on_map(tab, rails.place_of(:orlenne)), on_map(tab, rails.place_of(:dravna)))
   tab.finger_down(css("#map"), from.0, from.1)
   unzoomed = gap_between_names(tab)
@@ -70,17 +67,6 @@ test "the map zooms by the keys and by a pinch, which sends no coach" {
   expect (gap_between_names(tab) - unzoomed).abs() < 1.0
 }
 
-// The map is measured on each frame only if there's a GPU, but nothing has to be drawn.
-fn open_with_gpu() -> BrowserTab {
-  tab = open_blank_tab()
-  tab.add_gpu()
-  tab.set_gpu_drawing(false)
-  tab.set_frame_rate(4)
-  tab.visit("/")
-  tab.click("Pause")
-  tab
-}
-
 fn zoom_in(tab: BrowserTab, width: Int, height: Int) {
   tab.resize(width, height)
   wait(300ms)
@@ -90,7 +76,7 @@ fn zoom_in(tab: BrowserTab, width: Int, height: Int) {
 // In this window the map is 405.6 pixels high.
 test "a press doesn't undo the map's zoom" {
   set_time_limit(480s)
-  tab = open_with_gpu()
+  tab = open_page(Device { gpu: :idle })
   zoom_in(tab, 1000, 640)
   zoomed = gap_between_names(tab)
   tab.point_at(css("#map"), 30.0, 300.0)
@@ -106,7 +92,7 @@ fn point_to_named(tab: BrowserTab, city: City) {
 
 test "in any window, a drag on a zoomed map joins the cities that are named there, and moves none" {
   set_time_limit(480s)
-  tab = open_with_gpu()
+  tab = open_page(Device { gpu: :idle })
   for (width, height) in [(1000, 700), (1000, 641), (1367, 769), (800, 500), (391, 800)] {
     zoom_in(tab, width, height)
     names = tab.bounding_boxes(css(".city"))

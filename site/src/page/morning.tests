@@ -1,7 +1,10 @@
 import sim { always }
 import test_tabs { BrowserTab, becomes_true, css, wait }
 import ./selection { Tool }
-import ./visiting { begin_drag, entries, go_to, open_page, tool_in_hand }
+import ./visiting {
+  begin_drag, company_switch, entries, go_to, open_coach, open_page, open_train, shown_time,
+  switch_arranging, tool_in_hand,
+}
 
 with test_tabs
 
@@ -28,7 +31,7 @@ test "the map counts people as woken only once they have been" {
 
 test "morning lists every coach once, with those that were left behind" {
   tab = open_page()
-  tab.click("Arrange the cars to save shunting")
+  switch_arranging(tab)
   wait(2s)
   go_to(tab, 8, 0)
   expect tab.is_visible("16 of 23 coaches came in with everyone asleep.")
@@ -59,8 +62,7 @@ test "morning leaves Draw trains in hand, with its form, and a drag still draws 
 
 test "morning leaves a card open, and offers its report by a button" {
   tab = open_page()
-  tab.click("Draw trains")
-  tab.click(css(".roster button", showing: "Blue Heron"))
+  open_train(tab, "Blue Heron")
   expect not tab.is_visible("Morning report")
   go_to(tab, 8, 0)
   expect tab.texts(css(".details h2")) == ["Blue Heron"]
@@ -72,11 +74,11 @@ test "morning leaves a card open, and offers its report by a button" {
 test "the next evening comes 30 seconds into the morning, and a card that was left open stays so" {
   set_time_limit(120s)
   tab = open_page()
-  tab.click("Let other romantics join in")
-  tab.click(css(".roster button", showing: "Kerrow → Skarne"))
+  tab.click(company_switch)
+  open_coach(tab, "Kerrow → Skarne")
   go_to(tab, 7, 50)
   tab.click("Play")
-  expect becomes_true(10s, () => tab.texts(css(".clock")) == ["08:00"])
+  expect becomes_true(10s, () => shown_time(tab) == "08:00")
   wait(29s)
   expect tab.is_visible("Night 1")
   wait(2s)
@@ -86,12 +88,12 @@ test "the next evening comes 30 seconds into the morning, and a card that was le
 test "the next evening waits for a card that was opened from the report" {
   set_time_limit(120s)
   tab = open_page()
-  tab.click("Let other romantics join in")
+  tab.click(company_switch)
   go_to(tab, 8, 0)
   tab.click("Play")
-  tab.click(css(".roster button", showing: "Kerrow → Skarne"))
+  open_coach(tab, "Kerrow → Skarne")
   wait(2m)
-  expect tab.is_visible("Night 1") and tab.texts(css(".clock")) == ["08:00"]
+  expect tab.is_visible("Night 1") and shown_time(tab) == "08:00"
 }
 
 test "the report takes the form's place by itself, and gives it back with its entries" {

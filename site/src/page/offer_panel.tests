@@ -1,7 +1,10 @@
 import sim { always }
 import test_tabs { BrowserTab, css, wait }
 import ../plan/romantics
-import ./visiting { add_by_name, find_a_way, forecast, go_to, open_coach, open_page, undo_notice }
+import ./visiting {
+  add_by_name, company_switch, find_a_way, forecast, go_to, moves_on_stage, open_coach, open_page,
+  shown_time, switch_arranging, undo_notice,
+}
 
 with test_tabs
 
@@ -31,7 +34,7 @@ test "a retiming and a train are offered, nothing changes until one is taken, an
     "It also helps Kerrow → Zarakand.",
   ]
   wait(2s)
-  expect forecast(tab) == ["20", "2", "1", "61"] and tab.texts(css(".clock")) == ["22:48"]
+  expect forecast(tab) == ["20", "2", "1", "61"] and shown_time(tab) == "22:48"
   expect tab.stored(:local, "railway") is none
 
   stays_put = css(".clock", text: "22:48")
@@ -39,7 +42,7 @@ test "a retiming and a train are offered, nothing changes until one is taken, an
   expect forecast(tab) == ["21", "1", "1", "62"] and not tab.is_visible("Find a way")
   expect tab.texts(css(".verdict"))[0].starts_with("Its passengers sleep all the way")
   expect undo_notice(tab) == "Kerrow → Skarne now sleeps through."
-  expect visiting.moves_on_stage(tab) == 62
+  expect moves_on_stage(tab) == 62
   always(
     () => tab.is_visible(stays_put),
     () => {
@@ -49,7 +52,7 @@ test "a retiming and a train are offered, nothing changes until one is taken, an
     },
   )
 
-  expect forecast(tab) == ["20", "2", "1", "61"] and visiting.moves_on_stage(tab) == 61
+  expect forecast(tab) == ["20", "2", "1", "61"] and moves_on_stage(tab) == 61
   expect tab.is_visible("Find a way") and offered(tab).is_empty()
 }
 
@@ -66,7 +69,7 @@ test "only a train is offered if each retiming that would help hurts another, an
   tab.click("Do it")
   expect tab.texts(css(".details h2")) == ["Zarakand → Port Avel"]
   wait(2s)
-  expect visiting.shown_time(tab) == "22:48" and visiting.moves_on_stage(tab) == 64
+  expect shown_time(tab) == "22:48" and moves_on_stage(tab) == 64
   tab.reload()
   expect forecast(tab) == ["21", "1", "1", "64"]
 }
@@ -149,8 +152,8 @@ test "closing the card, or a change from anywhere, ends a search and takes its o
       tab.click("Back")
       open_coach(tab, "Kerrow → Ophira")
     }
-    :own_edit => tab.click("Arrange the cars to save shunting")
-    :other_tab => other.click("Arrange the cars to save shunting")
+    :own_edit => switch_arranging(tab)
+    :other_tab => switch_arranging(other)
     :romantics => wait(4ms)
   }
 
@@ -162,7 +165,7 @@ test "closing the card, or a change from anywhere, ends a search and takes its o
 test "an evening that changes nothing leaves the offers" {
   set_time_limit(120s)
   tab = open_bare_page()
-  tab.click("Let other romantics join in")
+  tab.click(company_switch)
   find_a_way(tab)
   wait(2s)
   go_to(tab, 8, 0)

@@ -1,7 +1,10 @@
 import random
 import test_tabs { BrowserTab, css, wait }
 import ../rules/continent { City }
-import ./visiting { add_by_name, add_train, entries, forecast, open_page, send }
+import ./visiting {
+  add_by_name, add_train, entries, forecast, open_coach, open_page, open_train, send, shown_time,
+  station_in_view, switch_arranging,
+}
 
 with test_tabs
 
@@ -10,11 +13,11 @@ test "a coach's card tells its story, and the station follows it" {
   expect forecast(tab) == ["20", "2", "1", "61"]
   expect tab.texts(css(".roster small"))[..4]
     == ["woken at Ulmenau", "woken at Dravna", "no trains", "1 handover"]
-  tab.click(css(".roster button", showing: "Port Avel → Tolmyr"))
+  open_coach(tab, "Port Avel → Tolmyr")
   expect tab.texts(css(".whereabouts")) == ["Asleep in Brisolle"]
   expect tab.texts(css(".itinerary time")) == ["19:40", "20:24", "00:15", "07:03"]
   wait(300ms)
-  expect tab.texts(css(".station h2")) == ["Brisolle"]
+  expect station_in_view(tab) == "Brisolle"
 }
 
 test "a new train brings in a coach that stayed home, and the night is wound back for it" {
@@ -24,9 +27,9 @@ test "a new train brings in a coach that stayed home, and the night is wound bac
   expect tab.texts(css(".details h2")) == ["Golden Oriole"]
   expect forecast(tab)[2] == "0"
   wait(250ms)
-  expect "19:00" < tab.texts(css(".clock"))[0] < "22:48"
+  expect "19:00" < shown_time(tab) < "22:48"
   wait(2s)
-  expect tab.texts(css(".clock")) == ["19:00"]
+  expect shown_time(tab) == "19:00"
 
   tab.click("Withdraw")
   expect forecast(tab) == ["20", "2", "1", "61"]
@@ -34,14 +37,13 @@ test "a new train brings in a coach that stayed home, and the night is wound bac
 
 test "more people are woken when the cars aren't arranged" {
   tab = open_page()
-  tab.click("Arrange the cars to save shunting")
+  switch_arranging(tab)
   expect forecast(tab) == ["16", "4", "3", "72"]
 }
 
 test "a train can be retimed, but not past morning" {
   tab = open_page()
-  tab.click("Draw trains")
-  tab.click(css(".roster button", showing: "Violet Hour"))
+  open_train(tab, "Violet Hour")
   tab.type("Each stop", "64")
   expect tab.is_visible("That train wouldn't be in by morning.") and tab.value("Each stop") == "32"
   tab.type("Leaves at", "22:00")
@@ -50,8 +52,7 @@ test "a train can be retimed, but not past morning" {
 
 test "burying a coach by hand costs shunting, until the program chooses again" {
   tab = open_page()
-  tab.click("Draw trains")
-  tab.click(css(".roster button", showing: "Crimson Arrow"))
+  open_train(tab, "Crimson Arrow")
   expect tab.texts(css(".car")) == ["seats", "OPH", "SKA", "TOL", "VER"]
   for key in ["space", "right", "space"] { tab.press_in("Move Ophira coach", key) }
   expect tab.texts(css(".car")) == ["seats", "SKA", "OPH", "TOL", "VER"]
@@ -216,7 +217,7 @@ fn verdict_after(trips: [(Str, Str)], title: Str) -> Text {
   tab = open_page()
   tab.click("Start over")
   for (from, to) in trips { send(tab, from, to) }
-  visiting.open_coach(tab, title)
+  open_coach(tab, title)
   tab.texts(css(".verdict"))[0]
 }
 

@@ -1,6 +1,9 @@
 import sim { always }
 import test_tabs { BrowserTab, becomes_true, css, wait }
-import ./visiting { add_by_name, forecast, moves_on_stage, open_page, open_train, shown_time }
+import ./visiting {
+  add_by_name, forecast, moves_on_stage, open_coach, open_page, open_train, shown_time,
+  station_in_view, switch_arranging, watch,
+}
 
 with test_tabs
 
@@ -10,13 +13,10 @@ type Edit = send_coach | draw_train | retime | stop_arranging | withdraw | clear
 fn prepare(tab: BrowserTab, change: Edit) {
   match change {
     :draw_train => tab.click("Draw trains")
-    :retime | :withdraw => {
-      tab.click("Draw trains")
-      tab.click(css(".roster button", showing: "Blue Heron"))
-    }
-    :start_over => tab.click("Arrange the cars to save shunting")
+    :retime | :withdraw => { open_train(tab, "Blue Heron") }
+    :start_over => switch_arranging(tab)
     :undo => {
-      tab.click("Arrange the cars to save shunting")
+      switch_arranging(tab)
       tab.click("Start over")
     }
     else => {}
@@ -30,7 +30,7 @@ fn make(tab: BrowserTab, change: Edit) {
     :send_coach => add_by_name(tab, "Marisola", "Calvetta")
     :draw_train => add_by_name(tab, "Kerrow", "Zarakand")
     :retime => tab.type("Each stop", "8")
-    :stop_arranging => tab.click("Arrange the cars to save shunting")
+    :stop_arranging => switch_arranging(tab)
     :withdraw => tab.click("Withdraw")
     :clear => tab.click("Clear the map")
     :start_over => tab.click("Start over")
@@ -38,7 +38,7 @@ fn make(tab: BrowserTab, change: Edit) {
   }
 }
 
-fn is_dusk(tab: BrowserTab) -> Bool { tab.texts(css(".clock")) == ["19:00"] }
+fn is_dusk(tab: BrowserTab) -> Bool { shown_time(tab) == "19:00" }
 
 // The time on the clock and the count of moves on stage, now and for three seconds. It looks twice
 // in each frame, so that it misses none.
@@ -63,7 +63,7 @@ test "an edit moves no coach until the night has been wound back, and is then pu
   tab = open_page()
   prepare(tab, change)
   visiting.go_to(tab, 0, 18)
-  visiting.watch(tab, "Ulmenau")
+  watch(tab, "Ulmenau")
   (coaches, moves) = (tab.texts(css(".tag")), moves_on_stage(tab))
   expect not coaches.is_empty()
 
@@ -71,11 +71,11 @@ test "an edit moves no coach until the night has been wound back, and is then pu
 
   // The new coach would be in by now, so the station follows it.
   if change == :send_coach {
-    expect tab.is_visible("Arrived in Calvetta") and tab.texts(css(".station h2")) == ["Calvetta"]
-    visiting.watch(tab, "Ulmenau")
+    expect tab.is_visible("Arrived in Calvetta") and station_in_view(tab) == "Calvetta"
+    watch(tab, "Ulmenau")
   }
 
-  expect tab.texts(css(".clock")) == ["00:18"] and tab.texts(css(".tag")) == coaches
+  expect shown_time(tab) == "00:18" and tab.texts(css(".tag")) == coaches
   expect forecast(tab)[3] != "{moves}"
 
   (turns_at, ends_at) = course_of(change)
@@ -84,7 +84,7 @@ test "an edit moves no coach until the night has been wound back, and is then pu
   expect turns_at == "19:00" or not frames.any(frame => frame.0 == "19:00")
   expect shown_time(tab) == ends_at and forecast(tab)[3] == "{moves_on_stage(tab)}"
   expect tab.is_visible("Play")
-  if ends_at != "19:00" { expect tab.texts(css(".station h2")) == ["Ulmenau"] }
+  if ends_at != "19:00" { expect station_in_view(tab) == "Ulmenau" }
 }
 
 test "scrubbing or editing again while the night winds back stages just the last edit, at dusk" {
@@ -97,7 +97,7 @@ test "scrubbing or editing again while the night winds back stages just the last
       visiting.go_to(tab, 8, 0)
       tab.click("Undo")
       wait(250ms)
-      tab.click("Arrange the cars to save shunting")
+      switch_arranging(tab)
       expect not is_dusk(tab)
       wait(2s)
     },
@@ -131,18 +131,18 @@ test "a longer stop leaves the clock paused where it is, and the station has the
   expect_clock_to_stay(tab, "22:48", () => tab.type("Stop in Verezh", "40"))
   expect tab.is_visible("Play")
   visiting.go_to(tab, 6, 15)
-  visiting.watch(tab, "Verezh")
+  watch(tab, "Verezh")
   expect tab.texts(css(".board")) == ["Violet Hour 05:40–06:20, shunting 16 min"]
 }
 
 test "two changes at once leave the clock and the chosen station alone" {
   tab = open_violet_hour(2, 30)
-  visiting.watch(tab, "Ulmenau")
+  watch(tab, "Ulmenau")
   expect_clock_to_stay(tab, "02:30", () => {
     for minutes in ["24", "16"] { tab.type("Stop in Ileska", minutes) }
   })
 
-  expect tab.texts(css(".station h2")) == ["Ulmenau"] and arrival(tab) == "arrives 06:47"
+  expect station_in_view(tab) == "Ulmenau" and arrival(tab) == "arrives 06:47"
 }
 
 // Three seconds at 3× are at least 18 minutes, and at 1× at most 14.
@@ -196,15 +196,13 @@ test "a change in the morning winds the night back to dusk, from this tab or ano
 
 test "a withdrawal that moves no other coach leaves the clock alone, and so does its Undo later" {
   tab = open_page()
-  visiting.open_coach(tab, "Ezmerin → Sarazan")
+  open_coach(tab, "Ezmerin → Sarazan")
   expect_clock_to_stay(tab, "22:48", () => tab.click("Withdraw"))
   expect forecast(tab)[3] == "{moves_on_stage(tab)}" and moves_on_stage(tab) != 61
   visiting.go_to(tab, 2, 30)
   expect_clock_to_stay(tab, "02:30", () => tab.click("Undo"))
   expect moves_on_stage(tab) == 61
 }
-
-fn switch_arranging(tab: BrowserTab) { tab.click("Arrange the cars to save shunting") }
 
 // Without its arranging, the first night is different from dusk on. At four frames a second, the
 // clock is on its way back after a quarter of a second, and on its way forward after one.
@@ -293,7 +291,7 @@ test "putting a train's cars in another order keeps the place" {
 fn look_through_night(tab: BrowserTab) -> List<Text> {
   var seen: List<Text> = ["{moves_on_stage(tab)}"]
   for (city, hour) in [("Dravna", 23), ("Ulmenau", 2), ("Ulmenau", 3), ("Dravna", 8)] {
-    visiting.watch(tab, city)
+    watch(tab, city)
     visiting.go_to(tab, hour, 0)
     seen.append(tab.texts(css(".tag, .board, .work, .tally b")))
   }

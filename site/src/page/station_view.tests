@@ -1,13 +1,15 @@
 import sim { always }
 import test_tabs { BrowserTab, css, wait }
-import ./visiting { go_to, open_coach, open_page }
+import ./visiting {
+  add_by_name, go_to, open_coach, open_page, station_in_view, switch_arranging, watch,
+}
 
 with test_tabs
 
 test "the station names its trains, its coaches and the move that's being made" {
   tab = open_page()
   go_to(tab, 0, 18)
-  expect tab.texts(css(".station h2")) == ["Ulmenau"]
+  expect station_in_view(tab) == "Ulmenau"
   expect tab.texts(css(".work")) == ["Taking the Ulmenau coach off the rear of the Blue Heron."]
   expect tab.texts(css(".board")) == ["Blue Heron 00:17–00:49, shunting 16 min"]
   expect tab.texts(css(".tag")) == ["ORL", "SAR", "BRI", "HAL", "ULM"]
@@ -23,7 +25,7 @@ test "the station tells of a coach that's woken" {
 // The Violet Hour has a Skarne coach of its own.
 test "a coach's tag is put away while a train passes over it" {
   tab = open_page()
-  tab.click("Arrange the cars to save shunting")
+  switch_arranging(tab)
   wait(2s)
   tab.type("Station to watch", "Ulmenau")
   for (minute, tags) in [(38, 2), (39, 1), (40, 2)] {
@@ -39,11 +41,11 @@ test "a chosen station stays in view through another tab's change, until another
   (tab, other) = (open_page(), open_page())
   tab.click(each("Send coaches", "Draw trains"))
   tab.click(css(".roster li:first-child button"))
-  visiting.watch(tab, "Ophira")
-  visiting.add_by_name(other, "Halvik", "Belisar")
+  watch(tab, "Ophira")
+  add_by_name(other, "Halvik", "Belisar")
   wait(3s)
   expect tab.is_visible("Back") and tab.is_visible("Follow the shunting")
-  expect tab.texts(css(".station h2")) == ["Ophira"]
+  expect station_in_view(tab) == "Ophira"
 
   tab.click("Back")
   tab.click(css(".roster li:first-child button"))
@@ -54,49 +56,47 @@ test "the station that's in view stays while the clock winds back and returns" {
   tab = open_page()
   go_to(tab, 0, 18)
   always(
-    () => tab.texts(css(".station h2")) == ["Ulmenau"],
+    () => station_in_view(tab) == "Ulmenau",
     () => {
-      tab.click("Arrange the cars to save shunting")
+      switch_arranging(tab)
       wait(3s)
     },
   )
 
   // It then follows the new night's shunting.
   go_to(tab, 22, 18)
-  expect tab.texts(css(".station h2")) == ["Calvetta"]
+  expect station_in_view(tab) == "Calvetta"
 }
-
-fn in_view(tab: BrowserTab) -> Text { tab.texts(css(".station h2"))[0] }
 
 test "the station follows a coach that has arrived, asleep or not, until another is chosen" {
   tab = open_page()
   go_to(tab, 7, 30)
   open_coach(tab, "Orlenne → Ophira")
-  expect tab.is_visible("Arrived in Ophira") and in_view(tab) == "Ophira"
+  expect tab.is_visible("Arrived in Ophira") and station_in_view(tab) == "Ophira"
   tab.click("Back")
   go_to(tab, 8, 0)
   open_coach(tab, "Zarakand → Port Avel")
-  expect in_view(tab) == "Port Avel"
-  visiting.watch(tab, "Halvik")
+  expect station_in_view(tab) == "Port Avel"
+  watch(tab, "Halvik")
   wait(1s)
-  expect in_view(tab) == "Halvik"
+  expect station_in_view(tab) == "Halvik"
   tab.click("Follow the shunting")
-  expect in_view(tab) == "Port Avel"
+  expect station_in_view(tab) == "Port Avel"
   tab.click("Back")
   open_coach(tab, "Kerrow → Zarakand")
-  expect in_view(tab) == "Kerrow"
+  expect station_in_view(tab) == "Kerrow"
 }
 
 fn shows_any_arrival(tab: BrowserTab) -> Bool {
   tab.texts(css(".whereabouts"))
-    .all(it => not it.starts_with("Arrived in") or it == "Arrived in {in_view(tab)}")
+    .all(it => not it.starts_with("Arrived in") or it == "Arrived in {station_in_view(tab)}")
 }
 
 // Without the arranging, more are woken, and their empty coaches are shunted elsewhere.
 test "whenever a followed coach's card says where it has arrived, the station is that one" {
   set_time_limit(240s)
   tab = open_page()
-  if each(false, true) { tab.click("Arrange the cars to save shunting") }
+  if each(false, true) { switch_arranging(tab) }
   wait(2s)
   always(
     () => shows_any_arrival(tab),
@@ -114,11 +114,11 @@ test "whenever a followed coach's card says where it has arrived, the station is
 test "it's so too while the clock winds for a change" {
   set_time_limit(120s)
   tab = open_page()
-  tab.click("Arrange the cars to save shunting")
+  switch_arranging(tab)
   wait(2s)
   go_to(tab, 7, 30)
   open_coach(tab, "Ezmerin → Orlenne")
-  expect in_view(tab) == "Ezmerin"
+  expect station_in_view(tab) == "Ezmerin"
   always(
     () => shows_any_arrival(tab),
     () => {
@@ -126,7 +126,7 @@ test "it's so too while the clock winds for a change" {
       expect tab.is_visible("Arrived in Orlenne")
       wait(3s)
       tab.click("Back")
-      visiting.add_by_name(tab, "Marisola", "Calvetta")
+      add_by_name(tab, "Marisola", "Calvetta")
       expect tab.is_visible("Arrived in Calvetta")
       wait(2s)
     },
@@ -140,6 +140,7 @@ test "woken passengers arrive at one minute on the card and in the station, but 
   expect tab.texts(css(".whereabouts")) == ["Sitting up on the Kingfisher"]
   expect tab.count(css(".tally [data-city=skarne]")) == 0
   go_to(tab, 3, 30)
-  expect tab.texts(css(".whereabouts")) == ["Arrived in Skarne"] and in_view(tab) == "Skarne"
+  expect tab.texts(css(".whereabouts")) == ["Arrived in Skarne"]
+    and station_in_view(tab) == "Skarne"
   expect tab.texts(css(".tally [data-city=skarne]")) == ["3"]
 }

@@ -1,24 +1,53 @@
 // The steps that the page's tests share.
 import shading { Vec2 }
-import test_tabs { BrowserTab, becomes_true, css, open_tab }
+import test_tabs { BrowserTab, becomes_true, css, open_blank_tab }
 import ../map/lens { Lens }
 import ../map/rails
 import ../rules/clock
 import ../rules/continent { City }
 
-// This has no GPU, and is much quicker.
-pub fn open_page() -> BrowserTab {
-  tab = open_tab("/")
+pub const arranging_switch = "Arrange the cars to save shunting"
+pub const company_switch = "Let other romantics join in"
+
+// A page is much quicker with no GPU. An idle one draws nothing, but has the map measured on each
+// frame. One that draws does so in software, so its window should be small.
+pub type Gpu = absent | idle | drawing
+
+pub data Device { gpu: Gpu = :absent, window: (Int, Int)? = none, has_touch: Bool = false }
+
+// This leaves the clock running, as a visitor finds it.
+pub fn open_running(device: Device) -> BrowserTab {
+  tab = open_blank_tab()
+  if device.gpu != :absent { tab.add_gpu() }
+  if device.gpu == :idle { tab.set_gpu_drawing(false) }
+  if device.has_touch { tab.add_touch_screen() }
+  if device.window is some((width, height)) { tab.resize(width, height) }
   tab.set_frame_rate(4)
+  tab.visit("/")
+  tab
+}
+
+pub fn open_page(device: Device = Device {}) -> BrowserTab {
+  tab = open_running(device)
   tab.click("Pause")
   tab
 }
+
+pub fn switch_arranging(tab: BrowserTab) { tab.click(arranging_switch) }
 
 pub fn go_to(tab: BrowserTab, hour: Int, minute: Int) {
   tab.type("Time of night", "{clock.at(hour, minute)}")
 }
 
-pub fn shown_time(tab: BrowserTab) -> Text { tab.texts(css(".clock"))[0] }
+fn only_text(tab: BrowserTab, selector: Str) -> Text {
+  texts = tab.texts(css(selector))
+  expect texts.size == 1
+  texts[0]
+}
+
+pub fn shown_time(tab: BrowserTab) -> Text { only_text(tab, ".clock") }
+
+pub fn station_in_view(tab: BrowserTab) -> Text { only_text(tab, ".station h2") }
 
 // The slider has a tick for each move of the night that's on stage.
 pub fn moves_on_stage(tab: BrowserTab) -> Int { tab.count(css(".timeline i")) }
@@ -45,7 +74,7 @@ pub fn undo_notice(tab: BrowserTab) -> Text? {
   (try notices.first()).replace(" Undo ×", "")
 }
 
-pub fn tool_in_hand(tab: BrowserTab) -> Text { tab.texts(css("[role=tab][aria-selected=true]"))[0] }
+pub fn tool_in_hand(tab: BrowserTab) -> Text { only_text(tab, "[role=tab][aria-selected=true]") }
 
 // The cities in the form: From, To and then any stops.
 pub fn entries(tab: BrowserTab) -> List<Text> {

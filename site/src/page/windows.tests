@@ -1,22 +1,19 @@
 // The page in windows of many sizes. Only what a person could do with a finger or a wheel counts,
 // so nothing here is scrolled into view by a step.
-import test_tabs { BoundingBox, BrowserTab, css, open_blank_tab, wait }
+import test_tabs { BoundingBox, BrowserTab, css, wait }
 import ../map/rails
-import ./visiting { forecast, on_map, shown_time }
+import ./visiting {
+  Device, arranging_switch, forecast, go_to, on_map, open_running, shown_time, switch_arranging,
+  watch,
+}
 
 with test_tabs
 
 type Means = touch | wheel
 
-// The map is measured on each frame only if there's a GPU, but nothing has to be drawn.
+// This waits for the map to be measured. It presses nothing, since a click scrolls to its target.
 fn open_window(width: Int, height: Int, means: Means) -> BrowserTab {
-  tab = open_blank_tab()
-  tab.add_gpu()
-  if means == :touch { tab.add_touch_screen() }
-  tab.set_gpu_drawing(false)
-  tab.set_frame_rate(4)
-  tab.resize(width, height)
-  tab.visit("/")
+  tab = open_running(Device { gpu: :idle, window: (width, height), has_touch: means == :touch })
   wait(500ms)
   tab
 }
@@ -111,7 +108,7 @@ test "on a phone that's held sideways, a coach is sent, and its card and the rep
   bring_into_sight(tab, means, css(".verdict"))
   bring_into_sight(tab, means, "Find a way")
   press(tab, means, "Back")
-  press(tab, means, "Arrange the cars to save shunting")
+  press(tab, means, arranging_switch)
   expect forecast(tab)[..3] == ["16", "4", "4"]
   expect is_within(tab.bounding_box(css(".toast")), tab.bounding_box(css("#map")))
   bring_into_sight(tab, means, css("#station"))
@@ -144,8 +141,8 @@ test "in any window the cities can be read, the panel has room and no control co
   set_time_limit(480s)
   tab = open_window(1280, 800, each(Means.all))
   tab.click("Pause")
-  visiting.watch(tab, "Ophira")
-  visiting.go_to(tab, 8, 0)
+  watch(tab, "Ophira")
+  go_to(tab, 8, 0)
   tab.click("Draw trains")
   for width in widths {
     for height in heights {
@@ -174,7 +171,7 @@ test "in a window that scrolls, each part is reached by a swipe or the wheel, an
 test "a long notice leaves the clock's controls clear, on any phone that's held sideways" {
   set_time_limit(240s)
   tab = open_window(568, 320, :touch)
-  tab.click("Arrange the cars to save shunting")
+  switch_arranging(tab)
   tab.hover(css("#map"))
   for width in [568, 640, 932] {
     tab.resize(width, 320)
