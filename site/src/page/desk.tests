@@ -1,7 +1,8 @@
 import random
 import sim { always }
-import test_tabs { BrowserTab, css, wait }
+import test_tabs { css, wait }
 import ../rules/continent
+import ./editing { Edit, make }
 import ./visiting {
   add_by_name, arranging_switch, company_switch, forecast, go_to, moves_on_stage, open_coach,
   open_page, open_train, send, shown_time, switch_arranging, tool_in_hand, undo_notice,
@@ -127,23 +128,13 @@ test "a tab that's hidden at 08:00 leaves another's Undo alone, and has no eveni
   expect hidden.is_visible("Night 2")
 }
 
-type Undoable = withdraw | hurt | clear | start_over
 type Idler = shown | hidden | itself_hidden
 
-// Start over is pressed on the first timetable as it's read back, which removes nothing.
-fn make_undoable(tab: BrowserTab, change: Undoable) {
-  match change {
-    :withdraw => tab.click("Withdraw")
-    :hurt => switch_arranging(tab)
-    :clear => tab.click("Clear the map")
-    :start_over => tab.click("Start over")
-  }
-}
-
-// The evening is due five seconds after the change, in the tab that makes it or in another.
+// The evening is due five seconds after the change, in the tab that makes it or in another. Start
+// over is pressed on the first timetable as it's read back, which removes nothing.
 test "no evening that comes by itself, in any tab, cuts an Undo short" {
   set_time_limit(480s)
-  (change, idler) = (each(Undoable.all), each(Idler.all))
+  (change, idler) = (each(Edit.withdraw, :switch_arranging, :clear, :start_over), each(Idler.all))
   used = open_page()
   for label in ["Clear the map", "Undo"] { used.click(label) }
   used.reload()
@@ -154,7 +145,7 @@ test "no evening that comes by itself, in any tab, cuts an Undo short" {
   idle.click("Play")
   if idler == :hidden { idle.hide() }
   wait(25s)
-  make_undoable(used, change)
+  make(used, change)
   if idler == :itself_hidden { used.hide() }
   offered = undo_notice(used)
   expect offered is not none or change == :start_over
@@ -229,23 +220,15 @@ test "Undo brings a timetable back after Start over is pressed twice" {
   expect tab.is_visible("Skarne → Marisola")
 }
 
-type Removal = withdraw | clear | start_over
-
 test "removals in a row are undone one at a time, and one that removes nothing isn't counted" {
   set_time_limit(120s)
   tab = open_page()
   send(tab, "Skarne", "Marisola")
   var lists: List<List<Text>> = [tab.texts(css(".roster .name"))]
-  for removal in [each(Removal.all), each(Removal.all), Removal.clear] {
-    match removal {
-      :withdraw => if lists.last()?.first() is some(title) {
-        open_coach(tab, title)
-        tab.click("Withdraw")
-      }
-      :clear => tab.click("Clear the map")
-      :start_over => tab.click("Start over")
-    }
-
+  removals = [Edit.withdraw, :clear, :start_over]
+  for removal in [each(removals), each(removals), Edit.clear] {
+    if removal == :withdraw { open_coach(tab, lists.last()?.first() else continue) }
+    make(tab, removal)
     tab.click("Send coaches")
     now = tab.texts(css(".roster .name"))
     if lists.last() != now { lists.push(now) }

@@ -1,5 +1,6 @@
 import sim { always }
 import test_tabs { BrowserTab, becomes_true, css, wait }
+import ./editing { Edit, make }
 import ./visiting {
   add_by_name, forecast, moves_on_stage, open_coach, open_page, open_train, shown_time,
   station_in_view, switch_arranging, watch,
@@ -7,13 +8,12 @@ import ./visiting {
 
 with test_tabs
 
-type Edit = send_coach | draw_train | retime | stop_arranging | withdraw | clear | start_over | undo
-
 // Gets the page to where one more step would make the edit. Each one changes the count of moves.
 fn prepare(tab: BrowserTab, change: Edit) {
   match change {
     :draw_train => tab.click("Draw trains")
-    :retime | :withdraw => { open_train(tab, "Blue Heron") }
+    :shorten_each_stop | :withdraw => open_train(tab, "Blue Heron")
+    :shorten_halvik_stop => open_train(tab, "Violet Hour")
     :start_over => switch_arranging(tab)
     :undo => {
       switch_arranging(tab)
@@ -23,19 +23,6 @@ fn prepare(tab: BrowserTab, change: Edit) {
   }
 
   wait(2s)
-}
-
-fn make(tab: BrowserTab, change: Edit) {
-  match change {
-    :send_coach => add_by_name(tab, "Marisola", "Calvetta")
-    :draw_train => add_by_name(tab, "Kerrow", "Zarakand")
-    :retime => tab.type("Each stop", "8")
-    :stop_arranging => switch_arranging(tab)
-    :withdraw => tab.click("Withdraw")
-    :clear => tab.click("Clear the map")
-    :start_over => tab.click("Start over")
-    :undo => tab.click("Undo")
-  }
 }
 
 fn is_dusk(tab: BrowserTab) -> Bool { shown_time(tab) == "19:00" }
@@ -52,9 +39,10 @@ fn film(tab: BrowserTab) -> List<(Text, Int)> {
 // For an edit at 00:18, the minute at which its night goes on stage, and where the clock ends up.
 table course_of(change: Edit) -> (Str, Str) {
   :send_coach or :draw_train or :clear or :start_over => ("19:00", "19:00")
-  :stop_arranging or :undo => ("19:00", "00:18")
-  :withdraw                => ("19:08", "00:18")
-  :retime                  => ("19:10", "00:18")
+  :switch_arranging or :undo => ("19:00", "00:18")
+  :withdraw                  => ("19:08", "00:18")
+  :shorten_each_stop         => ("19:10", "00:18")
+  :shorten_halvik_stop       => ("23:35", "00:18")
 }
 
 test "an edit moves no coach until the night has been wound back, and is then put on stage" {
@@ -217,20 +205,13 @@ fn begin_winding(moment: Int) -> BrowserTab {
   tab
 }
 
-type Sequel = undo | retime | withdraw | other_tab
-
+// The map is cleared in another tab, since that keeps the place in this one.
 test "another change while the clock is winding keeps the same place" {
   set_time_limit(240s)
-  (moment, sequel) = (each(0..3), each(Sequel.all))
+  (moment, sequel) = (each(0..3), each(Edit.undo, :shorten_halvik_stop, :withdraw, :clear))
   other = open_page()
   tab = begin_winding(moment)
-  match sequel {
-    :undo => tab.click("Undo")
-    :retime => tab.type("Stop in Halvik", "8")
-    :withdraw => tab.click("Withdraw")
-    :other_tab => other.click("Clear the map")
-  }
-
+  make(if sequel == :clear { other } else { tab }, sequel)
   wait(3s)
   expect shown_time(tab) == "02:30" and tab.is_visible("Play")
   expect forecast(tab)[3] == "{moves_on_stage(tab)}"

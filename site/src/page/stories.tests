@@ -5,17 +5,8 @@ import ../plan/railway { Railway }
 import ../plan/samples
 import ../rules/continent { City }
 
-// The first train is in Orlenne at 20:46, and the second takes 48 minutes to Calvetta.
-fn with_connection_at(minute: Int) -> Plan {
-  var asked = Railway()
-  asked.add_train([:brisolle, :orlenne, :ulmenau], 60)
-  asked.add_train([:orlenne, :calvetta], minute)
-  asked.add_coach(:brisolle, :calvetta)
-  planner.plan(asked)
-}
-
 test "the story of a coach that's handed over" {
-  plan = with_connection_at(130)
+  plan = planner.plan(samples.one_change(130))
   trip = plan.journeys[0]
   expect outlook(plan, trip) == "1 handover"
   expect verdict(plan, trip) == "Its passengers sleep all the way, and are in Calvetta at 21:58."
@@ -29,7 +20,7 @@ test "the story of a coach that's handed over" {
 }
 
 test "the story of passengers who are woken" {
-  plan = with_connection_at(120)
+  plan = planner.plan(samples.one_change(120))
   trip = plan.journeys[0]
   expect outlook(plan, trip) == "woken at Orlenne"
   expect verdict(plan, trip)
@@ -80,7 +71,7 @@ test "a card tells a handover from a change on foot, when a journey has both" {
 }
 
 test "the story of a coach with no trains" {
-  plan = with_connection_at(100)
+  plan = planner.plan(samples.one_change(100))
   expect outlook(plan, plan.journeys[0]) == "no trains"
   expect whereabouts(plan, plan.journeys[0], 700) == "Still in Brisolle"
   expect verdict(plan, plan.journeys[0])

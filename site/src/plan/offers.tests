@@ -57,7 +57,8 @@ test "a train that the coach won't ride is retimed, if that makes room in one th
   expect sift(asked, asked.coaches[4], [Change.departure(1, 190)]).size == 1
 }
 
-// The rest is a slow model, from the ticket's words. It plans the night after every change.
+// The rest is a slow model, of the rules that README.md gives for finding a way. It plans the night
+// after every change.
 
 data Option { is_new_train: Bool, minutes: Int, railway: Railway }
 

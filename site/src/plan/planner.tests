@@ -1,15 +1,7 @@
 import random
 import ../rules/clock
 import ../rules/continent { City }
-import ./samples { busy_railway }
-
-// The first train reaches Orlenne at minute 106, and the second leaves it for Calvetta.
-fn junction(second_leaves: Int, stop_minutes: Int = 32) -> Railway {
-  var asked = Railway()
-  asked.add_train([:brisolle, :orlenne, :ulmenau], 60, stop_minutes)
-  asked.add_train([:orlenne, :calvetta], second_leaves)
-  asked
-}
+import ./samples { busy_railway, junction, one_change }
 
 fn fates(asked: Railway) -> List<journey.Fate> { plan(asked).journeys.map(it => it.fate) }
 
@@ -22,9 +14,7 @@ test "a coach is handed over while its passengers sleep" {
 }
 
 test "a minute less, and they're woken to change while their coach goes on empty" {
-  var asked = junction(121)
-  asked.add_coach(:brisolle, :calvetta)
-  planned = plan(asked)
+  planned = plan(one_change(121))
   (trip, trains) = (planned.journeys[0], planned.night.trains)
   expect trip.fate == :woken(1, :no_time(:orlenne))
   expect trip.waking(trains) == (City.orlenne, 106) and trip.booking.ends_in == :ulmenau
@@ -42,14 +32,13 @@ test "passengers sleep through one handover, and are woken at the next" {
 }
 
 test "with no chain of trains, the coach stays at home" {
-  var asked = junction(100)
-  asked.add_coach(:brisolle, :calvetta)
+  asked = one_change(100)
   expect fates(asked) == [:no_connection]
   expect plan(asked).night.moves.is_empty()
 }
 
 test "the order at departure decides who's woken" {
-  var asked = junction(200, stop_minutes: 16)
+  var asked = junction(200, each_stop: 16)
   changing = asked.add_coach(:brisolle, :calvetta)
   staying = asked.add_coach(:brisolle, :ulmenau)
   expect fates(asked) == [:sleeps_through, :sleeps_through]

@@ -4,6 +4,22 @@ import ../rules/clock
 import ../rules/continent { City }
 import ./railway { Railway }
 
+// The first train reaches Orlenne at minute 106, which is 20:46, on its way from Brisolle to
+// Ulmenau. The second leaves Orlenne for Calvetta, and takes 48 minutes.
+pub fn junction(second_leaves: Int, each_stop: Int = 32) -> Railway {
+  var asked = Railway()
+  asked.add_train([:brisolle, :orlenne, :ulmenau], 60, each_stop)
+  asked.add_train([:orlenne, :calvetta], second_leaves)
+  asked
+}
+
+// The junction has one coach, which needs both of its trains.
+pub fn one_change(second_leaves: Int) -> Railway {
+  var asked = junction(second_leaves)
+  asked.add_coach(:brisolle, :calvetta)
+  asked
+}
+
 // The one coach has time for a handover at Orlenne, from 20:46 to 21:10, but not at Ulmenau, from
 // 22:00 to 22:10.
 pub fn woken_at_second_change() -> Railway {

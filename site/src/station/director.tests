@@ -1,12 +1,10 @@
 import ../plan/planner
-import ../plan/railway { Railway }
+import ../plan/samples
 
 // The coach is coupled at Brisolle, set down at Orlenne at minute 106, picked up there before 200,
 // and in Calvetta at 249. Meanwhile, another is coupled at Dravna.
 fn two_coaches() -> Plan {
-  var asked = Railway()
-  asked.add_train([:brisolle, :orlenne, :ulmenau], 60)
-  asked.add_train([:orlenne, :calvetta], 200)
+  var asked = samples.junction(200)
   asked.add_train([:dravna, :verezh], 180)
   asked.add_coach(:brisolle, :calvetta)
   asked.add_coach(:dravna, :verezh)

@@ -1,15 +1,10 @@
 import ../plan/planner
-import ../plan/railway { Railway }
 import ../plan/samples
 
 // The first train is in Orlenne at minute 106. The second has stood at the first platform since
 // dusk.
 fn people(second_leaves: Int, minute: F32) -> List<Person> {
-  var asked = Railway()
-  asked.add_train([:brisolle, :orlenne, :ulmenau], 60)
-  asked.add_train([:orlenne, :calvetta], second_leaves)
-  asked.add_coach(:brisolle, :calvetta)
-  plan = planner.plan(asked)
+  plan = planner.plan(samples.one_change(second_leaves))
   on_foot(plan, Layout(plan.night, :orlenne), minute)
 }
 

@@ -93,7 +93,7 @@ fn reach_past(a: Vehicle, b: Vehicle, direction: Vec2) -> F32 {
 
 // A step is a fiftieth of a minute, in which the quickest engine goes less than half a car's
 // length.
-fn expect_smooth_moves(plan: Plan, trains_may_cross: Bool = false) {
+fn expect_smooth_moves(plan: Plan) {
   for move in plan.night.moves {
     station = Layout(plan.night, move.city)
     var earlier = Scene.at(plan, station, max(F32(move.starts) - 0.02, 0))
