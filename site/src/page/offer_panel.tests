@@ -87,7 +87,7 @@ test "another departure is offered, for a coach that has just been sent" {
   ]
 }
 
-test "the card says so if nothing will do" {
+test "a coach's card says that nothing will do, if no change lets it sleep through" {
   set_time_limit(480s)
   tab = open_page()
   add_by_name(tab, "Sarazan", "Ileska")

@@ -111,7 +111,7 @@ test "whenever a followed coach's card says where it has arrived, the station is
 }
 
 // This coach is left behind until the arranging is switched on, and a new one has yet to be staged.
-test "it's so too while the clock winds for a change" {
+test "the station is where a followed coach has arrived, even while the clock winds for a change" {
   set_time_limit(120s)
   tab = open_page()
   switch_arranging(tab)

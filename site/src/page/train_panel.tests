@@ -68,3 +68,23 @@ test "a train between neighbors has no stop to set, but keeps its Each stop thro
   open_train(tab, "Golden Oriole")
   expect tab.value("Each stop") == "96"
 }
+
+test "a train can be retimed, but not past morning" {
+  tab = open_page()
+  open_train(tab, "Violet Hour")
+  tab.type("Each stop", "64")
+  expect tab.is_visible("That train wouldn't be in by morning.") and tab.value("Each stop") == "32"
+  tab.type("Leaves at", "22:00")
+  expect tab.texts(css(".calls small"))[0].starts_with("leaves 22:00")
+}
+
+test "burying a coach by hand costs shunting, until the program chooses again" {
+  tab = open_page()
+  open_train(tab, "Crimson Arrow")
+  expect tab.texts(css(".car")) == ["seats", "OPH", "SKA", "TOL", "VER"]
+  for key in ["space", "right", "space"] { tab.press_in("Move Ophira coach", key) }
+  expect tab.texts(css(".car")) == ["seats", "SKA", "OPH", "TOL", "VER"]
+  expect tab.texts(css(".calls small"))[2] == "21:42–22:14, shunting 32 min"
+  tab.click("Let the program choose again")
+  expect tab.texts(css(".calls small"))[2] == "21:42–22:14, shunting 16 min"
+}

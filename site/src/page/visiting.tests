@@ -127,3 +127,12 @@ pub fn begin_drag(tab: BrowserTab, cities: [City]) {
     if k == 0 { tab.pointer_down() }
   }
 }
+
+// The verdict on one coach, once these have been sent on the first timetable.
+pub fn verdict_after(trips: [(Str, Str)], title: Str) -> Text {
+  tab = open_page()
+  tab.click("Start over")
+  for (from, to) in trips { send(tab, from, to) }
+  open_coach(tab, title)
+  tab.texts(css(".verdict"))[0]
+}

@@ -32,7 +32,7 @@ test "coaches for the same train ride together, and leave in one move" {
   expect arranged_as_usual(riders).cost(long_train()) == (0, 2)
 }
 
-test "in turn, the first to turn up goes inside, and a tie goes by stay, or at the rear by booking" {
+test "coaches that are coupled in turn break a tie by their stay, or at the rear by booking" {
   riders = [
     Rider { car: 1, joins: 0, leaves: 2, turns_up: 30 },
     Rider { car: 2, joins: 0, leaves: none, turns_up: 30 },

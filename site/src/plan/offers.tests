@@ -25,13 +25,13 @@ test "holding the Copper Moon in Dravna isn't offered, since it would leave a co
   expect_spoiled(romantics.first_railway(), 21, :stop_length(4, 1, 40), (:tolmyr, :brisolle))
 }
 
-test "a train from Tolmyr to Kerrow isn't offered, since another coach would be worse off" {
+test "a train from Tolmyr to Kerrow at 20:30 isn't offered, since it would hurt another coach" {
   route = continent.shortest_way(:tolmyr, :kerrow) else panic("they're joined")
   change = Change.new_train(route, clock.at(20, 30))
   expect_spoiled(first_with(:tolmyr, :kerrow), 23, change, (:ezmerin, :sarazan))
 }
 
-test "a later one is, since Ulmenau then has time if it couples its coaches as they turn up" {
+test "a train from Tolmyr to Kerrow at 22:30 is offered, since Ulmenau can then couple in turn" {
   asked = first_with(:tolmyr, :kerrow)
   route = continent.shortest_way(:tolmyr, :kerrow) else panic("they're joined")
   expect sift(asked, asked.coaches[23], [Change.new_train(route, clock.at(22, 30))]).size == 1

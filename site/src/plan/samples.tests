@@ -1,7 +1,9 @@
-// Railways for the tests to share.
+// Railways for the tests to share, and what becomes of a railway's coaches.
 import random
 import ../rules/clock
 import ../rules/continent { City }
+import ./journey { Fate }
+import ./planner
 import ./railway { Railway }
 
 // The first train reaches Orlenne at minute 106, which is 20:46, on its way from Brisolle to
@@ -82,3 +84,5 @@ pub fn crowded_junction(seed: u32) -> Railway {
 
   asked
 }
+
+pub fn fates(asked: Railway) -> List<Fate> { planner.plan(asked).journeys.map(it => it.fate) }

@@ -12,12 +12,12 @@ fn middle_of(scene: Scene, car: Car) -> Vec2? {
   scene.cars.first_where(it => it.0 == car)?.1.middle()
 }
 
-test "in every move, each vehicle rolls to its place without jumping or passing through another" {
+test "on the first night, each vehicle rolls through its move without a jump or a crash" {
   set_time_limit(120s)
   expect_smooth_moves(first_night(each(true, false)))
 }
 
-test "vehicles roll through every move like that, whatever the timetable" (seed: u32) {
+test "on any night, each vehicle rolls through its move without a jump or a crash" (seed: u32) {
   set_time_limit(240s)
   expect_smooth_moves(planner.plan(busy_railway(seed)))
 }
