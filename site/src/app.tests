@@ -1,10 +1,10 @@
-// These look at the pictures. The tests of what the page says are beside its views.
+// These look at the pictures, and try the page as a whole. The tests of each part are beside it.
 import shading { Vec2, vec2 }
 import test_tabs { BrowserTab, TestColor, becomes_true, css, wait }
 import ./map/rails
 import ./page/visiting {
   Device, add_by_name, arranging_switch, begin_drag, find_a_way, go_to, on_map, open_coach,
-  open_page, point_to, shown_time, switch_arranging,
+  open_page, point_to, shown_time, station_in_view, switch_arranging,
 }
 import ./plan/planner
 import ./plan/romantics
@@ -234,4 +234,34 @@ fn is_offer_penciled(tab: BrowserTab) -> Bool {
   color = map_color(tab, rails.point_on(:ezmerin, :belisar, 0.5))
   tab.set_gpu_drawing(false)
   color.r > 230 and color.g > 200
+}
+
+test "the README's example works just as it's shown" {
+  set_time_limit(240s)
+  tab = open_page()
+  if each(true, false) {
+    begin_drag(tab, [:verezh, :ophira])
+    tab.pointer_up()
+  } else {
+    add_by_name(tab, "Verezh", "Ophira")
+  }
+
+  wait(2s)
+  expect shown_time(tab) == "19:00"
+  expect tab.is_visible("Its passengers sleep all the way, and are in Ophira at 03:57.")
+
+  go_to(tab, 23, 30)
+  tab.click("Play")
+  for (time, work) in [
+    ("23:38", "Taking the Ophira coach off the front of the Wild Rose."),
+    ("23:46", "Coupling the Ophira coach to the front of the Green Lantern."),
+  ] {
+    expect station_in_view(tab) == "Ardenz" and becomes_true(10s, () => tab.is_visible(work))
+    expect shown_time(tab) == time
+  }
+
+  go_to(tab, 8, 0)
+  tab.click("Morning report")
+  expect tab.is_visible("21 of 24 coaches came in with everyone asleep.")
+  expect tab.texts(css(".report li:has(.asleep) .name")).has("Verezh → Ophira")
 }
