@@ -208,6 +208,7 @@ fn book_part_way(edit draft: Draft, coach: Coach, whole_trip: Snag) -> Journey {
     whole = Journey.setting_out(draft.trains, coach, chain, chain, :sleeps_through)
     var snag = draft.try_to_book(whole.booking) else return whole
     for kept in reverse 1..chain.size + 1 {
+      // A try that fails changes nothing, so each is made in the draft that the claims speak of.
       invariant identical(draft, old draft)
 
       // An invariant sees `kept` before it's counted down.
