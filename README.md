@@ -13,7 +13,7 @@ On a first visit, seven trains and 23 coaches are already on their way.
 
 1. **Send a coach.** Press the pause button under the map, and drag from Verezh to Ophira. You can also choose those cities below the list of coaches, and press Add. The clock winds back to 19:00, and the coach's card says "Its passengers sleep all the way, and are in Ophira at 03:57."
 2. **Watch its handover.** Move the slider under the map to about 23:30, and press the play button. The station is now Ardenz. At 23:38 it says "Taking the Ophira coach off the front of the Wild Rose", and at 23:46 "Coupling the Ophira coach to the front of the Green Lantern".
-3. **Read the report.** Move the slider to its end, at 08:00, and press "Morning report". It says "21 of 24 coaches came in with everyone asleep", and lists yours under "Arrived asleep".
+3. **Read the report.** Pause again, so that the next evening waits for you. Move the slider to its end, at 08:00, and press "Morning report". It says "21 of 24 coaches came in with everyone asleep", and lists yours under "Arrived asleep".
 
 ## What is proved, and what is only tested
 `stet prove` proves the claims in the code. `stet test` runs the tests, which take several minutes, since some draw in Chromium.

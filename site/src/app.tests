@@ -260,6 +260,7 @@ test "the README's example works just as it's shown" {
     expect shown_time(tab) == time
   }
 
+  tab.click("Pause")
   go_to(tab, 8, 0)
   tab.click("Morning report")
   expect tab.is_visible("21 of 24 coaches came in with everyone asleep.")
